@@ -1,0 +1,60 @@
+// Stretches of time, counted in frames. A frame is one sample from each channel.
+
+// The frames from `start` up to `end`, without `end` itself.
+pub data Span { start: Size, end: Size } where start < end
+
+pub fn Span.size(self) -> Size { @end - @start }
+
+pub fn Span.overlaps(self, other: Span) -> Bool { @start < other.end and other.start < @end }
+
+// Returns the frames that are in both spans, or none if there aren't any.
+pub fn Span.intersection(self, other: Span) -> Span? {
+  if not @overlaps(other) { return none }
+  Span { start: max(@start, other.start), end: min(@end, other.end) }
+}
+
+// Spans that are in order and share no frame, such as one muscle's bursts.
+pub type Timeline { pub readonly spans: List<Span> = [] }
+  claim every i in 0..@spans.size {
+    every j in 0..i { @spans[j].end <= @spans[i].start }
+  }
+
+pub fn Timeline.new() -> Timeline { Timeline {} }
+
+// Adds a span after all the others. If it starts where the last one ends, the two become one.
+pub fn Timeline.add(edit self, span: Span) {
+  require @spans.is_empty() or @spans[@spans.size - 1].end <= span.start
+
+  if @spans.last() is some(last) and last.end == span.start {
+    @spans[@spans.size - 1] = Span { start: last.start, end: span.end }
+  } else {
+    @spans.push(span)
+  }
+}
+
+// Returns the spans that have a frame in `period`, whole.
+pub fn Timeline.overlapping(self, period: Span) -> [Span] {
+  claim every span in result { span.overlaps(period) and @spans.has(span) }
+  claim every span in @spans {
+    if span.overlaps(period) { result.has(span) }
+  }
+
+  first = @spans.partition_point(span => span.end <= period.start)
+  end = @spans.partition_point(span => span.start < period.end)
+  @spans[first..end]
+}
+
+// Counts the frames of `period` that are in one of the spans.
+pub fn Timeline.frames_in(self, period: Span) -> Int {
+  @overlapping(period).sum(span => min(span.end, period.end) - max(span.start, period.start))
+}
+
+// Counts the frames of `period` that are in both timelines.
+pub fn Timeline.frames_shared(self, other: Timeline, period: Span) -> Int {
+  var total = 0
+  for span in @overlapping(period) {
+    if span.intersection(period) is some(inside) { total += other.frames_in(inside) }
+  }
+
+  total
+}
