@@ -1,0 +1,38 @@
+import ./problems { Setting }
+
+const amplifier = Amplifier { sample_rate: 2000.0, channels: 4, clip_low: -5.0, clip_high: 5.0 }
+
+fn refused(equipment: Amplifier = amplifier, settings: Settings = Settings {}) -> Setting? {
+  _ = Plan(equipment, settings) catch problem {
+    :bad_setting(setting) = problem else panic("only a setting can be wrong")
+    return setting
+  }
+
+  none
+}
+
+expect Plan(amplifier, Settings {})
+  == Plan { channels: 4, cutoff: 0.01, window: 41, min_frames: 80 }
+
+expect Plan(amplifier, Settings { smoothing: 0s }).window == 1
+
+test "the minimum is the fewest frames that last long enough" (micros: u32, hz: u16) {
+  rate = Int(hz) + 1
+  settings = Settings { min_duration: (Int(micros) + 1) * 1us, high_pass_hz: F64(rate) / 10.0 }
+  plan = Plan(Amplifier { ..amplifier, sample_rate: F64(rate) }, settings)
+  expect plan.min_frames == ((Int(micros) + 1) * rate).ceil_div(1_000_000)
+}
+
+test "an impossible amplifier is refused" {
+  sample_rate = each(0.0, -1.0, F64.nan(), F64.infinity())
+  expect refused(Amplifier { ..amplifier, sample_rate }) == :sample_rate
+  expect refused(Amplifier { ..amplifier, channels: 0 }) == :channels
+  expect refused(Amplifier { ..amplifier, clip_low: each(F32(5), F32.nan()) }) == :clip_levels
+}
+
+test "impossible settings are refused" {
+  expect refused(settings: Settings { high_pass_hz: each(0.9, 801.0, F64.nan()) }) == :high_pass_hz
+  expect refused(settings: Settings { smoothing: each(-1us, 1_000_000h) }) == :smoothing
+  expect refused(settings: Settings { min_duration: each(0s, 1_000_000h) }) == :min_duration
+  expect refused(settings: Settings { deviations: each(-1.0, F64.nan()) }) == :deviations
+}

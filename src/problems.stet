@@ -1,0 +1,27 @@
+// Why an input was refused. Frames, channels and heel strikes are counted from 0.
+pub type Problem =
+  | bad_setting(Setting)
+  | partial_frame(samples: Size, channels: Size)
+  | bad_sample(frame: Size, channel: Size)
+
+pub table Setting | rule: Str {
+  sample_rate     | "has to be finite and above 0"
+  channels        | "has to be at least 1"
+  clip_levels     | "have to have clip_low below clip_high"
+  high_pass_hz    | "has to be from 0.0005 to 0.4 times the sample rate"
+  smoothing       | "has to be from 0 to 2^40 frames long"
+  min_duration    | "has to be above 0, and at most 2^40 frames long"
+  deviations      | "has to be finite, and not negative"
+}
+
+pub Problem is Shown {
+  fn text(self) -> Text {
+    match self {
+      :bad_setting(setting) => "{setting.name} {setting.rule}"
+      :partial_frame(samples, channels) =>
+        "{samples} samples aren't whole frames of {channels} channels"
+      :bad_sample(frame, channel) =>
+        "frame {frame} of channel {channel} isn't a number between -1e12 and 1e12"
+    }
+  }
+}
