@@ -28,3 +28,5 @@ pub simd fn load(samples: [F32], channels: Count, group: Size, edit rows: [Row])
     at += channels
   }
 }
+
+pub fn group_count(channels: Count) -> Size { channels.ceil_div(lanes) }

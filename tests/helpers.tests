@@ -1,3 +1,4 @@
+import random
 import /src/spans { Span, Timeline }
 
 pub fn span(start: Size, end: Size) -> Span { Span { start, end } }
@@ -10,4 +11,11 @@ pub fn timeline_of(frames: [Bool]) -> Timeline {
   }
 
   timeline
+}
+
+// Returns samples with a standard deviation of 1.
+pub fn noise(seed: Int, count: Size) -> List<F32> {
+  var rng = random.new(seed), samples = List<F32>()
+  for _ in 0..count { samples.push(F32(rng.normal())) }
+  samples
 }

@@ -1,0 +1,60 @@
+// The plain version, which the package has to match exactly. It takes one channel and one whole
+// stage at a time, and calls none of the package's code.
+import math { pi }
+
+pub fn channel_of(samples: [F32], channels: Int, channel: Int) -> List<F32> {
+  List.filled_by(samples.size / channels, frame => samples[frame * channels + channel])
+}
+
+// `before` stands for the samples before the first.
+fn section(signal: [F32], before: F32, cutoff: F64, damping: F64) -> List<F32> {
+  k = (pi * cutoff).tan()
+  norm = 1.0 / (1.0 + damping * k + k * k)
+  a1 = F32(2.0 * (1.0 - k * k) * norm)
+  a2 = F32((damping * k - 1.0 - k * k) * norm)
+
+  var y = List<F32>()
+  for t, x in signal {
+    x1 = signal.get(t - 1) else before
+    x2 = signal.get(t - 2) else before
+    fed = F32(norm).mul_add((x - x1) - (x1 - x2), 1e-16)
+    y.push(a1.mul_add(y.get(t - 1) else 0.0, a2.mul_add(y.get(t - 2) else 0.0, fed)))
+  }
+
+  y
+}
+
+fn high_pass(signal: [F32], cutoff: F64) -> List<F32> {
+  first = signal.first() else return []
+  halfway = section(signal, first, cutoff, 2.0 * (pi / 8.0).cos())
+  section(halfway, 0.0, cutoff, 2.0 * (pi / 8.0).sin())
+}
+
+// The newest energy that's known at each sample is that of the sample before.
+fn energy(y: [F32]) -> List<F32> {
+  List.filled_by(y.size, t => {
+    middle = y.get(t - 1) else 0.0
+    (middle * middle - (y.get(t - 2) else 0.0) * y[t]).abs()
+  })
+}
+
+// A sum of floats depends on its order. Each is made outward from a multiple of the window's size.
+fn trailing_mean(values: [F32], window: Int) -> List<F32> {
+  List.filled_by(values.size, t => {
+    split = t / window * window
+    var older: F32 = 0.0, newer: F32 = 0.0
+    for i in reverse max(t + 1 - window, 0)..split { older += values[i] }
+    for i in split..=t { newer += values[i] }
+    (older + newer) * (1.0 / F32(window))
+  })
+}
+
+pub fn live_envelope(signal: [F32], cutoff: F64, window: Int) -> List<F32> {
+  trailing_mean(energy(high_pass(signal, cutoff)), window)
+}
+
+// Filters in both directions, and moves each mean to the middle of its window.
+pub fn hindsight_envelope(signal: [F32], cutoff: F64, window: Int) -> List<F32> {
+  padded = List.filled(1 + window / 2, F32(0)) + high_pass(signal, cutoff)
+  copy live_envelope(padded.reversed(), cutoff, window).reversed()[..signal.size]
+}
