@@ -3,6 +3,9 @@ pub type Problem =
   | bad_setting(Setting)
   | partial_frame(samples: Size, channels: Size)
   | bad_sample(frame: Size, channel: Size)
+  | rest_too_short(frames: Size, needed: Int)
+  | rest_clipped(frame: Size, channel: Size)
+  | rest_flat(channel: Size)
 
 pub table Setting | rule: Str {
   sample_rate     | "has to be finite and above 0"
@@ -22,6 +25,11 @@ pub Problem is Shown {
         "{samples} samples aren't whole frames of {channels} channels"
       :bad_sample(frame, channel) =>
         "frame {frame} of channel {channel} isn't a number between -1e12 and 1e12"
+      :rest_too_short(frames, needed) =>
+        "the resting sample has {frames} frames, and needs {needed}"
+      :rest_clipped(frame, channel) =>
+        "the resting sample is clipped at frame {frame} of channel {channel}"
+      :rest_flat(channel) => "channel {channel} has no noise at rest to set a threshold by"
     }
   }
 }

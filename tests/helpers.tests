@@ -1,4 +1,5 @@
 import random
+import /src/plan { Amplifier }
 import /src/spans { Span, Timeline }
 
 pub fn span(start: Size, end: Size) -> Span { Span { start, end } }
@@ -18,4 +19,9 @@ pub fn noise(seed: Int, count: Size) -> List<F32> {
   var rng = random.new(seed), samples = List<F32>()
   for _ in 0..count { samples.push(F32(rng.normal())) }
   samples
+}
+
+// At this rate, a frame is a millisecond.
+pub fn amplifier_with(channels: Size) -> Amplifier {
+  Amplifier { sample_rate: 1000.0, channels, clip_low: -1000.0, clip_high: 1000.0 }
 }

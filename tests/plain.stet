@@ -58,3 +58,12 @@ pub fn hindsight_envelope(signal: [F32], cutoff: F64, window: Int) -> List<F32> 
   padded = List.filled(1 + window / 2, F32(0)) + high_pass(signal, cutoff)
   copy live_envelope(padded.reversed(), cutoff, window).reversed()[..signal.size]
 }
+
+pub fn threshold(resting_envelope: [F32], window: Int, deviations: F64) -> F32 {
+  settled = resting_envelope[window + 1..resting_envelope.size - window - 1]
+  var total = 0.0, squares = 0.0
+  for value in settled { total += F64(value) }
+  mean = total / F64(settled.size)
+  for value in settled { squares += (F64(value) - mean) * (F64(value) - mean) }
+  F32(mean + deviations * (squares / F64(settled.size)).sqrt())
+}

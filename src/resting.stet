@@ -1,0 +1,45 @@
+// Sets each channel's threshold from a recording of the muscles at rest.
+import ./envelope { Mode, envelopes }
+import ./plan { Amplifier, Count, Plan }
+import ./problems { Problem }
+import ./samples { checked_frames, clipping }
+
+// With fewer windows than this, the envelope has hardly varied, and the threshold comes out too
+// low.
+const min_windows = 10
+
+// Refuses a resting sample that would give a misleading threshold.
+pub fn check_rest(plan: Plan, amplifier: Amplifier, rest: [F32]) fails Problem {
+  frames = checked_frames(rest, plan.channels)
+  needed = min_windows * plan.window
+  if frames < needed { fail :rest_too_short(frames, needed) }
+
+  for channel, clipped in clipping(rest, plan.channels, amplifier.clip_low, amplifier.clip_high) {
+    if clipped.spans.first() is some(span) { fail :rest_clipped(span.start, channel) }
+    if is_flat(rest[channel..], plan.channels) { fail :rest_flat(channel) }
+  }
+}
+
+// Whether the channel of the first sample never changes, as when its electrode is unplugged.
+fn is_flat(rest: [F32], channels: Count) -> Bool {
+  for at in 0..rest.size by channels {
+    if rest[at] != rest[0] { return false }
+  }
+
+  true
+}
+
+// Each mode has its own thresholds, since hindsight filters twice and so sees less noise.
+pub fn thresholds(plan: Plan, rest: [F32], mode: Mode, deviations: F64) -> List<F32> {
+  // Near either end, the window isn't full.
+  edge = plan.window + 1
+  envelopes(plan, rest, mode).map(values => threshold(values[edge..values.size - edge], deviations))
+}
+
+fn threshold(values: [F32], deviations: F64) -> F32 {
+  mean = values.sum(value => F64(value)) / F64(values.size)
+  variance = values.sum(value => (F64(value) - mean) * (F64(value) - mean)) / F64(values.size)
+  F32(mean + deviations * variance.sqrt())
+}
+
+expect threshold([2.0, 4.0, 4.0, 4.0, 5.0, 5.0, 7.0, 9.0], 3.0) == 11.0
