@@ -6,16 +6,23 @@
 pub module
 
 import ./src/envelope
+import ./src/hindsight
+import ./src/live
 import ./src/plan as planning { Plan }
 import ./src/problems
 import ./src/resting
 import ./src/samples { checked_frames }
+import ./src/scanner
 import ./src/spans
+import ./src/trigger
 
 pub type Amplifier = planning.Amplifier
 pub type Settings = planning.Settings
 pub type Mode = envelope.Mode
 pub type Span = spans.Span
+pub type Live = live.Live
+pub type Event = scanner.Event
+pub type Switch = trigger.Switch
 pub type Problem = problems.Problem
 pub type Setting = problems.Setting
 
@@ -52,4 +59,16 @@ pub fn Detector.thresholds(self, mode: Mode) -> [F32] {
 pub fn Detector.envelopes(self, samples: [F32], mode: Mode) -> List<List<F32>> fails Problem {
   _ = checked_frames(samples, @plan.channels)
   envelope.envelopes(@plan, samples, mode)
+}
+
+// Starts a stream, for samples that are still arriving.
+pub fn Detector.start_live(self) -> Live { live.start(@plan, @live_thresholds) }
+
+// Returns each channel's bursts in a whole recording. One that starts at frame 0, or ends with the
+// recording, may have been cut short.
+pub fn Detector.find_bursts(self, samples: [F32], mode: Mode) -> List<List<Span>> fails Problem {
+  match mode {
+    :live => live.find(@plan, @live_thresholds, samples)
+    :hindsight => hindsight.find(@plan, @hindsight_thresholds, samples)
+  }
 }

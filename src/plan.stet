@@ -10,7 +10,10 @@ pub data Amplifier {
 }
 
 pub data Settings {
-  high_pass_hz: F64 = 20.0,    // Anything slower is taken to be movement, and is filtered out.
+  // Anything slower is taken to be movement, and is filtered out. At 20 Hz, enough of a heel
+  // strike's wobble can get through to look like a burst.
+  high_pass_hz: F64 = 30.0,
+
   smoothing: Duration = 20ms,  // The energy is averaged over this long.
 
   // Keep this well above `smoothing`, which spreads even one stray sample over that long.

@@ -12,7 +12,7 @@ fn refused(equipment: Amplifier = amplifier, settings: Settings = Settings {}) -
 }
 
 expect Plan(amplifier, Settings {})
-  == Plan { channels: 4, cutoff: 0.01, window: 41, min_frames: 80 }
+  == Plan { channels: 4, cutoff: 0.015, window: 41, min_frames: 80 }
 
 expect Plan(amplifier, Settings { smoothing: 0s }).window == 1
 

@@ -25,3 +25,16 @@ pub fn noise(seed: Int, count: Size) -> List<F32> {
 pub fn amplifier_with(channels: Size) -> Amplifier {
   Amplifier { sample_rate: 1000.0, channels, clip_low: -1000.0, clip_high: 1000.0 }
 }
+
+// Returns noise in which each channel keeps changing strength, so that it has bursts of many
+// lengths, and many that only just pass the threshold.
+pub fn restless(seed: Int, channels: Size, frames: Size) -> List<F32> {
+  var samples = noise(seed, channels * frames), rng = random.stream(seed, 1)
+  var gains = List.filled(channels, F32(1))
+  for at, edit sample in samples {
+    if at < channels or rng.chance(0.02) { gains[at % channels] = F32([1, 1, 2, 20][rng.below(4)]) }
+    sample *= gains[at % channels]
+  }
+
+  samples
+}

@@ -1,6 +1,7 @@
 // The plain version, which the package has to match exactly. It takes one channel and one whole
 // stage at a time, and calls none of the package's code.
 import math { pi }
+import /src/spans { Span }
 
 pub fn channel_of(samples: [F32], channels: Int, channel: Int) -> List<F32> {
   List.filled_by(samples.size / channels, frame => samples[frame * channels + channel])
@@ -66,4 +67,34 @@ pub fn threshold(resting_envelope: [F32], window: Int, deviations: F64) -> F32 {
   mean = total / F64(settled.size)
   for value in settled { squares += (F64(value) - mean) * (F64(value) - mean) }
   F32(mean + deviations * (squares / F64(settled.size)).sqrt())
+}
+
+pub fn bursts(envelope: [F32], level: F32, min_frames: Int) -> List<Span> {
+  var found = List<Span>(), start = 0
+  for t in 0..=envelope.size {
+    if t < envelope.size and envelope[t] > level { continue }
+    if t - start >= min_frames { found.push(Span { start, end: t }) }
+    start = t + 1
+  }
+
+  found
+}
+
+pub data Setup { channels: Int, cutoff: F64, window: Int, min_frames: Int, deviations: F64 }
+
+// Finds each channel's bursts. `envelope` is `live_envelope` or `hindsight_envelope`.
+pub fn find(
+  setup: Setup,
+  rest: [F32],
+  samples: [F32],
+  envelope: fn([F32], F64, Int) -> List<F32>,
+) -> List<List<Span>> {
+  var found = List<List<Span>>()
+  for channel in 0..setup.channels {
+    resting = envelope(channel_of(rest, setup.channels, channel), setup.cutoff, setup.window)
+    moving = envelope(channel_of(samples, setup.channels, channel), setup.cutoff, setup.window)
+    found.push(bursts(moving, threshold(resting, setup.window, setup.deviations), setup.min_frames))
+  }
+
+  found
 }

@@ -8,8 +8,8 @@ test "thresholds are exactly the plain ones" (seed: u32, deviations: u8) {
   detector = Detector(amplifier_with(3), rest, Settings { deviations: spread })
   for channel in 0..3 {
     signal = plain.channel_of(rest, 3, channel)
-    live = plain.live_envelope(signal, 0.02, 21)
-    hindsight = plain.hindsight_envelope(signal, 0.02, 21)
+    live = plain.live_envelope(signal, 0.03, 21)
+    hindsight = plain.hindsight_envelope(signal, 0.03, 21)
     expect detector.thresholds(:live)[channel] == plain.threshold(live, 21, spread)
     expect detector.thresholds(:hindsight)[channel] == plain.threshold(hindsight, 21, spread)
   }

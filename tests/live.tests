@@ -1,0 +1,87 @@
+import bursts { Detector, Event, Settings }
+import ./helpers { amplifier_with, noise, restless }
+import ./plain
+
+const frames = 400
+const min_frames = 12
+
+type Channels = Int where 1 <= it <= 10
+type Frame = Int where 0 <= it <= frames
+
+fn detector_with(channels: Channels) -> Detector {
+  settings = Settings { smoothing: 9ms, min_duration: min_frames * 1ms }
+  Detector(amplifier_with(channels), noise(-1, channels * 200), settings)
+}
+
+fn all_events(detector: Detector, samples: [F32]) -> List<Event> {
+  var live = detector.start_live()
+  live.push(samples)
+}
+
+test "changing the future changes no decision that was already made" (
+  seed: u32,
+  channels: Channels,
+  now: Frame,
+) {
+  detector = detector_with(channels)
+  past = restless(seed, channels, now)
+  for gain in [F32(0), F32(1), F32(1e9)] {
+    future = restless(-2, channels, frames - now).map(sample => sample * gain)
+    decided = all_events(detector, past + future).filter(event => event.decided_at < now)
+    expect decided == all_events(detector, past)
+  }
+}
+
+test "the size of the packets makes no difference" (
+  seed: u32,
+  channels: Channels,
+  cuts: List<Frame>,
+) {
+  detector = detector_with(channels)
+  samples = restless(seed, channels, frames)
+  var live = detector.start_live(), events = List<Event>(), start = 0
+  for end in cuts.sorted() + [frames] {
+    events.append(live.push(samples[start * channels..end * channels]))
+    start = end
+  }
+
+  expect events == all_events(detector, samples)
+}
+
+test "each switch comes with the very frame that settles it" (seed: u32, channels: Channels) {
+  samples = restless(seed, channels, frames)
+  setup = plain.Setup { channels, cutoff: 0.03, window: 9, min_frames, deviations: 8.0 }
+  found = plain.find(setup, noise(-1, channels * 200), samples, plain.live_envelope)
+
+  var live = detector_with(channels).start_live()
+  for now in 0..frames {
+    var due = List<Event>()
+    for channel, spans in found {
+      for span in spans {
+        if now - span.start + 1 == min_frames {
+          due.push(Event { channel, switch: :on(span.start), decided_at: now })
+        }
+
+        if now == span.end {
+          due.push(Event { channel, switch: :off(span), decided_at: now })
+        }
+      }
+    }
+
+    expect live.push(samples[now * channels..(now + 1) * channels]) == due
+    is_on = found[0].any(span => span.start + min_frames - 1 <= now < span.end)
+    expect (live.open_burst(0) is not none) == is_on
+  }
+}
+
+test "a stream carries on after a packet is refused" {
+  detector = detector_with(2)
+  samples = restless(1, 2, frames)
+  var live = detector.start_live()
+  before = live.push(samples[..300])
+  expect live.push([900.0, 900.0, 900.0]) fails :partial_frame(3, 2)
+  expect live.push([900.0, 900.0, 900.0, F32.nan()]) fails :bad_sample(1, 1)
+
+  after = live.push(samples[300..])
+  expect not after.is_empty() and before + after == all_events(detector, samples)
+}
