@@ -1,0 +1,59 @@
+// Sets one channel's live bursts beside its hindsight ones.
+import ./plan { Count }
+import ./spans { Span }
+import ./trigger { confirming_frame }
+
+// A controller only learns of a burst at `decided_at`, once it has lasted long enough.
+pub data LiveBurst { span: Span, decided_at: Size }
+
+// One time that a muscle was on, according to one mode or both.
+pub type Activation =
+  | both(hindsight: Span, live: LiveBurst)
+  | hindsight_only(Span)  // Live missed it, or ran it together with the one before.
+  | live_only(LiveBurst)  // A false alarm, or a later piece of a burst that live split.
+
+// Returns hindsight's span if there is one, and otherwise live's.
+pub fn Activation.span(self) -> Span {
+  match self {
+    :both(span, _) | :hindsight_only(span) => span
+    :live_only(live) => live.span
+  }
+}
+
+// Returns the frame at which a controller knew of it.
+pub fn Activation.decided_at(self) -> Size? {
+  match self {
+    :both(_, live) | :live_only(live) => live.decided_at
+    :hindsight_only(_) => none
+  }
+}
+
+// Returns the frames from hindsight's start to the live decision.
+pub fn Activation.delay(self) -> Int? {
+  :both(hindsight, live) = self else return none
+  live.decided_at - hindsight.start
+}
+
+// Pairs each hindsight burst with the first live one that overlaps it and is still free. Every
+// burst is in exactly one activation, so that one decision can't get the credit for two bursts.
+pub fn pair(hindsight: [Span], live: [Span], min_frames: Count) -> List<Activation> {
+  decided =
+    live.map(span => LiveBurst { span, decided_at: confirming_frame(span.start, min_frames) })
+  var activations = List<Activation>(), next: Size = 0
+  for span in hindsight {
+    while decided.get(next) is some(burst) and burst.span.end <= span.start {
+      activations.push(:live_only(burst))
+      next += 1
+    }
+
+    if decided.get(next) is some(burst) and burst.span.overlaps(span) {
+      activations.push(:both(span, burst))
+      next += 1
+    } else {
+      activations.push(:hindsight_only(span))
+    }
+  }
+
+  for burst in decided[next..] { activations.push(:live_only(burst)) }
+  activations
+}

@@ -1,0 +1,41 @@
+import /tests/helpers { span, timeline_of }
+
+fn delays(hindsight: [Span], live: [Span]) -> List<Int?> {
+  pair(hindsight, live, 5).map(activation => activation.delay())
+}
+
+test "the delay runs to the decision, and not to the live start" {
+  expect delays([span(10, 30)], [span(13, 35)]) == [7]
+  expect delays([span(10, 30)], [span(2, 35)]) == [-4]
+}
+
+test "bursts that only touch aren't paired" {
+  expect delays([span(10, 20)], [span(0, 10), span(20, 30)]) == [none, none, none]
+}
+
+test "a burst that one mode splits is only timed once" {
+  expect delays([span(10, 20), span(25, 40)], [span(12, 45)]) == [6, none]
+  expect delays([span(10, 40)], [span(12, 20), span(25, 45)]) == [6, none]
+}
+
+test "the tail of one live burst doesn't take the next one's place" {
+  expect delays([span(10, 20), span(22, 40)], [span(12, 24), span(27, 45)]) == [6, 9]
+}
+
+test "every burst is in exactly one activation, and those are in order" (
+  frames: List<(Bool, Bool)>,
+) {
+  hindsight = timeline_of(frames.map(frame => frame.0)).spans
+  live = timeline_of(frames.map(frame => frame.1)).spans
+  activations = pair(hindsight, live, 1)
+
+  var seen_hindsight = List<Span>(), seen_live = List<Span>()
+  for activation in activations {
+    if activation is :both(found, _) | :hindsight_only(found) { seen_hindsight.push(found) }
+    if activation is :both(_, burst) | :live_only(burst) { seen_live.push(burst.span) }
+    if activation is :both(found, burst) { expect found.overlaps(burst.span) }
+  }
+
+  expect seen_hindsight == hindsight and seen_live == live
+  expect activations.map(activation => activation.span().start).is_sorted()
+}
