@@ -19,7 +19,11 @@ pub type Timeline { pub readonly spans: List<Span> = [] }
     every j in 0..i { @spans[j].end <= @spans[i].start }
   }
 
-pub fn Timeline.new() -> Timeline { Timeline {} }
+pub fn Timeline.new(spans: [Span] = []) -> Timeline {
+  var timeline = Timeline {}
+  for span in spans { timeline.add(span) }
+  timeline
+}
 
 // Adds a span after all the others. If it starts where the last one ends, the two become one.
 pub fn Timeline.add(edit self, span: Span) {
@@ -57,4 +61,21 @@ pub fn Timeline.frames_shared(self, other: Timeline, period: Span) -> Int {
   }
 
   total
+}
+
+// Returns the first frame of `period` that's in one of the spans.
+pub fn Timeline.first_in(self, period: Span) -> Size? {
+  claim if result is some(frame) { period.covers(frame) and @covers(frame) }
+  claim if result is none {
+    every span in @spans { not span.overlaps(period) }
+  }
+
+  span = try @overlapping(period).first()
+  max(span.start, period.start)
+}
+
+pub spec fn Span.covers(self, frame: Int) -> Bool { @start <= frame < @end }
+
+pub spec fn Timeline.covers(self, frame: Int) -> Bool {
+  any span in @spans { span.covers(frame) }
 }

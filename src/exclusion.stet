@@ -1,0 +1,68 @@
+// Decides which strides clipping has spoiled.
+import ./spans { Span, Timeline }
+
+// What was found on one channel, over a whole recording.
+pub data Findings { clipped: Timeline, hindsight: Timeline, live: Timeline }
+
+// Why a stride wasn't measured. Each case names a clipped sample, on the lowest channel that has
+// one.
+pub type Exclusion =
+  | clipped(channel: Size, frame: Size)
+  // The sample is outside the stride, but in a burst that reaches into it, and may have caused it.
+  | burst_clipped(channel: Size, frame: Size)
+
+pub Exclusion is Shown {
+  fn text(self) -> Text {
+    match self {
+      :clipped(channel, frame) => "channel {channel} is clipped at frame {frame}"
+      :burst_clipped(channel, frame) =>
+        "a burst on channel {channel} is clipped outside the stride, at frame {frame}"
+    }
+  }
+}
+
+pub fn exclusion(channels: [Findings], stride: Span) -> Exclusion? {
+  // A stride with a clipped frame is always excluded for it, and the reason is true.
+  claim every findings in channels {
+    every frame in stride.start..stride.end {
+      if findings.clipped.covers(frame) { result is some(:clipped(_, _)) }
+    }
+  }
+
+  claim if result is some(:clipped(channel, frame)) {
+    stride.covers(frame) and channels[channel].clipped.covers(frame)
+  }
+
+  claim if result is some(:burst_clipped(channel, frame)) {
+    channels[channel].clipped.covers(frame)
+      and (links(channels[channel].hindsight, stride, frame)
+        or links(channels[channel].live, stride, frame))
+  }
+
+  for channel, findings in channels {
+    if findings.clipped.first_in(stride) is some(frame) { return :clipped(channel, frame) }
+  }
+
+  for channel, findings in channels {
+    found = clipped_burst(findings.hindsight, findings.clipped, stride)
+      else clipped_burst(findings.live, findings.clipped, stride)
+    if found is some(frame) { return :burst_clipped(channel, frame) }
+  }
+
+  none
+}
+
+// Returns a clipped frame of a burst that overlaps the stride.
+fn clipped_burst(bursts: Timeline, clipped: Timeline, stride: Span) -> Size? {
+  claim if result is some(frame) { clipped.covers(frame) and links(bursts, stride, frame) }
+
+  for burst in bursts.overlapping(stride) {
+    if clipped.first_in(burst) is some(frame) { return frame }
+  }
+
+  none
+}
+
+spec fn links(bursts: Timeline, stride: Span, frame: Int) -> Bool {
+  any burst in bursts.spans { burst.overlaps(stride) and burst.covers(frame) }
+}

@@ -1,0 +1,29 @@
+import /tests/helpers { span }
+
+const stride = Span { start: 100, end: 200 }
+
+fn findings(clipped: [Span] = [], hindsight: [Span] = [], live: [Span] = []) -> Findings {
+  Findings { clipped: Timeline(clipped), hindsight: Timeline(hindsight), live: Timeline(live) }
+}
+
+test "a stride has its first frame, and not the next stride's" {
+  expect exclusion([findings([span(99, 100), span(200, 201)])], stride) is none
+  expect exclusion([findings([span(90, 101)])], stride) == :clipped(0, 100)
+  expect exclusion([findings(), findings([span(199, 200)])], stride) == :clipped(1, 199)
+}
+
+test "a clipped burst spoils each stride that it reaches into, in either mode" {
+  expect exclusion([findings([span(210, 212)], [span(190, 220)])], stride) == :burst_clipped(0, 210)
+  expect exclusion([findings([span(95, 96)], live: [span(90, 101)])], stride)
+    == :burst_clipped(0, 95)
+  expect exclusion([findings([span(210, 212)], [span(200, 220)])], stride) is none
+}
+
+test "a burst isn't spoiled by another channel's clipping" {
+  expect exclusion([findings([span(210, 212)]), findings([], [span(190, 220)])], stride) is none
+}
+
+test "clipping in the stride itself is the reason that's given first" {
+  channels = [findings([span(210, 212)], [span(190, 220)]), findings([span(150, 151)])]
+  expect exclusion(channels, stride) == :clipped(1, 150)
+}
