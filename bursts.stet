@@ -6,25 +6,41 @@
 pub module
 
 import ./src/envelope
+import ./src/exclusion { Findings }
 import ./src/hindsight
 import ./src/live
+import ./src/pairing
 import ./src/plan as planning { Plan }
 import ./src/problems
 import ./src/resting
-import ./src/samples { checked_frames }
+import ./src/samples { checked_frames, clipping }
 import ./src/scanner
-import ./src/spans
+import ./src/spans { Timeline }
+import ./src/strides
 import ./src/trigger
 
+// For finding bursts.
 pub type Amplifier = planning.Amplifier
 pub type Settings = planning.Settings
 pub type Mode = envelope.Mode
 pub type Span = spans.Span
+pub type Problem = problems.Problem
+pub type Setting = problems.Setting
+
+// For a live stream.
 pub type Live = live.Live
 pub type Event = scanner.Event
 pub type Switch = trigger.Switch
-pub type Problem = problems.Problem
-pub type Setting = problems.Setting
+
+// For a report on strides.
+pub type Stride = strides.Stride
+pub type Outcome = strides.Outcome
+pub type Exclusion = exclusion.Exclusion
+pub type Measures = strides.Measures
+pub type MuscleTiming = strides.MuscleTiming
+pub type Overlap = strides.Overlap
+pub type Activation = pairing.Activation
+pub type LiveBurst = pairing.LiveBurst
 
 // Holds the settings and thresholds for one placement of the electrodes.
 pub type Detector {
@@ -71,4 +87,26 @@ pub fn Detector.find_bursts(self, samples: [F32], mode: Mode) -> List<List<Span>
     :live => live.find(@plan, @live_thresholds, samples)
     :hindsight => hindsight.find(@plan, @hindsight_thresholds, samples)
   }
+}
+
+// Runs both modes, and compares them in each stride. The heel strikes are those of one foot, timed
+// from the recording's first frame.
+pub fn Detector.analyze(self, samples: [F32], heel_strikes: [Duration]) -> List<Stride>
+    fails Problem {
+  live_bursts = @find_bursts(samples, :live)
+  hindsight_bursts = @find_bursts(samples, :hindsight)
+  clipped = clipping(samples, @plan.channels, @amplifier.clip_low, @amplifier.clip_high)
+  channels = List.filled_by(@plan.channels, channel => Findings {
+    clipped: clipped[channel],
+    hindsight: Timeline(hindsight_bursts[channel]),
+    live: Timeline(live_bursts[channel]),
+  })
+
+  periods = strides.between(heel_strikes, @amplifier.sample_rate, samples.size / @plan.channels)
+  strides.measure(channels, periods, @plan.min_frames)
+}
+
+// Converts a frame's number, or a count of frames such as a delay.
+pub fn Detector.milliseconds(self, frames: Int) -> F64 {
+  F64(frames) * 1000.0 / @amplifier.sample_rate
 }

@@ -1,10 +1,6 @@
-import /tests/helpers { span }
+import /tests/helpers { findings, span }
 
 const stride = Span { start: 100, end: 200 }
-
-fn findings(clipped: [Span] = [], hindsight: [Span] = [], live: [Span] = []) -> Findings {
-  Findings { clipped: Timeline(clipped), hindsight: Timeline(hindsight), live: Timeline(live) }
-}
 
 test "a stride has its first frame, and not the next stride's" {
   expect exclusion([findings([span(99, 100), span(200, 201)])], stride) is none

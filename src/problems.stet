@@ -6,6 +6,8 @@ pub type Problem =
   | rest_too_short(frames: Size, needed: Int)
   | rest_clipped(frame: Size, channel: Size)
   | rest_flat(channel: Size)
+  | heel_strike_outside(index: Size)
+  | heel_strike_out_of_order(index: Size)
 
 pub table Setting | rule: Str {
   sample_rate     | "has to be finite and above 0"
@@ -30,6 +32,9 @@ pub Problem is Shown {
       :rest_clipped(frame, channel) =>
         "the resting sample is clipped at frame {frame} of channel {channel}"
       :rest_flat(channel) => "channel {channel} has no noise at rest to set a threshold by"
+      :heel_strike_outside(index) => "heel strike {index} is outside the recording"
+      :heel_strike_out_of_order(index) =>
+        "heel strike {index} isn't in a later frame than the one before"
     }
   }
 }

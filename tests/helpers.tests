@@ -1,4 +1,5 @@
 import random
+import /src/exclusion { Findings }
 import /src/plan { Amplifier }
 import /src/spans { Span, Timeline }
 
@@ -37,4 +38,8 @@ pub fn restless(seed: Int, channels: Size, frames: Size) -> List<F32> {
   }
 
   samples
+}
+
+pub fn findings(clipped: [Span] = [], hindsight: [Span] = [], live: [Span] = []) -> Findings {
+  Findings { clipped: Timeline(clipped), hindsight: Timeline(hindsight), live: Timeline(live) }
 }

@@ -1,0 +1,112 @@
+// Cuts a recording at its heel strikes, and measures each stride.
+import ./exclusion { Exclusion, Findings, exclusion }
+import ./pairing { Activation, pair }
+import ./plan { Count, frames_in }
+import ./problems { Problem }
+import ./spans { Span }
+
+// From one heel strike up to the next.
+pub data Stride { span: Span, outcome: Outcome }
+
+pub type Outcome = measured(Measures) | excluded(Exclusion)
+
+pub data Measures {
+  muscles: List<MuscleTiming>,  // For each channel.
+  overlaps: List<Overlap>,      // For each pair of channels: (0, 1), (0, 2) and so on.
+}
+
+pub data MuscleTiming {
+  // Those that start in the stride. They're whole, even if they run past its end.
+  activations: List<Activation>,
+
+  // How much warning a controller had of the heel strike that ends the stride: the frames from its
+  // decision on the last activation that both modes found. It's negative if that came too late.
+  lead: Int?,
+
+  // How many of the stride's own frames are in a burst, including one that began before it.
+  hindsight_frames: Int,
+  live_frames: Int,
+  shared_frames: Int,  // In both modes.
+}
+
+// How many of a stride's frames two muscles were on together.
+pub data Overlap { channels: (Size, Size), hindsight_frames: Int, live_frames: Int }
+
+// Returns the strides between heel strikes, each of which is moved to the nearest frame.
+pub fn between(heel_strikes: [Duration], sample_rate: F64, frames: Size) -> List<Span>
+    fails Problem {
+  var strides = List<Span>(), previous: Size? = none
+  for index, time in heel_strikes {
+    end = frames_in(time, sample_rate).round().to_int(0, frames)
+      else fail :heel_strike_outside(index)
+    if previous is some(start) {
+      if end <= start { fail :heel_strike_out_of_order(index) }
+      strides.push(Span { start, end })
+    }
+
+    previous = end
+  }
+
+  strides
+}
+
+pub fn measure(channels: [Findings], spans: [Span], min_frames: Count) -> List<Stride> {
+  // No stride is dropped, and none with a clipped frame is measured.
+  claim result.map(stride => stride.span) == spans
+  claim every stride in result {
+    if stride.outcome is :measured(_) { is_unclipped(channels, stride.span) }
+  }
+
+  activations = channels.map(found => pair(found.hindsight.spans, found.live.spans, min_frames))
+  spans.map(span => Stride { span, outcome: outcome_of(channels, activations, span) })
+}
+
+fn outcome_of(channels: [Findings], activations: [List<Activation>], stride: Span) -> Outcome {
+  claim if result is :measured(_) { is_unclipped(channels, stride) }
+  claim if result is :excluded(reason) { exclusion(channels, stride) == reason }
+
+  if exclusion(channels, stride) is some(reason) { return :excluded(reason) }
+  muscles = List.filled_by(channels.size, i => timing(channels[i], activations[i], stride))
+  :measured(Measures { muscles, overlaps: overlaps(channels, stride) })
+}
+
+fn timing(found: Findings, all: [Activation], stride: Span) -> MuscleTiming {
+  first = all.partition_point(activation => activation.span().start < stride.start)
+  end = all.partition_point(activation => activation.span().start < stride.end)
+  MuscleTiming {
+    activations: all[first..end],
+    lead: lead(all[first..end], stride.end),
+    hindsight_frames: found.hindsight.frames_in(stride),
+    live_frames: found.live.frames_in(stride),
+    shared_frames: found.hindsight.frames_shared(found.live, stride),
+  }
+}
+
+fn lead(activations: [Activation], heel_strike: Size) -> Int? {
+  for activation in reverse activations {
+    if activation is :both(_, live) { return heel_strike - live.decided_at }
+  }
+
+  none
+}
+
+fn overlaps(channels: [Findings], stride: Span) -> List<Overlap> {
+  var pairs = List<Overlap>()
+  for i, first in channels {
+    for j in i + 1..channels.size {
+      pairs.push(Overlap {
+        channels: (i, j),
+        hindsight_frames: first.hindsight.frames_shared(channels[j].hindsight, stride),
+        live_frames: first.live.frames_shared(channels[j].live, stride),
+      })
+    }
+  }
+
+  pairs
+}
+
+spec fn is_unclipped(channels: [Findings], stride: Span) -> Bool {
+  every found in channels {
+    every frame in stride.start..stride.end { not found.clipped.covers(frame) }
+  }
+}
