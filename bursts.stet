@@ -17,6 +17,7 @@ import ./src/samples { checked_frames, clipping }
 import ./src/scanner
 import ./src/spans { Timeline }
 import ./src/strides
+import ./src/summary
 import ./src/trigger
 
 // For finding bursts.
@@ -41,6 +42,8 @@ pub type MuscleTiming = strides.MuscleTiming
 pub type Overlap = strides.Overlap
 pub type Activation = pairing.Activation
 pub type LiveBurst = pairing.LiveBurst
+pub type Summary = summary.Summary
+pub type Spread = summary.Spread
 
 // Holds the settings and thresholds for one placement of the electrodes.
 pub type Detector {
