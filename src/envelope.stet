@@ -20,9 +20,16 @@ fn stages_for(plan: Plan) -> List<Stages> {
   List.filled(group_count(plan.channels), stages)
 }
 
-fn Stages.run(edit self, edit rows: [Row]) {
-  @high_pass.filter_to_energy(edit rows)
+fn Stages.run(edit self, edit rows: [Row], upcoming: [F32] = []) {
+  @high_pass.filter_to_energy(edit rows, upcoming)
   @average.smooth(edit rows)
+}
+
+// While the groups filter one block, each fetches a part of the next, which begins at frame
+// `start`. This returns the samples from that part on, or nothing if it's outside the recording.
+fn share_of_block(samples: [F32], channels: Count, start: Int, group: Size) -> [F32] {
+  at = start * channels + group * block_frames * lanes
+  if 0 <= at <= samples.size { samples[at..] } else { samples[..0] }
 }
 
 pub type LiveEnvelope { channels: Count, groups: List<Stages>, block: List<Row> }
@@ -40,7 +47,7 @@ pub fn LiveEnvelope.push(edit self, samples: [F32], visit: fn(Size, [Row])) {
     edit rows = @block[..min(block_frames, frames - start)]
     for group, edit stages in @groups {
       load(samples[start * @channels..], @channels, group, edit rows)
-      stages.run(edit rows)
+      stages.run(edit rows, share_of_block(samples, @channels, start + block_frames, group))
       visit(group, rows)
     }
   }
@@ -68,7 +75,7 @@ pub fn visit_hindsight(plan: Plan, samples: [F32], visit: fn(Size, [Row])) {
       load(samples[start * plan.channels..], plan.channels, group, edit rows)
       forward[group][index].filter(edit rows)
       rows.reverse()
-      stages.run(edit rows)
+      stages.run(edit rows, share_of_block(samples, plan.channels, start - block_frames, group))
       visit(group, rows.last_items(max(0, frames - start - lag)))
     }
   }
@@ -90,7 +97,10 @@ fn forward_states(plan: Plan, samples: [F32]) -> List<List<HighPass>> {
     for group, edit states in groups {
       var high_pass = states[states.size - 1]
       load(samples[start * plan.channels..], plan.channels, group, edit rows)
-      high_pass.filter(edit rows)
+      high_pass.filter(
+        edit rows,
+        share_of_block(samples, plan.channels, start + block_frames, group),
+      )
       states.push(high_pass)
     }
   }

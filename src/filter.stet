@@ -58,13 +58,16 @@ pub fn HighPass.new(cutoff: F64) -> HighPass {
   }
 }
 
-// Replaces each row with its filtered value.
-pub simd fn HighPass.filter(edit self, edit rows: [Row]) { @run(edit rows, (output, _) => output) }
+// Replaces each row with its filtered value. The filter leaves memory idle, so it also fetches a
+// row's worth of `upcoming` into the cache for each.
+pub simd fn HighPass.filter(edit self, edit rows: [Row], upcoming: [F32] = []) {
+  @run(edit rows, upcoming, (output, _) => output)
+}
 
 // Filters the rows, and replaces each with the Teager-Kaiser energy, |y[t]² - y[t-1] × y[t+1]|.
 // That needs the sample after, so each row gets the energy of the frame before it.
-pub simd fn HighPass.filter_to_energy(edit self, edit rows: [Row]) {
-  @run(edit rows, (output, before) => {
+pub simd fn HighPass.filter_to_energy(edit self, edit rows: [Row], upcoming: [F32] = []) {
+  @run(edit rows, upcoming, (output, before) => {
     var energy = zeros
     for k in 0..lanes {
       energy[k] = (before.last[k] * before.last[k] - before.older[k] * output[k]).abs()
@@ -74,7 +77,12 @@ pub simd fn HighPass.filter_to_energy(edit self, edit rows: [Row]) {
   })
 }
 
-inline fn HighPass.run(edit self, edit rows: [Row], finish: fn(Row, Recent) -> Row) {
+inline fn HighPass.run(
+  edit self,
+  edit rows: [Row],
+  upcoming: [F32],
+  finish: fn(Row, Recent) -> Row,
+) {
   if not @has_started and rows.first() is some(row) {
     // Acting as if the first sample had always been there keeps an offset from looking like a jump.
     @inputs = Recent { last: row, older: row }
@@ -82,7 +90,8 @@ inline fn HighPass.run(edit self, edit rows: [Row], finish: fn(Row, Recent) -> R
   }
 
   var inputs = @inputs, middles = @middles, outputs = @outputs
-  for edit row in rows {
+  for i, edit row in rows {
+    upcoming.prefetch(i * lanes)
     middle = @first.output(row, inputs, middles)
     output = @second.output(middle, middles, outputs)
     inputs = inputs.then(row)

@@ -33,6 +33,10 @@ pub fn clipping(samples: [F32], channels: Count, low: F32, high: F32) -> List<Ti
 simd fn find_outside(samples: [F32], low: F32, high: F32) -> Size? {
   var at: Size = 0
   while at + 32 <= samples.size {
+    // The processor doesn't fetch past the end of a page by itself. A pass takes two cache lines.
+    samples.prefetch(at + 1024)
+    samples.prefetch(at + 1040)
+
     var inside: u32 = 0
     for k in 0..32 {
       inside |= if (samples[at + k] > low) & (samples[at + k] < high) { u32(1) << k } else { 0 }
