@@ -12,3 +12,16 @@
 4. Start and end samples are exactly those of the plain version, in both modes.
 5. A live controller is never credited with knowing of a burst before it could have.
 6. One muscle's signal never changes another muscle's bursts.
+
+## Other rules
+- A sample at a clip level, or past it, is clipped. Only strides are excluded for that: `find_bursts` and a live stream still report the bursts that clipping makes.
+- A stride is also excluded if a burst that reaches into it has a clipped sample outside it.
+- A sample that's NaN, or is 1e12 or more in size, is refused. A refused packet doesn't advance a stream's count of frames.
+- A resting sample is refused if it's shorter than ten smoothing windows, is clipped, or has a channel that never changes.
+- Each mode has its own thresholds, from its own envelope of the resting sample.
+- The cutoff has to be from 0.0005 to 0.4 times the sample rate.
+- The minimum duration is rounded up to whole frames, and the smoothing window to the nearest odd number of them.
+- Heel strikes go to the nearest frame. They're refused if they're tied, out of order or outside the recording.
+- A burst that's still on when a recording ends is reported up to that end, if it's long enough by then.
+- A burst that starts before the first heel strike, or at or after the last, is in no stride's activations.
+- Each hindsight burst is paired with the first overlapping live burst that isn't paired yet, and the pair belongs to the stride where the hindsight one starts.

@@ -1,2 +1,92 @@
 # bursts
-A package that finds when muscles switch on and off in electrical (EMG) recordings, and compares hindsight with what a live controller could know.
+A Stet package that finds when thigh muscles switch on and off in noisy electrical (EMG) recordings, and compares hindsight with what a live controller could know. Give it a recording, a resting sample and the times of one foot's heel strikes. For each stride, it reports the bursts' timing, their overlap, and how late a controller would have learned of them.
+
+## Using it
+Add it to your program with `stet add PATH/TO/THIS/FOLDER lab/bursts`. This example uses a made-up walk:
+
+```stet
+import lab/bursts { Detector }
+import lab/bursts/walks
+
+fn main() {
+  walk = walks.make(walks.Options { strides: 2, clipped_strides: [1] })
+  detector = Detector(walk.amplifier, walk.rest)
+
+  // Compare the two modes, stride by stride.
+  for stride in detector.analyze(walk.samples, walk.heel_strikes) {
+    match stride.outcome {
+      :excluded(reason) => Console.print("excluded: {reason}")
+      :measured(measures) => if measures.muscles[0].lead is some(frames) {
+        Console.print("{detector.milliseconds(frames)} ms of warning")
+      }
+    }
+  }
+
+  // Or take the samples as they arrive, here ten frames at a time.
+  var live = detector.start_live()
+  for packet in walk.samples.chunks(10 * walk.amplifier.channels) {
+    for event in live.push(packet) {
+      if event.switch is :on(start) {
+        Console.print("frame {event.decided_at}: channel {event.channel} has been on since {start}")
+      }
+    }
+  }
+}
+```
+
+For your own data, describe the equipment, as in `bursts.Amplifier { sample_rate: 2000.0, channels: 4, clip_low: -5.0, clip_high: 5.0 }`. Samples are interleaved `F32`s, in any unit from volts to a converter's counts. A *frame* is one sample from each channel. Heel strikes are `Duration`s from the first frame. Results are in frames, and a span doesn't include its `end`.
+
+| Call | What it returns |
+|-|-|
+| `Detector(amplifier, rest, settings)` | A detector, with thresholds from the resting sample. `settings` is optional. |
+| `detector.analyze(samples, heel_strikes)` | Each stride's measures, or why it's excluded |
+| `Summary(strides, channel)` | One muscle's counts, delay and lead over the measured strides |
+| `detector.find_bursts(samples, mode)` | Each channel's bursts, where `mode` is `:live` or `:hindsight` |
+| `detector.start_live()` | A stream, with `push(samples)` and `open_burst(channel)` |
+| `detector.envelopes(samples, mode)`, `detector.thresholds(mode)` | The values behind the decisions, for plotting |
+| `walks.make(options)` | A made-up walk with movement, hum and known bursts |
+
+Bad settings or data fail with a `Problem` that says what's wrong. Asking for a channel that doesn't exist panics.
+
+The demo prints a full report: `stet build demo/main.stet -o tmp/demo && tmp/demo`.
+
+## What it measures
+1. A fourth-order Butterworth filter removes movement (`high_pass_hz`, 30 by default).
+2. The Teager-Kaiser operator, `|y[t]² - y[t-1] × y[t+1]|`, measures energy from adjacent samples.
+3. A moving average smooths that into an *envelope* (`smoothing`, 20 ms).
+4. A burst is a stretch where the envelope stays above its threshold for at least `min_duration` (40 ms). The threshold is the resting envelope's mean plus some standard deviations (`deviations`, 8).
+
+Live mode filters forward and averages the past. Hindsight filters both ways and centers the average, so it has no lag, but it can put a strong burst's start up to about 15 ms early. The defaults have only been tried on the made-up walks.
+
+| In each stride | Meaning |
+|-|-|
+| `activations` | A muscle's bursts that start in the stride, each found by both modes or by just one |
+| `delay()` | From hindsight's start to the frame at which live mode *decided*, so it includes the minimum duration |
+| `lead` | From the decision on the last burst that both modes found to the heel strike that ends the stride |
+| `hindsight_frames`, `live_frames`, `shared_frames` | How long a muscle was on in each mode, and in both |
+| `overlaps` | How long each pair of muscles was on together, in each mode |
+
+## Speed
+Filtering, energy, smoothing and the comparison with thresholds use SIMD, with eight channels to a vector. These times are for an hour of eight channels at 2 kHz (58 million samples), on one core of a recent Xeon:
+
+| | This package | The plain version |
+|-|-:|-:|
+| Live | 60 ms | 1,600 ms |
+| Hindsight | 110 ms | 2,300 ms |
+| `analyze` | 210 ms | |
+
+Pushing a single frame takes about 40 ns. Neither mode copies the recording. To time it yourself: `stet build bench/main.stet -o tmp/bench && tmp/bench`.
+
+## What's proved
+- Given which frames are above the threshold, a channel switches on exactly when an unbroken stretch of them reaches the minimum length, and off at the first frame after that stretch. Making the envelope, comparing it, turning the duration into frames and collecting the switches into bursts are only tested.
+- A stride in which clipping was found is never measured, no stride is dropped from the report, and an exclusion names a frame that was found to be clipped, in that stride or in a burst that reaches into it. Finding the clipped frames and cutting the recording into strides are only tested.
+- A packet that's refused leaves a live stream as it was.
+
+## What's only tested
+- Envelopes, thresholds, and start and end samples are exactly those of the plain version in tests/plain.stet, in both modes. The benchmark also compares the bursts of its whole hour.
+- Live decisions don't depend on later samples or on the size of the packets, and a report's decision times are those of a real stream.
+- One channel doesn't affect another's bursts.
+- The filter and the energy agree with their textbook formulas, and the made-up walks' true bursts are found.
+- The pairing of bursts, and the delays, leads, overlaps and summaries.
+
+Indexes and integer arithmetic that the compiler doesn't prove safe are checked at run time.
