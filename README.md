@@ -56,7 +56,7 @@ The demo prints a full report: `stet build demo/main.stet -o tmp/demo && tmp/dem
 3. A moving average smooths that into an *envelope* (`smoothing`, 20 ms).
 4. A burst is a stretch where the envelope stays above its threshold for at least `min_duration` (40 ms). The threshold is the resting envelope's mean plus some standard deviations (`deviations`, 8).
 
-Live mode filters forward and averages the past. Hindsight filters both ways and centers the average, so it has no lag, but it can put a strong burst's start up to about 15 ms early. The defaults have only been tried on the made-up walks.
+Live mode filters forward and averages the past. Hindsight filters both ways and centers the average, so it has no lag, but it spreads a burst in both directions. On the made-up walks, its starts are up to 15 ms early. A burst that's stronger or more sudden spreads further, and a large enough spike can last as a burst. The defaults haven't been tried on real recordings.
 
 | In each stride | Meaning |
 |-|-|
