@@ -1,0 +1,12 @@
+fn message(problem: Problem) -> Text { "{problem}" }
+
+test message {
+  :bad_setting(:channels)      => "channels has to be at least 1"
+  :partial_frame(7, 2)         => "7 samples aren't whole frames of 2 channels"
+  :bad_sample(7, 2)            => "frame 7 of channel 2 isn't a number between -1e12 and 1e12"
+  :rest_too_short(7, 210)      => "the resting sample has 7 frames, and needs 210"
+  :rest_clipped(7, 2)          => "the resting sample is clipped at frame 7 of channel 2"
+  :rest_flat(2)                => "channel 2 has no noise at rest to set a threshold by"
+  :heel_strike_outside(3)      => "heel strike 3 is outside the recording"
+  :heel_strike_out_of_order(3) => "heel strike 3 isn't in a later frame than the one before"
+}
