@@ -5,20 +5,20 @@
 
 pub module
 
+import ./src/average { sum_limit }
 import ./src/envelope
 import ./src/exclusion { Findings }
-import ./src/hindsight
 import ./src/live
 import ./src/pairing
 import ./src/plan as planning { Plan }
 import ./src/problems
+import ./src/recording { Search }
 import ./src/resting
 import ./src/samples { checked_frames, clipping }
 import ./src/scanner
 import ./src/spans { Timeline }
 import ./src/strides
 import ./src/summary
-import ./src/trigger
 
 // For finding bursts.
 pub type Amplifier = planning.Amplifier
@@ -31,7 +31,7 @@ pub type Setting = problems.Setting
 // For a live stream.
 pub type Live = live.Live
 pub type Event = scanner.Event
-pub type Switch = trigger.Switch
+pub type Switch = scanner.Switch
 
 // For a report on strides.
 pub type Stride = strides.Stride
@@ -51,6 +51,10 @@ pub type Detector {
   plan: Plan,
   live_thresholds: List<F32>,
   hindsight_thresholds: List<F32>,
+
+  // The same, for the sum of a window instead of its mean.
+  live_limits: List<F32>,
+  hindsight_limits: List<F32>,
 }
 
 // `rest` is a recording of the same channels with the muscles relaxed. A second or two is enough.
@@ -58,11 +62,15 @@ pub fn Detector.new(amplifier: Amplifier, rest: [F32], settings: Settings = Sett
     fails Problem {
   plan = Plan(amplifier, settings)
   resting.check_rest(plan, amplifier, rest)
+  live_thresholds = resting.thresholds(plan, rest, :live, settings.deviations)
+  hindsight_thresholds = resting.thresholds(plan, rest, :hindsight, settings.deviations)
   Detector {
     amplifier,
     plan,
-    live_thresholds: resting.thresholds(plan, rest, :live, settings.deviations),
-    hindsight_thresholds: resting.thresholds(plan, rest, :hindsight, settings.deviations),
+    live_limits: live_thresholds.map(threshold => sum_limit(threshold, plan.window)),
+    hindsight_limits: hindsight_thresholds.map(threshold => sum_limit(threshold, plan.window)),
+    live_thresholds,
+    hindsight_thresholds,
   }
 }
 
@@ -81,28 +89,40 @@ pub fn Detector.envelopes(self, samples: [F32], mode: Mode) -> List<List<F32>> f
 }
 
 // Starts a stream, for samples that are still arriving.
-pub fn Detector.start_live(self) -> Live { live.start(@plan, @live_thresholds) }
+pub fn Detector.start_live(self) -> Live { live.start(@plan, @live_limits) }
 
 // Returns each channel's bursts in a whole recording. One that starts at frame 0, or ends with the
 // recording, may have been cut short.
 pub fn Detector.find_bursts(self, samples: [F32], mode: Mode) -> List<List<Span>> fails Problem {
-  match mode {
-    :live => live.find(@plan, @live_thresholds, samples)
-    :hindsight => hindsight.find(@plan, @hindsight_thresholds, samples)
+  search = Search {
+    plan: @plan,
+    live_limits: @live_limits,
+    hindsight_limits: if mode is :live { none } else { @hindsight_limits[..] },
   }
+
+  found = recording.find(search, samples)
+  if mode is :live { found.live } else { found.hindsight }
 }
 
 // Runs both modes, and compares them in each stride. The heel strikes are those of one foot, timed
 // from the recording's first frame.
 pub fn Detector.analyze(self, samples: [F32], heel_strikes: [Duration]) -> List<Stride>
     fails Problem {
-  live_bursts = @find_bursts(samples, :live)
-  hindsight_bursts = @find_bursts(samples, :hindsight)
-  clipped = clipping(samples, @plan.channels, @amplifier.clip_low, @amplifier.clip_high)
+  (low, high) = (@amplifier.clip_low, @amplifier.clip_high)
+  search = Search {
+    plan: @plan,
+    live_limits: @live_limits,
+    hindsight_limits: @hindsight_limits[..],
+    low,
+    high,
+  }
+
+  found = recording.find(search, samples)
+  clipped = clipping(samples, @plan.channels, found.extremes, low, high)
   channels = List.filled_by(@plan.channels, channel => Findings {
     clipped: clipped[channel],
-    hindsight: Timeline(hindsight_bursts[channel]),
-    live: Timeline(live_bursts[channel]),
+    hindsight: Timeline(found.hindsight[channel]),
+    live: Timeline(found.live[channel]),
   })
 
   periods = strides.between(heel_strikes, @amplifier.sample_rate, samples.size / @plan.channels)

@@ -20,6 +20,7 @@ fn main() {
   day = recordings.day()
   var tally = Tally {}
   for _ in 0..days {
+    tally.checksum = 0
     for recording in day { tally.run(recording) }
   }
 

@@ -4,65 +4,102 @@
 // left the window. So time is cut into laps as long as the window, and each window's sum is a tail
 // of the last lap plus the head of this one. That takes three additions a frame, for any window.
 import ./plan { Count }
-import ./rows { Row, lanes, zeros }
+import ./rows { Row, plus, zeros }
 
-pub type MovingAverage {
+pub type MovingSum<n> {
+  head: Row<n>,  // The sum of this lap's rows.
+
   // The slots before `next` hold this lap's rows. Each of the others holds the sum of the rows that
   // came after it in the last lap.
-  slots: List<Row>,
-  next: Size = 0,
-  head: Row = zeros,  // The sum of this lap's rows.
-} where next < slots.size
+  slots: List<Row<n>>,
+  next: Int,
+}
 
 // The rows before the first count as zeros.
-pub fn MovingAverage.new(window: Count) -> MovingAverage {
-  MovingAverage { slots: List.filled(window, zeros) }
+pub fn MovingSum.new(window: Count) -> MovingSum<n> {
+  // The allocator starts a list of 64 rows or more where no row straddles two cache lines.
+  var slots = List<Row<n>>()
+  slots.reserve(max(window, 64))
+  slots.grow_to(window, zeros<n>())
+  MovingSum { head: zeros<n>(), slots, next: 0 }
 }
 
-// Replaces each row with the mean of the window that ends at it.
-pub simd fn MovingAverage.smooth(edit self, edit rows: [Row]) {
-  scale = 1.0 / F32(@slots.size)
-  var done: Size = 0
-  while done < rows.size {
-    count = min(rows.size - done, @slots.size - @next)
-    head =
-      average_part(edit rows[done..done + count], edit @slots[@next..@next + count], @head, scale)
-    if @next + count < @slots.size {
-      @head = head
-      @next += count
-    } else {
-      sum_tails(edit @slots[..])
-      @head = zeros
-      @next = 0
-    }
-
-    done += count
-  }
+// Takes the next row, and returns the sum of the window that ends at it.
+pub inline fn MovingSum.add(edit self, row: Row<n>) -> Row<n> {
+  add_to_lap(edit @slots[..], edit @next, edit @head, row)
 }
 
-// Handles rows that are all in one lap, and returns the lap's new head.
-inline fn average_part(edit rows: [Row], edit slots: [Row], old_head: Row, scale: F32) -> Row {
-  require slots.size == rows.size
+// Adds `input(start)`, `input(start + step)` and so on, up to `end`, and shows each sum to
+// `keep_going`. Returns the place of the one that it refused, or else the first at or past `end`.
+pub inline fn MovingSum.run(
+  edit self,
+  start: Size,
+  end: Int,
+  step: Count,
+  input: fn(Size) -> Row<n>,
+  keep_going: fn(Size, Row<n>) -> Bool,
+) -> Size {
+  var at = start, next = @next, head = @head
+  edit slots = @slots[..]
 
-  var head = old_head
-  for i in 0..rows.size {
-    row = copy rows[i]
-    var mean = copy slots[i]
-    for k in 0..lanes { head[k] += row[k] }
-    for k in 0..lanes { mean[k] = (mean[k] + head[k]) * scale }
-    slots[i] = row
-    rows[i] = mean
+  // With two rows in a pass, a filter's last and older values swap registers instead of moving.
+  while at < end {
+    if not keep_going(at, add_to_lap(edit slots, edit next, edit head, input(at))) { break }
+    at += step
+    if at >= end { break }
+    if not keep_going(at, add_to_lap(edit slots, edit next, edit head, input(at))) { break }
+    at += step
   }
 
-  head
+  @head = head
+  @next = next
+  at
+}
+
+inline fn add_to_lap<n>(
+  edit slots: [Row<n>],
+  edit next: Int,
+  edit head: Row<n>,
+  row: Row<n>,
+) -> Row<n> {
+  head = plus(head, row)
+  sum = plus(slots[next], head)
+  slots[next] = row
+  next += 1
+  if next == slots.size {
+    sum_tails(edit slots)
+    head = zeros<n>()
+    next = 0
+  }
+
+  sum
 }
 
 // Replaces each slot with the sum of those after it.
-inline fn sum_tails(edit slots: [Row]) {
-  var tail = zeros
+inline fn sum_tails<n>(edit slots: [Row<n>]) {
+  var tail = zeros<n>()
   for i in reverse 0..slots.size {
     row = copy slots[i]
     slots[i] = tail
-    for k in 0..lanes { tail[k] += row[k] }
+    tail = plus(tail, row)
   }
+}
+
+pub inline fn mean(sum: F32, window: Count) -> F32 { sum * (1.0 / F32(window)) }
+
+// Returns the largest sum whose mean isn't above the threshold. A larger sum never has a smaller
+// mean, so comparing sums with this gives the same answers, and saves a multiplication a frame.
+pub fn sum_limit(threshold: F32, window: Count) -> F32 {
+  // Floats that aren't negative are in the same order as their bits.
+  var low: Int = 0, high: Int = F32.infinity().bits()
+  while low < high {
+    middle = (low + high + 1) / 2
+    if mean(F32.from_bits(u32(middle)), window) > threshold {
+      high = middle - 1
+    } else {
+      low = middle
+    }
+  }
+
+  F32.from_bits(u32(low))
 }

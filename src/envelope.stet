@@ -1,132 +1,97 @@
 // The envelope is a channel's filtered, smoothed energy, which is what's compared with a threshold.
-//
-// It's made a block at a time and handed to a closure, with its group's number, while it's still in
-// the processor's cache. Every function here takes samples that `checked_frames` has accepted.
-import ./average { MovingAverage }
-import ./filter { HighPass }
+import ./average { MovingSum, mean }
+import ./filter { HighPass, Weights }
 import ./plan { Count, Plan }
-import ./rows { Row, group_count, lanes, load, zeros }
+import ./rows { Row, group_count, load_padded, max_lanes, zeros }
 
 // Live uses only the samples so far, and so it lags. Hindsight uses both sides, and doesn't.
 pub type Mode = live | hindsight
 
-const block_frames = 256
+// All the stages, for one group. They yield each window's sum, which `mean` makes an envelope.
+pub data Stages<n> { high_pass: HighPass<n>, weights: Weights<n>, window: MovingSum<n> }
 
-// All the stages, for one group.
-type Stages { high_pass: HighPass, average: MovingAverage }
-
-fn stages_for(plan: Plan) -> List<Stages> {
-  stages = Stages { high_pass: HighPass(plan.cutoff), average: MovingAverage(plan.window) }
-  List.filled(group_count(plan.channels), stages)
-}
-
-fn Stages.run(edit self, edit rows: [Row], upcoming: [F32] = []) {
-  @high_pass.filter_to_energy(edit rows, upcoming)
-  @average.smooth(edit rows)
-}
-
-// While the groups filter one block, each fetches a part of the next, which begins at frame
-// `start`. This returns the samples from that part on, or nothing if it's outside the recording.
-fn share_of_block(samples: [F32], channels: Count, start: Int, group: Size) -> [F32] {
-  at = start * channels + group * block_frames * lanes
-  if 0 <= at <= samples.size { samples[at..] } else { samples[..0] }
-}
-
-pub type LiveEnvelope { channels: Count, groups: List<Stages>, block: List<Row> }
-  where block.size == block_frames
-
-pub fn LiveEnvelope.new(plan: Plan) -> LiveEnvelope {
-  block = List.filled(block_frames, zeros)
-  LiveEnvelope { channels: plan.channels, groups: stages_for(plan), block }
-}
-
-// Visits the envelope of the next frames, in order.
-pub fn LiveEnvelope.push(edit self, samples: [F32], visit: fn(Size, [Row])) {
-  frames = samples.size / @channels
-  for start in 0..frames by block_frames {
-    edit rows = @block[..min(block_frames, frames - start)]
-    for group, edit stages in @groups {
-      load(samples[start * @channels..], @channels, group, edit rows)
-      stages.run(edit rows, share_of_block(samples, @channels, start + block_frames, group))
-      visit(group, rows)
-    }
+pub fn Stages.new(plan: Plan) -> Stages<n> {
+  Stages {
+    high_pass: HighPass(zeros<n>()),
+    weights: Weights<n>(plan.cutoff),
+    window: MovingSum<n>(plan.window),
   }
 }
 
-// Visits the hindsight envelope of a whole recording, from its last frame to its first.
+// Call this with the first row, before it's passed to `add` or `run`.
+pub inline fn Stages.settle(edit self, first: Row<n>) { @high_pass = HighPass(first) }
+
+pub inline fn Stages.add(edit self, row: Row<n>) -> Row<n> {
+  var running = @high_pass.resume()
+  energy = running.energy(@weights, row)
+  @high_pass = running.pause()
+  @window.add(energy)
+}
+
+// Takes rows through all the stages in one loop, as `MovingSum.run` describes.
+pub inline fn Stages.run(
+  edit self,
+  start: Size,
+  end: Int,
+  step: Count,
+  input: fn(Size) -> Row<n>,
+  keep_going: fn(Size, Row<n>) -> Bool,
+) -> Size {
+  var running = @high_pass.resume()
+  weights = copy @weights
+  stop = @window.run(start, end, step, at => running.energy(weights, input(at)), keep_going)
+  @high_pass = running.pause()
+  stop
+}
+
+// For hindsight, a recording is filtered forward, and the result goes backward through the same
+// stages as a live one, so that the two filters' delays cancel.
 //
-// The recording is filtered forward, and the result goes backward through the same stages as a live
-// one, so that the two filters' delays cancel. The forward result would be as large as the
-// recording, so only the filter's state is kept for each block, and the block is filtered again in
-// its turn.
-pub fn visit_hindsight(plan: Plan, samples: [F32], visit: fn(Size, [Row])) {
-  frames = samples.size / plan.channels
-  var forward = forward_states(plan, samples), backward = stages_for(plan)
+// The stages' output is late by a frame for the energy, and by half a window for the average. So
+// that many rows are dropped as they begin, and as many zeros push the last ones out.
+pub fn hindsight_lag(plan: Plan) -> Count { 1 + plan.window / 2 }
 
-  // The stages' output is late by a frame for the energy, and by half a window for the average. So
-  // that many rows are dropped as they begin, and as many zeros push the last ones out.
-  lag = 1 + plan.window / 2
-  var block = List.filled(max(block_frames, lag), zeros)
-  for index in reverse 0..frames.ceil_div(block_frames) {
-    start = index * block_frames
-    end = min(start + block_frames, frames)
-    edit rows = block[..end - start]
-    for group, edit stages in backward {
-      load(samples[start * plan.channels..], plan.channels, group, edit rows)
-      forward[group][index].filter(edit rows)
-      rows.reverse()
-      stages.run(edit rows, share_of_block(samples, plan.channels, start - block_frames, group))
-      visit(group, rows.last_items(max(0, frames - start - lag)))
-    }
-  }
-
-  edit last_rows = block[..lag]
-  for group, edit stages in backward {
-    last_rows.fill(zeros)
-    stages.run(edit last_rows)
-    visit(group, last_rows.last_items(frames))
-  }
-}
-
-// Returns, for each group, the forward filter as it is at the start of each block.
-fn forward_states(plan: Plan, samples: [F32]) -> List<List<HighPass>> {
-  frames = samples.size / plan.channels
-  var groups = List.filled(group_count(plan.channels), List.filled(1, HighPass(plan.cutoff)))
-  var rows = List.filled(block_frames, zeros)
-  for start in 0..frames - block_frames by block_frames {
-    for group, edit states in groups {
-      var high_pass = states[states.size - 1]
-      load(samples[start * plan.channels..], plan.channels, group, edit rows)
-      high_pass.filter(
-        edit rows,
-        share_of_block(samples, plan.channels, start + block_frames, group),
-      )
-      states.push(high_pass)
-    }
-  }
-
-  groups
-}
-
-// Returns each channel's whole envelope.
+// Returns each channel's whole envelope, for samples that `checked_frames` has accepted.
 pub fn envelopes(plan: Plan, samples: [F32], mode: Mode) -> List<List<F32>> {
-  var channels = List.filled(plan.channels, List<F32>())
-  match mode {
-    :live => {
-      var live = LiveEnvelope(plan)
-      live.push(samples, (group, rows) => append_lanes(edit channels, group, rows))
-    }
-    :hindsight => {
-      visit_hindsight(plan, samples, (group, rows) => append_lanes(edit channels, group, rows))
-      for edit values in channels { values.reverse() }
-    }
+  if samples.is_empty() { return List.filled(plan.channels, List<F32>()) }
+  if plan.channels <= 4 { return group_envelopes<4>(plan, samples, 0, mode) }
+  if plan.channels <= 8 { return group_envelopes<8>(plan, samples, 0, mode) }
+
+  var channels = List<List<F32>>()
+  for group in 0..group_count(plan.channels) {
+    channels.append(group_envelopes<16>(plan, samples, group * max_lanes, mode))
   }
 
   channels
 }
 
-fn append_lanes(edit channels: [List<F32>], group: Size, rows: [Row]) {
-  for channel in group * lanes..min((group + 1) * lanes, channels.size) {
-    for row in rows { channels[channel].push(row[channel % lanes]) }
+simd fn group_envelopes<n>(
+  plan: Plan,
+  samples: [F32],
+  first_channel: Size,
+  mode: Mode,
+) -> List<List<F32>> {
+  frames = samples.size / plan.channels
+  lag = if mode is :live { 0 } else { hindsight_lag(plan) }
+  var rows = List.filled(frames + lag, zeros<n>()), stages = Stages<n>(plan)
+  for frame in 0..frames {
+    rows[frame] = load_padded<n>(samples, frame * plan.channels + first_channel)
   }
+
+  if mode is :hindsight {
+    var forward = HighPass(rows[0]).resume()
+    for edit row in rows[..frames] { row = forward.filter(stages.weights, row) }
+    rows[..frames].reverse()
+  }
+
+  stages.settle(rows[0])
+  for edit row in rows { row = stages.add(row) }
+  if mode is :hindsight { rows.reverse() }
+
+  var channels = List<List<F32>>()
+  for lane in 0..min(n, plan.channels - first_channel) {
+    channels.push(rows[..frames].map(row => mean(row[lane], plan.window)))
+  }
+
+  channels
 }

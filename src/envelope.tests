@@ -28,7 +28,7 @@ test "envelopes are exactly the plain ones" (
 }
 
 test "they're also the same at the edges of blocks, and with a window longer than a block" {
-  channels = each(1, 9)
+  channels = each(1, 9, 17)
   frames = each(0, 1, 20, 21, 22, 255, 256, 257, 512, 530)
   expect_plain_envelopes(plan_for(channels, each(1, 41, 601)), noise(1, channels * frames))
 }

@@ -1,7 +1,7 @@
 // Sets one channel's live bursts beside its hindsight ones.
 import ./plan { Count }
+import ./scanner { confirming_frame }
 import ./spans { Span }
-import ./trigger { confirming_frame }
 
 // A controller only learns of a burst at `decided_at`, once it has lasted long enough.
 pub data LiveBurst { span: Span, decided_at: Size }

@@ -3,6 +3,7 @@ import ./envelope { Mode, envelopes }
 import ./plan { Amplifier, Count, Plan }
 import ./problems { Problem }
 import ./samples { checked_frames, clipping }
+import ./spans { Span }
 
 // With fewer windows than this, the envelope has hardly varied, and the threshold comes out too
 // low.
@@ -14,7 +15,14 @@ pub fn check_rest(plan: Plan, amplifier: Amplifier, rest: [F32]) fails Problem {
   needed = min_windows * plan.window
   if frames < needed { fail :rest_too_short(frames, needed) }
 
-  for channel, clipped in clipping(rest, plan.channels, amplifier.clip_low, amplifier.clip_high) {
+  whole = Span { start: 0, end: frames }
+  for channel, clipped in clipping(
+    rest,
+    plan.channels,
+    [whole],
+    amplifier.clip_low,
+    amplifier.clip_high,
+  ) {
     if clipped.spans.first() is some(span) { fail :rest_clipped(span.start, channel) }
     if is_flat(rest[channel..], plan.channels) { fail :rest_flat(channel) }
   }

@@ -1,32 +1,64 @@
 // A filter needs each output to work out the next, so a vector can't hold several frames of one
-// channel. It holds one frame of eight channels instead, and those channels are called a group.
+// channel. It holds one frame of several channels instead, and those channels are called a group.
+//
+// A group has 4, 8 or 16 lanes, whichever is the fewest that hold all the channels. More channels
+// than that take several groups.
 import ./plan { Count }
 
-pub const lanes = 8
+pub const max_lanes = 16
 
 // One frame of a group, with a channel in each lane.
-pub type Row = [F32; lanes]
+pub type Row<n> = [F32; n]
 
-pub const zeros: Row = [F32(0); lanes]
+// A bit for each lane, with lane 0 in the lowest.
+pub type Lanes = u32
 
-// Fills `rows` with one group's channels, from the first frames of `samples`.
-//
-// If the group has fewer than eight channels, its spare lanes get whichever samples come next, so
-// that a row is still a single load. Lanes never mix, and callers must ignore the spare ones.
-pub simd fn load(samples: [F32], channels: Count, group: Size, edit rows: [Row]) {
-  var at: Size = group * lanes
-  for edit row in rows {
-    var loaded = zeros
-    if at + lanes <= samples.size {
-      for k in 0..lanes { loaded[k] = samples[at + k] }
-      row = loaded
-    } else {
-      row = zeros
-      row[..samples.size - at].copy_from(samples[at..])
-    }
+pub inline fn zeros<n>() -> Row<n> { [F32(0); n] }
 
-    at += channels
-  }
+pub inline fn plus<n>(first: Row<n>, second: Row<n>) -> Row<n> {
+  var sum = zeros<n>()
+  for k in 0..n { sum[k] = first[k] + second[k] }
+  sum
 }
 
-pub fn group_count(channels: Count) -> Size { channels.ceil_div(lanes) }
+pub inline fn minus<n>(first: Row<n>, second: Row<n>) -> Row<n> {
+  var difference = zeros<n>()
+  for k in 0..n { difference[k] = first[k] - second[k] }
+  difference
+}
+
+// Returns the samples from `at` on.
+//
+// If a group has fewer channels than lanes, its spare lanes get whichever samples come next, so
+// that a row is still a single load. Lanes never mix, and callers must ignore the spare ones.
+pub inline fn load<n>(samples: [F32], at: Size) -> Row<n> {
+  require at + n <= samples.size
+
+  var row = zeros<n>()
+  for k in 0..n { row[k] = samples[at + k] }
+  row
+}
+
+// The same, with zeros where the samples run out.
+pub inline fn load_padded<n>(samples: [F32], at: Size) -> Row<n> {
+  if at + n <= samples.size { return load<n>(samples, at) }
+  var row = zeros<n>()
+  row[..samples.size - at].copy_from(samples[at..])
+  row
+}
+
+pub inline fn lanes_above<n>(row: Row<n>, limits: Row<n>) -> Lanes {
+  var bits: Lanes = 0
+  for k in 0..n {
+    bits |= if row[k] > limits[k] { u32(1) << k } else { 0 }
+  }
+
+  bits
+}
+
+pub fn group_count(channels: Count) -> Size { channels.ceil_div(max_lanes) }
+
+// Returns the items that belong to one group, out of one for each channel.
+pub fn of_group<T>(items: [T], group: Size) -> [T] {
+  items[group * max_lanes..].first_items(max_lanes)
+}

@@ -1,80 +1,108 @@
-// Compares envelopes with their thresholds, and runs a trigger for each channel. Crossings are
-// rare, so vector code skips from one to the next, and the triggers take the frames between at
-// once.
+// The rule for a burst: an unbroken stretch of frames above the threshold that's long enough.
+//
+// A scanner applies it to every lane of a group. It only has work to do where a lane crosses its
+// threshold, or has just been above it for long enough.
+import hint
 import ./plan { Count }
-import ./rows { Row, lanes }
+import ./rows { Lanes }
 import ./spans { Span }
-import ./trigger { Switch, Trigger }
+
+pub type Switch =
+  | on(start: Size)  // The stretch that began at this frame has now lasted long enough.
+  | off(Span)        // The frame at the span's `end` wasn't above the threshold.
 
 // A muscle switched on or off. No frame after `decided_at` had any part in deciding so.
 pub data Event { channel: Size, switch: Switch, decided_at: Size }
 
+// The frame that shows a stretch to be a burst.
+pub fn confirming_frame(start: Size, min_frames: Count) -> Size { start + min_frames - 1 }
+
+const never_due = Int.max_value()
+
 pub type Scanner {
-  thresholds: List<Row>,    // For each group.
-  triggers: List<Trigger>,  // For each channel.
+  pub readonly seen: Int = 0,
+  pub readonly above: Lanes = 0,
+  rising: Lanes = 0,     // Those that are above, and haven't switched on.
+  due: Int = never_due,  // No rising lane can switch on before this frame.
+  first_channel: Size,
+  min_frames: Count,
+  since: List<Size>,  // The frame of each lane's last crossing.
 }
 
-pub fn Scanner.new(thresholds: [F32], min_frames: Count) -> Scanner {
-  // Nothing is above infinity, so a spare lane never crosses.
-  var rows = List.filled(thresholds.size.ceil_div(lanes), [F32.infinity(); lanes])
-  for channel, threshold in thresholds { rows[channel / lanes][channel % lanes] = threshold }
-  Scanner { thresholds: rows, triggers: List.filled(thresholds.size, Trigger(min_frames)) }
+pub fn Scanner.new(first_channel: Size, lanes: Size, min_frames: Count) -> Scanner {
+  Scanner { first_channel, min_frames, since: List.filled(lanes, 0) }
 }
 
-// Takes the next rows of a group's envelope. Each channel's events are added in order.
-pub fn Scanner.scan(edit self, group: Size, rows: [Row], edit events: List<Event>) {
-  first = group * lanes
-  var done: Size = 0
-  while done < rows.size {
-    (above, count) = steady_start(rows[done..], @thresholds[group])
-    for lane, edit trigger in @triggers[first..min(first + lanes, @triggers.size)] {
-      if trigger.advance(((above >> lane) & 1) == 1, count) is some(decision) {
-        events.push(Event {
-          channel: first + lane,
-          switch: decision.switch,
-          decided_at: decision.decided_at,
-        })
-      }
+// Takes the next frame only if it can't decide anything, and returns whether it did.
+pub inline fn Scanner.skip(edit self, above: Lanes) -> Bool {
+  if above != @above or @seen >= @due {
+    hint.cold_path()
+    return false
+  }
+
+  @seen += 1
+  true
+}
+
+// Takes the next frame, whatever it is.
+pub inline fn Scanner.step(edit self, above: Lanes, edit events: List<Event>) {
+  @cross(0, above, edit events)
+  @pass(1, edit events)
+}
+
+// Notes that these lanes are above from a frame on, which is `ahead` frames after the next one.
+//
+// To take a run of frames, call this in order for each that differs from the one before it, and
+// then call `pass`. Each channel's events are added in order.
+pub inline fn Scanner.cross(edit self, ahead: Size, above: Lanes, edit events: List<Event>) {
+  frame = @seen + ahead
+  if @due < frame { @confirm(frame, edit events) }
+  each_lane(@on() & ~above, lane => {
+    span = Span { start: @since[lane], end: frame }
+    events.push(Event { channel: @first_channel + lane, switch: :off(span), decided_at: frame })
+  })
+
+  each_lane(above ^ @above, lane => { @since[lane] = frame })
+  @rising = above & ~@on()
+  @above = above
+
+  // A lane that flickers makes this hard to predict, so it has no branch.
+  @due = max(min(@due, confirming_frame(frame, @min_frames)), never_due * Int(@rising == 0))
+}
+
+// Ends a run of `count` frames.
+pub inline fn Scanner.pass(edit self, count: Size, edit events: List<Event>) {
+  @seen += count
+  if @due < @seen { @confirm(@seen, edit events) }
+}
+
+// Switches on the rising lanes that had lasted long enough before the frame `end`.
+fn Scanner.confirm(edit self, end: Size, edit events: List<Event>) {
+  @due = never_due
+  each_lane(@rising, lane => {
+    start = @since[lane]
+    due = confirming_frame(start, @min_frames)
+    if due < end {
+      events.push(Event { channel: @first_channel + lane, switch: :on(start), decided_at: due })
+      @rising ^= Lanes(1) << lane
+    } else {
+      @due = min(@due, due)
     }
-
-    done += count
-  }
+  })
 }
 
-pub fn Scanner.open_burst(self, channel: Size) -> Span? { @triggers[channel].open_burst() }
-
-// Returns each channel's bursts, given every event so far. That includes one that hasn't ended.
-pub fn Scanner.bursts(self, events: [Event]) -> List<List<Span>> {
-  var channels = List.filled(@triggers.size, List<Span>())
-  for event in events {
-    if event.switch is :off(span) { channels[event.channel].push(span) }
-  }
-
-  for channel, edit spans in channels {
-    if @open_burst(channel) is some(span) { spans.push(span) }
-  }
-
-  channels
+// Returns the burst that's going on, up to the last frame that was seen.
+pub fn Scanner.open_burst(self, lane: Size) -> Span? {
+  start = @since[lane]
+  if ((@on() >> lane) & 1) == 0 { return none }
+  Span { start, end: @seen }
 }
 
-// Returns the lanes that are above their thresholds in the first row, and for how many rows that
-// stays so.
-simd fn steady_start(rows: [Row], thresholds: Row) -> (u32, Count) {
-  require not rows.is_empty()
+inline fn Scanner.on(self) -> Lanes { @above & ~@rising }
 
-  above = lanes_above(rows[0], thresholds)
-  for count in 1..rows.size {
-    if lanes_above(rows[count], thresholds) != above { return (above, count) }
+inline fn each_lane(take lanes: Lanes, visit: fn(Size)) {
+  while lanes != 0 {
+    visit(lanes.trailing_zeros())
+    lanes &= lanes - 1
   }
-
-  (above, rows.size)
-}
-
-inline fn lanes_above(row: Row, thresholds: Row) -> u32 {
-  var bits: u32 = 0
-  for k in 0..lanes {
-    bits |= if row[k] > thresholds[k] { u32(1) << k } else { 0 }
-  }
-
-  bits
 }

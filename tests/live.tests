@@ -1,11 +1,11 @@
-import bursts { Detector, Event, Settings }
+import bursts { Detector, Event, Problem, Settings }
 import ./helpers { amplifier_with, noise, restless }
 import ./plain
 
 const frames = 400
 const min_frames = 12
 
-type Channels = Int where 1 <= it <= 10
+type Channels = Int where 1 <= it <= 20
 type Frame = Int where 0 <= it <= frames
 
 fn detector_with(channels: Channels) -> Detector {
@@ -69,8 +69,10 @@ test "each switch comes with the very frame that settles it" (seed: u32, channel
     }
 
     expect live.push(samples[now * channels..(now + 1) * channels]) == due
-    is_on = found[0].any(span => span.start + min_frames - 1 <= now < span.end)
-    expect (live.open_burst(0) is not none) == is_on
+    for channel in [0, channels - 1] {
+      is_on = found[channel].any(span => span.start + min_frames - 1 <= now < span.end)
+      expect (live.open_burst(channel) is not none) == is_on
+    }
   }
 }
 
@@ -84,4 +86,22 @@ test "a stream carries on after a packet is refused" {
 
   after = live.push(samples[300..])
   expect not after.is_empty() and before + after == all_events(detector, samples)
+}
+
+test "a single frame with a bad sample is refused, and changes nothing" {
+  channels = each(1, 4, 7, 8, 9, 16, 17)
+  now = each(0, 50)
+  detector = detector_with(channels)
+  samples = restless(1, channels, 150)
+  var live = detector.start_live()
+  before = live.push(samples[..now * channels])
+  for channel in 0..channels {
+    var frame = List.filled(channels, F32(900))
+    for bad in [F32.nan(), F32(1e12), F32(-1e12)] {
+      frame[channel] = bad
+      expect live.push(frame) fails Problem.bad_sample(0, channel)
+    }
+  }
+
+  expect before + live.push(samples[now * channels..]) == all_events(detector, samples)
 }

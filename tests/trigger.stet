@@ -1,10 +1,9 @@
 // The rule for a burst: an unbroken stretch of frames above the threshold that's long enough.
-import ./plan { Count }
-import ./spans { Span }
-
-pub type Switch =
-  | on(start: Size)  // The stretch that began at this frame has now lasted long enough.
-  | off(Span)        // The frame at the span's `end` wasn't above the threshold.
+//
+// This is the plain version of src/scanner.stet, which the tests compare with it.
+import /src/plan { Count }
+import /src/scanner { Switch }
+import /src/spans { Span }
 
 // A switch, and the last frame that was needed to decide on it.
 pub data Decision { switch: Switch, decided_at: Size }
@@ -60,7 +59,7 @@ pub fn Trigger.open_burst(self) -> Span? {
 }
 
 // The frame that shows a stretch to be a burst.
-pub fn confirming_frame(start: Size, min_frames: Count) -> Size { start + min_frames - 1 }
+fn confirming_frame(start: Size, min_frames: Count) -> Size { start + min_frames - 1 }
 
 // Whether all these frames were above the threshold, and the one before them wasn't.
 spec fn rises_and_holds(history: [Bool], start: Int, end: Int) -> Bool {
