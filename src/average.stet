@@ -4,7 +4,7 @@
 // left the window. So time is cut into laps as long as the window, and each window's sum is a tail
 // of the last lap plus the head of this one. That takes three additions a frame, for any window.
 import ./plan { Count }
-import ./rows { Row, plus, zeros }
+import ./rows { Row, part_of, plus, zeros }
 
 pub type MovingSum<n> {
   head: Row<n>,  // The sum of this lap's rows.
@@ -22,6 +22,16 @@ pub fn MovingSum.new(window: Count) -> MovingSum<n> {
   slots.reserve(max(window, 64))
   slots.grow_to(window, zeros<n>())
   MovingSum { head: zeros<n>(), slots, next: 0 }
+}
+
+// Has a new sum begin its laps where one that had already taken `count` rows would.
+pub fn MovingSum.align_with(edit self, count: Size) { @next = count % @slots.size }
+
+// Becomes one part of a wider sum, which has the same window.
+pub fn MovingSum.adopt<n, w>(edit self, whole: MovingSum<w>, part: Size) {
+  for i, edit slot in @slots { slot = part_of<w, n>(whole.slots[i], part) }
+  @head = part_of<w, n>(whole.head, part)
+  @next = whole.next
 }
 
 // Takes the next row, and returns the sum of the window that ends at it.

@@ -3,7 +3,7 @@
 // The order of the arithmetic here decides the last bit of each value, and so where a burst starts.
 // tests/plain.stet has to use the same order.
 import math { pi }
-import ./rows { Row, minus, zeros }
+import ./rows { Row, joined, minus, part_of, zeros }
 
 // On a flat or clipped channel the output would decay into subnormal numbers, which are many times
 // slower to multiply. This holds it above them, and is far below any real signal, even in volts.
@@ -58,6 +58,34 @@ pub type HighPass<n> { input: Row<n>, slope: Row<n>, middles: Recent<n>, outputs
 pub inline fn HighPass.new(first: Row<n>) -> HighPass<n> {
   nothing = Recent { last: zeros<n>(), older: zeros<n>() }
   HighPass { input: first, slope: zeros<n>(), middles: nothing, outputs: nothing }
+}
+
+pub inline fn side_by_side<w, n>(part_at: fn(Size) -> HighPass<n>) -> HighPass<w> {
+  HighPass {
+    input: joined<w, n>(part => part_at(part).input),
+    slope: joined<w, n>(part => part_at(part).slope),
+    middles: Recent {
+      last: joined<w, n>(part => part_at(part).middles.last),
+      older: joined<w, n>(part => part_at(part).middles.older),
+    },
+    outputs: Recent {
+      last: joined<w, n>(part => part_at(part).outputs.last),
+      older: joined<w, n>(part => part_at(part).outputs.older),
+    },
+  }
+}
+
+pub fn part_of_filter<w, n>(whole: HighPass<w>, part: Size) -> HighPass<n> {
+  HighPass {
+    input: part_of<w, n>(whole.input, part),
+    slope: part_of<w, n>(whole.slope, part),
+    middles: part_of_recent<w, n>(whole.middles, part),
+    outputs: part_of_recent<w, n>(whole.outputs, part),
+  }
+}
+
+inline fn part_of_recent<w, n>(whole: Recent<w>, part: Size) -> Recent<n> {
+  Recent { last: part_of<w, n>(whole.last, part), older: part_of<w, n>(whole.older, part) }
 }
 
 // The filter while it runs. As a local variable this stays in registers, whereas a HighPass that

@@ -1,12 +1,12 @@
 // Finds the bursts in a whole recording, and checks its samples on the way.
 import ./envelope { hindsight_lag }
-import ./filter { HighPass }
-import ./plan { Count, Plan }
+import ./plan { Plan }
 import ./problems { Problem }
 import ./rows { group_count, max_lanes, of_group }
-import ./samples { all_between, check_values, whole_frames }
+import ./samples { check_values, whole_frames }
+import ./scouts { Sizes, scout }
 import ./spans { Span }
-import ./sweep { Sweep, Tape }
+import ./sweep { Tape }
 
 pub data Search {
   plan: Plan,
@@ -14,6 +14,7 @@ pub data Search {
   hindsight_limits: [F32]?,  // Without these, hindsight is skipped.
   low: F32 = -F32.infinity(),
   high: F32 = F32.infinity(),
+  sizes: Sizes = Sizes {},
 }
 
 pub data Found {
@@ -23,8 +24,6 @@ pub data Found {
   // Every sample that reaches the search's `low` or `high` is in one of these.
   extremes: List<Span> = [],
 }
-
-const block_frames = 512
 
 pub fn find(search: Search, samples: [F32]) -> Found fails Problem {
   channels = search.plan.channels
@@ -51,30 +50,23 @@ fn find_in_group<n>(search: Search, samples: [F32], group: Size, edit found: Fou
     samples: samples[group * max_lanes..],
     channels: plan.channels,
     frames: samples.size / plan.channels,
-    block_frames,
+    block_frames: search.sizes.block_frames(plan),
   }
 
-  var live = Sweep<n>(plan, of_group(search.live_limits, group)), states = List<HighPass<n>>()
-  for step in 0..tape.steps() {
-    states.push(live.take_block(tape, step))
-
-    // Every channel is checked with the first group, while the block is in the cache.
-    frames = tape.frames_at(step)
-    block = samples[frames.start * plan.channels..frames.end * plan.channels]
-    if group == 0 and not all_between(block, search.low, search.high) {
-      check_values(samples, plan.channels, frames)
-      found.extremes.push(frames)
-    }
-  }
-
-  found.live.append(live.finish())
+  // Every channel is checked along with the first group.
+  bounds = if group == 0 { (search.low, search.high) } else { none }
+  var live = scout(plan, of_group(search.live_limits, group), Tape { ..tape, bounds }, search.sizes)
+  for span in live.sweep.extremes { check_values(samples, plan.channels, span) }
+  found.extremes.extend(live.sweep.extremes)
+  live.sweep.record_open_bursts()
+  found.live.extend(live.sweep.bursts)
 
   limits = search.hindsight_limits else return
-  var hindsight = Sweep<n>(plan, of_group(limits, group))
-  reversed = Tape { ..tape, forward: states[..] }
-  for step in 0..tape.steps() { _ = hindsight.take_block(reversed, step) }
+  reversed = Tape { ..tape, forward: live.states[..] }
+  var hindsight = scout(plan, of_group(limits, group), reversed, search.sizes).sweep
   hindsight.take_zeros(hindsight_lag(plan))
-  for spans in hindsight.finish() { found.hindsight.push(mirrored(plan, spans, tape.frames)) }
+  hindsight.record_open_bursts()
+  for spans in hindsight.bursts { found.hindsight.push(mirrored(plan, spans, tape.frames)) }
 }
 
 // A burst is the same in either direction, so hindsight's are found last frame first, and turned

@@ -47,6 +47,19 @@ pub inline fn load_padded<n>(samples: [F32], at: Size) -> Row<n> {
   row
 }
 
+// A row of `w` lanes can hold several narrower rows side by side, which are its parts.
+pub inline fn joined<w, n>(part_at: fn(Size) -> Row<n>) -> Row<w> {
+  var row = zeros<w>()
+  for part in 0..w / n {
+    narrow = part_at(part)
+    for k in 0..n { row[part * n + k] = narrow[k] }
+  }
+
+  row
+}
+
+pub inline fn part_of<w, n>(row: Row<w>, part: Size) -> Row<n> { load<n>(row, part * n) }
+
 pub inline fn lanes_above<n>(row: Row<n>, limits: Row<n>) -> Lanes {
   var bits: Lanes = 0
   for k in 0..n {

@@ -98,6 +98,17 @@ pub fn Scanner.open_burst(self, lane: Size) -> Span? {
   Span { start, end: @seen }
 }
 
+// Carries on from where another scanner has got to with its lanes from `first_lane` on. That one
+// began at this one's frame `start`.
+pub fn Scanner.adopt(edit self, other: Scanner, first_lane: Size, start: Size) {
+  lanes = (Lanes(1) << @since.size) - 1
+  for lane, edit since in @since { since = start + other.since[first_lane + lane] }
+  @above = (other.above >> first_lane) & lanes
+  @rising = (other.rising >> first_lane) & lanes
+  @seen = start + other.seen
+  @due = @seen
+}
+
 inline fn Scanner.on(self) -> Lanes { @above & ~@rising }
 
 inline fn each_lane(take lanes: Lanes, visit: fn(Size)) {

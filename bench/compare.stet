@@ -1,0 +1,50 @@
+// Compares the built package with the plain version on long recordings, where scouts run on several
+// threads and in real vectors, as they don't in `stet test`.
+import ../bursts { Detector, Settings, Span }
+import ../tests/plain
+import ./recordings { Recording }
+
+fn main() {
+  compare(recordings.make(0, 4, 30m), 30.0)
+  for channels in [1, 3, 6, 8, 12, 16, 21] {
+    compare(recordings.make(channels, channels, 3m), 30.0)
+  }
+
+  // Here the true sweep is slow to agree with a scout, and then never does.
+  for high_pass_hz in [10.0, 1.0] { compare(recordings.make(0, 4, 5m), high_pass_hz) }
+}
+
+fn compare(recording: Recording, high_pass_hz: F64) {
+  Recording { amplifier, rest, samples, .. } = recording
+  channels = amplifier.channels
+  detector = Detector(amplifier, rest, Settings { high_pass_hz })
+  cutoff = high_pass_hz / amplifier.sample_rate
+  setup = plain.Setup { channels, cutoff, window: 41, min_frames: 80, deviations: 8.0 }
+  live = plain.find(setup, rest, samples, plain.live_envelope)
+  hindsight = plain.find(setup, rest, samples, plain.hindsight_envelope)
+
+  name = "{channels} channels at {high_pass_hz} Hz"
+  if detector.find_bursts(samples, :live) != live { panic("{name}: live differs") }
+  if detector.find_bursts(samples, :hindsight) != hindsight { panic("{name}: hindsight differs") }
+  for frames in [1, 20] {
+    if replayed(detector, recording, frames) != live { panic("{name}: a stream differs") }
+  }
+
+  Console.print("{name}: {live.sum(spans => spans.size)} live bursts are the same")
+}
+
+fn replayed(detector: Detector, recording: Recording, frames: Size) -> List<List<Span>> {
+  channels = recording.amplifier.channels
+  var live = detector.start_live(), found = List.filled(channels, List<Span>())
+  for packet in recording.samples.chunks(frames * channels) {
+    for event in live.push(packet) {
+      if event.switch is :off(span) { found[event.channel].push(span) }
+    }
+  }
+
+  for channel, edit spans in found {
+    if live.open_burst(channel) is some(span) { spans.push(span) }
+  }
+
+  found
+}
