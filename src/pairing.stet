@@ -37,23 +37,26 @@ pub fn Activation.delay(self) -> Int? {
 // Pairs each hindsight burst with the first live one that overlaps it and is still free. Every
 // burst is in exactly one activation, so that one decision can't get the credit for two bursts.
 pub fn pair(hindsight: [Span], live: [Span], min_frames: Count) -> List<Activation> {
-  decided =
-    live.map(span => LiveBurst { span, decided_at: confirming_frame(span.start, min_frames) })
   var activations = List<Activation>(), next: Size = 0
+  activations.reserve(max(hindsight.size, live.size) * 9 / 8)
   for span in hindsight {
-    while decided.get(next) is some(burst) and burst.span.end <= span.start {
-      activations.push(:live_only(burst))
+    while live.get(next) is some(burst) and burst.end <= span.start {
+      activations.push(:live_only(decided(burst, min_frames)))
       next += 1
     }
 
-    if decided.get(next) is some(burst) and burst.span.overlaps(span) {
-      activations.push(:both(span, burst))
+    if live.get(next) is some(burst) and burst.overlaps(span) {
+      activations.push(:both(span, decided(burst, min_frames)))
       next += 1
     } else {
       activations.push(:hindsight_only(span))
     }
   }
 
-  for burst in decided[next..] { activations.push(:live_only(burst)) }
+  for burst in live[next..] { activations.push(:live_only(decided(burst, min_frames))) }
   activations
+}
+
+fn decided(span: Span, min_frames: Count) -> LiveBurst {
+  LiveBurst { span, decided_at: confirming_frame(span.start, min_frames) }
 }

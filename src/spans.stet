@@ -21,6 +21,7 @@ pub type Timeline { pub readonly spans: List<Span> = [] }
 
 pub fn Timeline.new(spans: [Span] = []) -> Timeline {
   var timeline = Timeline {}
+  timeline.spans.reserve(spans.size)
   for span in spans { timeline.add(span) }
   timeline
 }
@@ -44,23 +45,9 @@ pub fn Timeline.overlapping(self, period: Span) -> [Span] {
   }
 
   first = @spans.partition_point(span => span.end <= period.start)
-  end = @spans.partition_point(span => span.start < period.end)
+  var end = first
+  while end < @spans.size and @spans[end].start < period.end { end += 1 }
   @spans[first..end]
-}
-
-// Counts the frames of `period` that are in one of the spans.
-pub fn Timeline.frames_in(self, period: Span) -> Int {
-  @overlapping(period).sum(span => min(span.end, period.end) - max(span.start, period.start))
-}
-
-// Counts the frames of `period` that are in both timelines.
-pub fn Timeline.frames_shared(self, other: Timeline, period: Span) -> Int {
-  var total = 0
-  for span in @overlapping(period) {
-    if span.intersection(period) is some(inside) { total += other.frames_in(inside) }
-  }
-
-  total
 }
 
 // Returns the first frame of `period` that's in one of the spans.
@@ -70,8 +57,27 @@ pub fn Timeline.first_in(self, period: Span) -> Size? {
     every span in @spans { not span.overlaps(period) }
   }
 
-  span = try @overlapping(period).first()
+  span = try @spans.get(@spans.partition_point(span => span.end <= period.start))
+  if span.start >= period.end { return none }
   max(span.start, period.start)
+}
+
+// Counts the frames of `period` that are in one of these spans of a timeline.
+pub fn frames_covered(spans: [Span], period: Span) -> Int {
+  spans.sum(span => max(0, min(span.end, period.end) - max(span.start, period.start)))
+}
+
+// Counts the frames of `period` that are in spans of both timelines.
+pub inline fn frames_shared(first: [Span], second: [Span], period: Span) -> Int {
+  var total = 0, i: Size = 0, j: Size = 0
+  while (i < first.size) & (j < second.size) {
+    (a, b) = (first[i], second[j])
+    total += max(0, min(min(a.end, b.end), period.end) - max(max(a.start, b.start), period.start))
+    i += Int(a.end <= b.end)
+    j += Int(b.end <= a.end)
+  }
+
+  total
 }
 
 pub spec fn Span.covers(self, frame: Int) -> Bool { @start <= frame < @end }

@@ -13,8 +13,10 @@ test "shared frames are those that a count of each frame finds" (frames: List<(B
   for end in 1..=frames.size {
     for start in 0..end {
       period = span(start, end)
-      expect first.frames_in(period) == frames[start..end].count(frame => frame.0)
-      expect first.frames_shared(second, period) == frames[start..end].count(((a, b)) => a and b)
+      inside = first.overlapping(period)
+      expect frames_covered(inside, period) == frames[start..end].count(frame => frame.0)
+      expect frames_shared(inside, second.overlapping(period), period)
+        == frames[start..end].count(((a, b)) => a and b)
     }
   }
 }

@@ -1,9 +1,10 @@
 // Cuts a recording at its heel strikes, and measures each stride.
+import parallel
 import ./exclusion { Exclusion, Findings, exclusion }
 import ./pairing { Activation, pair }
 import ./plan { Count, frames_in }
 import ./problems { Problem }
-import ./spans { Span }
+import ./spans { Span, frames_covered, frames_shared }
 
 // From one heel strike up to the next.
 pub data Stride { span: Span, outcome: Outcome }
@@ -57,8 +58,9 @@ pub fn measure(channels: [Findings], spans: [Span], min_frames: Count) -> List<S
     if stride.outcome is :measured(_) { is_unclipped(channels, stride.span) }
   }
 
-  activations = channels.map(found => pair(found.hindsight.spans, found.live.spans, min_frames))
-  spans.map(span => Stride { span, outcome: outcome_of(channels, activations, span) })
+  activations =
+    parallel.map(channels, found => pair(found.hindsight.spans, found.live.spans, min_frames))
+  parallel.map(spans, span => Stride { span, outcome: outcome_of(channels, activations, span) })
 }
 
 fn outcome_of(channels: [Findings], activations: [List<Activation>], stride: Span) -> Outcome {
@@ -66,19 +68,28 @@ fn outcome_of(channels: [Findings], activations: [List<Activation>], stride: Spa
   claim if result is :excluded(reason) { exclusion(channels, stride) == reason }
 
   if exclusion(channels, stride) is some(reason) { return :excluded(reason) }
-  muscles = List.filled_by(channels.size, i => timing(channels[i], activations[i], stride))
-  :measured(Measures { muscles, overlaps: overlaps(channels, stride) })
+  active = channels.map(found => Active {
+    hindsight: found.hindsight.overlapping(stride),
+    live: found.live.overlapping(stride),
+  })
+
+  muscles = List.filled_by(channels.size, i => timing(active[i], activations[i], stride))
+  :measured(Measures { muscles, overlaps: overlaps(active, stride) })
 }
 
-fn timing(found: Findings, all: [Activation], stride: Span) -> MuscleTiming {
+// A channel's bursts that reach into a stride.
+data Active { hindsight: [Span], live: [Span] }
+
+fn timing(active: Active, all: [Activation], stride: Span) -> MuscleTiming {
   first = all.partition_point(activation => activation.span().start < stride.start)
-  end = all.partition_point(activation => activation.span().start < stride.end)
+  var end = first
+  while end < all.size and all[end].span().start < stride.end { end += 1 }
   MuscleTiming {
     activations: all[first..end],
     lead: lead(all[first..end], stride.end),
-    hindsight_frames: found.hindsight.frames_in(stride),
-    live_frames: found.live.frames_in(stride),
-    shared_frames: found.hindsight.frames_shared(found.live, stride),
+    hindsight_frames: frames_covered(active.hindsight, stride),
+    live_frames: frames_covered(active.live, stride),
+    shared_frames: frames_shared(active.hindsight, active.live, stride),
   }
 }
 
@@ -90,14 +101,15 @@ fn lead(activations: [Activation], heel_strike: Size) -> Int? {
   none
 }
 
-fn overlaps(channels: [Findings], stride: Span) -> List<Overlap> {
+fn overlaps(channels: [Active], stride: Span) -> List<Overlap> {
   var pairs = List<Overlap>()
+  pairs.reserve(channels.size * (channels.size - 1) / 2)
   for i, first in channels {
     for j in i + 1..channels.size {
       pairs.push(Overlap {
         channels: (i, j),
-        hindsight_frames: first.hindsight.frames_shared(channels[j].hindsight, stride),
-        live_frames: first.live.frames_shared(channels[j].live, stride),
+        hindsight_frames: frames_shared(first.hindsight, channels[j].hindsight, stride),
+        live_frames: frames_shared(first.live, channels[j].live, stride),
       })
     }
   }

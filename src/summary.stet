@@ -1,4 +1,5 @@
-import ./strides { MuscleTiming, Stride }
+import sorted
+import ./strides { Stride }
 
 // How one muscle did over the strides that were measured. Times are in frames, and are none if no
 // burst was found by both modes.
@@ -14,23 +15,37 @@ pub data Summary {
 pub data Spread { min: Int, median: Int, max: Int }
 
 pub fn Summary.new(strides: [Stride], channel: Size) -> Summary {
-  var timings = List<MuscleTiming>()
-  for stride in strides {
-    if stride.outcome is :measured(measures) { timings.push(measures.muscles[channel]) }
+  var hindsight_only: Size = 0, live_only: Size = 0, delays = List<Int>(), leads = List<Int>()
+  for index, stride in strides {
+    // Each stride's lists are far from the last one's, so they're fetched ahead.
+    if strides.get(index + 16)?.outcome is some(:measured(far)) { far.muscles.prefetch(channel) }
+    if strides.get(index + 8)?.outcome is some(:measured(near))
+        and near.muscles.get(channel) is some(muscle) {
+      muscle.activations.prefetch(0)
+    }
+
+    :measured(measures) = stride.outcome else continue
+    timing = measures.muscles[channel]
+    if timing.lead is some(lead) { leads.push(lead) }
+    for activation in timing.activations {
+      if activation.delay() is some(delay) { delays.push(delay) }
+      hindsight_only += Int(activation is :hindsight_only(_))
+      live_only += Int(activation is :live_only(_))
+    }
   }
 
-  activations = timings.flat_map(timing => timing.activations)
   Summary {
-    matched: activations.count(activation => activation is :both(_, _)),
-    hindsight_only: activations.count(activation => activation is :hindsight_only(_)),
-    live_only: activations.count(activation => activation is :live_only(_)),
-    delay: spread(activations.filter_map(activation => activation.delay())),
-    lead: spread(timings.filter_map(timing => timing.lead)),
+    matched: delays.size,
+    hindsight_only,
+    live_only,
+    delay: spread(delays),
+    lead: spread(leads),
   }
 }
 
-fn spread(values: [Int]) -> Spread? {
-  if values.is_empty() { return none }
-  sorted = values.sorted()
-  Spread { min: sorted[0], median: sorted[(sorted.size - 1) / 2], max: sorted[sorted.size - 1] }
+fn spread(take values: List<Int>) -> Spread? {
+  (low, high) = (try values.min(), try values.max())
+  middle = (values.size - 1) / 2
+  sorted.select_nth(edit values[..], middle, (a, b) => a < b)
+  Spread { min: low, median: values[middle], max: high }
 }
