@@ -47,17 +47,19 @@ pub inline fn MovingSum.run(
   end: Int,
   step: Count,
   input: fn(Size) -> Row<n>,
-  keep_going: fn(Size, Row<n>) -> Bool,
+  keep_going: fn(Row<n>) -> Bool,
 ) -> Size {
+  require 0 <= @next < @slots.size
+
   var at = start, next = @next, head = @head
   edit slots = @slots[..]
 
   // With two rows in a pass, a filter's last and older values swap registers instead of moving.
   while at < end {
-    if not keep_going(at, add_to_lap(edit slots, edit next, edit head, input(at))) { break }
+    if not keep_going(add_to_lap(edit slots, edit next, edit head, input(at))) { break }
     at += step
     if at >= end { break }
-    if not keep_going(at, add_to_lap(edit slots, edit next, edit head, input(at))) { break }
+    if not keep_going(add_to_lap(edit slots, edit next, edit head, input(at))) { break }
     at += step
   }
 
@@ -76,7 +78,7 @@ inline fn add_to_lap<n>(
   sum = plus(slots[next], head)
   slots[next] = row
   next += 1
-  if next == slots.size {
+  if next >= slots.size {
     sum_tails(edit slots)
     head = zeros<n>()
     next = 0

@@ -35,7 +35,7 @@ pub inline fn Stages.run(
   end: Int,
   step: Count,
   input: fn(Size) -> Row<n>,
-  keep_going: fn(Size, Row<n>) -> Bool,
+  keep_going: fn(Row<n>) -> Bool,
 ) -> Size {
   var running = @high_pass.resume()
   weights = copy @weights

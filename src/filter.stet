@@ -24,15 +24,14 @@ fn Section.new(cutoff: F64, damping: F64) -> Section<n> {
   }
 }
 
-// A slope is an input less the one before it. Subtracting first removes an electrode's offset
-// before anything is rounded. The last output comes in last, so that each frame waits for only one
+// A bend is the input's second difference. Subtracting first removes an electrode's offset before
+// anything is rounded. The last output comes in last, so that each frame waits for only one
 // operation of the one before.
-inline fn Section.output(self, slope: Row<n>, last_slope: Row<n>, outputs: Recent<n>) -> Row<n> {
+inline fn Section.output(self, bend: Row<n>, last: Row<n>, older: Row<n>) -> Row<n> {
   var output = zeros<n>()
   for k in 0..n {
-    fed = @gain[k].mul_add(slope[k] - last_slope[k], bias)
-    partial = @older_weight[k].mul_add(outputs.older[k], fed)
-    output[k] = @last_weight[k].mul_add(outputs.last[k], partial)
+    partial = @older_weight[k].mul_add(older[k], @gain[k].mul_add(bend[k], bias))
+    output[k] = @last_weight[k].mul_add(last[k], partial)
   }
 
   output
@@ -48,30 +47,38 @@ pub fn Weights.new(cutoff: F64) -> Weights<n> {
   }
 }
 
-// The two values before the current one.
-data Recent<n> { last: Row<n>, older: Row<n> }
-
 // All that the filter remembers. A middle is an output of the first section.
-pub type HighPass<n> { input: Row<n>, slope: Row<n>, middles: Recent<n>, outputs: Recent<n> }
+pub type HighPass<n> {
+  input: Row<n>,
+  slope: Row<n>,  // The last input, less the one before it.
+  middle: Row<n>,
+  older_middle: Row<n>,
+  output: Row<n>,
+  older_output: Row<n>,
+}
 
 // Acting as if the first row had always been there keeps an offset from looking like a jump.
 pub inline fn HighPass.new(first: Row<n>) -> HighPass<n> {
-  nothing = Recent { last: zeros<n>(), older: zeros<n>() }
-  HighPass { input: first, slope: zeros<n>(), middles: nothing, outputs: nothing }
+  HighPass {
+    input: first,
+    slope: zeros<n>(),
+    middle: zeros<n>(),
+    older_middle: zeros<n>(),
+    output: zeros<n>(),
+    older_output: zeros<n>(),
+  }
 }
+
+pub fn HighPass.has_nan(self) -> Bool { @output.any(value => value.is_nan()) }
 
 pub inline fn side_by_side<w, n>(part_at: fn(Size) -> HighPass<n>) -> HighPass<w> {
   HighPass {
     input: joined<w, n>(part => part_at(part).input),
     slope: joined<w, n>(part => part_at(part).slope),
-    middles: Recent {
-      last: joined<w, n>(part => part_at(part).middles.last),
-      older: joined<w, n>(part => part_at(part).middles.older),
-    },
-    outputs: Recent {
-      last: joined<w, n>(part => part_at(part).outputs.last),
-      older: joined<w, n>(part => part_at(part).outputs.older),
-    },
+    middle: joined<w, n>(part => part_at(part).middle),
+    older_middle: joined<w, n>(part => part_at(part).older_middle),
+    output: joined<w, n>(part => part_at(part).output),
+    older_output: joined<w, n>(part => part_at(part).older_output),
   }
 }
 
@@ -79,65 +86,71 @@ pub fn part_of_filter<w, n>(whole: HighPass<w>, part: Size) -> HighPass<n> {
   HighPass {
     input: part_of<w, n>(whole.input, part),
     slope: part_of<w, n>(whole.slope, part),
-    middles: part_of_recent<w, n>(whole.middles, part),
-    outputs: part_of_recent<w, n>(whole.outputs, part),
+    middle: part_of<w, n>(whole.middle, part),
+    older_middle: part_of<w, n>(whole.older_middle, part),
+    output: part_of<w, n>(whole.output, part),
+    older_output: part_of<w, n>(whole.older_output, part),
   }
 }
 
-inline fn part_of_recent<w, n>(whole: Recent<w>, part: Size) -> Recent<n> {
-  Recent { last: part_of<w, n>(whole.last, part), older: part_of<w, n>(whole.older, part) }
-}
-
-// The filter while it runs. As a local variable this stays in registers, whereas a HighPass that
-// was edited in place would be stored after every frame.
+// The filter while it runs. As a local variable with no records inside, this stays in registers,
+// whereas a HighPass that was edited in place would be stored after every frame.
 pub type Running<n> {
   input: Row<n>,
   slope: Row<n>,
-  middles: Recent<n>,
+  middle: Row<n>,
+  older_middle: Row<n>,
   middle_slope: Row<n>,
-  outputs: Recent<n>,
+  output: Row<n>,
+  older_output: Row<n>,
 }
 
 pub inline fn HighPass.resume(self) -> Running<n> {
   Running {
     input: @input,
     slope: @slope,
-    middles: @middles,
-    middle_slope: minus(@middles.last, @middles.older),
-    outputs: @outputs,
+    middle: @middle,
+    older_middle: @older_middle,
+    middle_slope: minus(@middle, @older_middle),
+    output: @output,
+    older_output: @older_output,
   }
 }
 
 pub inline fn Running.pause(self) -> HighPass<n> {
-  HighPass { input: @input, slope: @slope, middles: @middles, outputs: @outputs }
+  HighPass {
+    input: @input,
+    slope: @slope,
+    middle: @middle,
+    older_middle: @older_middle,
+    output: @output,
+    older_output: @older_output,
+  }
 }
 
 // Takes the next row, and returns its filtered value.
 pub inline fn Running.filter(edit self, weights: Weights<n>, input: Row<n>) -> Row<n> {
   slope = minus(input, @input)
-  middle = weights.first.output(slope, @slope, @middles)
-  middle_slope = minus(middle, @middles.last)
-  output = weights.second.output(middle_slope, @middle_slope, @outputs)
-  self = Running {
-    input,
-    slope,
-    middles: Recent { last: middle, older: @middles.last },
-    middle_slope,
-    outputs: Recent { last: output, older: @outputs.last },
-  }
-
+  middle = weights.first.output(minus(slope, @slope), @middle, @older_middle)
+  middle_slope = minus(middle, @middle)
+  output = weights.second.output(minus(middle_slope, @middle_slope), @output, @older_output)
+  @input = input
+  @slope = slope
+  @older_middle = @middle
+  @middle = middle
+  @middle_slope = middle_slope
+  @older_output = @output
+  @output = output
   output
 }
 
 // Filters the next row, and returns the Teager-Kaiser energy, |y[t]² - y[t-1] × y[t+1]|. That
 // needs the sample after, so it's the energy of the frame before.
 pub inline fn Running.energy(edit self, weights: Weights<n>, input: Row<n>) -> Row<n> {
-  before = copy @outputs
+  last = copy @output
+  older = copy @older_output
   output = @filter(weights, input)
   var energy = zeros<n>()
-  for k in 0..n {
-    energy[k] = (before.last[k] * before.last[k] - before.older[k] * output[k]).abs()
-  }
-
+  for k in 0..n { energy[k] = (last[k] * last[k] - older[k] * output[k]).abs() }
   energy
 }

@@ -79,7 +79,7 @@ simd fn Follower.skim(edit self, samples: [F32], start: Size, channels: Count) -
       samples.prefetch(at + lookahead)
       load<n>(samples, at)
     },
-    (_, sums) => {
+    sums => {
       above = lanes_above(sums, limits)
       above == steady
     },
@@ -94,45 +94,45 @@ simd fn Follower.skim(edit self, samples: [F32], start: Size, channels: Count) -
   (stop, above)
 }
 
-const batch_frames = 256
+// What `take_rows` writes, which is kept from call to call for its memory.
+pub data Notes {
+  events: List<Event> = [],
+  above: List<Lanes> = [],  // For the frame before the rows, and then for each of them.
+}
 
-// Takes a long run of rows, which `input` returns by their numbers. Stopping at each crossing would
-// empty the processor's pipeline, so this looks for them after each batch.
+// Takes the rows that `input` returns for 0, `step` and so on up to `end`. Stopping at each
+// crossing would empty the processor's pipeline, so this notes the lanes that are above in every
+// frame, and then looks for the crossings 32 frames at a time.
 pub inline fn Follower.take_rows(
   edit self,
-  count: Count,
-  edit events: List<Event>,
+  end: Size,
+  step: Count,
+  edit notes: Notes,
   input: fn(Size) -> Row<n>,
 ) {
-  if @scanner.seen == 0 { @stages.settle(input(0)) }
+  if @scanner.seen == 0 and end > 0 { @stages.settle(input(0)) }
 
-  // The lanes that are above in the frame before the batch, and then in each of its own.
-  var above = [Lanes(0); 1 + batch_frames]
-  for start in 0..count by batch_frames {
-    size = min(batch_frames, count - start)
-    limits = copy @limits
-    above[0] = @scanner.above
-    _ = @stages.run(
-      0,
-      size,
-      1,
-      i => input(start + i),
-      (i, sums) => {
-        above[1 + i] = lanes_above(sums, limits)
-        true
-      },
-    )
+  notes.above.grow_to(end.ceil_div(step) + 32, 0)
+  edit above = notes.above[..]
+  limits = copy @limits
+  var count: Size = 0
+  above[0] = @scanner.above
+  _ = @stages.run(0, end, step, input, sums => {
+    above[count + 1] = lanes_above(sums, limits)
+    count += 1
+    true
+  })
 
-    for at in 0..size by 32 {
-      var crossings: u64 = bitmask_x32(k => above[at + k + 1] != above[at + k])
-      crossings &= (u64(1) << min(size - at, 32)) - 1
-      while crossings != 0 {
-        i = at + crossings.trailing_zeros()
-        @scanner.cross(i, above[1 + i], edit events)
-        crossings &= crossings - 1
-      }
+  for at in 0..count by 32 {
+    run = above[at..at + 33]
+    var crossings: u64 = bitmask_x32(k => run[k + 1] != run[k])
+    crossings &= (u64(1) << min(count - at, 32)) - 1
+    while crossings != 0 {
+      k = crossings.trailing_zeros()
+      @scanner.cross(at + k, run[k + 1], edit notes.events)
+      crossings &= crossings - 1
     }
-
-    @scanner.pass(size, edit events)
   }
+
+  @scanner.pass(count, edit notes.events)
 }

@@ -41,32 +41,34 @@ pub fn find(search: Search, samples: [F32]) -> Found fails Problem {
     }
   }
 
+  found.extremes.sort_by(span => span.start)
+  found.extremes.dedup()
+  for span in found.extremes { check_values(samples, channels, span) }
   found
 }
 
-fn find_in_group<n>(search: Search, samples: [F32], group: Size, edit found: Found) fails Problem {
+fn find_in_group<n>(search: Search, samples: [F32], group: Size, edit found: Found) {
   plan = search.plan
   tape = Tape<n> {
     samples: samples[group * max_lanes..],
     channels: plan.channels,
     frames: samples.size / plan.channels,
     block_frames: search.sizes.block_frames(plan),
+    low: search.low,
+    high: search.high,
   }
 
-  // Every channel is checked along with the first group.
-  bounds = if group == 0 { (search.low, search.high) } else { none }
-  var live = scout(plan, of_group(search.live_limits, group), Tape { ..tape, bounds }, search.sizes)
-  for span in live.sweep.extremes { check_values(samples, plan.channels, span) }
+  var live = scout(plan, of_group(search.live_limits, group), tape, search.sizes)
   found.extremes.extend(live.sweep.extremes)
-  live.sweep.record_open_bursts()
-  found.live.extend(live.sweep.bursts)
+  found.live.append(live.sweep.take_bursts())
 
   limits = search.hindsight_limits else return
   reversed = Tape { ..tape, forward: live.states[..] }
-  var hindsight = scout(plan, of_group(limits, group), reversed, search.sizes).sweep
-  hindsight.take_zeros(hindsight_lag(plan))
-  hindsight.record_open_bursts()
-  for spans in hindsight.bursts { found.hindsight.push(mirrored(plan, spans, tape.frames)) }
+  var hindsight = scout(plan, of_group(limits, group), reversed, search.sizes)
+  hindsight.sweep.take_zeros(hindsight_lag(plan))
+  for spans in hindsight.sweep.take_bursts() {
+    found.hindsight.push(mirrored(plan, spans, tape.frames))
+  }
 }
 
 // A burst is the same in either direction, so hindsight's are found last frame first, and turned

@@ -73,7 +73,9 @@ test "every clipped sample is in an extreme block, wherever it is" (
   }
 
   extremes = find(search_of(channels, List.filled(channels, F32(9))), samples).extremes
-  expect extremes.size <= clips.size
+
+  // A sample can be in the rows of two blocks, and each of those in a row with three others.
+  expect extremes.size <= 8 * clips.size
   expect clipping(samples, channels, extremes, -50.0, 60.0)
     == clipping(samples, channels, [Span { start: 0, end: 403 }], -50.0, 60.0)
 }

@@ -52,11 +52,6 @@ simd fn all_valid(samples: [F32]) -> Bool {
   invalid == 0
 }
 
-// Whether every sample is valid, and is strictly between `low` and `high`.
-pub fn all_between(samples: [F32], low: F32, high: F32) -> Bool {
-  find_outside(samples, max(low, -sample_limit), min(high, sample_limit)) is none
-}
-
 // Returns, for each channel, the frames of `spans` that reach `low` or `high`.
 pub fn clipping(
   samples: [F32],

@@ -58,8 +58,6 @@ pub fn scout<n>(plan: Plan, limits: [F32], tape: Tape<n>, sizes: Sizes) -> Swept
   }
 
   for party in parties { sweep.extremes.extend(party.extremes) }
-  sweep.extremes.sort_by(span => span.start)
-  sweep.extremes.dedup()
   Swept { sweep, states, skipped }
 }
 

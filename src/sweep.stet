@@ -1,11 +1,11 @@
 // A sweep takes one group through a whole recording, a block at a time, and collects its bursts.
 // Live mode sweeps forward, and hindsight backward.
+import ./blocks { Blocks }
 import ./filter { HighPass, Weights, part_of_filter, side_by_side }
-import ./follower { Follower, lookahead }
+import ./follower { Follower, Notes, lookahead }
 import ./plan { Count, Plan }
-import ./rows { Row, joined, load, load_padded, zeros }
-import ./samples { all_between }
-import ./scanner { Event }
+import ./rows { Row, lanes_above, load_padded, zeros }
+import ./samples { invalid_lanes }
 import ./spans { Span }
 
 // A recording, as one group's sweep meets it. A step is a block's place in that order.
@@ -15,8 +15,9 @@ pub data Tape<n> {
   frames: Size,
   block_frames: Count,
 
-  // If there are bounds, a sweep notes each block where any channel isn't strictly between them.
-  bounds: (F32, F32)? = none,
+  // A forward sweep notes each block where a sample may be invalid, or may reach one of these.
+  low: F32 = -F32.infinity(),
+  high: F32 = F32.infinity(),
 
   // A backward sweep needs the recording filtered forward, which would be as large again. So it has
   // the forward filter as it was at the start of each block, and filters the block in its turn.
@@ -34,6 +35,11 @@ fn Tape.frames_at(self, step: Size) -> Span {
   Span { start, end: min(start + @block_frames, @frames) }
 }
 
+fn Tape.samples_at(self, step: Size) -> [F32] { @samples[@frames_at(step).start * @channels..] }
+
+// Returns the filter that a forward sweep starts with.
+pub fn Tape.first_filter(self) -> HighPass<n> { HighPass(load_padded<n>(@samples, 0)) }
+
 // How many frames a sweep has taken when it comes to this step.
 pub fn Tape.frames_before(self, step: Size) -> Size {
   if @forward is none { @frames_at(step).start } else { @frames - @frames_at(step).end }
@@ -42,9 +48,9 @@ pub fn Tape.frames_before(self, step: Size) -> Size {
 // The frames of a sweep's bursts count from where it began, in its own direction.
 pub type Sweep<w> {
   pub readonly follower: Follower<w>,
-  pub readonly bursts: List<List<Span>>,  // For each lane, those that have ended.
-  pub extremes: List<Span> = [],          // The blocks that weren't within the tape's bounds.
-  events: List<Event> = [],               // These two are scratch space.
+  bursts: List<List<Span>>,       // For each lane, those that have ended.
+  pub extremes: List<Span> = [],  // The blocks that were noted.
+  notes: Notes = Notes {},        // These two are scratch space.
   filtered: List<Row<w>> = [],
 }
 
@@ -62,47 +68,50 @@ pub fn Sweep.high_pass(self) -> read HighPass<w> { @follower.stages.high_pass }
 // a block too, `spacing` steps after the one before. Those mustn't be at the recording's end.
 pub fn Sweep.take_blocks<w, n>(edit self, tape: Tape<n>, step: Size, spacing: Size = 0) {
   frames = tape.frames_at(step)
-  at = frames.start * tape.channels
-  gap = spacing * tape.block_frames * tape.channels
+  size = frames.size() * tape.channels
+
+  // The last rows of a recording have spare lanes that reach past it.
+  var padded = List<F32>()
+  if tape.samples_at(step).size < size + n {
+    padded.extend(tape.samples_at(step))
+    padded.grow_to(size + n, padded[0])
+  }
+
+  first = if padded.is_empty() { tape.samples_at(step) } else { padded[..] }
+  blocks = Blocks<n> {
+    first,
+    second: if w >= 2 * n { tape.samples_at(step + spacing) } else { first },
+    third: if w >= 4 * n { tape.samples_at(step + 2 * spacing) } else { first },
+    fourth: if w >= 4 * n { tape.samples_at(step + 3 * spacing) } else { first },
+    channels: tape.channels,
+    size,
+  }
+
   if tape.forward is some(states) {
-    block = tape.block_at(step)
-    state = side_by_side<w, n>(part => states[block - part * spacing])
-    cursor = Cursor { samples: tape.samples, at, channels: tape.channels, gap: -gap }
+    state = side_by_side<w, n>(part => states[tape.block_at(step + part * spacing)])
     @filtered.grow_to(frames.size(), zeros<w>())
     edit rows = @filtered[..frames.size()]
-    refilter<w, n>(state, @follower.stages.weights, cursor, edit rows)
-    backward<w, n>(edit @follower, rows, cursor, edit @events)
-  } else {
-    cursor = Cursor { samples: tape.samples, at, channels: tape.channels, gap }
-    forward<w, n>(edit @follower, cursor, frames.size(), edit @events)
+    refilter<w, n>(state, @follower.stages.weights, blocks, edit rows)
+    backward<w, n>(edit @follower, rows, blocks, edit @notes)
+  } else if not forward<w, n>(edit @follower, blocks, tape.low, tape.high, edit @notes) {
+    for part in 0..w / n { @extremes.push(tape.frames_at(step + part * spacing)) }
   }
 
   @collect()
-
-  // The blocks are still in the cache.
-  (low, high) = tape.bounds else return
-  for part in 0..w / n {
-    span = tape.frames_at(step + part * spacing)
-    block = tape.samples[span.start * tape.channels..span.end * tape.channels]
-    if not all_between(block, low, high) { @extremes.push(span) }
-  }
 }
 
-// Returns the filter that a sweep starts with.
-pub fn Tape.first_filter(self) -> HighPass<n> { HighPass(load_padded<n>(@samples, 0)) }
-
 pub fn Sweep.take_zeros(edit self, count: Count) {
-  nowhere = Cursor { samples: [], at: 0, channels: 1, gap: 0 }
-  backward<w, w>(edit @follower, List.filled(count, zeros<w>()), nowhere, edit @events)
+  nothing = Blocks<w> { first: [], second: [], third: [], fourth: [], channels: 1, size: 0 }
+  backward<w, w>(edit @follower, List.filled(count, zeros<w>()), nothing, edit @notes)
   @collect()
 }
 
 fn Sweep.collect(edit self) {
-  for event in @events {
+  for event in @notes.events {
     if event.switch is :off(span) { join(edit @bursts[event.channel], span) }
   }
 
-  @events.clear()
+  @notes.events.clear()
 }
 
 // Skips to where one part of another sweep has got to. That one began at this one's frame `start`,
@@ -123,8 +132,13 @@ pub fn Sweep.adopt(edit self, other: Sweep<16>, part: Size, start: Size) {
   @follower.scanner.adopt(other.follower.scanner, part * w, start)
 }
 
-// Adds the bursts that haven't ended, as far as they go.
-pub fn Sweep.record_open_bursts(edit self) {
+// Ends the sweep, and returns each lane's bursts, including one that's still going on.
+pub fn Sweep.take_bursts(edit self) -> List<List<Span>> {
+  @record_open_bursts()
+  replace(edit @bursts, [])
+}
+
+fn Sweep.record_open_bursts(edit self) {
   for lane, edit spans in @bursts {
     if @follower.scanner.open_burst(lane) is some(span) { join(edit spans, span) }
   }
@@ -140,51 +154,69 @@ inline fn join(edit spans: List<Span>, span: Span) {
   }
 }
 
-// Where a sweep's blocks are. The first part's begins at `at`, and each of the others `gap` later.
-data Cursor { samples: [F32], at: Size, channels: Count, gap: Int }
-
-inline fn row_at<w, n>(cursor: Cursor, frame: Size) -> Row<w> {
-  at = cursor.at + frame * cursor.channels
-  if w == n { return load_padded<w>(cursor.samples, at) }
-  joined<w, n>(part => load<n>(cursor.samples, at + part * cursor.gap))
-}
-
-inline fn prefetch<w, n>(cursor: Cursor, frame: Int, ahead: Int) {
-  at = cursor.at + frame * cursor.channels + ahead
-  for part in 0..w / n { cursor.samples.prefetch(at + part * cursor.gap) }
-}
-
+// Returns whether every sample was valid, and strictly between `low` and `high`.
 simd fn forward<w, n>(
   edit follower: Follower<w>,
-  cursor: Cursor,
-  count: Count,
-  edit events: List<Event>,
-) {
-  follower.take_rows(count, edit events, frame => {
-    prefetch<w, n>(cursor, frame, lookahead)
-    row_at<w, n>(cursor, frame)
+  blocks: Blocks<n>,
+  low: F32,
+  high: F32,
+  edit notes: Notes,
+) -> Bool {
+  trimmed = blocks.trimmed()
+  var lowest = [F32.infinity(); w], highest = [-F32.infinity(); w]
+  follower.take_rows(trimmed.size, trimmed.channels, edit notes, at => {
+    trimmed.prefetch<w>(at + lookahead)
+    row = trimmed.row<w>(at)
+    for k in 0..w {
+      lowest[k] = if lowest[k] < row[k] { lowest[k] } else { row[k] }
+    }
+
+    for k in 0..w {
+      highest[k] = if highest[k] > row[k] { highest[k] } else { row[k] }
+    }
+
+    row
   })
+
+  // A NaN can slip past those comparisons, but it stays in the filter.
+  is_within = lanes_above(lowest, [low; w]) & lanes_above([high; w], highest)
+  is_within.count_ones() == w
+    and (invalid_lanes(lowest) | invalid_lanes(highest)) == 0
+    and not follower.stages.high_pass.has_nan()
 }
 
+// Fills `rows` with the blocks' filtered values, last frame first.
+//
+// Memory is slower than either this or `backward`, so each fetches half of the blocks that are
+// next.
 simd fn refilter<w, n>(
   state: HighPass<w>,
   weights: Weights<w>,
-  cursor: Cursor,
+  blocks: Blocks<n>,
   edit rows: [Row<w>],
 ) {
-  var running = state.resume()
-  for frame, edit row in rows { row = running.filter(weights, row_at<w, n>(cursor, frame)) }
+  trimmed = blocks.trimmed()
+  own_weights = copy weights
+  var running = state.resume(), at: Size = 0
+  for edit row in reverse rows {
+    if at >= trimmed.size { break }
+    trimmed.prefetch<w>(at / 2 - trimmed.size)
+    row = running.filter(own_weights, trimmed.row<w>(at))
+    at += trimmed.channels
+  }
 }
 
-// This leaves memory idle, so it also fetches the blocks that are next into the cache.
 simd fn backward<w, n>(
   edit follower: Follower<w>,
   rows: [Row<w>],
-  cursor: Cursor,
-  edit events: List<Event>,
+  blocks: Blocks<n>,
+  edit notes: Notes,
 ) {
-  follower.take_rows(rows.size, edit events, i => {
-    prefetch<w, n>(cursor, i - rows.size, 0)
-    rows[rows.size - 1 - i]
+  own = copy blocks
+  var ahead = -own.size
+  follower.take_rows(rows.size, 1, edit notes, i => {
+    own.prefetch<w>(ahead >> 1)
+    ahead += own.channels
+    rows[i]
   })
 }
