@@ -5,6 +5,7 @@
 
 pub module
 
+import parallel
 import ./src/average { sum_limit }
 import ./src/envelope
 import ./src/exclusion { Findings }
@@ -108,6 +109,12 @@ pub fn Detector.find_bursts(self, samples: [F32], mode: Mode) -> List<List<Span>
 // from the recording's first frame.
 pub fn Detector.analyze(self, samples: [F32], heel_strikes: [Duration]) -> List<Stride>
     fails Problem {
+  channels = @findings(samples)
+  periods = strides.between(heel_strikes, @amplifier.sample_rate, samples.size / @plan.channels)
+  strides.measure(channels, periods, @plan.min_frames)
+}
+
+fn Detector.findings(self, samples: [F32]) -> List<Findings> fails Problem {
   (low, high) = (@amplifier.clip_low, @amplifier.clip_high)
   search = Search {
     plan: @plan,
@@ -119,14 +126,11 @@ pub fn Detector.analyze(self, samples: [F32], heel_strikes: [Duration]) -> List<
 
   found = recording.find(search, samples)
   clipped = clipping(samples, @plan.channels, found.extremes, low, high)
-  channels = List.filled_by(@plan.channels, channel => Findings {
+  parallel.filled_by(@plan.channels, channel => Findings {
     clipped: clipped[channel],
     hindsight: Timeline(found.hindsight[channel]),
     live: Timeline(found.live[channel]),
   })
-
-  periods = strides.between(heel_strikes, @amplifier.sample_rate, samples.size / @plan.channels)
-  strides.measure(channels, periods, @plan.min_frames)
 }
 
 // Converts a frame's number, or a count of frames such as a delay.

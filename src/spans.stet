@@ -45,8 +45,7 @@ pub fn Timeline.overlapping(self, period: Span) -> [Span] {
   }
 
   first = @spans.partition_point(span => span.end <= period.start)
-  var end = first
-  while end < @spans.size and @spans[end].start < period.end { end += 1 }
+  end = @spans.partition_point(span => span.start < period.end)
   @spans[first..end]
 }
 

@@ -1,10 +1,11 @@
 // Cuts a recording at its heel strikes, and measures each stride.
 import parallel
 import ./exclusion { Exclusion, Findings, exclusion }
-import ./pairing { Activation, pair }
+import ./pairing { Activation }
 import ./plan { Count, frames_in }
 import ./problems { Problem }
 import ./spans { Span, frames_covered, frames_shared }
+import ./stride_index { Active, Index }
 
 // From one heel strike up to the next.
 pub data Stride { span: Span, outcome: Outcome }
@@ -51,6 +52,7 @@ pub fn between(heel_strikes: [Duration], sample_rate: F64, frames: Size) -> List
   strides
 }
 
+// The spans have to be in order.
 pub fn measure(channels: [Findings], spans: [Span], min_frames: Count) -> List<Stride> {
   // No stride is dropped, and none with a clipped frame is measured.
   claim result.map(stride => stride.span) == spans
@@ -58,35 +60,52 @@ pub fn measure(channels: [Findings], spans: [Span], min_frames: Count) -> List<S
     if stride.outcome is :measured(_) { is_unclipped(channels, stride.span) }
   }
 
-  activations =
-    parallel.map(channels, found => pair(found.hindsight.spans, found.live.spans, min_frames))
-  parallel.map(spans, span => Stride { span, outcome: outcome_of(channels, activations, span) })
+  indexes = parallel.map(channels, found => Index(found, spans, min_frames))
+  parallel.filled_by(spans.size, number => {
+    active =
+      List.filled_by(channels.size, i => indexes[i].active(channels[i], number, spans[number]))
+    Stride { span: spans[number], outcome: outcome_of(channels, active, spans[number]) }
+  })
 }
 
-fn outcome_of(channels: [Findings], activations: [List<Activation>], stride: Span) -> Outcome {
+fn outcome_of(channels: [Findings], active: [Active], stride: Span) -> Outcome {
   claim if result is :measured(_) { is_unclipped(channels, stride) }
   claim if result is :excluded(reason) { exclusion(channels, stride) == reason }
 
-  if exclusion(channels, stride) is some(reason) { return :excluded(reason) }
-  active = channels.map(found => Active {
-    hindsight: found.hindsight.overlapping(stride),
-    live: found.live.overlapping(stride),
-  })
+  if is_near_clipping(channels, active, stride) and exclusion(channels, stride) is some(reason) {
+    return :excluded(reason)
+  }
 
-  muscles = List.filled_by(channels.size, i => timing(active[i], activations[i], stride))
+  muscles = active.map(channel => timing(channel, stride))
   :measured(Measures { muscles, overlaps: overlaps(active, stride) })
 }
 
-// A channel's bursts that reach into a stride.
-data Active { hindsight: [Span], live: [Span] }
+// Whether a channel is clipped in the stride or in a burst that reaches into it. Few strides are,
+// and this is quicker than looking for the reason.
+fn is_near_clipping(channels: [Findings], active: [Active], stride: Span) -> Bool {
+  claim if not result { is_unclipped(channels, stride) }
 
-fn timing(active: Active, all: [Activation], stride: Span) -> MuscleTiming {
-  first = all.partition_point(activation => activation.span().start < stride.start)
-  var end = first
-  while end < all.size and all[end].span().start < stride.end { end += 1 }
+  for i, found in channels {
+    invariant is_unclipped(channels[..i], stride)
+
+    reach = widened(widened(stride, active[i].hindsight), active[i].live)
+    if found.clipped.first_in(reach) is not none { return true }
+  }
+
+  false
+}
+
+fn widened(period: Span, spans: [Span]) -> Span {
+  claim result.start <= period.start and period.end <= result.end
+
+  if spans.is_empty() { return period }
+  Span { start: min(period.start, spans[0].start), end: max(period.end, spans[spans.size - 1].end) }
+}
+
+fn timing(active: Active, stride: Span) -> MuscleTiming {
   MuscleTiming {
-    activations: all[first..end],
-    lead: lead(all[first..end], stride.end),
+    activations: active.activations,
+    lead: lead(active.activations, stride.end),
     hindsight_frames: frames_covered(active.hindsight, stride),
     live_frames: frames_covered(active.live, stride),
     shared_frames: frames_shared(active.hindsight, active.live, stride),
