@@ -34,27 +34,33 @@ pub fn Activation.delay(self) -> Int? {
   live.decided_at - hindsight.start
 }
 
-// Pairs each hindsight burst with the first live one that overlaps it and is still free. Every
-// burst is in exactly one activation, so that one decision can't get the credit for two bursts.
-pub fn pair(hindsight: [Span], live: [Span], min_frames: Count) -> List<Activation> {
-  var activations = List<Activation>(), next: Size = 0
-  activations.reserve(max(hindsight.size, live.size) * 9 / 8)
-  for span in hindsight {
-    while live.get(next) is some(burst) and burst.end <= span.start {
-      activations.push(:live_only(decided(burst, min_frames)))
-      next += 1
-    }
+// How many bursts of each mode have been put in activations.
+pub data Pairing { hindsight: Size = 0, live: Size = 0 }
 
-    if live.get(next) is some(burst) and burst.overlaps(span) {
-      activations.push(:both(span, decided(burst, min_frames)))
-      next += 1
-    } else {
-      activations.push(:hindsight_only(span))
-    }
+// Returns the next activation in order of their starts, or none after the last.
+//
+// Each hindsight burst is paired with the first live one that overlaps it and is still free. Every
+// burst is in exactly one activation, so that one decision can't get the credit for two bursts.
+pub inline fn Pairing.next(
+  edit self,
+  hindsight: [Span],
+  live: [Span],
+  min_frames: Count,
+) -> Activation? {
+  span = hindsight.get(@hindsight)
+  if live.get(@live) is some(burst) and burst.end <= (span?.start else burst.end) {
+    @live += 1
+    return :live_only(decided(burst, min_frames))
   }
 
-  for burst in live[next..] { activations.push(:live_only(decided(burst, min_frames))) }
-  activations
+  found = try span
+  @hindsight += 1
+  if live.get(@live) is some(burst) and burst.overlaps(found) {
+    @live += 1
+    return :both(found, decided(burst, min_frames))
+  }
+
+  :hindsight_only(found)
 }
 
 fn decided(span: Span, min_frames: Count) -> LiveBurst {

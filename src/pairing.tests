@@ -1,5 +1,11 @@
 import /tests/helpers { span, timeline_of }
 
+fn pair(hindsight: [Span], live: [Span], min_frames: Count) -> List<Activation> {
+  var pairing = Pairing {}, activations = List<Activation>()
+  while pairing.next(hindsight, live, min_frames) is some(next) { activations.push(next) }
+  activations
+}
+
 fn delays(hindsight: [Span], live: [Span]) -> List<Int?> {
   pair(hindsight, live, 5).map(activation => activation.delay())
 }

@@ -105,5 +105,6 @@ fn run_party<n>(
     sweep.take_blocks(tape, first + step, leg_size)
   }
 
+  sweep.free_scratch()
   sweep
 }

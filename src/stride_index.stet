@@ -1,50 +1,70 @@
 // Finds what one channel did in each stride, in a single pass over its bursts.
 import ./exclusion { Findings }
-import ./pairing { Activation, pair }
+import ./pairing { Activation, Pairing }
 import ./plan { Count }
 import ./spans { Span }
 
-// The bursts that reach into a stride, and the activations that start in it.
-pub data Active { hindsight: [Span], live: [Span], activations: [Activation] }
+// The bursts that reach into a stride.
+pub data Active { hindsight: [Span], live: [Span] }
 
-pub type Index { activations: List<Activation>, places: List<Place> }
-
-// How many items of each list come before a stride's own.
-data Place { hindsight: Size, live: Size, activations: Size }
-
-// The strides have to be in order.
-pub fn Index.new(found: Findings, strides: [Span], min_frames: Count) -> Index {
-  activations = pair(found.hindsight.spans, found.live.spans, min_frames)
-  var place = Place { hindsight: 0, live: 0, activations: 0 }
-  places = strides.map(stride => {
-    place.hindsight += leading(
-      found.hindsight.spans[place.hindsight..],
-      span => span.end <= stride.start,
-    ).size
-    place.live += leading(found.live.spans[place.live..], span => span.end <= stride.start).size
-    place.activations += leading(
-      activations[place.activations..],
-      item => item.span().start < stride.start,
-    ).size
-    place
-  })
-
-  Index { activations, places }
+// Where a stride comes in one channel's bursts.
+pub type Place {
+  hindsight: Size = 0,  // The bursts of each mode that end before it.
+  live: Size = 0,
+  pairing: Pairing = Pairing {},  // As it is before the first activation that starts in it.
+  activations: Size = 0,          // How many do.
 }
 
-// `found` and `stride` are those that the index was made from, and `number` is the stride's.
-pub fn Index.active(self, found: Findings, number: Size, stride: Span) -> Active {
-  place = @places[number]
+// The strides have to be in order.
+pub fn places(found: Findings, strides: [Span], min_frames: Count) -> List<Place> {
+  (hindsight, live) = (found.hindsight.spans[..], found.live.spans[..])
+  var place = Place {}, pairing = Pairing {}
+  strides.map(stride => {
+    place.hindsight += leading(hindsight[place.hindsight..], span => span.end <= stride.start).size
+    place.live += leading(live[place.live..], span => span.end <= stride.start).size
+    _ = pair_up_to(edit pairing, found, stride.start, min_frames)
+    place.pairing = pairing
+    place.activations = pair_up_to(edit pairing, found, stride.end, min_frames)
+    place
+  })
+}
+
+// Passes over the activations that start before a frame, and returns how many there were.
+inline fn pair_up_to(
+  edit pairing: Pairing,
+  found: Findings,
+  frame: Size,
+  min_frames: Count,
+) -> Size {
+  var count: Size = 0, ahead = copy pairing
+  while ahead.next(found.hindsight.spans, found.live.spans, min_frames) is some(activation)
+      and activation.span().start < frame {
+    pairing = ahead
+    count += 1
+  }
+
+  count
+}
+
+pub fn Place.active(self, found: Findings, stride: Span) -> Active {
   Active {
-    hindsight: leading(found.hindsight.spans[place.hindsight..], span => span.start < stride.end),
-    live: leading(found.live.spans[place.live..], span => span.start < stride.end),
-    activations: leading(@activations[place.activations..], item => item.span().start < stride.end),
+    hindsight: leading(found.hindsight.spans[@hindsight..], span => span.start < stride.end),
+    live: leading(found.live.spans[@live..], span => span.start < stride.end),
   }
 }
 
-// Returns the items before the first that fails the test.
-inline fn leading<T>(items: [T], test: fn(T) -> Bool) -> [T] {
+// Returns the activations that start in the stride.
+pub fn Place.paired(self, found: Findings, min_frames: Count) -> List<Activation> {
+  var pairing = copy @pairing
+  List.filled_by(@activations, _ => {
+    pairing.next(found.hindsight.spans, found.live.spans, min_frames)
+      else panic("they were counted")
+  })
+}
+
+// Returns the spans before the first that fails the test.
+inline fn leading(spans: [Span], test: fn(Span) -> Bool) -> [Span] {
   var count: Size = 0
-  while count < items.size and test(items[count]) { count += 1 }
-  items[..count]
+  while count < spans.size and test(spans[count]) { count += 1 }
+  spans[..count]
 }

@@ -5,7 +5,7 @@ import ./pairing { Activation }
 import ./plan { Count, frames_in }
 import ./problems { Problem }
 import ./spans { Span, frames_covered, frames_shared }
-import ./stride_index { Active, Index }
+import ./stride_index { Active, Place, places }
 
 // From one heel strike up to the next.
 pub data Stride { span: Span, outcome: Outcome }
@@ -60,23 +60,29 @@ pub fn measure(channels: [Findings], spans: [Span], min_frames: Count) -> List<S
     if stride.outcome is :measured(_) { is_unclipped(channels, stride.span) }
   }
 
-  indexes = parallel.map(channels, found => Index(found, spans, min_frames))
+  index = parallel.map(channels, found => places(found, spans, min_frames))
   parallel.filled_by(spans.size, number => {
-    active =
-      List.filled_by(channels.size, i => indexes[i].active(channels[i], number, spans[number]))
-    Stride { span: spans[number], outcome: outcome_of(channels, active, spans[number]) }
+    span = spans[number]
+    Stride {
+      span,
+      outcome: outcome_of(channels, index.map(list => list[number]), span, min_frames),
+    }
   })
 }
 
-fn outcome_of(channels: [Findings], active: [Active], stride: Span) -> Outcome {
+fn outcome_of(channels: [Findings], at: [Place], stride: Span, min_frames: Count) -> Outcome {
   claim if result is :measured(_) { is_unclipped(channels, stride) }
   claim if result is :excluded(reason) { exclusion(channels, stride) == reason }
 
+  active = List.filled_by(channels.size, i => at[i].active(channels[i], stride))
   if is_near_clipping(channels, active, stride) and exclusion(channels, stride) is some(reason) {
     return :excluded(reason)
   }
 
-  muscles = active.map(channel => timing(channel, stride))
+  muscles = List.filled_by(
+    channels.size,
+    i => timing(active[i], at[i].paired(channels[i], min_frames), stride),
+  )
   :measured(Measures { muscles, overlaps: overlaps(active, stride) })
 }
 
@@ -102,10 +108,10 @@ fn widened(period: Span, spans: [Span]) -> Span {
   Span { start: min(period.start, spans[0].start), end: max(period.end, spans[spans.size - 1].end) }
 }
 
-fn timing(active: Active, stride: Span) -> MuscleTiming {
+fn timing(active: Active, take activations: List<Activation>, stride: Span) -> MuscleTiming {
   MuscleTiming {
-    activations: active.activations,
-    lead: lead(active.activations, stride.end),
+    lead: lead(activations, stride.end),
+    activations,
     hindsight_frames: frames_covered(active.hindsight, stride),
     live_frames: frames_covered(active.live, stride),
     shared_frames: frames_shared(active.hindsight, active.live, stride),

@@ -132,6 +132,11 @@ pub fn Sweep.adopt(edit self, other: Sweep<16>, part: Size, start: Size) {
   @follower.scanner.adopt(other.follower.scanner, part * w, start)
 }
 
+pub fn Sweep.free_scratch(edit self) {
+  @notes = Notes {}
+  @filtered = []
+}
+
 // Ends the sweep, and returns each lane's bursts, including one that's still going on.
 pub fn Sweep.take_bursts(edit self) -> List<List<Span>> {
   @record_open_bursts()

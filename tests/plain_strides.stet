@@ -1,0 +1,103 @@
+// The plain version of a report on strides. It pairs all the bursts at once, and counts each frame.
+import /src/exclusion { Findings, exclusion }
+import /src/pairing { Activation, LiveBurst }
+import /src/spans { Span, Timeline }
+import /src/strides { Measures, MuscleTiming, Outcome, Overlap, Stride }
+import /src/summary { Spread, Summary }
+
+pub fn measure(channels: [Findings], spans: [Span], min_frames: Int) -> List<Stride> {
+  spans.map(span => Stride { span, outcome: outcome(channels, span, min_frames) })
+}
+
+fn outcome(channels: [Findings], stride: Span, min_frames: Int) -> Outcome {
+  if exclusion(channels, stride) is some(reason) { return :excluded(reason) }
+
+  var overlaps = List<Overlap>()
+  for i, first in channels {
+    for j in i + 1..channels.size {
+      overlaps.push(Overlap {
+        channels: (i, j),
+        hindsight_frames: shared(first.hindsight, channels[j].hindsight, stride),
+        live_frames: shared(first.live, channels[j].live, stride),
+      })
+    }
+  }
+
+  :measured(Measures {
+    muscles: channels.map(found => timing(found, stride, min_frames)),
+    overlaps,
+  })
+}
+
+fn timing(found: Findings, stride: Span, min_frames: Int) -> MuscleTiming {
+  activations = pair(found.hindsight.spans, found.live.spans, min_frames)
+    .filter(activation => stride.start <= activation.span().start < stride.end)
+  var lead: Int? = none
+  for activation in activations {
+    if activation is :both(_, live) { lead = stride.end - live.decided_at }
+  }
+
+  MuscleTiming {
+    activations,
+    lead,
+    hindsight_frames: shared(found.hindsight, found.hindsight, stride),
+    live_frames: shared(found.live, found.live, stride),
+    shared_frames: shared(found.hindsight, found.live, stride),
+  }
+}
+
+fn shared(first: Timeline, second: Timeline, stride: Span) -> Int {
+  var count = 0
+  for frame in stride.start..stride.end {
+    if is_on(first, frame) and is_on(second, frame) { count += 1 }
+  }
+
+  count
+}
+
+fn is_on(timeline: Timeline, frame: Int) -> Bool {
+  timeline.spans.any(span => span.start <= frame < span.end)
+}
+
+fn pair(hindsight: [Span], live: [Span], min_frames: Int) -> List<Activation> {
+  decided = live.map(span => LiveBurst { span, decided_at: span.start + min_frames - 1 })
+  var activations = List<Activation>(), next: Size = 0
+  for span in hindsight {
+    while decided.get(next) is some(burst) and burst.span.end <= span.start {
+      activations.push(:live_only(burst))
+      next += 1
+    }
+
+    if decided.get(next) is some(burst) and burst.span.overlaps(span) {
+      activations.push(:both(span, burst))
+      next += 1
+    } else {
+      activations.push(:hindsight_only(span))
+    }
+  }
+
+  for burst in decided[next..] { activations.push(:live_only(burst)) }
+  activations
+}
+
+pub fn summarize(strides: [Stride], channel: Size) -> Summary {
+  var timings = List<MuscleTiming>()
+  for stride in strides {
+    if stride.outcome is :measured(measures) { timings.push(measures.muscles[channel]) }
+  }
+
+  activations = timings.flat_map(muscle => muscle.activations)
+  Summary {
+    matched: activations.count(activation => activation is :both(_, _)),
+    hindsight_only: activations.count(activation => activation is :hindsight_only(_)),
+    live_only: activations.count(activation => activation is :live_only(_)),
+    delay: spread(activations.filter_map(activation => activation.delay())),
+    lead: spread(timings.filter_map(muscle => muscle.lead)),
+  }
+}
+
+fn spread(values: [Int]) -> Spread? {
+  if values.is_empty() { return none }
+  sorted = values.sorted()
+  Spread { min: sorted[0], median: sorted[(sorted.size - 1) / 2], max: sorted[sorted.size - 1] }
+}
