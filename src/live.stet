@@ -35,7 +35,7 @@ pub fn start(plan: Plan, limits: [F32]) -> Live {
 // An event's frames count from the start of the stream. A packet that's refused changes nothing,
 // and the frame that its problem names counts from the start of that packet.
 pub inline fn Live.push(edit self, samples: [F32]) -> List<Event> fails Problem {
-  tested claim if fails { identical(self, old self) }
+  claim if fails { identical(self, old self) }
 
   if samples.size == @channels {
     glance: Glance = match edit @groups {

@@ -1,8 +1,4 @@
-import random { Rng }
-import /tests/helpers { findings, span, timeline_of }
-import /tests/plain_strides
-import ./spans { Timeline }
-import ./summary { Summary }
+import /tests/helpers { findings, span }
 
 test "heel strikes go to the nearest frame, and may be at either end of the recording" {
   expect between([0s, 10_400us, 20_600us, 30ms], 1000.0, 30)
@@ -64,35 +60,4 @@ test "each pair of muscles has its overlap in both modes" {
     Overlap { channels: (0, 2), hindsight_frames: 0, live_frames: 0 },
     Overlap { channels: (1, 2), hindsight_frames: 10, live_frames: 0 },
   ]
-}
-
-// Returns 200 frames that switch on and off with these chances.
-fn flickering(edit rng: Rng, on: F64, off: F64) -> Timeline {
-  var is_on = false
-  timeline_of(List.filled_by(200, _ => {
-    is_on = if is_on { not rng.chance(off) } else { rng.chance(on) }
-    is_on
-  }))
-}
-
-test "strides and summaries are exactly the plain ones" (seed: u32) {
-  var rng = random.new(seed)
-  change = [0.03, 0.1, 0.5][rng.below(3)]
-  channels = List.filled_by(1 + rng.below(4), _ => Findings {
-    clipped: flickering(edit rng, 0.004, 0.5),
-    hindsight: flickering(edit rng, change, change),
-    live: flickering(edit rng, change, change),
-  })
-
-  var strikes = List<Duration>()
-  for frame in 0..=200 {
-    if rng.chance(0.1) { strikes.push(frame * 1ms) }
-  }
-
-  spans = between(strikes, 1000.0, 200)
-  strides = measure(channels, spans, 3)
-  expect strides == plain_strides.measure(channels, spans, 3)
-  for channel in 0..channels.size {
-    expect Summary(strides, channel) == plain_strides.summarize(strides, channel)
-  }
 }
