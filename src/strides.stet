@@ -92,8 +92,6 @@ fn is_near_clipping(channels: [Findings], active: [Active], stride: Span) -> Boo
   claim if not result { is_unclipped(channels, stride) }
 
   for i, found in channels {
-    invariant is_unclipped(channels[..i], stride)
-
     reach = widened(widened(stride, active[i].hindsight), active[i].live)
     if found.clipped.first_in(reach) is not none { return true }
   }
