@@ -1,5 +1,4 @@
 // Follows one group of channels all the way from samples to events.
-import hint
 import masks { bitmask_x32 }
 import ./envelope { Stages }
 import ./plan { Count, Plan }
@@ -36,10 +35,7 @@ pub type Glance =
 pub simd fn Follower.glance(edit self, frame: [F32]) -> Glance {
   row = load_padded<n>(frame, 0)
   frame.prefetch(lookahead)
-  if @scanner.seen == 0 or invalid_lanes(row) != 0 {
-    hint.cold_path()
-    return :declined
-  }
+  if @scanner.seen == 0 or invalid_lanes(row) != 0 { return :declined }
 
   above = lanes_above(@stages.add(row), @limits)
   if @scanner.skip(above) { :quiet } else { :unsettled(above) }

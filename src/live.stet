@@ -1,4 +1,3 @@
-import hint
 import ./follower { Follower, Glance }
 import ./plan { Count, Plan }
 import ./problems { Problem }
@@ -46,7 +45,6 @@ pub inline fn Live.push(edit self, samples: [F32]) -> List<Event> fails Problem 
     }
 
     if glance is :quiet { return [] }
-    hint.cold_path()
     if glance is :unsettled(above) { return @finish_frame(above) }
   }
 
@@ -54,7 +52,6 @@ pub inline fn Live.push(edit self, samples: [F32]) -> List<Event> fails Problem 
 }
 
 fn Live.finish_frame(edit self, above: Lanes) -> List<Event> {
-  hint.no_inline()
   var events = List<Event>()
   match edit @groups {
     :narrow(group) => group.scanner.step(above, edit events)
@@ -67,7 +64,6 @@ fn Live.finish_frame(edit self, above: Lanes) -> List<Event> {
 }
 
 fn Live.push_packet(edit self, samples: [F32]) -> List<Event> fails Problem {
-  hint.no_inline()
   frames = Count.of(checked_frames(samples, @channels)) else return []
   var events = List<Event>()
   match edit @groups {

@@ -2,7 +2,6 @@
 //
 // A scanner applies it to every lane of a group. It only has work to do where a lane crosses its
 // threshold, or has just been above it for long enough.
-import hint
 import ./plan { Count }
 import ./rows { Lanes }
 import ./spans { Span }
@@ -35,10 +34,7 @@ pub fn Scanner.new(first_channel: Size, lanes: Size, min_frames: Count) -> Scann
 
 // Takes the next frame only if it can't decide anything, and returns whether it did.
 pub inline fn Scanner.skip(edit self, above: Lanes) -> Bool {
-  if above != @above or @seen >= @due {
-    hint.cold_path()
-    return false
-  }
+  if above != @above or @seen >= @due { return false }
 
   @seen += 1
   true
