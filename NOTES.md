@@ -9,7 +9,7 @@
 1. A live decision never depends on a later sample, or on how the samples were cut into packets.
 2. A burst stays above the resting threshold for at least the minimum duration, and every stretch that does so is reported once, whole.
 3. A stride with a clipped sample is never measured, and an excluded stride says why.
-4. Start and end samples are exactly those of the plain version, in both modes.
+4. Start and end samples are exactly those of the plain version, in both modes, on any number of cores.
 5. A live controller is never credited with knowing of a burst before it could have.
 6. One muscle's signal never changes another muscle's bursts.
 

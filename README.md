@@ -67,26 +67,33 @@ Live mode filters forward and averages the past. Hindsight filters both ways and
 | `overlaps` | How long each pair of muscles was on together, in each mode |
 
 ## Speed
-Filtering, energy, smoothing and the comparison with thresholds use SIMD, with eight channels to a vector. These times are for an hour of eight channels at 2 kHz (58 million samples), on one core of a recent Xeon:
+Filtering, energy, smoothing and the comparison with thresholds are one SIMD loop, with 4, 8 or 16 channels to a vector. These times are from a shared four-core Xeon with AVX-512, where runs vary by a fifth or more.
 
-| | This package | The plain version |
+A lab's day is twelve half-hour recordings at 2 kHz, of 4 to 16 channels (317 million samples):
+
+| | A day | A frame |
 |-|-:|-:|
-| Live | 60 ms | 1,600 ms |
-| Hindsight | 110 ms | 2,300 ms |
-| `analyze` | 210 ms | |
+| `analyze` | 220 ms (500 ms on one core) | 5 ns |
+| `Summary`, for every muscle | 7 ms | |
+| `push`, a frame at a time | 560 ms | 13 ns |
+| `push`, 20 frames at a time | 360 ms | 8 ns |
 
-Pushing a single frame takes about 40 ns. Neither mode copies the recording. To time it yourself: `stet build bench/main.stet -o tmp/bench && tmp/bench`.
+Without AVX-512, the day takes about 1.7 s instead of 1.2 s. To time it yourself: `stet build bench/day.stet -o tmp/day && tmp/day`. bench/main.stet times an hour of eight channels against the plain version, which takes over 50 times as long even on one core.
+
+`analyze` and `find_bursts` use several cores, which `STET_CORES` limits, and a live stream uses only the caller's. A long recording is cut into legs that are filtered at once, each from a guessed state. A leg's results are only used from where the true filter has come to equal the guessed one, so the answers don't depend on the cores. If the two never agree, as with a cutoff of 1 Hz at 2 kHz, the filtering takes about three times as long.
+
+Neither call copies the recording. Analyzing half an hour of 16 channels (230 MB) takes another 20 MB at its peak, half of which is the report.
 
 ## What's proved
-- Given which frames are above the threshold, a channel switches on exactly when an unbroken stretch of them reaches the minimum length, and off at the first frame after that stretch. Making the envelope, comparing it, turning the duration into frames and collecting the switches into bursts are only tested.
-- A stride in which clipping was found is never measured, no stride is dropped from the report, and an exclusion names a frame that was found to be clipped, in that stride or in a burst that reaches into it. Finding the clipped frames and cutting the recording into strides are only tested.
+- A stride in which clipping was found is never measured, no stride is dropped from the report, and an exclusion names a frame that was found to be clipped, in that stride or in a burst that reaches into it. Finding the clipped frames, cutting the recording into strides, and excluding every stride that a clipped burst reaches into are only tested.
 - A packet that's refused leaves a live stream as it was.
 
 ## What's only tested
-- Envelopes, thresholds, and start and end samples are exactly those of the plain version in tests/plain.stet, in both modes. The benchmark also compares the bursts of its whole hour.
+- A channel switches on exactly when an unbroken stretch of frames above the threshold reaches the minimum length, and off at the first frame after that stretch. That's proved of the model in tests/trigger.stet, but the package runs a faster version, which tests compare with the model.
+- Envelopes, thresholds, and start and end samples are exactly those of the plain version in tests/plain.stet, in both modes, however a recording is cut into legs. test/compare.sh also compares the built package's bursts, on recordings of up to half an hour.
 - Live decisions don't depend on later samples or on the size of the packets, and a report's decision times are those of a real stream.
 - One channel doesn't affect another's bursts.
 - The filter and the energy agree with their textbook formulas, and the made-up walks' true bursts are found.
-- The pairing of bursts, and the delays, leads, overlaps and summaries.
+- The pairing of bursts, and the delays, leads, overlaps and summaries, which are also compared with tests/plain_strides.stet.
 
 Indexes and integer arithmetic that the compiler doesn't prove safe are checked at run time.

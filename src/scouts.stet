@@ -15,7 +15,7 @@ import ./sweep { Sweep, Tape }
 
 // These change no answer. Tests make them small, so that a short recording has many legs.
 pub data Sizes {
-  block: Count = 1024,   // Frames, roughly. A block of rows should fit in the nearest cache.
+  block: Count = 1024,   // Frames, roughly. A block of rows should fit in a core's own cache.
   min_leg: Count = 16,   // Blocks. In a shorter leg, there would be little left to skip.
   max_legs: Count = 16,  // Each costs the true sweep a few blocks, on one core.
 }
