@@ -1,4 +1,5 @@
-import /tests/helpers { restless }
+import /tests/helpers { noise, restless }
+import ./spans { Span }
 
 const sizes = Sizes { block: 10, min_leg: 4, max_legs: 4 }
 const no_scouts = Sizes { ..sizes, max_legs: 1 }
@@ -31,3 +32,30 @@ test "scouts do most of the work, and leave the true filter's states" {
 }
 
 test "scouts that never agree aren't used" { expect shares_skipped<4>(4, 0.0005) == (0.0, 0.0) }
+
+fn bursts_with(plan: Plan, tape: Tape<4>, chosen: Sizes) -> List<List<Span>> {
+  var swept = scout(plan, [F32(100)], tape, chosen)
+  swept.sweep.take_bursts()
+}
+
+// The scout misses a spike just before its leg. Its filter is right within a block, but its sums
+// are too low for a little of the next. Two weak spikes there keep the true burst going into the
+// third block, while the scout only sees a stretch that's too short.
+test "a scout isn't trusted until its sums have been right for the minimum duration" {
+  block = 101
+  plan = Plan { channels: 1, cutoff: 0.25, window: block, min_frames: block }
+  few = Sizes { block, min_leg: 2, max_legs: 4 }
+  var samples = noise(1, 24 * block).map(sample => sample / 10.0)
+  leg = 7 * block
+  samples[leg - 1] = 10_000.0
+  samples[leg + block + each(1..4)] = 14.0
+  samples[leg + block + each(9..12)] = 14.0
+
+  tape = Tape<4> { samples, channels: 1, frames: samples.size, block_frames: block }
+  expect Legs(plan, tape, few).start(1) * block == leg
+  expect scout(plan, [F32(100)], tape, few).skipped > 0
+
+  alone = bursts_with(plan, tape, no_scouts)
+  expect alone[0] is [burst] and burst.start <= leg and burst.end > leg + 2 * block
+  expect bursts_with(plan, tape, few) == alone
+}
