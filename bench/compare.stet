@@ -17,9 +17,9 @@ fn main() {
 fn compare(recording: Recording, high_pass_hz: F64) {
   Recording { amplifier, rest, samples, .. } = recording
   channels = amplifier.channels
-  detector = Detector(amplifier, rest, Settings { high_pass_hz })
-  cutoff = high_pass_hz / amplifier.sample_rate
-  setup = plain.Setup { channels, cutoff, window: 41, min_frames: 80, deviations: 8.0 }
+  settings = Settings { high_pass_hz }
+  detector = Detector(amplifier, rest, settings)
+  setup = plain.Setup(amplifier, settings)
   live = plain.find(setup, rest, samples, plain.live_envelope)
   hindsight = plain.find(setup, rest, samples, plain.hindsight_envelope)
 

@@ -11,7 +11,7 @@ fn main() {
   Console.print("{walk.samples.size.with_commas()} samples on {walk.amplifier.channels} channels")
 
   detector = Detector(walk.amplifier, walk.rest)
-  setup = plain.Setup { channels: 8, cutoff: 0.015, window: 41, min_frames: 80, deviations: 8.0 }
+  setup = plain.Setup(walk.amplifier)
   for mode in Mode.all {
     found = timed(mode.name, 9, () => detector.find_bursts(walk.samples, mode))
     wanted = timed("plain {mode.name}", 1, () => match mode {

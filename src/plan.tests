@@ -23,6 +23,24 @@ test "the minimum is the fewest frames that last long enough" (micros: u32, hz: 
   expect plan.min_frames == ((Int(micros) + 1) * rate).ceil_div(1_000_000)
 }
 
+fn window_for(micros: Int, rate: Int) -> Count {
+  settings = Settings { smoothing: micros * 1us, high_pass_hz: F64(rate) / 10.0 }
+  Plan(Amplifier { ..amplifier, sample_rate: F64(rate) }, settings).window
+}
+
+test "the window is the nearest odd number of frames" (micros: u32, hz: u16) {
+  rate = Int(hz) + 1
+  window = window_for(micros, rate)
+  expect window % 2 == 1
+  expect -1_000_000 < window * 1_000_000 - Int(micros) * rate <= 1_000_000
+}
+
+test "the window grows at each even number of frames, and not before" {
+  even = each(2, 4, 20, 1000)
+  expect window_for(1000 * even - 1, 1000) == even - 1
+  expect window_for(1000 * even, 1000) == even + 1
+}
+
 test "an impossible amplifier is refused" {
   sample_rate = each(0.0, -1.0, F64.nan(), F64.infinity())
   expect refused(Amplifier { ..amplifier, sample_rate }) == :sample_rate

@@ -1,4 +1,4 @@
-import bursts { Detector, Mode, Settings }
+import bursts { Amplifier, Detector, Mode, Settings }
 import ../walks
 import ./helpers { amplifier_with, noise, restless, span }
 import ./plain
@@ -11,29 +11,32 @@ fn expect_plain_bursts(detector: Detector, setup: plain.Setup, rest: [F32], samp
 }
 
 type Small = Int where 1 <= it <= 18
+type Micros = Int where 1 <= it <= 17_000
 
 test "start and end samples are exactly the plain ones" (
   seed: u32,
   channels: Small,
-  half: Small,
-  min_frames: Small,
+  smoothing: Micros,
+  min_duration: Micros,
   length: u8,
 ) {
-  setup = plain.Setup { channels, cutoff: 0.03, window: 2 * half - 1, min_frames, deviations: 2.0 }
+  sample_rate = [1000.0, 1925.926, 2000.0][Int(seed % 3)]
+  amplifier = Amplifier { ..amplifier_with(channels), sample_rate }
   settings = Settings {
-    smoothing: setup.window * 1ms,
-    min_duration: min_frames * 1ms,
+    smoothing: smoothing * 1us,
+    min_duration: min_duration * 1us,
     deviations: 2.0,
   }
 
+  setup = plain.Setup(amplifier, settings)
   rest = noise(-1, channels * 350)
-  detector = Detector(amplifier_with(channels), rest, settings)
+  detector = Detector(amplifier, rest, settings)
   expect_plain_bursts(detector, setup, rest, restless(seed, channels, 3 * Int(length)))
 }
 
 test "they're also the same for a walk, with the default settings" {
   walk = walks.make(walks.Options { strides: 3, clipped_strides: [1] })
-  setup = plain.Setup { channels: 4, cutoff: 0.015, window: 41, min_frames: 80, deviations: 8.0 }
+  setup = plain.Setup(walk.amplifier)
   expect_plain_bursts(Detector(walk.amplifier, walk.rest), setup, walk.rest, walk.samples)
 }
 

@@ -1,6 +1,7 @@
 // The plain version, which the package has to match exactly. It takes one channel and one whole
 // stage at a time, and calls none of the package's code.
 import math { pi }
+import /src/plan { Amplifier, Settings }
 import /src/spans { Span }
 
 pub fn channel_of(samples: [F32], channels: Int, channel: Int) -> List<F32> {
@@ -81,6 +82,21 @@ pub fn bursts(envelope: [F32], level: F32, min_frames: Int) -> List<Span> {
 }
 
 pub data Setup { channels: Int, cutoff: F64, window: Int, min_frames: Int, deviations: F64 }
+
+// Counts up to each length in frames, where the package rounds.
+pub fn Setup.new(amplifier: Amplifier, settings: Settings = Settings {}) -> Setup {
+  rate = amplifier.sample_rate
+  var window = 1, min_frames = 1
+  while F64(window + 1) * 1e6 <= F64(settings.smoothing.micros()) * rate { window += 2 }
+  while F64(min_frames) * 1e6 < F64(settings.min_duration.micros()) * rate { min_frames += 1 }
+  Setup {
+    channels: amplifier.channels,
+    cutoff: settings.high_pass_hz / rate,
+    window,
+    min_frames,
+    deviations: settings.deviations,
+  }
+}
 
 // Finds each channel's bursts. `envelope` is `live_envelope` or `hindsight_envelope`.
 pub fn find(
