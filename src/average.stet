@@ -14,6 +14,7 @@ pub type MovingSum<n> {
   slots: List<Row<n>>,
   next: Int,
 }
+  claim 0 <= @next < @slots.size
 
 // The rows before the first count as zeros.
 pub fn MovingSum.new(window: Count) -> MovingSum<n> {
@@ -29,6 +30,8 @@ pub fn MovingSum.align_with(edit self, count: Size) { @next = count % @slots.siz
 
 // Becomes one part of a wider sum, which has the same window.
 pub fn MovingSum.adopt<n, w>(edit self, whole: MovingSum<w>, part: Size) {
+  require whole.slots.size == @slots.size
+
   for i, edit slot in @slots { slot = part_of<w, n>(whole.slots[i], part) }
   @head = part_of<w, n>(whole.head, part)
   @next = whole.next
