@@ -1,6 +1,7 @@
 // Follows one group of channels all the way from samples to events.
 import masks { bitmask_x32 }
 import ./envelope { Stages }
+import ./model { Group }
 import ./plan { Count, Plan }
 import ./rows { Lanes, Row, lanes_above, load, load_padded }
 import ./samples { invalid_lanes }
@@ -8,7 +9,12 @@ import ./scanner { Event, Scanner }
 
 // On the heap, none of these rows straddles two cache lines, as long as the whole fits in 1,024
 // bytes. That would make a single frame take a quarter longer.
-pub data Follower<n> { limits: Row<n>, stages: Stages<n>, scanner: Scanner }
+pub data Follower<n> {
+  limits: Row<n>,
+  stages: Stages<n>,
+  scanner: Scanner,
+  group: ProofOnly<Group> = proof_only(Group {}),  // The signals that it follows.
+}
 
 // `limits` has a `sum_limit` for each lane that's in use.
 pub fn Follower.new(plan: Plan, first_channel: Size, limits: [F32]) -> Follower<n> {
@@ -38,7 +44,7 @@ pub simd fn Follower.glance(edit self, frame: [F32]) -> Glance {
   if @scanner.seen == 0 or invalid_lanes(row) != 0 { return :declined }
 
   above = lanes_above(@stages.add(row), @limits)
-  if @scanner.skip(above) { :quiet } else { :unsettled(above) }
+  if @scanner.skip(above, @group) { :quiet } else { :unsettled(above) }
 }
 
 // Takes a packet of `count` frames. `samples` begins with this group's part of the first.
@@ -54,11 +60,11 @@ pub inline fn Follower.take_packet(
   while at < samples.size {
     (stop, above) = @skim(samples, at, channels)
     if stop >= samples.size { break }
-    @scanner.cross(stop / channels, above, edit events)
+    @scanner.cross(stop / channels, above, edit events, @group)
     at = stop + channels
   }
 
-  @scanner.pass(count, edit events)
+  @scanner.pass(count, edit events, @group)
 }
 
 // Runs the stages from the sample `start` up to a frame where a lane crosses its threshold, and
@@ -125,10 +131,10 @@ pub inline fn Follower.take_rows(
     crossings &= (u64(1) << min(count - at, 32)) - 1
     while crossings != 0 {
       k = crossings.trailing_zeros()
-      @scanner.cross(at + k, run[k + 1], edit notes.events)
+      @scanner.cross(at + k, run[k + 1], edit notes.events, @group)
       crossings &= crossings - 1
     }
   }
 
-  @scanner.pass(count, edit notes.events)
+  @scanner.pass(count, edit notes.events, @group)
 }

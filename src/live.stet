@@ -54,9 +54,9 @@ pub inline fn Live.push(edit self, samples: [F32]) -> List<Event> fails Problem 
 fn Live.finish_frame(edit self, above: Lanes) -> List<Event> {
   var events = List<Event>()
   match edit @groups {
-    :narrow(group) => group.scanner.step(above, edit events)
-    :medium(group) => group.scanner.step(above, edit events)
-    :wide(group) => group.scanner.step(above, edit events)
+    :narrow(group) => group.scanner.step(above, edit events, group.group)
+    :medium(group) => group.scanner.step(above, edit events, group.group)
+    :wide(group) => group.scanner.step(above, edit events, group.group)
     :several(_) => panic("only a lone group is glanced at")
   }
 

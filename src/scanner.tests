@@ -3,9 +3,15 @@ import /tests/plain
 import /tests/trigger { Trigger }
 import ./rows { lanes_above }
 
+// Only proofs read a group.
+fn unknown() -> ProofOnly<Group> { proof_only(Group {}) }
+
 fn bursts_over_one(values: [F32], min_frames: Count) -> List<Span> {
   var scanner = Scanner(0, 1, min_frames), events = List<Event>(), bursts = List<Span>()
-  for value in values { scanner.step(lanes_above([value], [F32(1)]), edit events) }
+  for value in values {
+    scanner.step(lanes_above([value], [F32(1)]), edit events, unknown())
+  }
+
   for event in events {
     if event.switch is :off(span) { bursts.push(span) }
   }
@@ -42,9 +48,9 @@ test "a scanner decides what a trigger for each lane does" (
     for ahead, (first, second) in run {
       above ^= first & second
       if run.size == 1 {
-        if not scanner.skip(above) { scanner.step(above, edit events) }
+        if not scanner.skip(above, unknown()) { scanner.step(above, edit events, unknown()) }
       } else if above != scanner.above {
-        scanner.cross(ahead, above, edit events)
+        scanner.cross(ahead, above, edit events, unknown())
       }
 
       for lane, edit trigger in triggers {
@@ -53,7 +59,7 @@ test "a scanner decides what a trigger for each lane does" (
       }
     }
 
-    if run.size != 1 { scanner.pass(run.size, edit events) }
+    if run.size != 1 { scanner.pass(run.size, edit events, unknown()) }
     expect events.sorted_by(event => (event.decided_at, event.channel)) == wanted
     for lane, trigger in triggers { expect scanner.open_burst(lane) == trigger.open_burst() }
   }

@@ -1,0 +1,131 @@
+// What the claims measure the package against: one channel, a frame at a time, with no vectors,
+// packets or blocks. None of this is compiled, and it calls none of the code that is.
+import math { pi }
+import ./plan { Plan }
+
+// One channel's signal, and the `sum_limit` for its threshold.
+pub spec data Track {
+  plan: Plan,
+  limit: F32,
+  signal: List<F32>,
+  skipped: Size = 0,  // A scout's frame 0 is this far into the signal.
+}
+
+pub spec fn Track.sample(self, frame: Int) -> F32 { @signal.get(@skipped + frame) else 0.0 }
+
+// All that the filter remembers.
+pub spec data Memory {
+  input: F32,
+  slope: F32 = 0.0,
+  middle: F32 = 0.0,
+  older_middle: F32 = 0.0,
+  output: F32 = 0.0,
+  older_output: F32 = 0.0,
+}
+
+pub spec data Coefficients { gain: F32, last: F32, older: F32 }
+
+spec fn coefficients(cutoff: F64, damping: F64) -> Coefficients {
+  warped = (pi * cutoff).tan()
+  gain = 1.0 / (1.0 + damping * warped + warped * warped)
+  Coefficients {
+    gain: F32(gain),
+    last: F32(2.0 * (1.0 - warped * warped) * gain),
+    older: F32((damping * warped - 1.0 - warped * warped) * gain),
+  }
+}
+
+pub spec fn first_section(cutoff: F64) -> Coefficients {
+  opaque
+  coefficients(cutoff, 2.0 * (pi / 8.0).cos())
+}
+
+pub spec fn second_section(cutoff: F64) -> Coefficients {
+  opaque
+  coefficients(cutoff, 2.0 * (pi / 8.0).sin())
+}
+
+pub spec fn Coefficients.output(self, bend: F32, last: F32, older: F32) -> F32 {
+  @last.mul_add(last, @older.mul_add(older, @gain.mul_add(bend, 1e-16)))
+}
+
+pub spec fn Memory.after(self, cutoff: F64, input: F32) -> Memory {
+  opaque
+  slope = input - @input
+  middle = first_section(cutoff).output(slope - @slope, @middle, @older_middle)
+  bend = (middle - @middle) - (@middle - @older_middle)
+  output = second_section(cutoff).output(bend, @output, @older_output)
+  Memory { input, slope, middle, older_middle: @middle, output, older_output: @output }
+}
+
+// The filter as it is before this frame.
+pub spec fn Track.memory(self, frame: Int) -> Memory {
+  if frame <= 0 { return Memory { input: @sample(0) } }
+  @memory(frame - 1).after(@plan.cutoff, @sample(frame - 1))
+}
+
+pub spec fn Track.filtered(self, frame: Int) -> F32 { @memory(frame + 1).output }
+
+pub spec fn Track.energy(self, frame: Int) -> F32 {
+  opaque
+  if frame < 0 { return 0.0 }
+  before = @memory(frame)
+  (before.output * before.output - before.older_output * @filtered(frame)).abs()
+}
+
+pub spec fn Track.sum_forward(self, start: Int, end: Int) -> F32 {
+  decreases end - start
+
+  if start >= end { 0.0 } else { @sum_forward(start, end - 1) + @energy(end - 1) }
+}
+
+pub spec fn Track.sum_backward(self, start: Int, end: Int) -> F32 {
+  decreases end - start
+
+  if start >= end { 0.0 } else { @sum_backward(start + 1, end) + @energy(start) }
+}
+
+// The last frame up to this one that's a whole number of windows into the signal.
+pub spec fn Track.lap_start(self, frame: Int) -> Int {
+  opaque
+
+  claim frame - @plan.window < result <= frame
+
+  frame - (@skipped + frame).floor_mod(@plan.window)
+}
+
+// A sum of floats depends on its order. Each is made outward from the start of a lap.
+pub spec fn Track.window_sum(self, frame: Int) -> F32 {
+  opaque
+  split = @lap_start(frame)
+  @sum_backward(frame + 1 - @plan.window, split) + @sum_forward(split, frame + 1)
+}
+
+pub spec fn Track.is_above(self, frame: Int) -> Bool {
+  opaque
+
+  claim if result { frame >= 0 }
+
+  frame >= 0 and @window_sum(frame) > @limit
+}
+
+// Whether all these frames are above the threshold, and the one before them isn't.
+pub spec fn Track.rises_and_holds(self, start: Int, end: Int) -> Bool {
+  not @is_above(start - 1) and every frame in start..end { @is_above(frame) }
+}
+
+pub spec fn Track.is_long_stretch(self, start: Int, end: Int) -> Bool {
+  end - start >= @plan.min_frames and @rises_and_holds(start, end)
+}
+
+// Whether this is a whole burst, in a signal that ends after `frames`.
+pub spec fn Track.is_burst(self, start: Int, end: Int, frames: Int) -> Bool {
+  @is_long_stretch(start, end) and (end == frames or end < frames and not @is_above(end))
+}
+
+// The track in each lane of a group. Nothing is known of the samples in a lane that isn't used.
+pub spec data Group { tracks: List<Track> = [], is_used: List<Bool> = [] }
+
+pub spec fn Group.has(self, lane: Int) -> Bool {
+  0 <= lane < @tracks.size and lane < @is_used.size and @is_used[lane]
+}
