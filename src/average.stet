@@ -3,6 +3,10 @@
 // A running total of floats would keep the rounding error of one huge artifact long after it had
 // left the window. So time is cut into laps as long as the window, and each window's sum is a tail
 // of the last lap plus the head of this one. That takes three additions a frame, for any window.
+
+part proofs/average
+
+import ./model { Cue, Group, Track, laps_follow }
 import ./plan { Count }
 import ./rows { Row, part_of, plus, zeros }
 
@@ -39,6 +43,13 @@ pub fn MovingSum.adopt<n, w>(edit self, whole: MovingSum<w>, part: Size) {
 
 // Takes the next row, and returns the sum of the window that ends at it.
 pub inline fn MovingSum.add(edit self, row: Row<n>) -> Row<n> {
+  claim every cue: Cue {
+    Cue { group, frame } = cue
+    if (old self).follows(group, frame) and group.is_energy(frame, row) {
+      @follows(group, frame + 1) and group.is_sum(frame, result)
+    }
+  }
+
   add_to_lap(edit @slots[..], edit @next, edit @head, row)
 }
 
@@ -77,6 +88,13 @@ inline fn add_to_lap<n>(
   edit head: Row<n>,
   row: Row<n>,
 ) -> Row<n> {
+  claim every cue: Cue {
+    Cue { group, frame } = cue
+    if lap_follows(old slots, old next, old head, group, frame) and group.is_energy(frame, row) {
+      lap_follows(slots, next, head, group, frame + 1) and group.is_sum(frame, result)
+    }
+  }
+
   head = plus(head, row)
   sum = plus(slots[next], head)
   slots[next] = row
@@ -87,13 +105,29 @@ inline fn add_to_lap<n>(
     next = 0
   }
 
+  prove every k in 0..n {
+    lap_of(old slots, old next, old head, k).leads_to(row[k], lap_of(slots, next, head, k), sum[k])
+  }
+
   sum
 }
 
 // Replaces each slot with the sum of those after it.
 inline fn sum_tails<n>(edit slots: [Row<n>]) {
+  claim every i, slot in slots {
+    every k in 0..n { identical(slot[k], sum_from(column(old slots, k), i + 1)) }
+  }
+
   var tail = zeros<n>()
   for i in reverse 0..slots.size {
+    invariant every k in 0..n { identical(tail[k], sum_from(column(old slots, k), i)) }
+    invariant every j in 0..i { identical(slots[j], (old slots)[j]) }
+    invariant every j in i..slots.size {
+      every k in 0..n {
+        identical(slots[j][k], sum_from(column(old slots, k), j + 1))
+      }
+    }
+
     row = copy slots[i]
     slots[i] = tail
     tail = plus(tail, row)

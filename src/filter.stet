@@ -3,6 +3,7 @@
 // The order of the arithmetic here decides the last bit of each value, and so where a burst starts.
 // tests/plain.stet has to use the same order.
 import math { pi }
+import ./model { Coefficients, Cue, Group, Memory, first_section, second_section }
 import ./rows { Row, joined, minus, part_of, zeros }
 
 // On a flat or clipped channel the output would decay into subnormal numbers, which are many times
@@ -28,6 +29,10 @@ fn Section.new(cutoff: F64, damping: F64) -> Section<n> {
 // anything is rounded. The last output comes in last, so that each frame waits for only one
 // operation of the one before.
 inline fn Section.output(self, bend: Row<n>, last: Row<n>, older: Row<n>) -> Row<n> {
+  claim every k in 0..n {
+    identical(result[k], @lane(k).output(bend[k], last[k], older[k]))
+  }
+
   var output = zeros<n>()
   for k in 0..n {
     partial = @older_weight[k].mul_add(older[k], @gain[k].mul_add(bend[k], bias))
@@ -41,6 +46,8 @@ pub type Weights<n> { first: Section<n>, second: Section<n> }
 
 // The cutoff is in cycles a frame.
 pub fn Weights.new(cutoff: F64) -> Weights<n> {
+  claim every k in 0..n { result.is_tuned(k, cutoff) }
+
   Weights {
     first: Section<n>(cutoff, 2.0 * (pi / 8.0).cos()),
     second: Section<n>(cutoff, 2.0 * (pi / 8.0).sin()),
@@ -59,6 +66,10 @@ pub type HighPass<n> {
 
 // Acting as if the first row had always been there keeps an offset from looking like a jump.
 pub inline fn HighPass.new(first: Row<n>) -> HighPass<n> {
+  claim every group: Group {
+    if group.is_input(0, first) { result.follows(group, 0) }
+  }
+
   HighPass {
     input: first,
     slope: zeros<n>(),
@@ -106,6 +117,11 @@ pub type Running<n> {
 }
 
 pub inline fn HighPass.resume(self) -> Running<n> {
+  claim every cue: Cue {
+    Cue { group, frame } = cue
+    if @follows(group, frame) { result.follows(group, frame) }
+  }
+
   Running {
     input: @input,
     slope: @slope,
@@ -118,6 +134,11 @@ pub inline fn HighPass.resume(self) -> Running<n> {
 }
 
 pub inline fn Running.pause(self) -> HighPass<n> {
+  claim every cue: Cue {
+    Cue { group, frame } = cue
+    if @follows(group, frame) { result.follows(group, frame) }
+  }
+
   HighPass {
     input: @input,
     slope: @slope,
@@ -130,6 +151,13 @@ pub inline fn Running.pause(self) -> HighPass<n> {
 
 // Takes the next row, and returns its filtered value.
 pub inline fn Running.filter(edit self, weights: Weights<n>, input: Row<n>) -> Row<n> {
+  claim every cue: Cue {
+    Cue { group, frame } = cue
+    if (old self).follows(group, frame) and weights.suit(group) and group.is_input(frame, input) {
+      @follows(group, frame + 1) and group.is_filtered(frame, result)
+    }
+  }
+
   slope = minus(input, @input)
   middle = weights.first.output(minus(slope, @slope), @middle, @older_middle)
   middle_slope = minus(middle, @middle)
@@ -141,16 +169,95 @@ pub inline fn Running.filter(edit self, weights: Weights<n>, input: Row<n>) -> R
   @middle_slope = middle_slope
   @older_output = @output
   @output = output
+  prove every k in 0..n {
+    every cutoff: F64 {
+      if weights.is_tuned(k, cutoff) and (old self).has_slope(k) {
+        identical(@lane(k), (old self).lane(k).after(cutoff, input[k]))
+      }
+    }
+  }
+
   output
 }
 
 // Filters the next row, and returns the Teager-Kaiser energy, |y[t]² - y[t-1] × y[t+1]|. That
 // needs the sample after, so it's the energy of the frame before.
 pub inline fn Running.energy(edit self, weights: Weights<n>, input: Row<n>) -> Row<n> {
+  claim every cue: Cue {
+    Cue { group, frame } = cue
+    if (old self).follows(group, frame) and weights.suit(group) and group.is_input(frame, input) {
+      @follows(group, frame + 1) and group.is_energy(frame, result)
+    }
+  }
+
   last = copy @output
   older = copy @older_output
   output = @filter(weights, input)
   var energy = zeros<n>()
   for k in 0..n { energy[k] = (last[k] * last[k] - older[k] * output[k]).abs() }
   energy
+}
+
+spec fn Section.lane(self, k: Int) -> Coefficients {
+  require 0 <= k < n
+
+  Coefficients { gain: @gain[k], last: @last_weight[k], older: @older_weight[k] }
+}
+
+pub spec fn Weights.is_tuned(self, k: Int, cutoff: F64) -> Bool {
+  require 0 <= k < n
+
+  identical(@first.lane(k), first_section(cutoff))
+    and identical(@second.lane(k), second_section(cutoff))
+}
+
+pub spec fn Weights.suit(self, group: Group) -> Bool {
+  opaque
+
+  every k in 0..n {
+    not group.has(k) or @is_tuned(k, group.tracks[k].plan.cutoff)
+  }
+}
+
+pub spec fn HighPass.lane(self, k: Int) -> Memory {
+  require 0 <= k < n
+
+  Memory {
+    input: @input[k],
+    slope: @slope[k],
+    middle: @middle[k],
+    older_middle: @older_middle[k],
+    output: @output[k],
+    older_output: @older_output[k],
+  }
+}
+
+// Whether each lane is as the model's filter is before this frame.
+pub spec fn HighPass.follows(self, group: Group, frame: Int) -> Bool {
+  opaque
+
+  every k in 0..n {
+    not group.has(k) or identical(@lane(k), group.tracks[k].memory(frame))
+  }
+}
+
+spec fn Running.lane(self, k: Int) -> Memory {
+  require 0 <= k < n
+
+  Running { input, slope, middle, older_middle, output, older_output, .. } = self
+  HighPass<n> { input, slope, middle, older_middle, output, older_output }.lane(k)
+}
+
+spec fn Running.has_slope(self, k: Int) -> Bool {
+  require 0 <= k < n
+
+  identical(@middle_slope[k], @middle[k] - @older_middle[k])
+}
+
+pub spec fn Running.follows(self, group: Group, frame: Int) -> Bool {
+  opaque
+
+  every k in 0..n {
+    @has_slope(k) and (not group.has(k) or identical(@lane(k), group.tracks[k].memory(frame)))
+  }
 }

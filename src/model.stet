@@ -1,5 +1,7 @@
 // What the claims measure the package against: one channel, a frame at a time, with no vectors,
 // packets or blocks. None of this is compiled, and it calls none of the code that is.
+part proofs/model
+
 import math { pi }
 import ./plan { Plan }
 
@@ -128,4 +130,34 @@ pub spec data Group { tracks: List<Track> = [], is_used: List<Bool> = [] }
 
 pub spec fn Group.has(self, lane: Int) -> Bool {
   0 <= lane < @tracks.size and lane < @is_used.size and @is_used[lane]
+}
+
+// A frame of a group's signals.
+pub spec data Cue { group: Group, frame: Int }
+
+// These say that a row holds one stage's values for a frame.
+pub spec fn Group.is_input(self, frame: Int, row: [F32]) -> Bool {
+  opaque
+
+  frame >= 0 and every k, value in row { not @has(k) or identical(value, @tracks[k].sample(frame)) }
+}
+
+pub spec fn Group.is_filtered(self, frame: Int, row: [F32]) -> Bool {
+  opaque
+
+  every k, value in row { not @has(k) or identical(value, @tracks[k].filtered(frame)) }
+}
+
+pub spec fn Group.is_energy(self, frame: Int, row: [F32]) -> Bool {
+  opaque
+
+  every k, value in row { not @has(k) or identical(value, @tracks[k].energy(frame)) }
+}
+
+pub spec fn Group.is_sum(self, frame: Int, row: [F32]) -> Bool {
+  opaque
+
+  every k, value in row {
+    not @has(k) or identical(value, @tracks[k].window_sum(frame))
+  }
 }

@@ -16,12 +16,16 @@ pub type Lanes = u32
 pub inline fn zeros<n>() -> Row<n> { [F32(0); n] }
 
 pub inline fn plus<n>(first: Row<n>, second: Row<n>) -> Row<n> {
+  claim every k in 0..n { identical(result[k], first[k] + second[k]) }
+
   var sum = zeros<n>()
   for k in 0..n { sum[k] = first[k] + second[k] }
   sum
 }
 
 pub inline fn minus<n>(first: Row<n>, second: Row<n>) -> Row<n> {
+  claim every k in 0..n { identical(result[k], first[k] - second[k]) }
+
   var difference = zeros<n>()
   for k in 0..n { difference[k] = first[k] - second[k] }
   difference
@@ -33,6 +37,7 @@ pub inline fn minus<n>(first: Row<n>, second: Row<n>) -> Row<n> {
 // that a row is still a single load. Lanes never mix, and callers must ignore the spare ones.
 pub inline fn load<n>(samples: [F32], at: Size) -> Row<n> {
   require at + n <= samples.size
+  claim every k in 0..n { identical(result[k], samples[at + k]) }
 
   var row = zeros<n>()
   for k in 0..n { row[k] = samples[at + k] }
@@ -41,6 +46,8 @@ pub inline fn load<n>(samples: [F32], at: Size) -> Row<n> {
 
 // The same, with zeros where the samples run out.
 pub inline fn load_padded<n>(samples: [F32], at: Size) -> Row<n> {
+  claim every k in 0..n { identical(result[k], samples.get(at + k) else 0.0) }
+
   if at + n <= samples.size { return load<n>(samples, at) }
   var row = zeros<n>()
   row[..samples.size - at].copy_from(samples[at..])
@@ -61,8 +68,13 @@ pub inline fn joined<w, n>(part_at: fn(Size) -> Row<n>) -> Row<w> {
 pub inline fn part_of<w, n>(row: Row<w>, part: Size) -> Row<n> { load<n>(row, part * n) }
 
 pub inline fn lanes_above<n>(row: Row<n>, limits: Row<n>) -> Lanes {
+  claim every k in 0..32 { has_bit32(result, k) == (k < n and row[k] > limits[k]) }
+
   var bits: Lanes = 0
   for k in 0..n {
+    invariant every j in 0..32 { has_bit32(bits, j) == (j < k and row[j] > limits[j]) }
+
+    proof set_bit_if32(bits, k, row[k] > limits[k])
     bits |= if row[k] > limits[k] { u32(1) << k } else { 0 }
   }
 
