@@ -6,7 +6,7 @@
 
 part proofs/average
 
-import ./model { Cue, Group, Track, laps_follow }
+import ./model { Cue, Group, Track, laps_follow, nothing_before_the_start, rows_follow, sums_agree }
 import ./plan { Count }
 import ./rows { Row, part_of, plus, zeros }
 
@@ -20,17 +20,21 @@ pub type MovingSum<n> {
 }
   claim 0 <= @next < @slots.size
 
-// The rows before the first count as zeros.
-pub fn MovingSum.new(window: Count) -> MovingSum<n> {
+// The rows before the first count as zeros. Its laps begin where they would if it had already
+// taken `skipped` rows.
+pub fn MovingSum.new(window: Count, skipped: Size = 0) -> MovingSum<n> {
+  claim every group: Group {
+    if group.has_laps(window, skipped) { result.follows(group, 0) }
+  }
+
   // The allocator starts a list of 64 rows or more where no row straddles two cache lines.
   var slots = List<Row<n>>()
   slots.reserve(max(window, 64))
   slots.grow_to(window, zeros<n>())
-  MovingSum { head: zeros<n>(), slots, next: 0 }
+  sum = MovingSum { head: zeros<n>(), slots, next: skipped % window }
+  prove every k in 0..n { sum.lane(k).is_blank() }
+  sum
 }
-
-// Has a new sum begin its laps where one that had already taken `count` rows would.
-pub fn MovingSum.align_with(edit self, count: Size) { @next = count % @slots.size }
 
 // Becomes one part of a wider sum, which has the same window.
 pub fn MovingSum.adopt<n, w>(edit self, whole: MovingSum<w>, part: Size) {
@@ -60,7 +64,8 @@ pub inline fn MovingSum.run(
   start: Size,
   end: Int,
   step: Count,
-  input: fn(Size) -> Row<n>,
+  cue: ProofOnly<Cue>,
+  input: fn(Int) -> Row<n>,
   keep_going: fn(Row<n>) -> Bool,
 ) -> Size {
   require 0 <= @next < @slots.size
@@ -68,12 +73,26 @@ pub inline fn MovingSum.run(
   var at = start, next = @next, head = @head
   edit slots = @slots[..]
 
+  // Until a row isn't the model's.
+  spec var is_fed = @follows(cue.group, cue.frame_at(start, step))
+
   // With two rows in a pass, a filter's last and older values swap registers instead of moving.
   while at < end {
-    if not keep_going(add_to_lap(edit slots, edit next, edit head, input(at))) { break }
+    invariant if is_fed {
+      lap_follows(slots, next, head, cue.group, cue.frame_at(at, step))
+    }
+
+    first = input(at)
+    spec is_fed = is_fed and cue.group.is_energy(cue.frame_at(at, step), first)
+    proof rows_follow(at, step)
+    if not keep_going(add_to_lap(edit slots, edit next, edit head, first)) { break }
     at += step
     if at >= end { break }
-    if not keep_going(add_to_lap(edit slots, edit next, edit head, input(at))) { break }
+
+    second = input(at)
+    spec is_fed = is_fed and cue.group.is_energy(cue.frame_at(at, step), second)
+    proof rows_follow(at, step)
+    if not keep_going(add_to_lap(edit slots, edit next, edit head, second)) { break }
     at += step
   }
 

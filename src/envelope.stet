@@ -1,6 +1,7 @@
 // The envelope is a channel's filtered, smoothed energy, which is what's compared with a threshold.
 import ./average { MovingSum, mean }
 import ./filter { HighPass, Weights }
+import ./model { Cue, Group }
 import ./plan { Count, Plan }
 import ./rows { Row, group_count, load_padded, max_lanes, zeros }
 
@@ -10,18 +11,35 @@ pub type Mode = live | hindsight
 // All the stages, for one group. They yield each window's sum, which `mean` makes an envelope.
 pub data Stages<n> { high_pass: HighPass<n>, weights: Weights<n>, window: MovingSum<n> }
 
-pub fn Stages.new(plan: Plan) -> Stages<n> {
+pub fn Stages.new(plan: Plan, skipped: Size = 0) -> Stages<n> {
+  claim every group: Group {
+    if group.has_plan(plan, skipped) { result.is_ready(group, 0) }
+  }
+
   Stages {
     high_pass: HighPass(zeros<n>()),
     weights: Weights<n>(plan.cutoff),
-    window: MovingSum<n>(plan.window),
+    window: MovingSum<n>(plan.window, skipped),
   }
 }
 
 // Call this with the first row, before it's passed to `add` or `run`.
-pub inline fn Stages.settle(edit self, first: Row<n>) { @high_pass = HighPass(first) }
+pub inline fn Stages.settle(edit self, first: Row<n>) {
+  claim every group: Group {
+    if (old self).is_ready(group, 0) and group.is_input(0, first) { @follow(group, 0) }
+  }
+
+  @high_pass = HighPass(first)
+}
 
 pub inline fn Stages.add(edit self, row: Row<n>) -> Row<n> {
+  claim every cue: Cue {
+    Cue { group, frame } = cue
+    if (old self).follow(group, frame) and group.is_input(frame, row) {
+      @follow(group, frame + 1) and group.is_sum(frame, result)
+    }
+  }
+
   var running = @high_pass.resume()
   energy = running.energy(@weights, row)
   @high_pass = running.pause()
@@ -34,14 +52,37 @@ pub inline fn Stages.run(
   start: Size,
   end: Int,
   step: Count,
-  input: fn(Size) -> Row<n>,
+  cue: ProofOnly<Cue>,
+  input: fn(Int) -> Row<n>,
   keep_going: fn(Row<n>) -> Bool,
 ) -> Size {
   var running = @high_pass.resume()
   weights = copy @weights
-  stop = @window.run(start, end, step, at => running.energy(weights, input(at)), keep_going)
+  spec var is_fed = @follow(cue.group, cue.frame_at(start, step))  // Until a row isn't the model's.
+  stop = @window.run(start, end, step, cue, at => {
+    invariant if is_fed {
+      weights.suit(cue.group) and running.follows(cue.group, cue.frame_at(at, step))
+    }
+
+    row = input(at)
+    spec is_fed = is_fed and cue.group.is_input(cue.frame_at(at, step), row)
+    running.energy(weights, row)
+  }, keep_going)
+
   @high_pass = running.pause()
   stop
+}
+
+// Whether every stage is as the model's is before this frame.
+pub spec fn Stages.follow(self, group: Group, frame: Int) -> Bool {
+  @is_ready(group, frame) and @high_pass.follows(group, frame)
+}
+
+// The same, except that before the first frame, the filter has yet to settle.
+pub spec fn Stages.is_ready(self, group: Group, frame: Int) -> Bool {
+  @weights.suit(group)
+    and @window.follows(group, frame)
+    and (frame == 0 or @high_pass.follows(group, frame))
 }
 
 // For hindsight, a recording is filtered forward, and the result goes backward through the same

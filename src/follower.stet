@@ -1,11 +1,15 @@
 // Follows one group of channels all the way from samples to events.
+
+part proofs/follower
+
 import masks { bitmask_x32 }
+import ./average { lap_carries_over }
 import ./envelope { Stages }
-import ./model { Group }
+import ./model { Cue, Group, Track, past_is_settled, rows_follow }
 import ./plan { Count, Plan }
 import ./rows { Lanes, Row, lanes_above, load, load_padded }
 import ./samples { invalid_lanes }
-import ./scanner { Event, Scanner }
+import ./scanner { Event, Scanner, begins_run, holds_steady, in_order, is_mask, past_is_enough }
 
 // On the heap, none of these rows straddles two cache lines, as long as the whole fits in 1,024
 // bytes. That would make a single frame take a quarter longer.
@@ -13,18 +17,35 @@ pub data Follower<n> {
   limits: Row<n>,
   stages: Stages<n>,
   scanner: Scanner,
-  group: ProofOnly<Group> = proof_only(Group {}),  // The signals that it follows.
+  group: ProofOnly<Group>,  // The signals that it follows.
 }
 
-// `limits` has a `sum_limit` for each lane that's in use.
-pub fn Follower.new(plan: Plan, first_channel: Size, limits: [F32]) -> Follower<n> {
+// `limits` has a `sum_limit` for each lane that's in use. The first `skipped` frames of the signals
+// are left out.
+pub fn Follower.new(
+  plan: Plan,
+  first_channel: Size,
+  limits: [F32],
+  group: ProofOnly<Group>,
+  skipped: Size = 0,
+) -> Follower<n> {
+  claim if group.has_plan(plan, skipped)
+      and group.has_limits(limits)
+      and group.tracks.size == limits.size {
+    result.is_valid()
+  }
+
+  claim identical(result.group, group)
+  claim result.scanner.seen == 0 and result.scanner.first_channel == first_channel
+
   // Nothing is above infinity, so a spare lane never crosses.
   var row = [F32.infinity(); n]
   row[..limits.size].copy_from(limits)
   Follower {
     limits: row,
-    stages: Stages<n>(plan),
+    stages: Stages<n>(plan, skipped),
     scanner: Scanner(first_channel, limits.size, plan.min_frames),
+    group,
   }
 }
 
@@ -37,14 +58,37 @@ pub type Glance =
   | declined                 // Nothing was done, since it's the first frame or has a bad sample.
 
 // Takes a single frame that hasn't been checked, if this group has all its channels. It makes no
-// calls, and so it has no registers to save.
-pub simd fn Follower.glance(edit self, frame: [F32]) -> Glance {
+// calls, and so it has no registers to save. `longer` is the group with this frame added.
+pub simd fn Follower.glance(edit self, frame: [F32], longer: ProofOnly<Group>) -> Glance {
+  spec now = old @scanner.seen
+
+  proved require @can_take(frame, frame.size, longer)
+  claim @scanner.first_channel == old @scanner.first_channel
+  claim match result {
+    :quiet => @has_taken(longer, now, 1, [])
+    :unsettled(above) => identical(@group, longer) and @scanner.seen == now and @awaits(above)
+    :declined => identical(self, old self)
+  }
+
   row = load_padded<n>(frame, 0)
   frame.prefetch(lookahead)
   if @scanner.seen == 0 or invalid_lanes(row) != 0 { return :declined }
 
-  above = lanes_above(@stages.add(row), @limits)
+  @lengthen(longer)
+  proof row_of_packet(@cue(), frame, frame.size, frame.size, 0, row)
+  above = mask_of(@stages.add(row), @limits)
   if @scanner.skip(above, @group) { :quiet } else { :unsettled(above) }
+}
+
+// Has the scanner take a frame that `glance` left unsettled.
+pub inline fn Follower.finish_frame(edit self, above: Lanes) -> List<Event> {
+  proved require @awaits(above)
+  claim @scanner.first_channel == old @scanner.first_channel
+  claim @has_taken(old @group, old @scanner.seen, 1, result) and @scanner.keeps_others([], result)
+
+  var events = List<Event>()
+  @scanner.step(above, edit events, @group)
+  events
 }
 
 // Takes a packet of `count` frames. `samples` begins with this group's part of the first.
@@ -54,22 +98,74 @@ pub inline fn Follower.take_packet(
   channels: Count,
   count: Count,
   edit events: List<Event>,
+  longer: ProofOnly<Group>,
 ) {
-  if @scanner.seen == 0 { @stages.settle(load_padded<n>(samples, 0)) }
-  var at: Size = 0
-  while at < samples.size {
-    (stop, above) = @skim(samples, at, channels)
-    if stop >= samples.size { break }
-    @scanner.cross(stop / channels, above, edit events, @group)
-    at = stop + channels
+  proved require @can_take(samples, channels, longer)
+  proved require (count - 1) * channels < samples.size <= count * channels
+  proved require in_order(events) and every event in events { not @scanner.owns(event) }
+  claim @scanner.first_channel == old @scanner.first_channel
+  claim @has_taken(longer, old @scanner.seen, count, events)
+  claim @scanner.keeps_others(old events, events)
+
+  @lengthen(longer)
+  spec cue = @cue()
+  if @scanner.seen == 0 {
+    first = load_padded<n>(samples, 0)
+    proof row_of_packet(cue, samples, samples.size, channels, 0, first)
+    @stages.settle(first)
   }
 
+  proof begins_run(@scanner, @group, events)
+  var at: Size = 0
+  while at < samples.size {
+    invariant identical(@cue(), cue) and @scanner.keeps_others(old events, events)
+    invariant at < samples.size + channels and at % channels == 0
+    invariant @stages.follow(@group, cue.frame_at(at, channels))
+    invariant @scanner.is_in_run(@group, cue.frame_at(at, channels), events)
+
+    (stop, above) = @skim(samples, at, channels)
+    proof stays_steady(
+      @scanner,
+      @group,
+      cue.frame_at(at, channels),
+      cue.frame_at(stop, channels),
+      events,
+    )
+    at = stop
+    if stop >= samples.size { break }
+    @scanner.cross(stop / channels, above, edit events, @group)
+    proof rows_follow(stop, channels)
+    at += channels
+  }
+
+  prove at / channels == count
   @scanner.pass(count, edit events, @group)
+}
+
+// Lets the proofs see samples that have just arrived. This compiles to nothing.
+inline fn Follower.lengthen(edit self, longer: ProofOnly<Group>) {
+  proved require @is_valid() and longer.continues(@group, @scanner.seen)
+  claim @is_valid() and identical(@group, longer)
+
+  proof stays_valid(self, longer)
+  @group = longer
 }
 
 // Runs the stages from the sample `start` up to a frame where a lane crosses its threshold, and
 // returns where that frame is and which lanes are above in it. If none does, it runs to the end.
 simd fn Follower.skim(edit self, samples: [F32], start: Size, channels: Count) -> (Size, Lanes) {
+  spec cue = (old self).cue()
+  spec first = cue.frame_at(start, channels)
+
+  proved require cue.is_packet(samples, samples.size, channels) and start % channels == 0
+  proved require @stages.follow(@group, first)
+    and @group.has_limits(@limits)
+    and start < samples.size
+  claim start <= result.0 < samples.size + channels and result.0 % channels == 0
+  claim is_steady(@group, first, cue.frame_at(result.0, channels), @scanner.above)
+  claim @has_reached(cue.frame_at(result.0, channels), result.1)
+  claim (result.0 < samples.size) == (result.1 != @scanner.above)
+
   steady = @scanner.above
   limits = copy @limits
   var above = steady
@@ -77,23 +173,48 @@ simd fn Follower.skim(edit self, samples: [F32], start: Size, channels: Count) -
     start,
     samples.size - n + 1,
     channels,
+    proof_only(cue),
     at => {
+      invariant start <= at < samples.size + channels and at % channels == 0 and above == steady
+      invariant is_steady(cue.group, first, cue.frame_at(at, channels), steady)
+
       samples.prefetch(at + lookahead)
-      load<n>(samples, at)
+      row = load<n>(samples, at)
+      proof row_of_packet(cue, samples, samples.size, channels, at, row)
+      row
     },
     sums => {
-      above = lanes_above(sums, limits)
+      above = mask_of(sums, limits)
       above == steady
     },
   )
 
   // The spare lanes of the last frames would reach past the packet.
   while above == steady and stop < samples.size {
-    above = lanes_above(@stages.add(load_padded<n>(samples, stop)), @limits)
+    invariant start <= stop < samples.size + channels and stop % channels == 0
+    invariant above == steady or stop < samples.size
+    invariant is_steady(cue.group, first, cue.frame_at(stop, channels), steady)
+    invariant @has_reached(cue.frame_at(stop, channels), above)
+
+    row = load_padded<n>(samples, stop)
+    proof row_of_packet(cue, samples, samples.size, channels, stop, row)
+    proof rows_follow(stop, channels)
+    above = mask_of(@stages.add(row), @limits)
     if above == steady { stop += channels }
   }
 
   (stop, above)
+}
+
+inline fn mask_of<n>(sums: Row<n>, limits: Row<n>) -> Lanes {
+  claim every cue: Cue {
+    Cue { group, frame } = cue
+    if frame >= 0 and group.is_sum(frame, sums) and group.has_limits(limits) {
+      is_mask(group, frame, result)
+    }
+  }
+
+  lanes_above(sums, limits)
 }
 
 // What `take_rows` writes, which is kept from call to call for its memory.
@@ -110,7 +231,7 @@ pub inline fn Follower.take_rows(
   end: Size,
   step: Count,
   edit notes: Notes,
-  input: fn(Size) -> Row<n>,
+  input: fn(Int) -> Row<n>,
 ) {
   if @scanner.seen == 0 and end > 0 { @stages.settle(input(0)) }
 
@@ -119,7 +240,7 @@ pub inline fn Follower.take_rows(
   limits = copy @limits
   var count: Size = 0
   above[0] = @scanner.above
-  _ = @stages.run(0, end, step, input, sums => {
+  _ = @stages.run(0, end, step, proof_only(@cue()), input, sums => {
     above[count + 1] = lanes_above(sums, limits)
     count += 1
     true
@@ -137,4 +258,44 @@ pub inline fn Follower.take_rows(
   }
 
   @scanner.pass(count, edit notes.events, @group)
+}
+
+// Whether every part of it is as the model says, after the frames that it has seen.
+pub spec fn Follower.is_valid(self) -> Bool {
+  @group.has_limits(@limits)
+    and @stages.is_ready(@group, @scanner.seen)
+    and @scanner.follows(@group)
+}
+
+// The next frame that it will take.
+pub spec fn Follower.cue(self) -> Cue { Cue { group: @group, frame: @scanner.seen } }
+
+// Whether `longer` has the frames that it has seen, and then these samples.
+pub spec fn Follower.can_take(self, samples: [F32], channels: Int, longer: Group) -> Bool {
+  @is_valid()
+    and longer.continues(@group, @scanner.seen)
+    and 1 <= channels <= 1 << 56
+    and Cue { group: longer, frame: @scanner.seen }.is_packet(samples, samples.size, channels)
+}
+
+// Whether it has just taken `count` frames of the group, and `events` has what they decide.
+pub spec fn Follower.has_taken(
+  self,
+  group: Group,
+  first: Int,
+  count: Int,
+  events: [Event],
+) -> Bool {
+  @is_valid()
+    and identical(@group, group)
+    and @scanner.seen == first + count
+    and @scanner.are_decisions(events, group, first)
+}
+
+// Whether the stages are a frame ahead of the scanner, and these lanes are above in that frame.
+pub spec fn Follower.awaits(self, above: Lanes) -> Bool {
+  @group.has_limits(@limits)
+    and @stages.follow(@group, @scanner.seen + 1)
+    and @scanner.follows(@group)
+    and is_mask(@group, @scanner.seen, above)
 }

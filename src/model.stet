@@ -3,7 +3,7 @@
 part proofs/model
 
 import math { pi }
-import ./plan { Plan }
+import ./plan { Count, Plan }
 
 // One channel's signal, and the `sum_limit` for its threshold.
 pub spec data Track {
@@ -14,6 +14,22 @@ pub spec data Track {
 }
 
 pub spec fn Track.sample(self, frame: Int) -> F32 { @signal.get(@skipped + frame) else 0.0 }
+
+// Whether the two are the same before the frame `now`, whatever comes after.
+pub spec fn Track.continues(self, other: Track, now: Int) -> Bool {
+  identical(self, Track { ..other, signal: @signal })
+    and every frame in 0..now { identical(@sample(frame), other.sample(frame)) }
+}
+
+// One channel's samples, out of whole frames.
+pub spec fn signal_of(samples: [F32], channels: Count, channel: Int) -> [F32] {
+  opaque
+
+  claim result.size == samples.size / channels
+
+  range_list(0, samples.size / channels)
+    .map(frame => samples.get(frame * channels + channel) else 0.0)
+}
 
 // All that the filter remembers.
 pub spec data Memory {
@@ -132,8 +148,48 @@ pub spec fn Group.has(self, lane: Int) -> Bool {
   0 <= lane < @tracks.size and lane < @is_used.size and @is_used[lane]
 }
 
+// The sixteen channels from `first` on, or as many as there are.
+pub spec fn group_of(tracks: [Track], first: Int) -> Group {
+  opaque
+
+  require first >= 0
+  claim result.tracks.size == max(0, min(16, tracks.size - first))
+  claim every k, track in result.tracks { result.has(k) and identical(track, tracks[first + k]) }
+
+  lanes = range_list(0, max(0, min(16, tracks.size - first)))
+  Group { tracks: lanes.map(k => tracks[first + k]), is_used: lanes.map(_ => true) }
+}
+
+pub spec fn Group.continues(self, other: Group, now: Int) -> Bool {
+  @tracks.size == other.tracks.size and every k, track in @tracks {
+    @has(k) == other.has(k) and track.continues(other.tracks[k], now)
+  }
+}
+
+pub spec fn Group.has_laps(self, window: Count, skipped: Size) -> Bool {
+  every k, track in @tracks {
+    not @has(k) or track.plan.window == window and track.skipped % window == skipped % window
+  }
+}
+
+pub spec fn Group.has_plan(self, plan: Plan, skipped: Size) -> Bool {
+  @has_laps(plan.window, skipped)
+    and every k, track in @tracks { not @has(k) or identical(track.plan, plan) }
+}
+
+pub spec fn Group.has_limits(self, limits: [F32]) -> Bool {
+  opaque
+
+  @tracks.size <= limits.size and every k, limit in limits {
+    identical(limit, if @has(k) { @tracks[k].limit } else { F32.infinity() })
+  }
+}
+
 // A frame of a group's signals.
 pub spec data Cue { group: Group, frame: Int }
+
+// The frame whose row is `at` samples on, if rows are `step` samples apart.
+pub spec fn Cue.frame_at(self, at: Int, step: Count) -> Int { @frame + at / step }
 
 // These say that a row holds one stage's values for a frame.
 pub spec fn Group.is_input(self, frame: Int, row: [F32]) -> Bool {
@@ -159,5 +215,16 @@ pub spec fn Group.is_sum(self, frame: Int, row: [F32]) -> Bool {
 
   every k, value in row {
     not @has(k) or identical(value, @tracks[k].window_sum(frame))
+  }
+}
+
+// Whether the rows before the sample `end` are the group's, from this frame on.
+pub spec fn Cue.is_packet(self, samples: [F32], end: Int, step: Count) -> Bool {
+  opaque
+
+  @frame >= 0 and every at in 0..end {
+    at % step != 0 or every k, track in @group.tracks {
+      not @group.has(k) or identical(samples.get(at + k), some(track.sample(@frame_at(at, step))))
+    }
   }
 }

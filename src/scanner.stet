@@ -32,6 +32,16 @@ pub type Scanner {
 }
 
 pub fn Scanner.new(first_channel: Size, lanes: Size, min_frames: Count) -> Scanner {
+  claim every group: Group {
+    if group.tracks.size == lanes <= 16 and every k, track in group.tracks {
+      not group.has(k) or track.plan.min_frames == min_frames
+    } {
+      result.follows(group)
+    }
+  }
+
+  claim result.seen == 0 and result.first_channel == first_channel
+
   Scanner { first_channel, min_frames, since: List.filled(lanes, 0) }
 }
 

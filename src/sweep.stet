@@ -3,6 +3,7 @@
 import ./blocks { Blocks }
 import ./filter { HighPass, Weights, part_of_filter, side_by_side }
 import ./follower { Follower, Notes, lookahead }
+import ./model { Group }
 import ./plan { Count, Plan }
 import ./rows { Row, lanes_above, load_padded, zeros }
 import ./samples { invalid_lanes }
@@ -57,8 +58,7 @@ pub type Sweep<w> {
 // `limits` has a `sum_limit` for each lane that's in use. The tape's first `skipped` frames are
 // left out.
 pub fn Sweep.new(plan: Plan, limits: [F32], skipped: Size = 0) -> Sweep<w> {
-  var follower = Follower<w>(plan, 0, limits)
-  follower.stages.window.align_with(skipped)
+  follower = Follower<w>(plan, 0, limits, proof_only(Group {}), skipped)
   Sweep { follower, bursts: List.filled(limits.size, List<Span>()) }
 }
 

@@ -88,3 +88,43 @@ proof fn tails_match(values: [F32], start: Int, track: Track, split: Int) {
 
   if start < values.size { tails_match(values, start + 1, track, split) }
 }
+
+spec fn Lap.is_blank(self) -> Bool {
+  opaque
+
+  identical(@head, F32(0)) and every slot in @slots { identical(slot, F32(0)) }
+}
+
+proof fn lap_begins(lap: Lap, track: Track) {
+  require lap.is_blank(), lap.slots.size == track.plan.window
+  require lap.next == track.skipped % track.plan.window
+
+  about lap.is_blank(), lap.follows(track, 0)
+  claim lap.follows(track, 0)
+
+  split = track.lap_start(0)
+  prove split == -lap.next
+  nothing_before_the_start(track, split, 0)
+  prove every i in 0..lap.slots.size {
+    identical(track.sum_backward(split - lap.slots.size + i + 1, split), F32(0))
+  } by {
+    nothing_before_the_start(track, split - lap.slots.size + i + 1, split)
+  }
+}
+
+// A moving sum holds nothing from before its window.
+pub proof fn lap_carries_over(lap: Lap, track: Track, other: Track, now: Int) {
+  require lap.follows(track, now), track.has_energy_of(other, now - track.plan.window, now)
+  claim lap.follows(other, now + track.skipped - other.skipped)
+
+  shift = track.skipped - other.skipped
+  split = track.lap_start(now)
+  prove other.lap_start(now + shift) == split + shift
+  sums_agree(track, other, split, now)
+  prove every i in lap.next..lap.slots.size {
+    start = split - lap.slots.size + i + 1
+    identical(track.sum_backward(start, split), other.sum_backward(start + shift, split + shift))
+  } by {
+    sums_agree(track, other, split - lap.slots.size + i + 1, split)
+  }
+}

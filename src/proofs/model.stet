@@ -5,3 +5,112 @@ pub proof fn laps_follow(track: Track, frame: Int) {
   claim track.lap_start(frame + 1)
     == if frame + 1 - split == track.plan.window { frame + 1 } else { split }
 }
+
+pub proof fn rows_follow(at: Int, step: Int) {
+  require at >= 0, step >= 1
+  claim (at + step) / step == at / step + 1 and (at + step) % step == at % step
+}
+
+proof fn zeros_add_up(first: F32, second: F32) {
+  require identical(first, F32(0)), identical(second, F32(0))
+  claim identical(first + second, F32(0))
+}
+
+pub proof fn nothing_before_the_start(track: Track, start: Int, end: Int) {
+  require end <= 0
+  decreases end - start
+  claim identical(track.sum_forward(start, end), F32(0))
+  claim identical(track.sum_backward(start, end), F32(0))
+
+  if start < end {
+    nothing_before_the_start(track, start + 1, end)
+    nothing_before_the_start(track, start, end - 1)
+    zeros_add_up(track.sum_forward(start, end - 1), track.energy(end - 1))
+    zeros_add_up(track.sum_backward(start + 1, end), track.energy(start))
+  }
+}
+
+// Whether two tracks have the same energy in these frames of the first, and make the same of it.
+pub spec fn Track.has_energy_of(self, other: Track, start: Int, end: Int) -> Bool {
+  identical(@plan, other.plan) and identical(@limit, other.limit) and every frame in start..end {
+    identical(@energy(frame), other.energy(frame + @skipped - other.skipped))
+  }
+}
+
+// Two filters that agree go on agreeing for as long as their samples do.
+pub proof fn filters_agree(track: Track, other: Track, start: Int, end: Int) {
+  spec shift = track.skipped - other.skipped
+
+  require identical(track.plan, other.plan), identical(track.limit, other.limit)
+  require 0 <= start <= end, shift >= 0, identical(track.memory(start), other.memory(start + shift))
+  require every frame in start..end { identical(track.sample(frame), other.sample(frame + shift)) }
+  decreases end - start
+
+  claim identical(track.memory(end), other.memory(end + shift))
+    and track.has_energy_of(other, start, end)
+
+  if start < end {
+    filters_agree(track, other, start, end - 1)
+    prove identical(track.memory(end), other.memory(end + shift))
+    prove identical(track.energy(end - 1), other.energy(end - 1 + shift))
+  }
+}
+
+pub proof fn sums_agree(track: Track, other: Track, start: Int, end: Int) {
+  spec shift = track.skipped - other.skipped
+
+  require track.has_energy_of(other, start, end)
+  decreases end - start
+
+  claim identical(track.sum_forward(start, end), other.sum_forward(start + shift, end + shift))
+  claim identical(track.sum_backward(start, end), other.sum_backward(start + shift, end + shift))
+
+  if start < end {
+    sums_agree(track, other, start + 1, end)
+    sums_agree(track, other, start, end - 1)
+  }
+}
+
+// Whether a frame is above the threshold depends only on the energy in its window.
+pub proof fn windows_agree(track: Track, other: Track, frame: Int) {
+  require track.has_energy_of(other, frame + 1 - track.plan.window, frame + 1)
+  require frame >= 0, track.skipped >= other.skipped
+  claim track.is_above(frame) == other.is_above(frame + track.skipped - other.skipped)
+
+  shift = track.skipped - other.skipped
+  split = track.lap_start(frame)
+  prove other.lap_start(frame + shift) == split + shift
+  sums_agree(track, other, frame + 1 - track.plan.window, split)
+  sums_agree(track, other, split, frame + 1)
+}
+
+// Nothing that the model has worked out by `now` depends on the samples from then on.
+pub proof fn past_is_settled(track: Track, later: Track, now: Int) {
+  require now >= 0, later.continues(track, now)
+  claim now == 0 or identical(track.memory(now), later.memory(now))
+  claim track.has_energy_of(later, -track.plan.window, now)
+  claim every frame in 0..now { track.is_above(frame) == later.is_above(frame) }
+
+  if now > 0 { filters_agree(track, later, 0, now) }
+  prove track.has_energy_of(later, -track.plan.window, now)
+  prove every frame in 0..now { track.is_above(frame) == later.is_above(frame) } by {
+    windows_agree(track, later, frame)
+  }
+}
+
+pub proof fn row_of_signals(samples: [F32], channels: Count, at: Int) {
+  require samples.size % channels == 0, 0 <= at < samples.size
+  claim at % channels != 0
+    or at + channels <= samples.size and every channel in 0..channels {
+      identical(
+        signal_of(samples, channels, channel).get(at / channels),
+        some(samples[at + channel]),
+      )
+    }
+
+  if at % channels == 0 {
+    prove at / channels * channels == at
+    prove at / channels < samples.size / channels
+    mul_monotonic(at / channels + 1, samples.size / channels, channels)
+  }
+}

@@ -170,3 +170,14 @@ proof fn crossed(
 
   prove after.has_noted(group, frame + 1)
 }
+
+pub proof fn past_is_enough(scanner: Scanner, group: Group, longer: Group) {
+  require scanner.follows(group), longer.continues(group, scanner.seen)
+  require every k, track in group.tracks {
+    not group.has(k) or every frame in 0..scanner.seen {
+      track.is_above(frame) == longer.tracks[k].is_above(frame)
+    }
+  }
+
+  claim scanner.follows(longer)
+}
