@@ -8,7 +8,7 @@ import ./envelope { Stages }
 import ./model { Cue, Group, Track, past_is_settled, rows_follow }
 import ./plan { Count, Plan }
 import ./rows { Lanes, Row, lanes_above, load, load_padded }
-import ./samples { invalid_lanes }
+import ./samples { invalid_lanes, is_valid }
 import ./scanner { Event, Scanner, begins_run, holds_steady, in_order, is_mask, past_is_enough }
 
 // On the heap, none of these rows straddles two cache lines, as long as the whole fits in 1,024
@@ -62,7 +62,8 @@ pub type Glance =
 pub simd fn Follower.glance(edit self, frame: [F32], longer: ProofOnly<Group>) -> Glance {
   spec now = old @scanner.seen
 
-  proved require @can_take(frame, frame.size, longer)
+  proved require @can_take(frame, frame.size, longer) and frame.size == longer.tracks.size
+  claim result is :declined or every sample in frame { is_valid(sample) }
   claim @scanner.first_channel == old @scanner.first_channel
   claim match result {
     :quiet => @has_taken(longer, now, 1, [])

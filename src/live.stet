@@ -5,7 +5,7 @@ import ./model { Cue, Group, Track, group_of, past_is_settled, row_of_signals, s
 import ./plan { Count, Plan }
 import ./problems { Problem }
 import ./rows { Lanes, group_count, max_lanes, of_group }
-import ./samples { checked_frames }
+import ./samples { checked_frames, is_recording }
 import ./scanner { Event, in_order, is_due, is_open_burst }
 import ./spans { Span }
 
@@ -52,6 +52,7 @@ fn follower_for<n>(plan: Plan, limits: [F32], group: Size) -> Box<Follower<n>> {
 // An event's frames count from the start of the stream. A packet that's refused changes nothing,
 // and the frame that its problem names counts from the start of that packet.
 pub inline fn Live.push(edit self, samples: [F32]) -> List<Event> fails Problem {
+  claim succeeds == is_recording(samples, old @channels)
   claim if fails { identical(self, old self) }
 
   // The stream keeps no trace of where a packet began, and returns just what its frames decide.
@@ -92,6 +93,7 @@ fn Groups.finish_frame(edit self, above: Lanes, heard: ProofOnly<Heard>) -> List
 }
 
 fn Live.push_packet(edit self, samples: [F32]) -> List<Event> fails Problem {
+  claim succeeds == is_recording(samples, old @channels)
   claim if fails { identical(self, old self) }
   claim if succeeds { identical(@heard, (old @heard).and_then(samples)) }
   claim if succeeds {

@@ -20,15 +20,27 @@ pub type Timeline { pub readonly spans: List<Span> = [] }
   }
 
 pub fn Timeline.new(spans: [Span] = []) -> Timeline {
+  claim if are_apart(spans) { result.spans == spans }
+
   var timeline = Timeline {}
   timeline.spans.reserve(spans.size)
-  for span in spans { timeline.add(span) }
+  for done, span in spans {
+    invariant if are_apart(spans) { timeline.spans == spans[..done] }
+
+    timeline.add(span)
+  }
+
   timeline
 }
 
 // Adds a span after all the others. If it starts where the last one ends, the two become one.
 pub fn Timeline.add(edit self, span: Span) {
   require @spans.is_empty() or @spans[@spans.size - 1].end <= span.start
+  claim every frame: Int {
+    @covers(frame) == ((old self).covers(frame) or span.covers(frame))
+  }
+
+  claim (old @spans).last()?.end == span.start or @spans == old @spans + [span]
 
   if @spans.last() is some(last) and last.end == span.start {
     @spans[@spans.size - 1] = Span { start: last.start, end: span.end }
@@ -83,4 +95,11 @@ pub spec fn Span.covers(self, frame: Int) -> Bool { @start <= frame < @end }
 
 pub spec fn Timeline.covers(self, frame: Int) -> Bool {
   any span in @spans { span.covers(frame) }
+}
+
+// Whether they're in order, with at least a frame between each and the next.
+pub spec fn are_apart(spans: [Span]) -> Bool {
+  every j in 0..spans.size {
+    every i in 0..j { spans[i].end < spans[j].start }
+  }
 }
