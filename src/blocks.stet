@@ -1,6 +1,7 @@
 // The blocks of a recording that a sweep takes together, one for each part of its row.
 //
 // A row has `w` lanes, and each of its one, two or four parts has `n`.
+import ./model { Cue }
 import ./plan { Count }
 import ./rows { Row, zeros }
 
@@ -17,6 +18,9 @@ pub data Blocks<n> {
 
 // Returns the row that begins at the sample `at` of each block.
 pub inline fn Blocks.row<n, w>(self, at: Size) -> Row<w> {
+  require w == n or w == 2 * n or w == 4 * n
+  claim every lane in 0..w { identical(@sample(at, lane), some(result[lane])) }
+
   var row = zeros<w>()
   for k in 0..n { row[k] = @first[at + k] }
   if w >= 2 * n {
@@ -33,6 +37,11 @@ pub inline fn Blocks.row<n, w>(self, at: Size) -> Row<w> {
 
 // Cuts the slices to what the rows take. The last row's spare lanes reach past its block.
 pub inline fn Blocks.trimmed(self) -> Blocks<n> {
+  claim result.size == @size and result.channels == @channels
+  claim every cue: Cue {
+    if @hold(cue) { result.hold(cue) }
+  }
+
   end = @size + n
   Blocks {
     ..self,
@@ -51,4 +60,29 @@ pub inline fn Blocks.prefetch<n, w>(self, at: Int) {
     @third.prefetch(at)
     @fourth.prefetch(at)
   }
+}
+
+// The sample in one lane of the row that begins at `at`.
+pub spec fn Blocks.sample(self, at: Int, lane: Int) -> F32? {
+  if lane < n { return @first.get(at + lane) }
+  if lane < 2 * n { return @second.get(at + lane - n) }
+  if lane < 3 * n { @third.get(at + lane - 2 * n) } else { @fourth.get(at + lane - 3 * n) }
+}
+
+// Whether their rows are a group's, from the cue on.
+pub spec fn Blocks.hold(self, cue: Cue) -> Bool {
+  opaque
+
+  cue.frame >= 0 and cue.group.tracks.size <= 4 * n and every at in 0..@size {
+    at % @channels != 0 or every lane, track in cue.group.tracks {
+      not cue.group.has(lane)
+        or identical(@sample(at, lane), some(track.sample(cue.frame_at(at, @channels))))
+    }
+  }
+}
+
+pub proof fn row_of_blocks<n>(blocks: Blocks<n>, cue: Cue, at: Int, row: [F32]) {
+  require blocks.hold(cue), 0 <= at < blocks.size, at % blocks.channels == 0
+  require every lane, value in row { identical(blocks.sample(at, lane), some(value)) }
+  claim cue.group.is_input(cue.frame_at(at, blocks.channels), row)
 }

@@ -158,6 +158,8 @@ pub inline fn Running.filter(edit self, weights: Weights<n>, input: Row<n>) -> R
     }
   }
 
+  claim (old self).leads_to(weights, input, self, result)
+
   slope = minus(input, @input)
   middle = weights.first.output(minus(slope, @slope), @middle, @older_middle)
   middle_slope = minus(middle, @middle)
@@ -169,14 +171,6 @@ pub inline fn Running.filter(edit self, weights: Weights<n>, input: Row<n>) -> R
   @middle_slope = middle_slope
   @older_output = @output
   @output = output
-  prove every k in 0..n {
-    every cutoff: F64 {
-      if weights.is_tuned(k, cutoff) and (old self).has_slope(k) {
-        identical(@lane(k), (old self).lane(k).after(cutoff, input[k]))
-      }
-    }
-  }
-
   output
 }
 
@@ -241,14 +235,14 @@ pub spec fn HighPass.follows(self, group: Group, frame: Int) -> Bool {
   }
 }
 
-spec fn Running.lane(self, k: Int) -> Memory {
+pub spec fn Running.lane(self, k: Int) -> Memory {
   require 0 <= k < n
 
   Running { input, slope, middle, older_middle, output, older_output, .. } = self
   HighPass<n> { input, slope, middle, older_middle, output, older_output }.lane(k)
 }
 
-spec fn Running.has_slope(self, k: Int) -> Bool {
+pub spec fn Running.has_slope(self, k: Int) -> Bool {
   require 0 <= k < n
 
   identical(@middle_slope[k], @middle[k] - @older_middle[k])
@@ -259,5 +253,22 @@ pub spec fn Running.follows(self, group: Group, frame: Int) -> Bool {
 
   every k in 0..n {
     @has_slope(k) and (not group.has(k) or identical(@lane(k), group.tracks[k].memory(frame)))
+  }
+}
+
+// Whether each lane has taken one step of the model's filter.
+pub spec fn Running.leads_to(
+  self,
+  weights: Weights<n>,
+  input: Row<n>,
+  after: Running<n>,
+  output: Row<n>,
+) -> Bool {
+  every k in 0..n {
+    after.has_slope(k) and identical(output[k], after.output[k]) and every cutoff: F64 {
+      if weights.is_tuned(k, cutoff) and @has_slope(k) {
+        identical(after.lane(k), @lane(k).after(cutoff, input[k]))
+      }
+    }
   }
 }

@@ -9,7 +9,10 @@ import ./model { Cue, Group, Track, past_is_settled, rows_follow }
 import ./plan { Count, Plan }
 import ./rows { Lanes, Row, lanes_above, load, load_padded }
 import ./samples { invalid_lanes, is_valid }
-import ./scanner { Event, Scanner, begins_run, holds_steady, in_order, is_mask, past_is_enough }
+import ./scanner {
+  Event, Scanner, begins_run, holds_steady, in_order, is_mask, lowest_bit, masks_are_unique,
+  past_is_enough,
+}
 
 // On the heap, none of these rows straddles two cache lines, as long as the whole fits in 1,024
 // bytes. That would make a single frame take a quarter longer.
@@ -218,47 +221,144 @@ inline fn mask_of<n>(sums: Row<n>, limits: Row<n>) -> Lanes {
   lanes_above(sums, limits)
 }
 
-// What `take_rows` writes, which is kept from call to call for its memory.
+// What `note_rows` and `scan` write, which is kept from call to call for its memory.
 pub data Notes {
   events: List<Event> = [],
   above: List<Lanes> = [],  // For the frame before the rows, and then for each of them.
 }
 
-// Takes the rows that `input` returns for 0, `step` and so on up to `end`. Stopping at each
-// crossing would empty the processor's pipeline, so this notes the lanes that are above in every
-// frame, and then looks for the crossings 32 frames at a time.
-pub inline fn Follower.take_rows(
+// Takes the rows that `input` returns for 0, `step` and so on up to `end`, and returns their count.
+// Stopping at each crossing would empty the processor's pipeline, so this only notes the lanes that
+// are above in every frame. Call `scan` next.
+pub inline fn Follower.note_rows(
   edit self,
   end: Size,
   step: Count,
   edit notes: Notes,
   input: fn(Int) -> Row<n>,
-) {
-  if @scanner.seen == 0 and end > 0 { @stages.settle(input(0)) }
+) -> Size {
+  spec cue = @cue()
+  spec var is_fed = @is_valid() and end > 0  // Until a row isn't the model's.
+  if @scanner.seen == 0 and end > 0 {
+    first = input(0)
+    spec is_fed = is_fed and cue.group.is_input(cue.frame_at(0, step), first)
+    @stages.settle(first)
+  }
 
   notes.above.grow_to(end.ceil_div(step) + 32, 0)
   edit above = notes.above[..]
   limits = copy @limits
   var count: Size = 0
   above[0] = @scanner.above
-  _ = @stages.run(0, end, step, proof_only(@cue()), input, sums => {
-    above[count + 1] = lanes_above(sums, limits)
-    count += 1
-    true
-  })
+  proof first_mask(cue, above)
+  _ = @stages.run(
+    0,
+    end,
+    step,
+    @held_cue(),
+    at => {
+      invariant 0 <= at < end + step and at % step == 0 and count == at / step
+      invariant if is_fed {
+        cue.group.has_limits(limits) and are_masks(cue, above, count)
+      }
 
-  for at in 0..count by 32 {
-    run = above[at..at + 33]
-    var crossings: u64 = bitmask_x32(k => run[k + 1] != run[k])
-    crossings &= (u64(1) << min(count - at, 32)) - 1
-    while crossings != 0 {
-      k = crossings.trailing_zeros()
-      @scanner.cross(at + k, run[k + 1], edit notes.events, @group)
-      crossings &= crossings - 1
+      row = input(at)
+      spec is_fed = is_fed and cue.group.is_input(cue.frame_at(at, step), row)
+      row
+    },
+    sums => {
+      note(edit above, edit count, mask_of(sums, limits))
+      true
+    },
+  )
+
+  count
+}
+
+inline fn note(edit above: [Lanes], edit count: Size, mask: Lanes) {
+  claim count == old count + 1
+  claim every cue: Cue {
+    if are_masks(cue, old above, old count) and is_mask(cue.group, cue.frame + old count, mask) {
+      are_masks(cue, above, count)
     }
   }
 
+  above[count + 1] = mask
+  count += 1
+}
+
+inline fn Follower.held_cue(self) -> ProofOnly<Cue> { proof_only(@cue()) }
+
+// Looks for the crossings in the rows that were just noted, 32 frames at a time.
+pub inline fn Follower.scan(edit self, count: Size, edit notes: Notes) {
+  spec cue = (old self).cue()
+
+  proved require @scanner.follows(@group)
+    and are_masks(cue, notes.above, count)
+    and notes.events.is_empty()
+  claim @scanner.first_channel == old @scanner.first_channel
+    and @scanner.keeps_others([], notes.events)
+  claim @scanner.seen == cue.frame + count and @scanner.follows(@group)
+  claim @scanner.are_decisions(notes.events, @group, cue.frame)
+
+  proof begins_run(@scanner, @group, notes.events)
+  var at: Size = 0
+  while at < count {
+    invariant @has_scanned(cue, min(at, count), notes.events)
+
+    @scan_run(notes.above[at..at + 33], at, min(count - at, 32), edit notes.events)
+    at += 32
+  }
+
   @scanner.pass(count, edit notes.events, @group)
+}
+
+// Takes `count` frames from the one that's `ahead` of the scanner. `run` starts a frame earlier.
+inline fn Follower.scan_run(
+  edit self,
+  run: [Lanes],
+  ahead: Size,
+  count: Size,
+  edit events: List<Event>,
+) {
+  spec cue = (old self).cue()
+  spec first = cue.frame + ahead
+
+  require run.size == 33 and count <= 32
+  proved require @has_scanned(cue, ahead, events)
+    and are_masks(Cue { ..cue, frame: first }, run, count)
+  claim @has_scanned(cue, ahead + count, events)
+
+  var crossings = crossings_in(run, count)
+  spec var done = 0
+  proof masks_are_unique(@group, first - 1, run[0], @scanner.above)
+  while crossings != 0 {
+    invariant 0 <= done <= count
+      and @has_scanned(cue, ahead + done, events)
+      and run[done] == @scanner.above
+    invariant every k in 0..32 {
+      has_bit32(crossings, k) == (done <= k < count and run[k + 1] != run[k])
+    }
+
+    next = crossings.trailing_zeros()
+    proof lowest_bit(crossings)
+    prove every k in done..next + 1 { run[k] == run[done] }
+    proof stays_steady(@scanner, @group, first + done, first + next, events)
+    @scanner.cross(ahead + next, run[next + 1], edit events, @group)
+    crossings &= crossings - 1
+    spec done = next + 1
+  }
+
+  prove every k in done..count + 1 { run[k] == run[done] }
+  proof stays_steady(@scanner, @group, first + done, first + count, events)
+}
+
+// Returns a bit for each of the first `count` items that differs from the one after it.
+inline fn crossings_in(run: [Lanes], count: Size) -> u32 {
+  require run.size == 33 and count <= 32
+  claim every k in 0..32 { has_bit32(result, k) == (k < count and run[k + 1] != run[k]) }
+
+  bitmask_x32(k => run[k + 1] != run[k]) & u32.wrap((u64(1) << count) - 1)
 }
 
 // Whether every part of it is as the model says, after the frames that it has seen.

@@ -188,6 +188,10 @@ simd fn find_outside(samples: [F32], low: F32, high: F32) -> Size? {
 
 pub spec fn is_valid(sample: F32) -> Bool { -1e12 < sample < 1e12 }
 
+pub spec fn has_nan(samples: [F32]) -> Bool {
+  any sample in samples { sample.is_nan() }
+}
+
 pub spec fn is_recording(samples: [F32], channels: Count) -> Bool {
   samples.size % channels == 0 and every sample in samples { is_valid(sample) }
 }

@@ -203,7 +203,7 @@ inline fn each_lane(lanes: Lanes, visit: fn(Int)) {
       has_bit32(left, k) == (has_bit32(lanes, k) and k >= left.trailing_zeros())
     }
 
-    proof lowest_lane(left)
+    proof lowest_bit(left)
     visit(left.trailing_zeros())
     left &= left - 1
   }

@@ -4,9 +4,9 @@ import ./blocks { Blocks }
 import ./filter { HighPass, Weights, part_of_filter, side_by_side }
 import ./follower { Follower, Notes, lookahead }
 import ./model { Group }
+import ./passes { backward, forward, refilter }
 import ./plan { Count, Plan }
 import ./rows { Row, lanes_above, load_padded, zeros }
-import ./samples { invalid_lanes }
 import ./spans { Span }
 
 // A recording, as one group's sweep meets it. A step is a block's place in that order.
@@ -91,7 +91,7 @@ pub fn Sweep.take_blocks<w, n>(edit self, tape: Tape<n>, step: Size, spacing: Si
     state = side_by_side<w, n>(part => states[tape.block_at(step + part * spacing)])
     @filtered.grow_to(frames.size(), zeros<w>())
     edit rows = @filtered[..frames.size()]
-    refilter<w, n>(state, @follower.stages.weights, blocks, edit rows)
+    refilter<w, n>(state, @follower.stages.weights, blocks, edit rows, proof_only(Group {}))
     backward<w, n>(edit @follower, rows, blocks, edit @notes)
   } else if not forward<w, n>(edit @follower, blocks, tape.low, tape.high, edit @notes) {
     for part in 0..w / n { @extremes.push(tape.frames_at(step + part * spacing)) }
@@ -157,71 +157,4 @@ inline fn join(edit spans: List<Span>, span: Span) {
   } else {
     spans.push(span)
   }
-}
-
-// Returns whether every sample was valid, and strictly between `low` and `high`.
-simd fn forward<w, n>(
-  edit follower: Follower<w>,
-  blocks: Blocks<n>,
-  low: F32,
-  high: F32,
-  edit notes: Notes,
-) -> Bool {
-  trimmed = blocks.trimmed()
-  var lowest = [F32.infinity(); w], highest = [-F32.infinity(); w]
-  follower.take_rows(trimmed.size, trimmed.channels, edit notes, at => {
-    trimmed.prefetch<w>(at + lookahead)
-    row = trimmed.row<w>(at)
-    for k in 0..w {
-      lowest[k] = if lowest[k] < row[k] { lowest[k] } else { row[k] }
-    }
-
-    for k in 0..w {
-      highest[k] = if highest[k] > row[k] { highest[k] } else { row[k] }
-    }
-
-    row
-  })
-
-  // A NaN can slip past those comparisons, but it stays in the filter.
-  is_within = lanes_above(lowest, [low; w]) & lanes_above([high; w], highest)
-  is_within.count_ones() == w
-    and (invalid_lanes(lowest) | invalid_lanes(highest)) == 0
-    and not follower.stages.high_pass.has_nan()
-}
-
-// Fills `rows` with the blocks' filtered values, last frame first.
-//
-// Memory is slower than either this or `backward`, so each fetches half of the blocks that are
-// next.
-simd fn refilter<w, n>(
-  state: HighPass<w>,
-  weights: Weights<w>,
-  blocks: Blocks<n>,
-  edit rows: [Row<w>],
-) {
-  trimmed = blocks.trimmed()
-  own_weights = copy weights
-  var running = state.resume(), at: Size = 0
-  for edit row in reverse rows {
-    if at >= trimmed.size { break }
-    trimmed.prefetch<w>(at / 2 - trimmed.size)
-    row = running.filter(own_weights, trimmed.row<w>(at))
-    at += trimmed.channels
-  }
-}
-
-simd fn backward<w, n>(
-  edit follower: Follower<w>,
-  rows: [Row<w>],
-  blocks: Blocks<n>,
-  edit notes: Notes,
-) {
-  own = copy blocks
-  var ahead = -own.size
-  follower.take_rows(rows.size, 1, edit notes, i => {
-    own.prefetch<w>(ahead >> 1)
-    ahead += own.channels
-    rows[i]
-  })
 }

@@ -51,3 +51,23 @@ proof fn stays_valid<n>(follower: Follower<n>, longer: Group) {
 
   past_is_enough(follower.scanner, group, longer)
 }
+
+// Whether these are the lanes that are above in the frame before the cue, and in `count` more.
+spec fn are_masks(cue: Cue, above: [Lanes], count: Int) -> Bool {
+  opaque
+
+  0 <= count < above.size
+    and every i in 0..count + 1 { is_mask(cue.group, cue.frame + i - 1, above[i]) }
+}
+
+proof fn first_mask(cue: Cue, above: [Lanes]) {
+  claim if above.first() is some(mask) and is_mask(cue.group, cue.frame - 1, mask) {
+    are_masks(cue, above, 0)
+  }
+}
+
+spec fn Follower.has_scanned(self, cue: Cue, count: Int, events: [Event]) -> Bool {
+  identical(@cue(), cue)
+    and @scanner.is_in_run(@group, cue.frame + count, events)
+    and @scanner.keeps_others([], events)
+}

@@ -114,3 +114,8 @@ pub proof fn row_of_signals(samples: [F32], channels: Count, at: Int) {
     mul_monotonic(at / channels + 1, samples.size / channels, channels)
   }
 }
+
+pub spec fn Track.skipping(self, skipped: Size) -> Track { Track { ..self, skipped } }
+
+// The filter before one of its frames, if none had been skipped.
+pub spec fn Track.true_memory(self, frame: Int) -> Memory { @skipping(0).memory(@skipped + frame) }

@@ -81,7 +81,7 @@ spec fn Scanner.has_confirmed(self, before: Scanner, end: Int, lanes: Int) -> Bo
   }
 }
 
-proof fn lowest_lane(lanes: Lanes) {
+pub proof fn lowest_bit(lanes: Lanes) {
   require lanes != 0
 
   spec (lowest, rest) = (lanes.trailing_zeros(), lanes & (lanes -% 1))
@@ -180,4 +180,11 @@ pub proof fn past_is_enough(scanner: Scanner, group: Group, longer: Group) {
   }
 
   claim scanner.follows(longer)
+}
+
+pub proof fn masks_are_unique(group: Group, frame: Int, first: Lanes, second: Lanes) {
+  require is_mask(group, frame, first), is_mask(group, frame, second)
+  claim first == second
+
+  prove every k in 0..32 { has_bit32(first, k) == has_bit32(second, k) }
 }
