@@ -39,6 +39,7 @@ pub fn MovingSum.new(window: Count, skipped: Size = 0) -> MovingSum<n> {
 // Becomes one part of a wider sum, which has the same window.
 pub fn MovingSum.adopt<n, w>(edit self, whole: MovingSum<w>, part: Size) {
   require whole.slots.size == @slots.size
+  claim every k in 0..n { identical(@lane(k), whole.lane(part * n + k)) }
 
   for i, edit slot in @slots { slot = part_of<w, n>(whole.slots[i], part) }
   @head = part_of<w, n>(whole.head, part)

@@ -63,10 +63,15 @@ pub inline fn Blocks.prefetch<n, w>(self, at: Int) {
 }
 
 // The sample in one lane of the row that begins at `at`.
-pub spec fn Blocks.sample(self, at: Int, lane: Int) -> F32? {
-  if lane < n { return @first.get(at + lane) }
-  if lane < 2 * n { return @second.get(at + lane - n) }
-  if lane < 3 * n { @third.get(at + lane - 2 * n) } else { @fourth.get(at + lane - 3 * n) }
+pub spec fn Blocks.sample(self, at: Int, lane: Int) -> F32? { @part(lane / n).get(at + lane % n) }
+
+pub spec fn Blocks.part(self, index: Int) -> [F32] {
+  match index {
+    0 => @first
+    1 => @second
+    2 => @third
+    else => @fourth
+  }
 }
 
 // Whether their rows are a group's, from the cue on.

@@ -83,6 +83,10 @@ pub inline fn HighPass.new(first: Row<n>) -> HighPass<n> {
 pub fn HighPass.has_nan(self) -> Bool { @output.any(value => value.is_nan()) }
 
 pub inline fn side_by_side<w, n>(part_at: fn(Size) -> HighPass<n>) -> HighPass<w> {
+  claim every lane in 0..w / n * n {
+    identical(result.lane(lane), part_at(lane / n).lane(lane % n))
+  }
+
   HighPass {
     input: joined<w, n>(part => part_at(part).input),
     slope: joined<w, n>(part => part_at(part).slope),
@@ -94,6 +98,9 @@ pub inline fn side_by_side<w, n>(part_at: fn(Size) -> HighPass<n>) -> HighPass<w
 }
 
 pub fn part_of_filter<w, n>(whole: HighPass<w>, part: Size) -> HighPass<n> {
+  claim (part + 1) * n <= w
+    and every k in 0..n { identical(result.lane(k), whole.lane(part * n + k)) }
+
   HighPass {
     input: part_of<w, n>(whole.input, part),
     slope: part_of<w, n>(whole.slope, part),

@@ -5,13 +5,14 @@ part proofs/follower
 import masks { bitmask_x32 }
 import ./average { lap_carries_over }
 import ./envelope { Stages }
+import ./filter { part_of_filter }
 import ./model { Cue, Group, Track, past_is_settled, rows_follow }
 import ./plan { Count, Plan }
 import ./rows { Lanes, Row, lanes_above, load, load_padded }
 import ./samples { invalid_lanes, is_valid }
 import ./scanner {
-  Event, Scanner, begins_run, holds_steady, in_order, is_mask, lowest_bit, masks_are_unique,
-  past_is_enough,
+  Event, Scanner, adopted, begins_run, holds_steady, in_order, is_mask, lowest_bit,
+  masks_are_unique, past_is_enough,
 }
 
 // On the heap, none of these rows straddles two cache lines, as long as the whole fits in 1,024
@@ -359,6 +360,33 @@ inline fn crossings_in(run: [Lanes], count: Size) -> u32 {
   claim every k in 0..32 { has_bit32(result, k) == (k < count and run[k + 1] != run[k]) }
 
   bitmask_x32(k => run[k + 1] != run[k]) & u32.wrap((u64(1) << count) - 1)
+}
+
+// Skips to where one part of a scout has got to, which began at this one's frame `start`.
+pub fn Follower.adopt(edit self, other: Follower<16>, part: Size, start: Size) {
+  spec end = start + other.scanner.seen
+
+  proved require @is_valid() and other.is_valid() and @group.is_whole()
+  proved require every k, track in @group.tracks {
+    other.group.has(part * n + k)
+      and identical(other.group.tracks[part * n + k], track.skipping(start))
+      and track.is_matched(start, @scanner.seen, end)
+  }
+
+  claim @is_valid()
+    and @scanner.seen == end
+    and @scanner.first_channel == old @scanner.first_channel
+
+  @stages.high_pass = part_of_filter<16, n>(other.stages.high_pass, part)
+  @stages.window.adopt(other.stages.window, part)
+  @scanner.adopt(other.scanner, part * n, start)
+  proof adopted(old @scanner, @scanner, other.scanner, @group, other.group, part * n, start)
+  prove every k, track in @group.tracks {
+    identical(@stages.high_pass.lane(k), track.memory(end))
+      and @stages.window.lane(k).follows(track, end)
+  } by {
+    lane_carries_over(other, part * n + k, track, start, old @scanner.seen)
+  }
 }
 
 // Whether every part of it is as the model says, after the frames that it has seen.

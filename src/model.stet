@@ -4,6 +4,7 @@ part proofs/model
 
 import math { pi }
 import ./plan { Count, Plan }
+import ./spans { Span, are_apart }
 
 // One channel's signal, and the `sum_limit` for its threshold.
 pub spec data Track {
@@ -141,6 +142,14 @@ pub spec fn Track.is_burst(self, start: Int, end: Int, frames: Int) -> Bool {
   @is_long_stretch(start, end) and (end == frames or end < frames and not @is_above(end))
 }
 
+// Whether these are all of its bursts and nothing else, each once, in order.
+pub spec fn Track.has_bursts(self, spans: [Span], frames: Int) -> Bool {
+  opaque
+
+  are_apart(spans)
+    and every span: Span { spans.has(span) == @is_burst(span.start, span.end, frames) }
+}
+
 // The track in each lane of a group. Nothing is known of the samples in a lane that isn't used.
 pub spec data Group { tracks: List<Track> = [], is_used: List<Bool> = [] }
 
@@ -158,6 +167,11 @@ pub spec fn group_of(tracks: [Track], first: Int) -> Group {
 
   lanes = range_list(0, max(0, min(16, tracks.size - first)))
   Group { tracks: lanes.map(k => tracks[first + k]), is_used: lanes.map(_ => true) }
+}
+
+// Whether every lane is used, and none skips any frames.
+pub spec fn Group.is_whole(self) -> Bool {
+  every k, track in @tracks { @has(k) and track.skipped == 0 }
 }
 
 pub spec fn Group.continues(self, other: Group, now: Int) -> Bool {
@@ -223,8 +237,15 @@ pub spec fn Cue.is_packet(self, samples: [F32], end: Int, step: Count) -> Bool {
   opaque
 
   @frame >= 0 and every at in 0..end {
-    at % step != 0 or every k, track in @group.tracks {
-      not @group.has(k) or identical(samples.get(at + k), some(track.sample(@frame_at(at, step))))
-    }
+    at % step != 0 or @group.is_row(@frame_at(at, step), samples, at)
+  }
+}
+
+// Whether a frame's samples begin at `at`.
+pub spec fn Group.is_row(self, frame: Int, samples: [F32], at: Int) -> Bool {
+  opaque
+
+  every k, track in @tracks {
+    not @has(k) or identical(samples.get(at + k), some(track.sample(frame)))
   }
 }

@@ -6,7 +6,7 @@ import ./rows { group_count, max_lanes, of_group }
 import ./samples { check_values, whole_frames }
 import ./scouts { Sizes, scout }
 import ./spans { Span }
-import ./sweep { Tape }
+import ./tape { Tape }
 
 pub data Search {
   plan: Plan,

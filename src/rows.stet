@@ -56,6 +56,8 @@ pub inline fn load_padded<n>(samples: [F32], at: Size) -> Row<n> {
 
 // A row of `w` lanes can hold several narrower rows side by side, which are its parts.
 pub inline fn joined<w, n>(part_at: fn(Size) -> Row<n>) -> Row<w> {
+  claim every lane in 0..w / n * n { identical(result[lane], part_at(lane / n)[lane % n]) }
+
   var row = zeros<w>()
   for part in 0..w / n {
     narrow = part_at(part)

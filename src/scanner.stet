@@ -7,6 +7,7 @@ part proofs/scanner
 import ./model { Group, Track }
 import ./plan { Count }
 import ./rows { Lanes }
+import ./seam { Seam, stretch_crosses }
 import ./spans { Span }
 
 pub type Switch =
@@ -182,11 +183,30 @@ pub fn Scanner.open_burst(self, lane: Size) -> Span? {
   Span { start, end: @seen }
 }
 
+// Where a lane would take over from a scout that began at this scanner's frame `skipped`.
+pub inline fn Scanner.seam(self, lane: Size, skipped: Size) -> Seam {
+  Seam { skipped, now: @seen, since: @since[lane] }
+}
+
 // Carries on from where another scanner has got to with its lanes from `first_lane` on. That one
 // began at this one's frame `start`.
 pub fn Scanner.adopt(edit self, other: Scanner, first_lane: Size, start: Size) {
+  claim @has_adopted(old self, other, first_lane, start)
+
   lanes = (Lanes(1) << @since.size) - 1
-  for lane, edit since in @since { since = start + other.since[first_lane + lane] }
+  for lane in 0..@since.size {
+    invariant @since.size == old @since.size and every k, since in @since {
+      since
+        == if k < lane {
+          (old self).seam(k, start).start_of(other.since.get(first_lane + k) else 0)
+        } else {
+          (old @since)[k]
+        }
+    }
+
+    @since[lane] = @seam(lane, start).true_start(other.since[first_lane + lane])
+  }
+
   @above = (other.above >> first_lane) & lanes
   @rising = (other.rising >> first_lane) & lanes
   @seen = start + other.seen

@@ -11,7 +11,8 @@ import parallel
 import ./filter { HighPass, part_of_filter }
 import ./plan { Count, Plan }
 import ./rows { max_lanes }
-import ./sweep { Sweep, Tape }
+import ./sweep { Sweep }
+import ./tape { Tape }
 
 // These change no answer. Tests make them small, so that a short recording has many legs.
 pub data Sizes {
@@ -41,7 +42,7 @@ pub fn scout<n>(plan: Plan, limits: [F32], tape: Tape<n>, sizes: Sizes) -> Swept
     run_party(plan, limits, tape, bounds[party], edit guesses)
   })
 
-  var sweep = Sweep<n>(plan, limits), step: Size = 0, agreed = 0, skipped: Size = 0
+  var sweep = Sweep<n>(plan, limits, tape.group), step: Size = 0, agreed = 0, skipped: Size = 0
   while step < states.size {
     leg = legs.around(step)
     agreed = if leg is not none and states[step] == sweep.high_pass() { agreed + 1 } else { 0 }
@@ -96,7 +97,7 @@ fn run_party<n>(
   party_size = max_lanes / n
   leg_size = guesses.size / party_size
   all_limits = List.filled_by(max_lanes, lane => limits.get(lane % n) else F32.infinity())
-  var sweep = Sweep<16>(plan, all_limits, tape.frames_before(first))
+  var sweep = Sweep<16>(plan, all_limits, tape.group, tape.frames_before(first))
   for step in 0..leg_size {
     for part in 0..party_size {
       guesses[part * leg_size + step] = part_of_filter<16, n>(sweep.high_pass(), part)

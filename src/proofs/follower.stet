@@ -71,3 +71,15 @@ spec fn Follower.has_scanned(self, cue: Cue, count: Int, events: [Event]) -> Boo
     and @scanner.is_in_run(@group, cue.frame + count, events)
     and @scanner.keeps_others([], events)
 }
+
+proof fn lane_carries_over(scout: Follower<16>, lane: Int, track: Track, start: Size, now: Int) {
+  spec end = start + scout.scanner.seen
+
+  require scout.is_valid(), track.is_matched(start, now, end)
+  require scout.group.has(lane), identical(scout.group.tracks[lane], track.skipping(start))
+
+  claim lane < 16 and identical(scout.stages.high_pass.lane(lane), track.memory(end))
+  claim scout.stages.window.lane(lane).follows(track, end)
+
+  lap_carries_over(scout.stages.window.lane(lane), track.skipping(start), track, scout.scanner.seen)
+}

@@ -119,3 +119,80 @@ pub spec fn Track.skipping(self, skipped: Size) -> Track { Track { ..self, skipp
 
 // The filter before one of its frames, if none had been skipped.
 pub spec fn Track.true_memory(self, frame: Int) -> Memory { @skipping(0).memory(@skipped + frame) }
+
+// Whether it begins with the other's filtered values, last frame first.
+pub spec fn Track.is_reverse_of(self, other: Track, frames: Int) -> Bool {
+  identical(@plan, other.plan) and every frame in 0..frames {
+    identical(@sample(frame), other.filtered(frames - 1 - frame))
+  }
+}
+
+// Whether the `n` lanes from `first` on are the narrow group's, without their first frames.
+pub spec fn Group.has_part(self, narrow: Group, first: Int, n: Int, skipped: Int) -> Bool {
+  opaque
+
+  every lane in first..first + n {
+    @has(lane) == narrow.has(lane - first)
+      and (not @has(lane)
+        or @tracks[lane].skipped == skipped
+          and identical(@tracks[lane].skipping(0), narrow.tracks[lane - first]))
+  }
+}
+
+// Whether a filter that skipped some frames has come to equal the true one, before this frame.
+pub spec fn Track.agrees_at(self, skipped: Size, frame: Int) -> Bool {
+  skipped <= frame and identical(@skipping(skipped).memory(frame - skipped), @memory(frame))
+}
+
+pub spec fn Track.can_trust(self, skipped: Size, now: Int) -> Bool {
+  @agrees_at(skipped, now - @plan.window - @plan.min_frames)
+}
+
+// Whether skipping some frames changes nothing that matters from `now` to `end`.
+pub spec fn Track.is_matched(self, skipped: Size, now: Int, end: Int) -> Bool {
+  opaque
+
+  scout = @skipping(skipped)
+  @skipped == 0
+    and skipped <= now - @plan.min_frames
+    and now <= end
+    and @agrees_at(skipped, end)
+    and scout.has_energy_of(self, end - skipped - @plan.window, end - skipped)
+    and @is_above_alike(skipped, now - @plan.min_frames, end)
+}
+
+pub spec fn Track.is_above_alike(self, skipped: Size, start: Int, end: Int) -> Bool {
+  every frame in start..end {
+    @is_above(frame) == @skipping(skipped).is_above(frame - skipped)
+  }
+}
+
+pub proof fn agreement_lasts(track: Track, skipped: Size, start: Int, end: Int) {
+  require track.skipped == 0, track.agrees_at(skipped, start), start <= end
+  claim track.agrees_at(skipped, end)
+  claim track.skipping(skipped).has_energy_of(track, start - skipped, end - skipped)
+
+  filters_agree(track.skipping(skipped), track, start - skipped, end - skipped)
+}
+
+// Once the filters agree, the sums do after a window.
+pub proof fn trust_is_earned(track: Track, skipped: Size, now: Int, end: Int) {
+  require track.skipped == 0, track.can_trust(skipped, now), now <= end
+  claim track.is_matched(skipped, now, end)
+
+  scout = track.skipping(skipped)
+  agreement_lasts(track, skipped, now - track.plan.window - track.plan.min_frames, end)
+  prove every frame in now - track.plan.min_frames..end {
+    track.is_above(frame) == scout.is_above(frame - skipped)
+  } by {
+    windows_agree(scout, track, frame - skipped)
+  }
+}
+
+// The start of the stretch that ends at this frame, which may be empty.
+pub spec fn Track.stretch_start(self, end: Int) -> Int {
+  decreases end
+  claim min(0, end) <= result <= end and @rises_and_holds(result, end)
+
+  if @is_above(end - 1) { @stretch_start(end - 1) } else { end }
+}

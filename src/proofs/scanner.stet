@@ -188,3 +188,70 @@ pub proof fn masks_are_unique(group: Group, frame: Int, first: Lanes, second: La
 
   prove every k in 0..32 { has_bit32(first, k) == has_bit32(second, k) }
 }
+
+pub spec fn Scanner.has_adopted(
+  self,
+  before: Scanner,
+  other: Scanner,
+  first_lane: Size,
+  start: Size,
+) -> Bool {
+  opaque
+
+  claim if result {
+    @seen == start + other.seen and @first_channel == before.first_channel
+  }
+
+  @seen == start + other.seen
+    and @due == @seen
+    and @min_frames == before.min_frames
+    and @first_channel == before.first_channel
+    and @since.size == before.since.size
+    and (every k, since in @since {
+      since == before.seam(k, start).start_of(other.since.get(first_lane + k) else 0)
+    })
+    and every k in 0..32 {
+      has_bit32(@above, k) == (k < @since.size and has_bit32(other.above, first_lane + k))
+        and has_bit32(@rising, k) == (k < @since.size and has_bit32(other.rising, first_lane + k))
+    }
+}
+
+pub proof fn adopted(
+  before: Scanner,
+  after: Scanner,
+  other: Scanner,
+  group: Group,
+  wide: Group,
+  first_lane: Size,
+  start: Size,
+) {
+  require after.has_adopted(before, other, first_lane, start)
+  require before.follows(group), other.follows(wide), group.is_whole()
+  require every k, track in group.tracks {
+    wide.has(first_lane + k)
+      and identical(wide.tracks[first_lane + k], track.skipping(start))
+      and track.is_matched(start, before.seen, after.seen)
+  }
+
+  claim after.follows(group)
+
+  prove every k, track in group.tracks {
+    after.knows(track, k, after.seen)
+      and has_bit32(after.above, k) == track.is_above(after.seen - 1)
+  } by {
+    scout = track.skipping(start)
+    prove before.knows(track, k, before.seen) and other.knows(scout, first_lane + k, other.seen)
+    prove track.is_above(after.seen - 1) == scout.is_above(other.seen - 1)
+    prove has_bit32(after.above, k) == scout.is_above(other.seen - 1)
+    prove has_bit32(after.above, k) or not has_bit32(after.rising, k)
+    if scout.is_above(other.seen - 1) {
+      stretch_crosses(
+        before.seam(k, start),
+        track,
+        after.seen,
+        other.since[first_lane + k],
+        other.seen,
+      )
+    }
+  }
+}
