@@ -4,7 +4,7 @@
 // tests/plain.stet has to use the same order.
 import math { pi }
 import ./model { Coefficients, Cue, Group, Memory, first_section, second_section }
-import ./rows { Row, joined, minus, part_of, zeros }
+import ./rows { Row, joined, minus, part_of, same_bits, zeros }
 
 // On a flat or clipped channel the output would decay into subnormal numbers, which are many times
 // slower to multiply. This holds it above them, and is far below any real signal, even in volts.
@@ -81,6 +81,18 @@ pub inline fn HighPass.new(first: Row<n>) -> HighPass<n> {
 }
 
 pub fn HighPass.has_nan(self) -> Bool { @output.any(value => value.is_nan()) }
+
+// This compares bits, since `==` would take 0 and -0 to be the same.
+pub fn HighPass.is_same(self, other: HighPass<n>) -> Bool {
+  claim if result { identical(self, other) }
+
+  same_bits(@input, other.input)
+    and same_bits(@slope, other.slope)
+    and same_bits(@middle, other.middle)
+    and same_bits(@older_middle, other.older_middle)
+    and same_bits(@output, other.output)
+    and same_bits(@older_output, other.older_output)
+}
 
 pub inline fn side_by_side<w, n>(part_at: fn(Size) -> HighPass<n>) -> HighPass<w> {
   claim every lane in 0..w / n * n {

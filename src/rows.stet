@@ -31,6 +31,16 @@ pub inline fn minus<n>(first: Row<n>, second: Row<n>) -> Row<n> {
   difference
 }
 
+pub fn same_bits<n>(first: Row<n>, second: Row<n>) -> Bool {
+  claim if result { identical(first, second) }
+
+  for k in 0..n {
+    if first[k].bits() != second[k].bits() { return false }
+  }
+
+  true
+}
+
 // Returns the samples from `at` on.
 //
 // If a group has fewer channels than lanes, its spare lanes get whichever samples come next, so

@@ -1,5 +1,4 @@
 import /tests/helpers { noise, restless }
-import ./spans { Span }
 
 const sizes = Sizes { block: 10, min_leg: 4, max_legs: 4 }
 const no_scouts = Sizes { ..sizes, max_legs: 1 }

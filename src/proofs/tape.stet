@@ -50,6 +50,7 @@ pub proof fn block_is_placed<n>(tape: Tape<n>, step: Int) {
   spec block = tape.block_at(step)
   claim tape.start_at(step) == tape.edge(block)
     and tape.start_at(step) + tape.size_at(step) == tape.edge(block + 1)
+  claim (tape.taken(step) == 0) == (step == 0)
   claim 0 <= tape.edge(block) < tape.edge(block + 1) <= tape.frames
 }
 
