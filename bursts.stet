@@ -10,12 +10,13 @@ import ./src/average { sum_limit }
 import ./src/envelope
 import ./src/exclusion { Findings }
 import ./src/live
+import ./src/model { Track, track_of }
 import ./src/pairing
 import ./src/plan as planning { Plan }
 import ./src/problems
 import ./src/recording { Search }
 import ./src/resting
-import ./src/samples { checked_frames, clipping }
+import ./src/samples { checked_frames, clipping, has_nan, is_recording }
 import ./src/scanner
 import ./src/spans { Timeline }
 import ./src/strides
@@ -90,11 +91,23 @@ pub fn Detector.envelopes(self, samples: [F32], mode: Mode) -> List<List<F32>> f
 }
 
 // Starts a stream, for samples that are still arriving.
-pub fn Detector.start_live(self) -> Live { live.start(@plan, @live_limits) }
+pub fn Detector.start_live(self) -> Live {
+  claim every channel in 0..@plan.channels {
+    identical(live.tracks_of(result).get(channel), some(@live_track([], channel)))
+  }
+
+  live.start(@plan, @live_limits)
+}
 
 // Returns each channel's bursts in a whole recording. One that starts at frame 0, or ends with the
 // recording, may have been cut short.
 pub fn Detector.find_bursts(self, samples: [F32], mode: Mode) -> List<List<Span>> fails Problem {
+  claim has_nan(samples) or succeeds == is_recording(samples, @plan.channels)
+  claim if succeeds {
+    result.size == @plan.channels
+      and every channel, spans in result { @are_bursts(spans, samples, channel, mode) }
+  }
+
   search = Search {
     plan: @plan,
     live_limits: @live_limits,
@@ -136,4 +149,20 @@ fn Detector.findings(self, samples: [F32]) -> List<Findings> fails Problem {
 // Converts a frame's number, or a count of frames such as a delay.
 pub fn Detector.milliseconds(self, frames: Int) -> F64 {
   F64(frames) * 1000.0 / @amplifier.sample_rate
+}
+
+spec fn Detector.live_track(self, samples: [F32], channel: Int) -> Track {
+  track_of(@plan, @live_limits.get(channel) else 0.0, samples, channel)
+}
+
+spec fn Detector.hindsight_track(self, samples: [F32], channel: Int) -> Track {
+  @live_track(samples, channel).reversed(@hindsight_limits.get(channel) else 0.0)
+}
+
+// Whether these are exactly the bursts that the model finds in one channel's samples.
+spec fn Detector.are_bursts(self, spans: [Span], samples: [F32], channel: Int, mode: Mode) -> Bool {
+  match mode {
+    :live => @live_track(samples, channel).has_bursts(spans, samples.size / @plan.channels)
+    :hindsight => @hindsight_track(samples, channel).had_bursts(spans)
+  }
 }

@@ -146,8 +146,51 @@ pub spec fn Track.is_burst(self, start: Int, end: Int, frames: Int) -> Bool {
 pub spec fn Track.has_bursts(self, spans: [Span], frames: Int) -> Bool {
   opaque
 
+  claim if result { are_apart(spans) }
+
   are_apart(spans)
     and every span: Span { spans.has(span) == @is_burst(span.start, span.end, frames) }
+}
+
+// One channel of a whole recording.
+pub spec fn track_of(plan: Plan, limit: F32, samples: [F32], channel: Int) -> Track {
+  Track { plan, limit, signal: signal_of(samples, plan.channels, channel) }
+}
+
+// Hindsight takes the filtered signal through the same stages, last frame first.
+pub spec fn Track.reversed(self, limit: F32) -> Track {
+  opaque
+
+  claim result.is_reverse_of(self, @signal.size) and result.signal.size == @signal.size
+  claim identical(result.limit, limit) and result.skipped == 0
+
+  Track {
+    plan: @plan,
+    limit,
+    signal: range_list(0, @signal.size).map(frame => @filtered(@signal.size - 1 - frame)),
+  }
+}
+
+// For a reversed track: whether the window that's centered on a frame of the recording is above the
+// threshold. Counting from the size, and not from the last frame, makes up for the energy's delay.
+pub spec fn Track.was_above(self, frame: Int) -> Bool {
+  0 <= frame < @signal.size and @is_above(@signal.size - frame + @plan.window / 2)
+}
+
+pub spec fn Track.was_burst(self, span: Span) -> Bool {
+  span.end - span.start >= @plan.min_frames
+    and not @was_above(span.start - 1)
+    and not @was_above(span.end)
+    and every frame in span.start..span.end { @was_above(frame) }
+}
+
+// The same as `has_bursts`, for hindsight.
+pub spec fn Track.had_bursts(self, spans: [Span]) -> Bool {
+  opaque
+
+  claim if result { are_apart(spans) }
+
+  are_apart(spans) and every span: Span { spans.has(span) == @was_burst(span) }
 }
 
 // The track in each lane of a group. Nothing is known of the samples in a lane that isn't used.
