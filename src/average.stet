@@ -6,6 +6,7 @@
 
 part proofs/average
 
+import ./filter { Running, Weights }
 import ./model { Cue, Group, Track, laps_follow, nothing_before_the_start, rows_follow, sums_agree }
 import ./plan { Count }
 import ./rows { Row, part_of, plus, zeros }
@@ -58,42 +59,51 @@ pub inline fn MovingSum.add(edit self, row: Row<n>) -> Row<n> {
   add_to_lap(edit @slots[..], edit @next, edit @head, row)
 }
 
-// Adds `input(start)`, `input(start + step)` and so on, up to `end`, and shows each sum to
-// `keep_going`. Returns the place of the one that it refused, or else the first at or past `end`.
+// Adds the energy that a filter finds in `input(start)`, `input(start + step)` and so on, up to
+// `end`. It shows each place, row and sum to `keep_going`, and returns the place that was refused,
+// or else the first at or past `end`.
 pub inline fn MovingSum.run(
   edit self,
+  edit filter: Running<n>,
+  weights: Weights<n>,
   start: Size,
   end: Int,
   step: Count,
   cue: ProofOnly<Cue>,
-  input: fn(Int) -> Row<n>,
-  keep_going: fn(Row<n>) -> Bool,
+  input: fn(Size) -> Row<n>,
+  keep_going: fn(Int, Row<n>, Row<n>) -> Bool,
 ) -> Size {
+  spec first = cue.frame_at(start, step)
+
   require 0 <= @next < @slots.size
+  proved require @follows(cue.group, first)
+    and filter.follows(cue.group, first)
+    and weights.suit(cue.group)
+  proved require start % step == 0 and every at in 0..end {
+    if at % step == 0 and at <= 1 << 56 and input(at) returns row {
+      cue.group.is_input(cue.frame_at(at, step), row)
+    }
+  }
 
   var at = start, next = @next, head = @head
   edit slots = @slots[..]
 
-  // Until a row isn't the model's.
-  spec var is_fed = @follows(cue.group, cue.frame_at(start, step))
-
   // With two rows in a pass, a filter's last and older values swap registers instead of moving.
   while at < end {
-    invariant if is_fed {
-      lap_follows(slots, next, head, cue.group, cue.frame_at(at, step))
-    }
+    invariant at % step == 0 and filter.follows(cue.group, cue.frame_at(at, step))
+    invariant lap_follows(slots, next, head, cue.group, cue.frame_at(at, step))
 
-    first = input(at)
-    spec is_fed = is_fed and cue.group.is_energy(cue.frame_at(at, step), first)
+    row = input(at)
     proof rows_follow(at, step)
-    if not keep_going(add_to_lap(edit slots, edit next, edit head, first)) { break }
+    sum = add_to_lap(edit slots, edit next, edit head, filter.energy(weights, row))
+    if not keep_going(at, row, sum) { break }
     at += step
     if at >= end { break }
 
-    second = input(at)
-    spec is_fed = is_fed and cue.group.is_energy(cue.frame_at(at, step), second)
+    second_row = input(at)
     proof rows_follow(at, step)
-    if not keep_going(add_to_lap(edit slots, edit next, edit head, second)) { break }
+    second_sum = add_to_lap(edit slots, edit next, edit head, filter.energy(weights, second_row))
+    if not keep_going(at, second_row, second_sum) { break }
     at += step
   }
 

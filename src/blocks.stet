@@ -19,7 +19,15 @@ pub data Blocks<n> {
 // Returns the row that begins at the sample `at` of each block.
 pub inline fn Blocks.row<n, w>(self, at: Size) -> Row<w> {
   require w == n or w == 2 * n or w == 4 * n
+  require at + n <= @first.size, at + n <= @second.size
+  require at + n <= @third.size, at + n <= @fourth.size
+  claim never panics
   claim every lane in 0..w { identical(@sample(at, lane), some(result[lane])) }
+  claim every cue: Cue {
+    if @hold(cue) and at < @size and at % @channels == 0 {
+      cue.group.is_input(cue.frame_at(at, @channels), result)
+    }
+  }
 
   var row = zeros<w>()
   for k in 0..n { row[k] = @first[at + k] }
@@ -38,6 +46,7 @@ pub inline fn Blocks.row<n, w>(self, at: Size) -> Row<w> {
 // Cuts the slices to what the rows take. The last row's spare lanes reach past its block.
 pub inline fn Blocks.trimmed(self) -> Blocks<n> {
   claim result.size == @size and result.channels == @channels
+  claim every index in 0..4 { result.part(index).size == @size + n }
   claim every cue: Cue {
     if @hold(cue) { result.hold(cue) }
   }
@@ -84,10 +93,4 @@ pub spec fn Blocks.hold(self, cue: Cue) -> Bool {
         or identical(@sample(at, lane), some(track.sample(cue.frame_at(at, @channels))))
     }
   }
-}
-
-pub proof fn row_of_blocks<n>(blocks: Blocks<n>, cue: Cue, at: Int, row: [F32]) {
-  require blocks.hold(cue), 0 <= at < blocks.size, at % blocks.channels == 0
-  require every lane, value in row { identical(blocks.sample(at, lane), some(value)) }
-  claim cue.group.is_input(cue.frame_at(at, blocks.channels), row)
 }

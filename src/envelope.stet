@@ -53,22 +53,19 @@ pub inline fn Stages.run(
   end: Int,
   step: Count,
   cue: ProofOnly<Cue>,
-  input: fn(Int) -> Row<n>,
-  keep_going: fn(Row<n>) -> Bool,
+  input: fn(Size) -> Row<n>,
+  keep_going: fn(Int, Row<n>, Row<n>) -> Bool,
 ) -> Size {
+  proved require @follow(cue.group, cue.frame_at(start, step))
+  proved require start % step == 0 and every at in 0..end {
+    if at % step == 0 and at <= 1 << 56 and input(at) returns row {
+      cue.group.is_input(cue.frame_at(at, step), row)
+    }
+  }
+
   var running = @high_pass.resume()
   weights = copy @weights
-  spec var is_fed = @follow(cue.group, cue.frame_at(start, step))  // Until a row isn't the model's.
-  stop = @window.run(start, end, step, cue, at => {
-    invariant if is_fed {
-      weights.suit(cue.group) and running.follows(cue.group, cue.frame_at(at, step))
-    }
-
-    row = input(at)
-    spec is_fed = is_fed and cue.group.is_input(cue.frame_at(at, step), row)
-    running.energy(weights, row)
-  }, keep_going)
-
+  stop = @window.run(edit running, weights, start, end, step, cue, input, keep_going)
   @high_pass = running.pause()
   stop
 }

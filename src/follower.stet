@@ -4,6 +4,7 @@ part proofs/follower
 
 import masks { bitmask_x32 }
 import ./average { lap_carries_over }
+import ./bounds { Bounds }
 import ./envelope { Stages }
 import ./filter { part_of_filter }
 import ./model { Cue, Group, Track, past_is_settled, rows_follow }
@@ -174,25 +175,34 @@ simd fn Follower.skim(edit self, samples: [F32], start: Size, channels: Count) -
   steady = @scanner.above
   limits = copy @limits
   var above = steady
+  prove every at in 0..samples.size - n + 1 {
+    if at % channels == 0 {
+      cue.group.is_input(cue.frame_at(at, channels), load<n>(samples, at))
+    }
+  } by {
+    row_of_packet(cue, samples, samples.size, channels, at, load<n>(samples, at))
+  }
+
   var stop = @stages.run(
     start,
     samples.size - n + 1,
     channels,
     proof_only(cue),
     at => {
-      invariant start <= at < samples.size + channels and at % channels == 0 and above == steady
+      samples.prefetch(at + lookahead)
+      load<n>(samples, at)
+    },
+    (at, _, sums) => {
+      invariant start <= at < samples.size + channels and above == steady
       invariant is_steady(cue.group, first, cue.frame_at(at, channels), steady)
 
-      samples.prefetch(at + lookahead)
-      row = load<n>(samples, at)
-      proof row_of_packet(cue, samples, samples.size, channels, at, row)
-      row
-    },
-    sums => {
       above = mask_of(sums, limits)
+      prove is_mask(cue.group, cue.frame_at(at, channels), above)
       above == steady
     },
   )
+
+  prove @stages.follow(@group, cue.frame_at(stop, channels) + Int(above != steady))
 
   // The spare lanes of the last frames would reach past the packet.
   while above == steady and stop < samples.size {
@@ -222,58 +232,52 @@ inline fn mask_of<n>(sums: Row<n>, limits: Row<n>) -> Lanes {
   lanes_above(sums, limits)
 }
 
-// What `note_rows` and `scan` write, which is kept from call to call for its memory.
+// What `take_rows` writes, which is kept from call to call for its memory.
 pub data Notes {
   events: List<Event> = [],
   above: List<Lanes> = [],  // For the frame before the rows, and then for each of them.
 }
 
-// Takes the rows that `input` returns for 0, `step` and so on up to `end`, and returns their count.
-// Stopping at each crossing would empty the processor's pipeline, so this only notes the lanes that
-// are above in every frame. Call `scan` next.
-pub inline fn Follower.note_rows(
+// Takes the rows that `input` returns for 0, `step` and so on up to `end`, and returns their
+// bounds, which cost nothing if they aren't used. Stopping at each crossing would empty the
+// processor's pipeline, so this notes the lanes that are above in every frame, and then looks for
+// the crossings.
+pub inline fn Follower.take_rows(
   edit self,
   end: Size,
   step: Count,
   edit notes: Notes,
-  input: fn(Int) -> Row<n>,
-) -> Size {
-  spec cue = @cue()
-  spec var is_fed = @is_valid() and end > 0  // Until a row isn't the model's.
-  if @scanner.seen == 0 and end > 0 {
-    first = input(0)
-    spec is_fed = is_fed and cue.group.is_input(cue.frame_at(0, step), first)
-    @stages.settle(first)
+  input: fn(Size) -> Row<n>,
+) -> Bounds<n> {
+  spec cue = (old self).cue()
+
+  proved require @is_valid() and notes.events.is_empty() and end > 0 and end % step == 0
+  proved require every at in 0..end {
+    if at % step == 0 and input(at) returns row { cue.group.is_input(cue.frame_at(at, step), row) }
   }
+
+  claim @has_passed(old self, end / step, notes) and result.hold(cue, end / step)
+
+  if @scanner.seen == 0 { @stages.settle(input(0)) }
 
   notes.above.grow_to(end.ceil_div(step) + 32, 0)
   edit above = notes.above[..]
   limits = copy @limits
-  var count: Size = 0
+  var count: Size = 0, bounds = Bounds<n>()
   above[0] = @scanner.above
   proof first_mask(cue, above)
-  _ = @stages.run(
-    0,
-    end,
-    step,
-    @held_cue(),
-    at => {
-      invariant 0 <= at < end + step and at % step == 0 and count == at / step
-      invariant if is_fed {
-        cue.group.has_limits(limits) and are_masks(cue, above, count)
-      }
+  _ = @stages.run(0, end, step, proof_only(cue), input, (at, row, sums) => {
+    invariant 0 <= at < end + step and count == at / step
+    invariant are_masks(cue, above, count) and bounds.hold(cue, count)
 
-      row = input(at)
-      spec is_fed = is_fed and cue.group.is_input(cue.frame_at(at, step), row)
-      row
-    },
-    sums => {
-      note(edit above, edit count, mask_of(sums, limits))
-      true
-    },
-  )
+    bounds.widen(row)
+    note(edit above, edit count, mask_of(sums, limits))
+    true
+  })
 
-  count
+  prove count == end / step
+  @scan(count, edit notes)
+  bounds
 }
 
 inline fn note(edit above: [Lanes], edit count: Size, mask: Lanes) {
@@ -288,10 +292,8 @@ inline fn note(edit above: [Lanes], edit count: Size, mask: Lanes) {
   count += 1
 }
 
-inline fn Follower.held_cue(self) -> ProofOnly<Cue> { proof_only(@cue()) }
-
 // Looks for the crossings in the rows that were just noted, 32 frames at a time.
-pub inline fn Follower.scan(edit self, count: Size, edit notes: Notes) {
+inline fn Follower.scan(edit self, count: Size, edit notes: Notes) {
   spec cue = (old self).cue()
 
   proved require @scanner.follows(@group)
@@ -419,6 +421,13 @@ pub spec fn Follower.has_taken(
     and identical(@group, group)
     and @scanner.seen == first + count
     and @scanner.are_decisions(events, group, first)
+}
+
+// Whether it has taken `count` more frames than before, and the notes have just what they decide.
+pub spec fn Follower.has_passed(self, before: Follower<n>, count: Int, notes: Notes) -> Bool {
+  @has_taken(before.group, before.scanner.seen, count, notes.events)
+    and @scanner.first_channel == before.scanner.first_channel
+    and @scanner.keeps_others([], notes.events)
 }
 
 // Whether the stages are a frame ahead of the scanner, and these lanes are above in that frame.

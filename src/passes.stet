@@ -2,12 +2,12 @@
 
 part proofs/passes
 
-import ./blocks { Blocks, row_of_blocks }
+import ./blocks { Blocks }
+import ./bounds { bounds_are_enough, is_tame }
 import ./filter { HighPass, Running, Weights }
 import ./follower { Follower, Notes, lookahead }
-import ./model { Cue, Group, Track, rows_follow }
+import ./model { Cue, Group, Track }
 import ./rows { Row, lanes_above }
-import ./samples { has_nan, invalid_lanes, is_valid }
 
 // Returns whether every sample was valid, and strictly between `low` and `high`.
 pub simd fn forward<w, n>(
@@ -22,7 +22,7 @@ pub simd fn forward<w, n>(
 
   proved require follower.is_valid() and notes.events.is_empty()
   proved require blocks.hold(cue) and blocks.size > 0 and blocks.size % blocks.channels == 0
-  claim has_passed(old follower, follower, count, notes)
+  claim follower.has_passed(old follower, count, notes)
   claim if result {
     every lane, track in cue.group.tracks {
       not cue.group.has(lane) or is_tame(track, cue.frame, cue.frame + count, low, high)
@@ -30,52 +30,15 @@ pub simd fn forward<w, n>(
   }
 
   trimmed = blocks.trimmed()
-  var lowest = [F32.infinity(); w], highest = [-F32.infinity(); w]
-  noted = follower.note_rows(trimmed.size, trimmed.channels, edit notes, at => {
-    invariant are_bounds(cue, cue.frame_at(at, trimmed.channels), lowest, highest)
-
+  bounds = follower.take_rows(trimmed.size, trimmed.channels, edit notes, at => {
     trimmed.prefetch<w>(at + lookahead)
-    row = trimmed.row<w>(at)
-    proof row_of_blocks(trimmed, cue, at, row)
-    spec (old_lowest, old_highest) = (lowest, highest)
-    widen(edit lowest, edit highest, row)
-    proof bounds_widen(
-      cue,
-      cue.frame_at(at, trimmed.channels),
-      row,
-      old_lowest,
-      old_highest,
-      lowest,
-      highest,
-    )
-    row
+    trimmed.row<w>(at)
   })
 
-  prove noted == count
-  follower.scan(noted, edit notes)
-  proof bounds_are_enough(cue, cue.frame + count, lowest, highest, low, high)
+  proof bounds_are_enough(bounds, cue, count, low, high)
 
-  // A NaN can slip past those comparisons, but it stays in the filter.
-  are_within(lowest, highest, low, high) and not follower.stages.high_pass.has_nan()
-}
-
-inline fn widen<w>(edit lowest: Row<w>, edit highest: Row<w>, row: Row<w>) {
-  claim are_widened(row, old lowest, old highest, lowest, highest)
-
-  for k in 0..w {
-    lowest[k] = if lowest[k] < row[k] { lowest[k] } else { row[k] }
-  }
-
-  for k in 0..w {
-    highest[k] = if highest[k] > row[k] { highest[k] } else { row[k] }
-  }
-}
-
-inline fn are_within<w>(lowest: Row<w>, highest: Row<w>, low: F32, high: F32) -> Bool {
-  claim if result { are_tame(lowest, highest, low, high) }
-
-  is_within = lanes_above(lowest, [low; w]) & lanes_above([high; w], highest)
-  is_within == (u32(1) << w) - 1 and (invalid_lanes(lowest) | invalid_lanes(highest)) == 0
+  // A NaN can slip past the bounds, but it stays in the filter.
+  bounds.are_within(low, high) and not follower.stages.high_pass.has_nan()
 }
 
 // Fills `rows` with the blocks' filtered values, last frame first. Each track of `source` skips to
@@ -107,7 +70,6 @@ pub simd fn refilter<w, n>(
     if at >= trimmed.size { break }
     trimmed.prefetch<w>(at / 2 - trimmed.size)
     input = trimmed.row<w>(at)
-    proof row_of_blocks(trimmed, cue, at, input)
     spec before = running
     row = running.filter(own_weights, input)
     proof refilters(source, at / trimmed.channels, own_weights, input, before, running, row)
@@ -125,35 +87,12 @@ pub simd fn backward<w, n>(
 
   proved require follower.is_valid() and notes.events.is_empty() and not rows.is_empty()
   proved require every i, row in rows { cue.group.is_input(cue.frame + i, row) }
-  claim has_passed(old follower, follower, rows.size, notes)
+  claim follower.has_passed(old follower, rows.size, notes)
 
   own = copy blocks
-  var ahead = -own.size
-  noted = follower.note_rows(rows.size, 1, edit notes, i => {
-    own.prefetch<w>(ahead >> 1)
-    ahead += own.channels
+  _ = follower.take_rows(rows.size, 1, edit notes, i => {
+    // This is only a hint, so it may wrap, and the loop needs no guard.
+    own.prefetch<w>((Int(i) *% own.channels -% own.size) >> 1)
     rows[i]
   })
-
-  follower.scan(noted, edit notes)
-}
-
-// Whether a follower has taken `count` more frames, and the notes have just what they decide.
-pub spec fn has_passed<w>(
-  before: Follower<w>,
-  after: Follower<w>,
-  count: Int,
-  notes: Notes,
-) -> Bool {
-  after.has_taken(before.group, before.scanner.seen, count, notes.events)
-    and after.scanner.first_channel == before.scanner.first_channel
-    and after.scanner.keeps_others([], notes.events)
-}
-
-// Whether these frames' samples are valid, and strictly between the two levels. The prover can't
-// follow a NaN through `mul_add`, so a signal that has one is left to the tests.
-pub spec fn is_tame(track: Track, start: Int, end: Int, low: F32, high: F32) -> Bool {
-  has_nan(track.signal) or every frame in start..end {
-    low < track.sample(frame) < high and is_valid(track.sample(frame))
-  }
 }

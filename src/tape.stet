@@ -5,7 +5,7 @@ part proofs/tape
 import ./blocks { Blocks }
 import ./filter { HighPass }
 import ./model { Cue, Group, Track }
-import ./passes { is_tame }
+import ./bounds { is_tame }
 import ./plan { Count, Plan }
 import ./rows { load_padded }
 import ./spans { Span }

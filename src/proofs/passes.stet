@@ -1,71 +1,5 @@
 part of passes
 
-// Whether these bound each lane's samples from the cue up to `end`, unless its signal has a NaN.
-spec fn are_bounds<w>(cue: Cue, end: Int, lowest: Row<w>, highest: Row<w>) -> Bool {
-  opaque
-
-  claim if end <= cue.frame { result }
-
-  every k in 0..w {
-    not cue.group.has(k) or has_nan(cue.group.tracks[k].signal) or every frame in cue.frame..end {
-      lowest[k] <= cue.group.tracks[k].sample(frame) <= highest[k]
-    }
-  }
-}
-
-spec fn are_widened<w>(
-  row: Row<w>,
-  lowest: Row<w>,
-  highest: Row<w>,
-  lower: Row<w>,
-  higher: Row<w>,
-) -> Bool {
-  opaque
-
-  every k in 0..w {
-    identical(lower[k], if lowest[k] < row[k] { lowest[k] } else { row[k] })
-      and identical(higher[k], if highest[k] > row[k] { highest[k] } else { row[k] })
-  }
-}
-
-proof fn bounds_widen<w>(
-  cue: Cue,
-  frame: Int,
-  row: Row<w>,
-  lowest: Row<w>,
-  highest: Row<w>,
-  lower: Row<w>,
-  higher: Row<w>,
-) {
-  require are_bounds(cue, frame, lowest, highest), cue.group.is_input(frame, row)
-  require are_widened(row, lowest, highest, lower, higher)
-  claim are_bounds(cue, frame + 1, lower, higher)
-}
-
-spec fn are_tame<w>(lowest: Row<w>, highest: Row<w>, low: F32, high: F32) -> Bool {
-  opaque
-
-  every k in 0..w {
-    low < lowest[k] and highest[k] < high and is_valid(lowest[k]) and is_valid(highest[k])
-  }
-}
-
-proof fn bounds_are_enough<w>(
-  cue: Cue,
-  end: Int,
-  lowest: Row<w>,
-  highest: Row<w>,
-  low: F32,
-  high: F32,
-) {
-  require are_bounds(cue, end, lowest, highest), cue.group.tracks.size <= w
-  claim if are_tame(lowest, highest, low, high) {
-    every k, track in cue.group.tracks {
-      not cue.group.has(k) or is_tame(track, cue.frame, end, low, high)
-    }
-  }
-}
-
 // Whether each lane is as a filter would be that had taken the frames that its track skips.
 pub spec fn resumes<w>(state: HighPass<w>, source: Group) -> Bool {
   every k in 0..w {
