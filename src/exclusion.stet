@@ -39,6 +39,9 @@ pub fn exclusion(channels: [Findings], stride: Span) -> Exclusion? {
         or links(channels[channel].live, stride, frame))
   }
 
+  // So is one that a clipped burst reaches into, and no other.
+  claim (result is none) == every findings in channels { findings.is_clean(stride) }
+
   for channel, findings in channels {
     if findings.clipped.first_in(stride) is some(frame) { return :clipped(channel, frame) }
   }
@@ -55,6 +58,9 @@ pub fn exclusion(channels: [Findings], stride: Span) -> Exclusion? {
 // Returns a clipped frame of a burst that overlaps the stride.
 fn clipped_burst(bursts: Timeline, clipped: Timeline, stride: Span) -> Size? {
   claim if result is some(frame) { clipped.covers(frame) and links(bursts, stride, frame) }
+  claim if result is none {
+    every frame: Size { not (clipped.covers(frame) and links(bursts, stride, frame)) }
+  }
 
   for burst in bursts.overlapping(stride) {
     if clipped.first_in(burst) is some(frame) { return frame }
@@ -65,4 +71,13 @@ fn clipped_burst(bursts: Timeline, clipped: Timeline, stride: Span) -> Size? {
 
 spec fn links(bursts: Timeline, stride: Span, frame: Int) -> Bool {
   any burst in bursts.spans { burst.overlaps(stride) and burst.covers(frame) }
+}
+
+// Whether a frame is in the stride, or in a burst of either mode that reaches into it.
+pub spec fn Findings.bears_on(self, stride: Span, frame: Int) -> Bool {
+  stride.covers(frame) or links(@hindsight, stride, frame) or links(@live, stride, frame)
+}
+
+pub spec fn Findings.is_clean(self, stride: Span) -> Bool {
+  every frame: Size { not (@clipped.covers(frame) and @bears_on(stride, frame)) }
 }

@@ -97,6 +97,12 @@ pub spec fn Timeline.covers(self, frame: Int) -> Bool {
   any span in @spans { span.covers(frame) }
 }
 
+pub spec fn are_in_order(spans: [Span]) -> Bool {
+  every j in 0..spans.size {
+    every i in 0..j { spans[i].end <= spans[j].start }
+  }
+}
+
 // Whether they're in order, with at least a frame between each and the next.
 pub spec fn are_apart(spans: [Span]) -> Bool {
   every j in 0..spans.size {

@@ -2,7 +2,7 @@
 import ./exclusion { Findings }
 import ./pairing { Activation, Pairing }
 import ./plan { Count }
-import ./spans { Span }
+import ./spans { Span, are_in_order }
 
 // The bursts that reach into a stride.
 pub data Active { hindsight: [Span], live: [Span] }
@@ -15,18 +15,26 @@ pub type Place {
   activations: Size = 0,          // How many do.
 }
 
-// The strides have to be in order.
 pub fn places(found: Findings, strides: [Span], min_frames: Count) -> List<Place> {
+  proved require are_in_order(strides)
+  claim result.size == strides.size and every i, place in result { place.is_at(found, strides[i]) }
+
   (hindsight, live) = (found.hindsight.spans[..], found.live.spans[..])
-  var place = Place {}, pairing = Pairing {}
-  strides.map(stride => {
+  var all = List<Place>(), place = Place {}, pairing = Pairing {}
+  all.reserve(strides.size)
+  for done, stride in strides {
+    invariant all.size == done and every i, earlier in all { earlier.is_at(found, strides[i]) }
+    invariant every later in strides[done..] { place.is_before(found, later) }
+
     place.hindsight += leading(hindsight[place.hindsight..], span => span.end <= stride.start).size
     place.live += leading(live[place.live..], span => span.end <= stride.start).size
     _ = pair_up_to(edit pairing, found, stride.start, min_frames)
     place.pairing = pairing
     place.activations = pair_up_to(edit pairing, found, stride.end, min_frames)
-    place
-  })
+    all.push(place)
+  }
+
+  all
 }
 
 // Passes over the activations that start before a frame, and returns how many there were.
@@ -47,6 +55,8 @@ inline fn pair_up_to(
 }
 
 pub fn Place.active(self, found: Findings, stride: Span) -> Active {
+  claim if @is_at(found, stride) { result.has_all(found, stride) }
+
   Active {
     hindsight: leading(found.hindsight.spans[@hindsight..], span => span.start < stride.end),
     live: leading(found.live.spans[@live..], span => span.start < stride.end),
@@ -67,4 +77,30 @@ inline fn leading(spans: [Span], test: fn(Span) -> Bool) -> [Span] {
   var count: Size = 0
   while count < spans.size and test(spans[count]) { count += 1 }
   spans[..count]
+}
+
+pub spec fn Place.is_at(self, found: Findings, stride: Span) -> Bool {
+  opaque
+
+  @is_before(found, stride)
+}
+
+// Whether the bursts that it has passed all end before the stride.
+spec fn Place.is_before(self, found: Findings, stride: Span) -> Bool {
+  (every i, span in found.hindsight.spans { i >= @hindsight or span.end <= stride.start })
+    and every i, span in found.live.spans { i >= @live or span.end <= stride.start }
+}
+
+// Whether each burst that reaches into the stride is between the first and the last of its mode.
+pub spec fn Active.has_all(self, found: Findings, stride: Span) -> Bool {
+  encloses(@hindsight, found.hindsight.spans, stride) and encloses(@live, found.live.spans, stride)
+}
+
+spec fn encloses(active: [Span], bursts: [Span], stride: Span) -> Bool {
+  every burst in bursts {
+    not burst.overlaps(stride)
+      or active.size > 0
+        and active[0].start <= burst.start
+        and burst.end <= active[active.size - 1].end
+  }
 }

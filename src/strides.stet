@@ -4,7 +4,7 @@ import ./exclusion { Exclusion, Findings, exclusion }
 import ./pairing { Activation }
 import ./plan { Count, frames_in }
 import ./problems { Problem }
-import ./spans { Span, frames_covered, frames_shared }
+import ./spans { Span, are_in_order, frames_covered, frames_shared }
 import ./stride_index { Active, Place, places }
 
 // From one heel strike up to the next.
@@ -37,8 +37,18 @@ pub data Overlap { channels: (Size, Size), hindsight_frames: Int, live_frames: I
 // Returns the strides between heel strikes, each of which is moved to the nearest frame.
 pub fn between(heel_strikes: [Duration], sample_rate: F64, frames: Size) -> List<Span>
     fails Problem {
+  spec strikes = heel_strikes.map(time => nearest_frame(time, sample_rate, frames))
+
+  claim succeeds == are_rising(strikes)
+  claim if succeeds { are_between(result, strikes) and are_in_order(result) }
+
   var strides = List<Span>(), previous: Size? = none
   for index, time in heel_strikes {
+    invariant are_rising(strikes[..index])
+      and are_between(strides, strikes[..index])
+      and are_in_order(strides)
+    invariant if index == 0 { previous is none } else { previous == strikes[index - 1] }
+
     end = frames_in(time, sample_rate).round().to_int(0, frames)
       else fail :heel_strike_outside(index)
     if previous is some(start) {
@@ -52,13 +62,16 @@ pub fn between(heel_strikes: [Duration], sample_rate: F64, frames: Size) -> List
   strides
 }
 
-// The spans have to be in order.
 pub fn measure(channels: [Findings], spans: [Span], min_frames: Count) -> List<Stride> {
+  proved require are_in_order(spans)
+
   // No stride is dropped, and none with a clipped frame is measured.
   claim result.map(stride => stride.span) == spans
   claim every stride in result {
     if stride.outcome is :measured(_) { is_unclipped(channels, stride.span) }
   }
+
+  claim every stride in result { is_judged(channels, stride.span, stride.outcome) }
 
   index = parallel.map(channels, found => places(found, spans, min_frames))
   parallel.filled_by(spans.size, number => {
@@ -71,6 +84,9 @@ pub fn measure(channels: [Findings], spans: [Span], min_frames: Count) -> List<S
 }
 
 fn outcome_of(channels: [Findings], at: [Place], stride: Span, min_frames: Count) -> Outcome {
+  proved require at.size == channels.size
+    and every i, place in at { place.is_at(channels[i], stride) }
+  claim is_judged(channels, stride, result)
   claim if result is :measured(_) { is_unclipped(channels, stride) }
   claim if result is :excluded(reason) { exclusion(channels, stride) == reason }
 
@@ -89,7 +105,12 @@ fn outcome_of(channels: [Findings], at: [Place], stride: Span, min_frames: Count
 // Whether a channel is clipped in the stride or in a burst that reaches into it. Few strides are,
 // and this is quicker than looking for the reason.
 fn is_near_clipping(channels: [Findings], active: [Active], stride: Span) -> Bool {
+  proved require active.size == channels.size
+    and every i, bursts in active { bursts.has_all(channels[i], stride) }
   claim if not result { is_unclipped(channels, stride) }
+  claim if not result {
+    every found in channels { found.is_clean(stride) }
+  }
 
   for i, found in channels {
     reach = widened(widened(stride, active[i].hindsight), active[i].live)
@@ -101,6 +122,8 @@ fn is_near_clipping(channels: [Findings], active: [Active], stride: Span) -> Boo
 
 fn widened(period: Span, spans: [Span]) -> Span {
   claim result.start <= period.start and period.end <= result.end
+  claim spans.is_empty()
+    or result.start <= spans[0].start and spans[spans.size - 1].end <= result.end
 
   if spans.is_empty() { return period }
   Span { start: min(period.start, spans[0].start), end: max(period.end, spans[spans.size - 1].end) }
@@ -144,4 +167,34 @@ spec fn is_unclipped(channels: [Findings], stride: Span) -> Bool {
   every found in channels {
     every frame in stride.start..stride.end { not found.clipped.covers(frame) }
   }
+}
+
+// Whether a stride is measured if no clipped frame bears on it, and otherwise names one that does.
+pub spec fn is_judged(channels: [Findings], stride: Span, outcome: Outcome) -> Bool {
+  match outcome {
+    :measured(_) => every found in channels { found.is_clean(stride) }
+    :excluded(:clipped(channel, frame)) =>
+      channels.get(channel) is some(found) and found.clipped.covers(frame) and stride.covers(frame)
+    :excluded(:burst_clipped(channel, frame)) => channels.get(channel) is some(found)
+      and found.clipped.covers(frame)
+      and found.bears_on(stride, frame)
+      and is_unclipped(channels, stride)
+  }
+}
+
+// This is none if the time is outside the recording.
+pub spec fn nearest_frame(time: Duration, sample_rate: F64, frames: Size) -> Int? {
+  (F64(time.micros()) * sample_rate / 1e6).round().to_int(0, frames)
+}
+
+pub spec fn are_rising(strikes: [Int?]) -> Bool {
+  every i, strike in strikes {
+    strike is some(frame) and (i == 0 or (strikes[i - 1] else 0) < frame)
+  }
+}
+
+// Whether there's one stride from each heel strike to the next.
+pub spec fn are_between(strides: [Span], strikes: [Int?]) -> Bool {
+  strides.size == max(0, strikes.size - 1)
+    and every i, stride in strides { strikes[i] == stride.start and strikes[i + 1] == stride.end }
 }
