@@ -1,7 +1,10 @@
 // Sets one channel's live bursts beside its hindsight ones.
+
+part proofs/pairing
+
 import ./plan { Count }
 import ./scanner { confirming_frame }
-import ./spans { Span }
+import ./spans { Span, are_in_order }
 
 // A controller only learns of a burst at `decided_at`, once it has lasted long enough.
 pub data LiveBurst { span: Span, decided_at: Size }
@@ -47,6 +50,14 @@ pub inline fn Pairing.next(
   live: [Span],
   min_frames: Count,
 ) -> Activation? {
+  spec rest = (old self).remaining(hindsight, live)
+
+  claim if result is some(next) {
+    rest == [pair_of(next)] + @remaining(hindsight, live) and is_dated(next, min_frames)
+  } else {
+    rest.is_empty()
+  }
+
   span = hindsight.get(@hindsight)
   if live.get(@live) is some(burst) and burst.end <= (span?.start else burst.end) {
     @live += 1
@@ -65,4 +76,62 @@ pub inline fn Pairing.next(
 
 fn decided(span: Span, min_frames: Count) -> LiveBurst {
   LiveBurst { span, decided_at: confirming_frame(span.start, min_frames) }
+}
+
+// An activation's bursts.
+pub spec data Pair { hindsight: Span? = none, live: Span? = none }
+
+pub spec fn Pair.start(self) -> Int { (@hindsight else @live)?.start else 0 }
+
+pub spec fn pair_of(activation: Activation) -> Pair {
+  match activation {
+    :both(hindsight, live) => Pair { hindsight, live: live.span }
+    :hindsight_only(hindsight) => Pair { hindsight }
+    :live_only(live) => Pair { live: live.span }
+  }
+}
+
+// Whether any decision is at the frame that makes its burst long enough.
+pub spec fn is_dated(activation: Activation, min_frames: Count) -> Bool {
+  match activation {
+    :both(_, live) | :live_only(live) => live.decided_at + 1 - live.span.start == min_frames
+    :hindsight_only(_) => true
+  }
+}
+
+// All that `next` has yet to return. `pairing_is_fair` says what's true of that.
+pub spec fn Pairing.remaining(self, hindsight: [Span], live: [Span]) -> [Pair] {
+  pairs_from(hindsight, live, @hindsight, @live)
+}
+
+pub spec fn is_fair(pairs: [Pair], hindsight: [Span], live: [Span]) -> Bool {
+  opaque
+
+  // Every burst is in exactly one pair, and the two in a pair overlap.
+  pairs.filter_map(pair => pair.hindsight) == hindsight
+    and pairs.filter_map(pair => pair.live) == live
+    and (every pair in pairs {
+      pair.hindsight is none or pair.live is none or meet(pair.hindsight, pair.live)
+    })
+    and every j in 0..pairs.size {
+      every i in 0..j { pairs[i].may_precede(pairs[j]) }
+    }
+}
+
+// They're in order, and no burst goes without a partner while one that overlaps it is still free.
+pub spec fn Pair.may_precede(self, later: Pair) -> Bool {
+  @start() <= later.start()
+    and not (@live is none and meet(@hindsight, later.live))
+    and not (@hindsight is none and meet(later.hindsight, @live))
+}
+
+spec fn meet(hindsight: Span?, live: Span?) -> Bool {
+  hindsight is some(a) and live is some(b) and max(a.start, b.start) < min(a.end, b.end)
+}
+
+pub proof fn pairing_is_fair(hindsight: [Span], live: [Span]) {
+  require are_in_order(hindsight), are_in_order(live)
+  claim is_fair(Pairing {}.remaining(hindsight, live), hindsight, live)
+
+  rest_is_fair(hindsight, live, 0, 0)
 }

@@ -1,6 +1,9 @@
 // Finds what one channel did in each stride, in a single pass over its bursts.
+
+part proofs/stride_index
+
 import ./exclusion { Findings }
-import ./pairing { Activation, Pairing }
+import ./pairing { Activation, Pair, Pairing, is_dated, is_fair, pair_of, pairing_is_fair }
 import ./plan { Count }
 import ./spans { Span, are_in_order }
 
@@ -24,13 +27,17 @@ pub fn places(found: Findings, strides: [Span], min_frames: Count) -> List<Place
   all.reserve(strides.size)
   for done, stride in strides {
     invariant all.size == done and every i, earlier in all { earlier.is_at(found, strides[i]) }
-    invariant every later in strides[done..] { place.is_before(found, later) }
+    invariant every later in strides[done..] {
+      place.is_before(found, later) and is_behind(pairing, found, later.start)
+    }
 
     place.hindsight += leading(hindsight[place.hindsight..], span => span.end <= stride.start).size
     place.live += leading(live[place.live..], span => span.end <= stride.start).size
     _ = pair_up_to(edit pairing, found, stride.start, min_frames)
     place.pairing = pairing
     place.activations = pair_up_to(edit pairing, found, stride.end, min_frames)
+    proof starts_are_found(found, stride, place.pairing, pairing)
+    prove place.is_at(found, stride)
     all.push(place)
   }
 
@@ -44,9 +51,16 @@ inline fn pair_up_to(
   frame: Size,
   min_frames: Count,
 ) -> Size {
+  proved require is_behind(pairing, found, frame)
+  claim has_reached(pairing, found, frame)
+    and passed(pairing, found) == passed(old pairing, found) + result
+
   var count: Size = 0, ahead = copy pairing
   while ahead.next(found.hindsight.spans, found.live.spans, min_frames) is some(activation)
       and activation.span().start < frame {
+    invariant ahead == pairing and is_behind(pairing, found, frame)
+    invariant passed(pairing, found) == passed(old pairing, found) + count
+
     pairing = ahead
     count += 1
   }
@@ -65,11 +79,28 @@ pub fn Place.active(self, found: Findings, stride: Span) -> Active {
 
 // Returns the activations that start in the stride.
 pub fn Place.paired(self, found: Findings, min_frames: Count) -> List<Activation> {
-  var pairing = copy @pairing
-  List.filled_by(@activations, _ => {
-    pairing.next(found.hindsight.spans, found.live.spans, min_frames)
-      else panic("they were counted")
-  })
+  claim every stride: Span {
+    if @is_at(found, stride) {
+      result.map(activation => pair_of(activation)) == pairs_in(found, stride)
+    }
+  }
+
+  claim every activation in result { is_dated(activation, min_frames) }
+
+  (hindsight, live) = (found.hindsight.spans[..], found.live.spans[..])
+  var pairing = copy @pairing, activations = List<Activation>()
+  activations.reserve(@activations)
+  for done in 0..@activations {
+    invariant activations.size == done
+      and every activation in activations { is_dated(activation, min_frames) }
+    invariant activations.map(activation => pair_of(activation))
+        + pairing.remaining(hindsight, live)
+      == @pairing.remaining(hindsight, live)
+
+    activations.push(pairing.next(hindsight, live, min_frames) else panic("they were counted"))
+  }
+
+  activations
 }
 
 // Returns the spans before the first that fails the test.
@@ -79,10 +110,24 @@ inline fn leading(spans: [Span], test: fn(Span) -> Bool) -> [Span] {
   spans[..count]
 }
 
+// All of a channel's bursts, paired.
+spec fn all_pairs(found: Findings) -> [Pair] {
+  Pairing {}.remaining(found.hindsight.spans, found.live.spans)
+}
+
+pub spec fn pairs_in(found: Findings, stride: Span) -> [Pair] {
+  opaque
+
+  all_pairs(found).filter(pair => stride.covers(pair.start()))
+}
+
 pub spec fn Place.is_at(self, found: Findings, stride: Span) -> Bool {
   opaque
 
+  rest = @pairing.remaining(found.hindsight.spans, found.live.spans)
   @is_before(found, stride)
+    and @activations <= rest.size
+    and rest[..@activations] == pairs_in(found, stride)
 }
 
 // Whether the bursts that it has passed all end before the stride.

@@ -1,11 +1,11 @@
 // Cuts a recording at its heel strikes, and measures each stride.
 import parallel
 import ./exclusion { Exclusion, Findings, exclusion }
-import ./pairing { Activation }
+import ./pairing { Activation, is_dated, pair_of }
 import ./plan { Count, frames_in }
 import ./problems { Problem }
 import ./spans { Span, are_in_order, frames_covered, frames_shared }
-import ./stride_index { Active, Place, places }
+import ./stride_index { Active, Place, pairs_in, places }
 
 // From one heel strike up to the next.
 pub data Stride { span: Span, outcome: Outcome }
@@ -72,6 +72,7 @@ pub fn measure(channels: [Findings], spans: [Span], min_frames: Count) -> List<S
   }
 
   claim every stride in result { is_judged(channels, stride.span, stride.outcome) }
+  claim every stride in result { is_timed(channels, stride.span, stride.outcome, min_frames) }
 
   index = parallel.map(channels, found => places(found, spans, min_frames))
   parallel.filled_by(spans.size, number => {
@@ -86,7 +87,7 @@ pub fn measure(channels: [Findings], spans: [Span], min_frames: Count) -> List<S
 fn outcome_of(channels: [Findings], at: [Place], stride: Span, min_frames: Count) -> Outcome {
   proved require at.size == channels.size
     and every i, place in at { place.is_at(channels[i], stride) }
-  claim is_judged(channels, stride, result)
+  claim is_judged(channels, stride, result) and is_timed(channels, stride, result, min_frames)
   claim if result is :measured(_) { is_unclipped(channels, stride) }
   claim if result is :excluded(reason) { exclusion(channels, stride) == reason }
 
@@ -140,6 +141,8 @@ fn timing(active: Active, take activations: List<Activation>, stride: Span) -> M
 }
 
 fn lead(activations: [Activation], heel_strike: Size) -> Int? {
+  claim is_lead(result, activations, heel_strike)
+
   for activation in reverse activations {
     if activation is :both(_, live) { return heel_strike - live.decided_at }
   }
@@ -180,6 +183,31 @@ pub spec fn is_judged(channels: [Findings], stride: Span, outcome: Outcome) -> B
       and found.bears_on(stride, frame)
       and is_unclipped(channels, stride)
   }
+}
+
+// Whether each muscle has just the pairs that start in the stride, with the right dates.
+pub spec fn is_timed(
+  channels: [Findings],
+  stride: Span,
+  outcome: Outcome,
+  min_frames: Count,
+) -> Bool {
+  :measured(measures) = outcome else return true
+  measures.muscles.size == channels.size and every channel, muscle in measures.muscles {
+    muscle.activations.map(activation => pair_of(activation)) == pairs_in(channels[channel], stride)
+      and is_lead(muscle.lead, muscle.activations, stride.end)
+      and every activation in muscle.activations { is_dated(activation, min_frames) }
+  }
+}
+
+spec fn is_lead(frames: Int?, activations: [Activation], heel_strike: Size) -> Bool {
+  opaque
+
+  last =
+    activations.find_last_where(activation => activation is :both(_, _)) else return frames is none
+  activations[last].decided_at() is some(decision)
+    and frames is some(count)
+    and decision + count == heel_strike
 }
 
 // This is none if the time is outside the recording.
