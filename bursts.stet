@@ -5,6 +5,8 @@
 
 pub module
 
+part proofs/bursts
+
 import parallel
 import ./src/average { sum_limit }
 import ./src/envelope
@@ -19,6 +21,7 @@ import ./src/resting
 import ./src/samples { checked_frames, clipping, has_nan, is_recording }
 import ./src/scanner
 import ./src/spans { Timeline }
+import ./src/stride_index { live_burst_was_found }
 import ./src/strides
 import ./src/summary
 
@@ -58,10 +61,15 @@ pub type Detector {
   live_limits: List<F32>,
   hindsight_limits: List<F32>,
 }
+  claim @amplifier.clip_low < @amplifier.clip_high and @plan.channels == @amplifier.channels
 
 // `rest` is a recording of the same channels with the muscles relaxed. A second or two is enough.
 pub fn Detector.new(amplifier: Amplifier, rest: [F32], settings: Settings = Settings {}) -> Detector
     fails Problem {
+  claim if succeeds {
+    identical(result.amplifier, amplifier) and identical(result.plan, Plan(amplifier, settings))
+  }
+
   plan = Plan(amplifier, settings)
   resting.check_rest(plan, amplifier, rest)
   live_thresholds = resting.thresholds(plan, rest, :live, settings.deviations)
@@ -122,12 +130,43 @@ pub fn Detector.find_bursts(self, samples: [F32], mode: Mode) -> List<List<Span>
 // from the recording's first frame.
 pub fn Detector.analyze(self, samples: [F32], heel_strikes: [Duration]) -> List<Stride>
     fails Problem {
+  spec strikes = heel_strikes.map(
+    time => strides.nearest_frame(time, @amplifier.sample_rate, samples.size / @plan.channels)
+  )
+
+  // Valid input gets a stride from each heel strike to the next.
+  claim has_nan(samples)
+    or succeeds == (is_recording(samples, @plan.channels) and strides.are_rising(strikes))
+  claim if succeeds {
+    strides.are_between(result.map(stride => stride.span), strikes)
+  }
+
+  // No stride with a clipped sample is measured, and none is excluded without cause.
+  claim if succeeds and not has_nan(samples) {
+    every stride in result { @is_judged(samples, stride) }
+  }
+
+  // A controller is never credited with knowing of a burst before it could have.
+  claim if succeeds {
+    every stride in result { @has_true_dates(samples, stride) }
+  }
+
   channels = @findings(samples)
   periods = strides.between(heel_strikes, @amplifier.sample_rate, samples.size / @plan.channels)
-  strides.measure(channels, periods, @plan.min_frames)
+  report = strides.measure(channels, periods, @plan.min_frames)
+  prove every stride in report {
+    @has_true_dates(samples, stride) and (has_nan(samples) or @is_judged(samples, stride))
+  } by {
+    stride_is_true(self, samples, channels, stride)
+  }
+
+  report
 }
 
 fn Detector.findings(self, samples: [F32]) -> List<Findings> fails Problem {
+  claim has_nan(samples) or succeeds == is_recording(samples, @plan.channels)
+  claim if succeeds { @are_findings(result, samples) }
+
   (low, high) = (@amplifier.clip_low, @amplifier.clip_high)
   search = Search {
     plan: @plan,
@@ -139,6 +178,10 @@ fn Detector.findings(self, samples: [F32]) -> List<Findings> fails Problem {
 
   found = recording.find(search, samples)
   clipped = clipping(samples, @plan.channels, found.extremes, low, high)
+  prove every channel, timeline in clipped { @is_clipping(timeline, samples, channel) } by {
+    recording.extremes_hold_the_clipped(search, samples, channel, found.extremes)
+  }
+
   parallel.filled_by(@plan.channels, channel => Findings {
     clipped: clipped[channel],
     hindsight: Timeline(found.hindsight[channel]),
@@ -164,5 +207,63 @@ spec fn Detector.are_bursts(self, spans: [Span], samples: [F32], channel: Int, m
   match mode {
     :live => @live_track(samples, channel).has_bursts(spans, samples.size / @plan.channels)
     :hindsight => @hindsight_track(samples, channel).had_bursts(spans)
+  }
+}
+
+spec fn Detector.is_clipped(self, samples: [F32], channel: Int, frame: Int) -> Bool {
+  samples.get(frame * @plan.channels + channel) is some(sample)
+    and (sample <= @amplifier.clip_low or sample >= @amplifier.clip_high)
+}
+
+// Whether a frame is in a burst, of either mode, that reaches into the stride.
+spec fn Detector.is_linked(self, samples: [F32], channel: Int, frame: Int, stride: Span) -> Bool {
+  any burst: Span {
+    burst.covers(frame)
+      and burst.overlaps(stride)
+      and (@hindsight_track(samples, channel).was_burst(burst)
+        or @live_track(samples, channel)
+          .is_burst(burst.start, burst.end, samples.size / @plan.channels))
+  }
+}
+
+spec fn Detector.is_judged(self, samples: [F32], stride: Stride) -> Bool {
+  opaque
+
+  match stride.outcome {
+    :measured(_) => every channel in 0..@plan.channels {
+      every frame: Size {
+        if stride.span.covers(frame) or @is_linked(samples, channel, frame, stride.span) {
+          not @is_clipped(samples, channel, frame)
+        }
+      }
+    }
+    :excluded(:clipped(channel, frame)) => channel < @plan.channels
+      and @is_clipped(samples, channel, frame)
+      and stride.span.covers(frame)
+    :excluded(:burst_clipped(channel, frame)) => channel < @plan.channels
+      and @is_clipped(samples, channel, frame)
+      and not stride.span.covers(frame)
+      and @is_linked(samples, channel, frame, stride.span)
+  }
+}
+
+// Whether each decision is at a frame where a live stream would switch that muscle on.
+spec fn Detector.has_true_dates(self, samples: [F32], stride: Stride) -> Bool {
+  opaque
+
+  :measured(measures) = stride.outcome else return true
+  every channel, muscle in measures.muscles {
+    every activation in muscle.activations { @is_decision(samples, channel, activation) }
+  }
+}
+
+spec fn Detector.is_decision(self, samples: [F32], channel: Size, activation: Activation) -> Bool {
+  match activation {
+    :both(_, burst) | :live_only(burst) => scanner.is_due(@live_track(samples, channel), Event {
+      channel,
+      switch: :on(burst.span.start),
+      decided_at: burst.decided_at,
+    })
+    :hindsight_only(_) => true
   }
 }

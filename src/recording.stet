@@ -9,7 +9,7 @@ import ./bounds { is_tame }
 import ./plan { Count, Plan }
 import ./problems { Problem }
 import ./rows { group_count, max_lanes, of_group }
-import ./samples { check_values, has_nan, is_recording, is_valid, whole_frames }
+import ./samples { check_values, has_nan, is_recording, is_valid, reaches, whole_frames }
 import ./scouts { Sizes, are_true, is_task, scout }
 import ./spans { Span, are_apart }
 import ./tape { Tape, block_is_placed }

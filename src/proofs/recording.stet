@@ -186,3 +186,34 @@ proof fn mirror_is_burst(track: Track, spans: [Span], burst: Span) {
     prove spans.has(span) and is_mirror(burst, span, track.plan, frames)
   }
 }
+
+pub proof fn extremes_hold_the_clipped(
+  search: Search,
+  samples: [F32],
+  channel: Int,
+  extremes: [Span],
+) {
+  spec channels = search.plan.channels
+
+  require samples.size % channels == 0,
+    0 <= channel < channels,
+    search.has_extremes(samples, channel, extremes)
+
+  claim has_nan(samples) or every frame: Size {
+    if reaches(samples, frame * channels + channel, search.low, search.high) {
+      any span in extremes { span.covers(frame) }
+    }
+  }
+
+  prove every frame: Size {
+    if frame * channels + channel < samples.size {
+      identical(
+        signal_of(samples, channels, channel).get(frame),
+        some(samples[frame * channels + channel]),
+      )
+    }
+  } by {
+    row_of_signals(samples, channels, frame * channels)
+    prove frame * channels % channels == 0 and frame * channels / channels == frame
+  }
+}

@@ -1,0 +1,40 @@
+part of bursts
+
+spec fn Detector.is_clipping(self, timeline: Timeline, samples: [F32], channel: Int) -> Bool {
+  opaque
+
+  has_nan(samples) or every frame: Size {
+    timeline.covers(frame) == @is_clipped(samples, channel, frame)
+  }
+}
+
+spec fn Detector.are_findings(self, channels: [Findings], samples: [F32]) -> Bool {
+  channels.size == @plan.channels and every channel, found in channels {
+    @is_clipping(found.clipped, samples, channel)
+      and @are_bursts(found.live.spans, samples, channel, :live)
+      and @are_bursts(found.hindsight.spans, samples, channel, :hindsight)
+  }
+}
+
+proof fn stride_is_true(detector: Detector, samples: [F32], channels: [Findings], stride: Stride) {
+  require detector.are_findings(channels, samples),
+    strides.is_judged(channels, stride.span, stride.outcome)
+  require strides.is_timed(channels, stride.span, stride.outcome, detector.plan.min_frames)
+  claim has_nan(samples) or detector.is_judged(samples, stride)
+  claim detector.has_true_dates(samples, stride)
+
+  prove every channel, found in channels {
+    every frame: Size {
+      found.bears_on(stride.span, frame)
+        == (stride.span.covers(frame) or detector.is_linked(samples, channel, frame, stride.span))
+    }
+  }
+
+  if stride.outcome is :measured(measures) {
+    prove every channel, muscle in measures.muscles {
+      every activation in muscle.activations { detector.is_decision(samples, channel, activation) }
+    } by {
+      live_burst_was_found(channels[channel], stride.span, pairing.pair_of(activation))
+    }
+  }
+}
