@@ -8,7 +8,7 @@ pub module
 part proofs/bursts
 
 import parallel
-import ./src/average { sum_limit }
+import ./src/average { is_limit, sum_limit }
 import ./src/envelope
 import ./src/exclusion { Findings }
 import ./src/live
@@ -62,6 +62,8 @@ pub type Detector {
   hindsight_limits: List<F32>,
 }
   claim @amplifier.clip_low < @amplifier.clip_high and @plan.channels == @amplifier.channels
+  claim are_limits(@live_limits, @live_thresholds, @plan)
+  claim are_limits(@hindsight_limits, @hindsight_thresholds, @plan)
 
 // `rest` is a recording of the same channels with the muscles relaxed. A second or two is enough.
 pub fn Detector.new(amplifier: Amplifier, rest: [F32], settings: Settings = Settings {}) -> Detector
@@ -192,6 +194,11 @@ fn Detector.findings(self, samples: [F32]) -> List<Findings> fails Problem {
 // Converts a frame's number, or a count of frames such as a delay.
 pub fn Detector.milliseconds(self, frames: Int) -> F64 {
   F64(frames) * 1000.0 / @amplifier.sample_rate
+}
+
+spec fn are_limits(limits: [F32], thresholds: [F32], plan: Plan) -> Bool {
+  limits.size == thresholds.size
+    and every channel, limit in limits { is_limit(limit, thresholds[channel], plan.window) }
 }
 
 spec fn Detector.live_track(self, samples: [F32], channel: Int) -> Track {

@@ -169,9 +169,15 @@ pub inline fn mean(sum: F32, window: Count) -> F32 { sum * (1.0 / F32(window)) }
 // Returns the largest sum whose mean isn't above the threshold. A larger sum never has a smaller
 // mean, so comparing sums with this gives the same answers, and saves a multiplication a frame.
 pub fn sum_limit(threshold: F32, window: Count) -> F32 {
+  require not (threshold < 0.0)
+  claim is_limit(result, threshold, window)
+
   // Floats that aren't negative are in the same order as their bits.
   var low: Int = 0, high: Int = F32.infinity().bits()
   while low < high {
+    invariant 0 <= low <= high <= F32.infinity().bits() and not is_past(low, threshold, window)
+    invariant high == F32.infinity().bits() or is_past(high + 1, threshold, window)
+
     middle = (low + high + 1) / 2
     if mean(F32.from_bits(u32(middle)), window) > threshold {
       high = middle - 1
@@ -180,5 +186,13 @@ pub fn sum_limit(threshold: F32, window: Count) -> F32 {
     }
   }
 
+  proof boundary_is_limit(u32(low), threshold, window)
   F32.from_bits(u32(low))
+}
+
+// Whether a sum is above the limit exactly when its mean is above the threshold.
+pub spec fn is_limit(limit: F32, threshold: F32, window: Count) -> Bool {
+  opaque
+
+  every sum: F32 { (sum > limit) == (sum * (1.0 / F32(window)) > threshold) }
 }

@@ -37,6 +37,8 @@ pub data Plan {
 }
 
 pub fn Plan.new(amplifier: Amplifier, settings: Settings) -> Plan fails Problem {
+  claim if succeeds { result.window % 2 == 1 }
+
   rate = amplifier.sample_rate
   if not (rate.is_finite() and rate > 0.0) { fail :bad_setting(:sample_rate) }
   channels = Count.of(amplifier.channels) else fail :bad_setting(:channels)

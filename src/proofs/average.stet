@@ -128,3 +128,32 @@ pub proof fn lap_carries_over(lap: Lap, track: Track, other: Track, now: Int) {
     sums_agree(track, other, split - lap.slots.size + i + 1, split)
   }
 }
+
+spec fn is_past(bits: Int, threshold: F32, window: Count) -> Bool {
+  F32.from_bits(u32.of(bits) else 0) * (1.0 / F32(window)) > threshold
+}
+
+proof fn means_are_in_order(smaller: F32, larger: F32, share: F32) {
+  claim if smaller <= larger and 0.0 < share <= 1.0 { smaller * share <= larger * share }
+}
+
+proof fn next_float(bits: u32, sum: F32) {
+  claim if bits < F32.infinity().bits() and sum > F32.from_bits(bits) {
+    sum >= F32.from_bits(bits +% 1)
+  }
+}
+
+proof fn boundary_is_limit(bits: u32, threshold: F32, window: Count) {
+  require bits <= F32.infinity().bits(), not is_past(bits, threshold, window)
+  require bits == F32.infinity().bits() or is_past(bits + 1, threshold, window)
+  claim is_limit(F32.from_bits(bits), threshold, window)
+
+  (limit, share) = (F32.from_bits(bits), 1.0 / F32(window))
+  prove 0.0 < share <= 1.0
+  prove not limit.is_nan()
+  prove every sum: F32 { (sum > limit) == (sum * share > threshold) } by {
+    next_float(bits, sum)
+    means_are_in_order(sum, limit, share)
+    means_are_in_order(F32.from_bits(bits +% 1), sum, share)
+  }
+}
