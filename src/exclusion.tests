@@ -23,3 +23,11 @@ test "clipping in the stride itself is the reason that's given first" {
   channels = [findings([span(210, 212)], [span(190, 220)]), findings([span(150, 151)])]
   expect exclusion(channels, stride) == :clipped(1, 150)
 }
+
+test "a reason names the lowest channel that has one" {
+  inside = [findings(), findings([span(150, 151)]), findings([span(120, 121)])]
+  expect exclusion(inside, stride) == :clipped(1, 150)
+
+  outside = findings([span(210, 212)], [span(190, 220)])
+  expect exclusion([findings(), outside, outside], stride) == :burst_clipped(1, 210)
+}

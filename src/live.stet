@@ -219,3 +219,17 @@ pub proof fn decisions_ignore_the_future(track: Track, other: Track, event: Even
 
   past_is_settled(track, other, event.decided_at + 1)
 }
+
+// Two packets give a channel the same signal as one that holds them both.
+pub proof fn packets_leave_no_trace(first: [F32], second: [F32], channels: Count, channel: Size) {
+  require first.size % channels == 0, channel < channels
+  claim identical(
+    signal_of(first + second, channels, channel),
+    signal_of(first, channels, channel) + signal_of(second, channels, channel),
+  )
+
+  frames = first.size / channels
+  prove frames * channels == first.size
+  prove (first.size + second.size) / channels == frames + second.size / channels
+  prove every frame in 0..frames { frame * channels + channel < first.size }
+}

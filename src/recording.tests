@@ -95,3 +95,16 @@ test "the first bad sample is the one that's refused" (
   search = Search { ..search_of(channels, limits), low: -F32.infinity() }
   expect find(search, samples) fails Problem.bad_sample(at / channels, at % channels)
 }
+
+// The proofs leave out a recording that has a NaN.
+test "a lone NaN is refused in any frame, of a leg or between them" {
+  channels = each(3, 8, 17)
+  limits = List.filled(channels, F32(9))
+  search = Search { ..search_of(channels, limits), sizes: Sizes { ..small, max_legs: 4 } }
+  clean = noise(1, channels * 403)
+  for frame in 0..403 {
+    var samples = copy clean
+    samples[frame * channels + frame % channels] = F32.nan()
+    expect find(search, samples) fails Problem.bad_sample(frame, frame % channels)
+  }
+}

@@ -1,4 +1,4 @@
-import bursts { Detector, Event, Problem, Settings }
+import bursts { Detector, Event, Problem, Settings, Span }
 import ./helpers { amplifier_with, noise, restless }
 import ./plain
 
@@ -46,6 +46,35 @@ test "the size of the packets makes no difference" (
   }
 
   expect events == all_events(detector, samples)
+}
+
+type PacketSize = Int where 0 <= it <= 3
+
+test "a stream that mixes lone frames and packets has a whole recording's bursts so far" (
+  seed: u32,
+  channels: Channels,
+  sizes: List<PacketSize>,
+  now: Frame,
+) {
+  detector = detector_with(channels)
+  samples = restless(seed, channels, now)
+  var live = detector.start_live(), found = List.filled(channels, List<Span>()), at: Size = 0
+  while at < samples.size {
+    for size in sizes + [1] {
+      packet = samples[at..].first_items(size * channels)
+      for event in live.push(packet) {
+        if event.switch is :off(span) { found[event.channel].push(span) }
+      }
+
+      at += packet.size
+    }
+  }
+
+  for channel, edit spans in found {
+    if live.open_burst(channel) is some(span) { spans.push(span) }
+  }
+
+  expect found == detector.find_bursts(samples, :live)
 }
 
 test "each switch comes with the very frame that settles it" (seed: u32, channels: Channels) {
