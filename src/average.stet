@@ -7,7 +7,7 @@
 part proofs/average
 
 import ./filter { Running, Weights }
-import ./model { Cue, Group, Track, laps_follow, nothing_before_the_start, rows_follow, sums_agree }
+import ./model { Cue, Group, Track, nothing_before_the_start, rows_follow, sums_agree }
 import ./plan { Count }
 import ./rows { Row, part_of, plus, zeros }
 
@@ -151,12 +151,6 @@ inline fn sum_tails<n>(edit slots: [Row<n>]) {
   var tail = zeros<n>()
   for i in reverse 0..slots.size {
     invariant every k in 0..n { identical(tail[k], sum_from(column(old slots, k), i)) }
-    invariant every j in 0..i { identical(slots[j], (old slots)[j]) }
-    invariant every j in i..slots.size {
-      every k in 0..n {
-        identical(slots[j][k], sum_from(column(old slots, k), j + 1))
-      }
-    }
 
     row = copy slots[i]
     slots[i] = tail

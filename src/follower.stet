@@ -11,10 +11,7 @@ import ./model { Cue, Group, Track, past_is_settled, rows_follow }
 import ./plan { Count, Plan }
 import ./rows { Lanes, Row, lanes_above, load, load_padded }
 import ./samples { invalid_lanes, is_valid }
-import ./scanner {
-  Event, Scanner, adopted, begins_run, holds_steady, in_order, is_mask, lowest_bit,
-  masks_are_unique, past_is_enough,
-}
+import ./scanner { Event, Scanner, adopted, in_order, is_mask, lowest_bit, masks_are_unique }
 
 // On the heap, none of these rows straddles two cache lines, as long as the whole fits in 1,024
 // bytes. That would make a single frame take a quarter longer.
@@ -121,11 +118,8 @@ pub inline fn Follower.take_packet(
     @stages.settle(first)
   }
 
-  proof begins_run(@scanner, @group, events)
   var at: Size = 0
   while at < samples.size {
-    invariant identical(@cue(), cue) and @scanner.keeps_others(old events, events)
-    invariant at < samples.size + channels and at % channels == 0
     invariant @stages.follow(@group, cue.frame_at(at, channels))
     invariant @scanner.is_in_run(@group, cue.frame_at(at, channels), events)
 
@@ -140,7 +134,6 @@ pub inline fn Follower.take_packet(
     at = stop
     if stop >= samples.size { break }
     @scanner.cross(stop / channels, above, edit events, @group)
-    proof rows_follow(stop, channels)
     at += channels
   }
 
@@ -194,19 +187,23 @@ simd fn Follower.skim(edit self, samples: [F32], start: Size, channels: Count) -
     },
     (at, _, sums) => {
       invariant start <= at < samples.size + channels and above == steady
+
+      // No lane has crossed so far.
       invariant is_steady(cue.group, first, cue.frame_at(at, channels), steady)
 
       above = mask_of(sums, limits)
+
+      // These really are the lanes that are above in this frame.
       prove is_mask(cue.group, cue.frame_at(at, channels), above)
       above == steady
     },
   )
 
+  // If a lane crossed, the stages have taken that frame too.
   prove @stages.follow(@group, cue.frame_at(stop, channels) + Int(above != steady))
 
   // The spare lanes of the last frames would reach past the packet.
   while above == steady and stop < samples.size {
-    invariant start <= stop < samples.size + channels and stop % channels == 0
     invariant above == steady or stop < samples.size
     invariant is_steady(cue.group, first, cue.frame_at(stop, channels), steady)
     invariant @has_reached(cue.frame_at(stop, channels), above)
@@ -265,7 +262,6 @@ pub inline fn Follower.take_rows(
   limits = copy @limits
   var count: Size = 0, bounds = Bounds<n>()
   above[0] = @scanner.above
-  proof first_mask(cue, above)
   _ = @stages.run(0, end, step, proof_only(cue), input, (at, row, sums) => {
     invariant 0 <= at < end + step and count == at / step
     invariant are_masks(cue, above, count) and bounds.hold(cue, count)
@@ -304,7 +300,6 @@ inline fn Follower.scan(edit self, count: Size, edit notes: Notes) {
   claim @scanner.seen == cue.frame + count and @scanner.follows(@group)
   claim @scanner.are_decisions(notes.events, @group, cue.frame)
 
-  proof begins_run(@scanner, @group, notes.events)
   var at: Size = 0
   while at < count {
     invariant @has_scanned(cue, min(at, count), notes.events)

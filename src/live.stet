@@ -1,7 +1,7 @@
 part proofs/live
 
 import ./follower { Follower, Glance }
-import ./model { Cue, Group, Track, group_of, past_is_settled, row_of_signals, signal_of }
+import ./model { Cue, Group, Track, group_of, past_is_settled, signal_of }
 import ./plan { Count, Plan }
 import ./problems { Problem }
 import ./rows { Lanes, group_count, max_lanes, of_group }
@@ -43,7 +43,6 @@ fn follower_for<n>(plan: Plan, limits: [F32], group: Size) -> Box<Follower<n>> {
   first = group * max_lanes
   own = of_group(limits, group)
   spec tracks = group_of(silence(plan, limits).tracks, first)
-  prove tracks.has_limits(own) and tracks.has_plan(plan, 0)
   Box.of(Follower<n>(plan, first, own, proof_only(tracks)))
 }
 
@@ -141,13 +140,7 @@ fn Packet.feed_each(self, edit groups: [Box<Follower<16>>], edit events: List<Ev
   proved require @is_whole() and all_serve(groups, @after) and events.is_empty()
   claim all_serve(groups, heard) and heard.decides(events, @after.frames)
 
-  for index in 0..groups.size {
-    invariant every i in 0..index { serves(groups[i], heard, i * max_lanes) }
-    invariant every i in index..groups.size { serves(groups[i], @after, i * max_lanes) }
-    invariant heard.decides_below(events, @after.frames, index * max_lanes)
-
-    @feed(edit groups[index], index * max_lanes, edit events)
-  }
+  for index in 0..groups.size { @feed(edit groups[index], index * max_lanes, edit events) }
 }
 
 inline fn by_time(take events: List<Event>) -> List<Event> {
@@ -227,9 +220,4 @@ pub proof fn packets_leave_no_trace(first: [F32], second: [F32], channels: Count
     signal_of(first + second, channels, channel),
     signal_of(first, channels, channel) + signal_of(second, channels, channel),
   )
-
-  frames = first.size / channels
-  prove frames * channels == first.size
-  prove (first.size + second.size) / channels == frames + second.size / channels
-  prove every frame in 0..frames { frame * channels + channel < first.size }
 }

@@ -6,8 +6,8 @@ import ./blocks { Blocks }
 import ./bounds { bounds_are_enough, is_tame }
 import ./filter { HighPass, Running, Weights }
 import ./follower { Follower, Notes, lookahead }
-import ./model { Cue, Group, Track }
-import ./rows { Row, lanes_above }
+import ./model { Cue, Group }
+import ./rows { Row }
 
 // Returns whether every sample was valid, and strictly between `low` and `high`.
 pub simd fn forward<w, n>(
@@ -35,6 +35,7 @@ pub simd fn forward<w, n>(
     trimmed.row<w>(at)
   })
 
+  // If the bounds are tame, so is every sample between them.
   proof bounds_are_enough(bounds, cue, count, low, high)
 
   // A NaN can slip past the bounds, but it stays in the filter.

@@ -3,9 +3,7 @@
 part proofs/recording
 
 import ./envelope { hindsight_lag }
-import ./filter { HighPass }
 import ./model { Group, Track, group_of, row_of_signals, signal_of, track_of }
-import ./bounds { is_tame }
 import ./plan { Count, Plan }
 import ./problems { Problem }
 import ./rows { group_count, max_lanes, of_group }

@@ -84,9 +84,6 @@ pub inline fn lanes_above<n>(row: Row<n>, limits: Row<n>) -> Lanes {
 
   var bits: Lanes = 0
   for k in 0..n {
-    invariant every j in 0..32 { has_bit32(bits, j) == (j < k and row[j] > limits[j]) }
-
-    proof set_bit_if32(bits, k, row[k] > limits[k])
     bits |= if row[k] > limits[k] { u32(1) << k } else { 0 }
   }
 

@@ -46,8 +46,6 @@ pub inline fn invalid_lanes<n>(row: Row<n>) -> Lanes {
 
   var lanes: Lanes = 0
   for k in 0..n {
-    invariant (lanes == 0) == every j in 0..k { is_valid(row[j]) }
-
     lanes |= if row[k].abs() < sample_limit { 0 } else { Lanes(1) << k }
   }
 
@@ -90,16 +88,7 @@ pub fn clipping(
   }
 
   var clipped = List.filled(channels, Timeline())
-  for done, span in spans {
-    invariant clipped.size == channels
-    invariant every channel, timeline in clipped {
-      every frame: Size {
-        timeline.covers(frame)
-          == (reaches(samples, frame * channels + channel, low, high)
-            and any i in 0..done { spans[i].covers(frame) })
-      }
-    }
-
+  for span in spans {
     add_clipping(edit clipped, samples, channels, span, low, high)
   }
 
@@ -136,19 +125,10 @@ inline fn add_clipping(
       }
     }
 
-    prove every i in at..=at + skipped { reaches(samples, i, low, high) == (i == at + skipped) }
     at += skipped
     frame = at / channels
-    prove position(frame, at % channels, channels) == at
     clipped[at % channels].add(Span { start: frame, end: frame + 1 })
     at += 1
-  }
-
-  prove every i in at..end { not reaches(samples, i, low, high) }
-  prove every channel in 0..channels {
-    every frame: Size {
-      span.covers(frame) == (start <= position(frame, channel, channels) < end)
-    }
   }
 }
 
@@ -171,12 +151,7 @@ simd fn find_outside(samples: [F32], low: F32, high: F32) -> Size? {
         has_bit32(inside, j) == (j < k and low < samples[at + j] < high)
       }
 
-      proof set_bit_if32(inside, k, low < samples[at + k] < high)
       inside |= if (samples[at + k] > low) & (samples[at + k] < high) { u32(1) << k } else { 0 }
-    }
-
-    prove every i in at..at + (~inside).trailing_zeros() {
-      has_bit32(inside, i - at) and low < samples[i] < high
     }
 
     if inside != u32.max_value() { return at + (~inside).trailing_zeros() }

@@ -73,7 +73,6 @@ pub inline fn Scanner.step(
   claim @seen == old @seen + 1 and @follows(group) and @are_decisions(events, group, old @seen)
   claim @keeps_others(old events, events)
 
-  proof begins_run(self, group, events)
   @cross(0, above, edit events, group)
   @pass(1, edit events, group)
 }
@@ -107,7 +106,6 @@ pub inline fn Scanner.cross(
   })
 
   each_lane(above ^ @above, lane => {
-    invariant @since.size == before.since.size
     invariant every k, since in @since {
       since
         == if k < lane and has_bit32(above, k) != has_bit32(@above, k) {
@@ -141,7 +139,6 @@ pub inline fn Scanner.pass(
 
   end = @seen + count
   if @due < end { @confirm(end, edit events, group) }
-  proof ends_run(self, group, end, events)
   @seen = end
 }
 
@@ -195,15 +192,6 @@ pub fn Scanner.adopt(edit self, other: Scanner, first_lane: Size, start: Size) {
 
   lanes = (Lanes(1) << @since.size) - 1
   for lane in 0..@since.size {
-    invariant @since.size == old @since.size and every k, since in @since {
-      since
-        == if k < lane {
-          (old self).seam(k, start).start_of(other.since.get(first_lane + k) else 0)
-        } else {
-          (old @since)[k]
-        }
-    }
-
     @since[lane] = @seam(lane, start).true_start(other.since[first_lane + lane])
   }
 

@@ -17,7 +17,7 @@ import ./plan { Count, Plan }
 import ./rows { max_lanes }
 import ./spans { Span }
 import ./sweep { Sweep, spaced }
-import ./tape { Tape, block_is_placed, has_parts, spread }
+import ./tape { Tape, block_is_placed, spread }
 
 // These change no answer. Tests make them small, so that a short recording has many legs.
 pub data Sizes {
@@ -52,12 +52,13 @@ pub fn scout<n>(plan: Plan, limits: [F32], tape: Tape<n>, sizes: Sizes) -> Swept
   var states = List.filled(tape.steps(), tape.first_filter())
   parties = send_parties(plan, limits, tape, legs, edit states)
 
-  proof ends_of_tape(tape)
   var sweep = Sweep<n>(plan, limits, tape.group), step: Size = 0, agreed = 0, skipped: Size = 0
   sweep.extremes = extremes_of(parties)
   proof legs_are_noted(tape, legs, parties, sweep.extremes)
   while step < states.size {
     invariant step <= states.size == tape.steps() and sweep.has_swept(tape.group, tape.taken(step))
+
+    // The states that the true sweep has passed are true, and those ahead are still the scouts'.
     invariant are_true(tape, states, step) and are_guesses(tape, legs, states, step)
     invariant step > 0 or tape.forward is not none or states[0].follows(tape.group, 0)
     invariant has_agreed(tape, legs, step, agreed) and are_noted(tape, legs, sweep.extremes, step)
@@ -65,7 +66,6 @@ pub fn scout<n>(plan: Plan, limits: [F32], tape: Tape<n>, sizes: Sizes) -> Swept
     spec (guesses, extremes, streak) = (states, sweep.extremes, agreed)
     leg = legs.around(step)
     proof block_is_placed(tape, step)
-    prove step == 0 or sweep.high_pass().follows(tape.group, tape.taken(step))
     agreed = if leg is not none and states[step].is_same(sweep.high_pass()) {
       agreed + 1
     } else {
@@ -77,14 +77,12 @@ pub fn scout<n>(plan: Plan, limits: [F32], tape: Tape<n>, sizes: Sizes) -> Swept
       proof margin_is_enough(plan, tape, legs, index, step + 1 - agreed, step)
       proof leg_is_skipped(tape, legs, guesses, extremes, index, step, agreed)
       party = parties[index / party_size<n>()]
-      prove has_run(party, tape, legs, index / party_size<n>())
       proof scout_of_leg(party, tape, legs, index)
       sweep.adopt(party, index % party_size<n>(), tape.frames_before(legs.start(index)))
       skipped += legs.start(index + 1) - step
       step = legs.start(index + 1)
     } else {
       if step > 0 { states[step] = sweep.high_pass() }
-      proof true_sweep_meets(tape, step)
       sweep.take_blocks(tape, step)
       proof step_is_taken(tape, legs, guesses, states, extremes, sweep.extremes, step)
       step += 1
@@ -111,7 +109,6 @@ fn Legs.new<n>(plan: Plan, tape: Tape<n>, sizes: Sizes) -> Legs {
   steps = max(0, tape.steps() - 2 * edge)
   count = min(sizes.max_legs, steps / (sizes.min_leg * margin)) / party_size<n>() * party_size<n>()
   if count < 2 { return Legs { first: 0, size: 0, count: 0, margin } }
-  prove count <= steps
   Legs { first: edge, size: steps / count, count, margin }
 }
 
@@ -144,7 +141,6 @@ fn send_parties<n>(
   bounds =
     List.filled_by(legs.count / party_size<n>() + 1, party => legs.start(party * party_size<n>()))
   parallel.map_parts(edit states, bounds, (party, edit guesses) => {
-    invariant identical(states[0], (old states)[0])
     invariant every leg in 0..party * party_size<n>() {
       every step in legs.edge(leg) + 1..legs.edge(leg + 1) {
         is_guess(tape, legs.edge(leg), step, states.get(step))

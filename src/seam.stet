@@ -40,11 +40,4 @@ pub proof fn stretch_crosses(seam: Seam, track: Track, last: Int, start: Int, en
   } else {
     true_end - true_start >= least
   }
-
-  prove track.is_above_alike(seam.skipped, seam.now - least, last)
-  prove every frame in max(seam.skipped + start, seam.now - least)..true_end {
-    track.is_above(frame)
-  }
-
-  prove seam.skipped + start <= seam.now - least or not track.is_above(seam.skipped + start - 1)
 }

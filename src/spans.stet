@@ -24,11 +24,7 @@ pub fn Timeline.new(spans: [Span] = []) -> Timeline {
 
   var timeline = Timeline {}
   timeline.spans.reserve(spans.size)
-  for done, span in spans {
-    invariant if are_apart(spans) { timeline.spans == spans[..done] }
-
-    timeline.add(span)
-  }
+  for span in spans { timeline.add(span) }
 
   timeline
 }

@@ -3,7 +3,7 @@
 part proofs/stride_index
 
 import ./exclusion { Findings }
-import ./pairing { Activation, Pair, Pairing, is_dated, is_fair, pair_of, pairing_is_fair }
+import ./pairing { Activation, Pair, Pairing, is_dated, pair_of, pairing_is_fair }
 import ./plan { Count }
 import ./spans { Span, are_in_order }
 
@@ -26,7 +26,6 @@ pub fn places(found: Findings, strides: [Span], min_frames: Count) -> List<Place
   var all = List<Place>(), place = Place {}, pairing = Pairing {}
   all.reserve(strides.size)
   for done, stride in strides {
-    invariant all.size == done and every i, earlier in all { earlier.is_at(found, strides[i]) }
     invariant every later in strides[done..] {
       place.is_before(found, later) and is_behind(pairing, found, later.start)
     }
@@ -59,7 +58,6 @@ inline fn pair_up_to(
   while ahead.next(found.hindsight.spans, found.live.spans, min_frames) is some(activation)
       and activation.span().start < frame {
     invariant ahead == pairing and is_behind(pairing, found, frame)
-    invariant passed(pairing, found) == passed(old pairing, found) + count
 
     pairing = ahead
     count += 1

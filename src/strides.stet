@@ -44,9 +44,6 @@ pub fn between(heel_strikes: [Duration], sample_rate: F64, frames: Size) -> List
 
   var strides = List<Span>(), previous: Size? = none
   for index, time in heel_strikes {
-    invariant are_rising(strikes[..index])
-      and are_between(strides, strikes[..index])
-      and are_in_order(strides)
     invariant if index == 0 { previous is none } else { previous == strikes[index - 1] }
 
     end = frames_in(time, sample_rate).round().to_int(0, frames)

@@ -4,7 +4,7 @@
 part proofs/sweep
 
 import ./blocks { Blocks }
-import ./filter { HighPass, part_of_filter, side_by_side }
+import ./filter { HighPass, side_by_side }
 import ./follower { Follower, Notes }
 import ./model { Cue, Group, Track, trust_is_earned }
 import ./passes { backward, forward, refilter, resumes }
@@ -61,7 +61,6 @@ pub fn Sweep.take_blocks<w, n>(edit self, tape: Tape<n>, step: Size, spacing: Si
   var padded = List<F32>()
   pad(edit padded, tape, step)
   blocks = blocks_at<w, n>(tape, step, spacing, padded)
-  proof block_is_placed(tape, step)
   if tape.forward is none {
     @take_forward(tape, blocks, step, spacing)
   } else {
@@ -120,7 +119,6 @@ inline fn Sweep.take_forward<w, n>(
   claim every span in old @extremes { @extremes.has(span) }
 
   proof blocks_hold(tape, blocks, steps, cue)
-  proof block_is_placed(tape, step)
   prove blocks.size == tape.size_at(step) * blocks.channels
   prove blocks.size / blocks.channels == tape.size_at(step)
   is_tame = forward<w, n>(edit @follower, blocks, tape.low, tape.high, edit @notes)
@@ -133,16 +131,7 @@ inline fn Sweep.take_forward<w, n>(
     return
   }
 
-  for part in 0..w / n {
-    invariant every span in old @extremes { @extremes.has(span) }
-    invariant every done in 0..part {
-      any span in @extremes {
-        span.start == tape.edge(steps[done]) and span.end == tape.edge(steps[done] + 1)
-      }
-    }
-
-    @extremes.push(tape.frames_at(step + part * spacing))
-  }
+  for part in 0..w / n { @extremes.push(tape.frames_at(step + part * spacing)) }
 }
 
 inline fn Sweep.take_backward<w, n>(
@@ -231,12 +220,7 @@ fn Sweep.collect(edit self, since: ProofOnly<Cue>) {
           or event.switch is :off(span) and span.end == event.decided_at)
   }
 
-  prove every lane, spans in @bursts {
-    not since.group.has(lane) or are_apart(spans) and every span in spans { span.end < since.frame }
-  }
-
   for done, event in @notes.events {
-    invariant @bursts.size == old @bursts.size
     invariant every lane, spans in @bursts {
       not since.group.has(lane)
         or has_collected(spans, (old @bursts)[lane], events, done, lane, since.frame)
@@ -277,11 +261,7 @@ pub fn Sweep.adopt(edit self, other: Sweep<16>, part: Size, start: Size) {
   }
 
   for lane, edit spans in @bursts {
-    invariant every k in 0..lane { lists_ended(@bursts[k], group.tracks[k], end) }
-    invariant every k in lane..@bursts.size { lists_ended(@bursts[k], group.tracks[k], now) }
-
     seam = @follower.scanner.seam(lane, start)
-    prove seam.fits(group.tracks[lane], end)
     join(
       edit spans,
       other.bursts[part * w + lane],
@@ -308,6 +288,7 @@ inline fn join(
   claim lists_ended(spans, track, end)
 
   for done, span in scouted {
+    // The lane's own bursts stay, and each of the scout's is added at most once.
     invariant has_joined(spans, old spans, scouted, done, seam)
 
     if seam.skipped + span.end >= seam.now {

@@ -47,10 +47,7 @@ pub fn Tape.samples_at(self, step: Size) -> [F32] {
   claim if @is_valid() { @is_block(result, step) }
 
   samples = @samples[@frames_at(step).start * @channels..]
-  proof if @is_valid() {
-    block_is_placed(self, step)
-    block_is_packet(self, step, samples)
-  }
+  proof if @is_valid() { block_is_packet(self, step, samples) }
 
   samples
 }

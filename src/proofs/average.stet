@@ -69,7 +69,6 @@ proof fn lap_advances(lap: Lap, value: F32, after: Lap, sum: F32, track: Track, 
   about lap.leads_to(value, after, sum), lap.follows(track, frame)
   claim after.follows(track, frame + 1) and identical(sum, track.window_sum(frame))
 
-  laps_follow(track, frame)
   if lap.next + 1 == lap.slots.size {
     written = lap.slots.with_item_at(lap.next, value)
     split = track.lap_start(frame)
@@ -103,12 +102,9 @@ proof fn lap_begins(lap: Lap, track: Track) {
   claim lap.follows(track, 0)
 
   split = track.lap_start(0)
-  prove split == -lap.next
   nothing_before_the_start(track, split, 0)
   prove every i in 0..lap.slots.size {
     identical(track.sum_backward(split - lap.slots.size + i + 1, split), F32(0))
-  } by {
-    nothing_before_the_start(track, split - lap.slots.size + i + 1, split)
   }
 }
 
@@ -119,7 +115,6 @@ pub proof fn lap_carries_over(lap: Lap, track: Track, other: Track, now: Int) {
 
   shift = track.skipped - other.skipped
   split = track.lap_start(now)
-  prove other.lap_start(now + shift) == split + shift
   sums_agree(track, other, split, now)
   prove every i in lap.next..lap.slots.size {
     start = split - lap.slots.size + i + 1
@@ -137,22 +132,13 @@ proof fn means_are_in_order(smaller: F32, larger: F32, share: F32) {
   claim if smaller <= larger and 0.0 < share <= 1.0 { smaller * share <= larger * share }
 }
 
-proof fn next_float(bits: u32, sum: F32) {
-  claim if bits < F32.infinity().bits() and sum > F32.from_bits(bits) {
-    sum >= F32.from_bits(bits +% 1)
-  }
-}
-
 proof fn boundary_is_limit(bits: u32, threshold: F32, window: Count) {
   require bits <= F32.infinity().bits(), not is_past(bits, threshold, window)
   require bits == F32.infinity().bits() or is_past(bits + 1, threshold, window)
   claim is_limit(F32.from_bits(bits), threshold, window)
 
   (limit, share) = (F32.from_bits(bits), 1.0 / F32(window))
-  prove 0.0 < share <= 1.0
-  prove not limit.is_nan()
   prove every sum: F32 { (sum > limit) == (sum * share > threshold) } by {
-    next_float(bits, sum)
     means_are_in_order(sum, limit, share)
     means_are_in_order(F32.from_bits(bits +% 1), sum, share)
   }

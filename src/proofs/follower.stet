@@ -17,16 +17,14 @@ proof fn row_of_packet(cue: Cue, samples: [F32], end: Int, step: Count, at: Int,
   claim cue.group.is_input(cue.frame_at(at, step), row)
 }
 
+// Frames in which no lane crosses need no work.
 proof fn stays_steady(scanner: Scanner, group: Group, start: Int, end: Int, events: [Event]) {
   require start <= end, scanner.is_in_run(group, start, events)
   require is_steady(group, start, end, scanner.above)
   decreases end - start
   claim scanner.is_in_run(group, end, events)
 
-  if start < end {
-    stays_steady(scanner, group, start, end - 1, events)
-    holds_steady(scanner, group, end - 1, events)
-  }
+  if start < end { stays_steady(scanner, group, start, end - 1, events) }
 }
 
 proof fn stays_valid<n>(follower: Follower<n>, longer: Group) {
@@ -48,8 +46,6 @@ proof fn stays_valid<n>(follower: Follower<n>, longer: Group) {
     past_is_settled(group.tracks[k], longer.tracks[k], now)
     lap_carries_over(follower.stages.window.lane(k), group.tracks[k], longer.tracks[k], now)
   }
-
-  past_is_enough(follower.scanner, group, longer)
 }
 
 // Whether these are the lanes that are above in the frame before the cue, and in `count` more.
@@ -58,12 +54,6 @@ spec fn are_masks(cue: Cue, above: [Lanes], count: Int) -> Bool {
 
   0 <= count < above.size
     and every i in 0..count + 1 { is_mask(cue.group, cue.frame + i - 1, above[i]) }
-}
-
-proof fn first_mask(cue: Cue, above: [Lanes]) {
-  claim if above.first() is some(mask) and is_mask(cue.group, cue.frame - 1, mask) {
-    are_masks(cue, above, 0)
-  }
 }
 
 spec fn Follower.has_scanned(self, cue: Cue, count: Int, events: [Event]) -> Bool {

@@ -80,7 +80,5 @@ proof fn packet_continues(heard: Heard, samples: [F32], first: Int) {
           some(next.tracks[channel].sample(heard.frames + at / channels)),
         )
     }
-  } by {
-    row_of_signals(samples, channels, at)
   }
 }

@@ -1,11 +1,5 @@
 part of model
 
-pub proof fn laps_follow(track: Track, frame: Int) {
-  spec split = track.lap_start(frame)
-  claim track.lap_start(frame + 1)
-    == if frame + 1 - split == track.plan.window { frame + 1 } else { split }
-}
-
 pub proof fn rows_follow(at: Int, step: Int) {
   require at >= 0, step >= 1
   claim (at + step) / step == at / step + 1 and (at + step) % step == at % step
@@ -26,7 +20,6 @@ pub proof fn nothing_before_the_start(track: Track, start: Int, end: Int) {
     nothing_before_the_start(track, start + 1, end)
     nothing_before_the_start(track, start, end - 1)
     zeros_add_up(track.sum_forward(start, end - 1), track.energy(end - 1))
-    zeros_add_up(track.sum_backward(start + 1, end), track.energy(start))
   }
 }
 
@@ -49,11 +42,7 @@ pub proof fn filters_agree(track: Track, other: Track, start: Int, end: Int) {
   claim identical(track.memory(end), other.memory(end + shift))
     and track.has_energy_of(other, start, end)
 
-  if start < end {
-    filters_agree(track, other, start, end - 1)
-    prove identical(track.memory(end), other.memory(end + shift))
-    prove identical(track.energy(end - 1), other.energy(end - 1 + shift))
-  }
+  if start < end { filters_agree(track, other, start, end - 1) }
 }
 
 pub proof fn sums_agree(track: Track, other: Track, start: Int, end: Int) {
@@ -77,9 +66,7 @@ pub proof fn windows_agree(track: Track, other: Track, frame: Int) {
   require frame >= 0, track.skipped >= other.skipped
   claim track.is_above(frame) == other.is_above(frame + track.skipped - other.skipped)
 
-  shift = track.skipped - other.skipped
   split = track.lap_start(frame)
-  prove other.lap_start(frame + shift) == split + shift
   sums_agree(track, other, frame + 1 - track.plan.window, split)
   sums_agree(track, other, split, frame + 1)
 }
@@ -91,8 +78,8 @@ pub proof fn past_is_settled(track: Track, later: Track, now: Int) {
   claim track.has_energy_of(later, -track.plan.window, now)
   claim every frame in 0..now { track.is_above(frame) == later.is_above(frame) }
 
+  // The filters settle on the same first sample, and so agree from the start.
   if now > 0 { filters_agree(track, later, 0, now) }
-  prove track.has_energy_of(later, -track.plan.window, now)
   prove every frame in 0..now { track.is_above(frame) == later.is_above(frame) } by {
     windows_agree(track, later, frame)
   }
@@ -107,12 +94,6 @@ pub proof fn row_of_signals(samples: [F32], channels: Count, at: Int) {
         some(samples[at + channel]),
       )
     }
-
-  if at % channels == 0 {
-    prove at / channels * channels == at
-    prove at / channels < samples.size / channels
-    mul_monotonic(at / channels + 1, samples.size / channels, channels)
-  }
 }
 
 pub spec fn Track.skipping(self, skipped: Size) -> Track { Track { ..self, skipped } }
@@ -171,8 +152,6 @@ pub proof fn agreement_lasts(track: Track, skipped: Size, start: Int, end: Int) 
   require track.skipped == 0, track.agrees_at(skipped, start), start <= end
   claim track.agrees_at(skipped, end)
   claim track.skipping(skipped).has_energy_of(track, start - skipped, end - skipped)
-
-  filters_agree(track.skipping(skipped), track, start - skipped, end - skipped)
 }
 
 // Once the filters agree, the sums do after a window.

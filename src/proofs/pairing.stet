@@ -59,5 +59,4 @@ proof fn rest_is_fair(hindsight: [Span], live: [Span], i: Int, j: Int) {
   rest_is_fair(hindsight, live, next_i, next_j)
   rest_is_later(hindsight, live, next_i, next_j)
   prove pairs_from(hindsight, live, i, j) == [first] + rest
-  prove every later in rest { first.may_precede(later) }
 }

@@ -101,7 +101,6 @@ proof fn blocks_cover_frames<n>(
     }
   } by {
     step = frame / tape.block_frames
-    prove 0 <= step < tape.steps() and tape.edge(step) <= frame < tape.edge(step + 1)
     prove tape.is_noted(step, noted)
     prove identical(tape.group.tracks[channel - first].sample(frame), sample)
   }
@@ -126,12 +125,7 @@ proof fn extremes_hold_the_invalid(search: Search, samples: [F32], extremes: [Sp
 
   if has_nan(samples) or not are_valid_in(samples, channels, extremes) { return }
   prove every at, sample in samples { is_valid(sample) } by {
-    prove search.has_extremes(samples, at % channels, extremes)
-    prove at / channels < samples.size / channels and at / channels * channels + at % channels == at
     prove identical(signal_of(samples, channels, at % channels)[at / channels], sample)
-    prove every span in extremes {
-      not span.covers(at / channels) or span.start * channels <= at < span.end * channels
-    }
   }
 }
 
@@ -203,17 +197,5 @@ pub proof fn extremes_hold_the_clipped(
     if reaches(samples, frame * channels + channel, search.low, search.high) {
       any span in extremes { span.covers(frame) }
     }
-  }
-
-  prove every frame: Size {
-    if frame * channels + channel < samples.size {
-      identical(
-        signal_of(samples, channels, channel).get(frame),
-        some(samples[frame * channels + channel]),
-      )
-    }
-  } by {
-    row_of_signals(samples, channels, frame * channels)
-    prove frame * channels % channels == 0 and frame * channels / channels == frame
   }
 }

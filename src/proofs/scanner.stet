@@ -92,28 +92,6 @@ pub proof fn lowest_bit(lanes: Lanes) {
   }
 }
 
-pub proof fn begins_run(scanner: Scanner, group: Group, events: [Event]) {
-  require scanner.follows(group),
-    in_order(events),
-    every event in events { not scanner.owns(event) }
-  claim scanner.is_in_run(group, scanner.seen, events)
-}
-
-// A frame in which no lane crosses needs no work.
-pub proof fn holds_steady(scanner: Scanner, group: Group, now: Int, events: [Event]) {
-  require scanner.is_in_run(group, now, events), is_mask(group, now, scanner.above)
-  claim scanner.is_in_run(group, now + 1, events)
-
-  prove scanner.has_noted(group, now + 1)
-}
-
-proof fn ends_run(scanner: Scanner, group: Group, end: Int, events: [Event]) {
-  require scanner.is_in_run(group, end, events), scanner.due >= end
-
-  spec after = Scanner { ..scanner, seen: end }
-  claim after.follows(group) and after.are_decisions(events, group, scanner.seen)
-}
-
 proof fn confirmed(
   before: Scanner,
   after: Scanner,
@@ -130,8 +108,6 @@ proof fn confirmed(
   }
 
   claim after.is_in_run(group, end, events)
-
-  prove after.has_noted(group, end)
 }
 
 proof fn crossed(
@@ -167,26 +143,11 @@ proof fn crossed(
   }
 
   claim after.is_in_run(group, frame + 1, events)
-
-  prove after.has_noted(group, frame + 1)
-}
-
-pub proof fn past_is_enough(scanner: Scanner, group: Group, longer: Group) {
-  require scanner.follows(group), longer.continues(group, scanner.seen)
-  require every k, track in group.tracks {
-    not group.has(k) or every frame in 0..scanner.seen {
-      track.is_above(frame) == longer.tracks[k].is_above(frame)
-    }
-  }
-
-  claim scanner.follows(longer)
 }
 
 pub proof fn masks_are_unique(group: Group, frame: Int, first: Lanes, second: Lanes) {
   require is_mask(group, frame, first), is_mask(group, frame, second)
   claim first == second
-
-  prove every k in 0..32 { has_bit32(first, k) == has_bit32(second, k) }
 }
 
 pub spec fn Scanner.has_adopted(
@@ -240,10 +201,6 @@ pub proof fn adopted(
       and has_bit32(after.above, k) == track.is_above(after.seen - 1)
   } by {
     scout = track.skipping(start)
-    prove before.knows(track, k, before.seen) and other.knows(scout, first_lane + k, other.seen)
-    prove track.is_above(after.seen - 1) == scout.is_above(other.seen - 1)
-    prove has_bit32(after.above, k) == scout.is_above(other.seen - 1)
-    prove has_bit32(after.above, k) or not has_bit32(after.rising, k)
     if scout.is_above(other.seen - 1) {
       stretch_crosses(
         before.seam(k, start),

@@ -24,18 +24,11 @@ spec fn Legs.has_inside(self, leg: Int, step: Int) -> Bool {
   0 <= leg < @count and @edge(leg) < step < @edge(leg + 1)
 }
 
-proof fn ends_of_tape<n>(tape: Tape<n>) {
-  claim tape.taken(0) == 0 and tape.taken(tape.steps()) == tape.frames
-}
-
 // Only the first block or the last can be short.
 proof fn blocks_are_full<n>(tape: Tape<n>, step: Int, count: Int) {
   require 1 <= step, count >= 0, step + count < tape.steps()
   claim tape.taken(step + count) == tape.taken(step) + count * tape.block_frames
   claim tape.taken(step + count) >= tape.taken(step)
-
-  block_is_placed(tape, step)
-  block_is_placed(tape, step + count)
 }
 
 // The tracks of a party's scouts, each from the start of its leg.
@@ -53,17 +46,6 @@ proof fn party_has_part<n>(tape: Tape<n>, legs: Legs, party: Int, part: Int) {
   require party_size<n>() * n == 16, tape.is_valid(), 0 <= part < party_size<n>()
   claim party_group(tape, legs, party)
     .has_part(tape.group, part * n, n, tape.taken(legs.edge(party * party_size<n>() + part)))
-
-  starts = party_starts(tape, legs, party)
-  prove has_parts(spread<16, n>(tape.group, starts), tape.group, n, starts)
-  prove starts[part] == tape.taken(legs.edge(party * party_size<n>() + part))
-}
-
-proof fn laps_line_up(start: Int, blocks: Int, block_frames: Int, window: Int) {
-  require start >= 0, blocks >= 0, block_frames >= 0, window >= 1, block_frames % window == 0
-  claim (start + blocks * block_frames) % window == start % window
-
-  prove blocks * block_frames == (blocks * (block_frames / window)) * window
 }
 
 proof fn party_is_ready<n>(
@@ -97,7 +79,6 @@ proof fn party_is_ready<n>(
     own = legs.edge(party * party_size<n>() + lane / n)
     party_has_part(tape, legs, party, lane / n)
     blocks_are_full(tape, first, own - first)
-    laps_line_up(tape.taken(first), own - first, tape.block_frames, plan.window)
   }
 }
 
@@ -149,9 +130,7 @@ proof fn party_meets<n>(tape: Tape<n>, legs: Legs, party: Int, step: Int, filter
       and tape.taken(own) - cue.frame == tape.taken(legs.edge(first_leg + part))
       and cue.group.has_part(tape.group, part * n, n, tape.taken(own) - cue.frame)
   } by {
-    prove legs.edge(first_leg + part) + legs.size == legs.edge(first_leg + part + 1)
     party_has_part(tape, legs, party, part)
-    blocks_are_full(tape, legs.edge(first_leg + part), step)
     blocks_are_full(tape, own, 1)
   }
 }
@@ -267,7 +246,6 @@ proof fn streak_grows<n>(
     if legs.has_inside(leg, step) { agrees(tape, legs.edge(leg), step) }
   } by {
     blocks_are_full(tape, legs.edge(leg), step - legs.edge(leg))
-    prove is_guess(tape, legs.edge(leg), step, states.get(step))
   }
 }
 
@@ -275,7 +253,6 @@ proof fn scout_stays_true<n>(tape: Tape<n>, first: Int, step: Int, later: Int) {
   require tape.is_valid(), agrees(tape, first, step), 1 <= step <= later < tape.steps()
   claim agrees(tape, first, later)
 
-  blocks_are_full(tape, step, later - step)
   prove every track in tape.group.tracks {
     track.agrees_at(tape.taken(first), tape.taken(later))
   } by {
@@ -300,9 +277,6 @@ proof fn margin_is_enough<n>(
   claim every track in tape.group.tracks { track.can_trust(tape.taken(first), tape.taken(step)) }
   claim agrees(tape, first, step) and tape.taken(step) <= tape.taken(legs.edge(leg + 1))
 
-  blocks_are_full(tape, since, step - since)
-  blocks_are_full(tape, step, legs.edge(leg + 1) - step)
-  mul_monotonic(legs.margin, step - since, tape.block_frames)
   scout_stays_true(tape, first, since, step)
   prove every track in tape.group.tracks {
     track.can_trust(tape.taken(first), tape.taken(step))
@@ -342,11 +316,6 @@ proof fn leg_is_skipped<n>(
     scout_stays_true(tape, legs.edge(leg), step, later)
     prove is_guess(tape, legs.edge(leg), later, states.get(later))
   }
-}
-
-proof fn true_sweep_meets<n>(tape: Tape<n>, step: Int) {
-  require tape.is_valid(), 0 <= step < tape.steps()
-  claim tape.is_met(Cue { group: tape.group, frame: tape.taken(step) }, spaced(step, 0, 1))
 }
 
 proof fn step_is_taken<n>(

@@ -54,5 +54,4 @@ pub proof fn live_burst_was_found(found: Findings, stride: Span, pair: Pair) {
   claim if pair.live is some(burst) { found.live.spans.has(burst) }
 
   pairing_is_fair(found.hindsight.spans, found.live.spans)
-  prove all_pairs(found).has(pair)
 }

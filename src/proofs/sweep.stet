@@ -107,14 +107,11 @@ proof fn joined(
   require has_joined(spans, earlier, scouted, scouted.size, seam)
   claim lists_ended(spans, track, end)
 
-  prove seam.now <= end
   prove every span: Span {
     spans.has(span) == (span.end < end and track.is_burst(span.start, span.end, end))
   } by {
     scout_sees(span, scouted, seam, track, end)
   }
-
-  bursts_are_apart(spans, track, end)
 }
 
 // From the seam on, a true burst ends wherever one of the scout's does, and nowhere else.
@@ -131,18 +128,13 @@ proof fn scout_sees(span: Span, scouted: [Span], seam: Seam, track: Track, end: 
   scout = track.skipping(seam.skipped)
   own_end = span.end - seam.skipped
   own_start = scout.stretch_start(own_end)
-  prove track.is_above_alike(seam.skipped, seam.now - 1, end) and own_end > 0
   prove every seen in scouted {
     seen.end != own_end or seen.start == own_start and span.end < end
   }
 
-  if span.end >= end { return }
-  prove track.is_above(span.end - 1) == (own_start < own_end)
-  if own_start < own_end {
+  // The scout's stretch that ends there is the true one, once its start is corrected.
+  if span.end < end and own_start < own_end {
     stretch_crosses(seam, track, end, own_start, own_end)
-    prove scouted.has(Span { start: own_start, end: own_end })
-      == (own_end - own_start >= track.plan.min_frames and not track.is_above(span.end))
-    prove track.rises_and_holds(span.start, span.end) == (span.start == seam.start_of(own_start))
   }
 }
 
@@ -152,7 +144,4 @@ proof fn ends_with_open_burst(spans: [Span], open: Span?, track: Track, now: Int
   require lists_ended(spans, track, now), is_open_burst(track, now, open)
 
   claim track.has_bursts(all, now)
-
-  prove every span: Span { all.has(span) == track.is_burst(span.start, span.end, now) }
-  bursts_are_apart(all, track, now)
 }

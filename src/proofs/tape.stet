@@ -73,8 +73,6 @@ pub proof fn block_is_packet<n>(tape: Tape<n>, step: Int, samples: [F32]) {
 
   claim tape.is_block(samples, step)
 
-  block_is_placed(tape, step)
-  prove 0 <= offset and offset + tape.size_at(step) * tape.channels <= tape.frames * tape.channels
   cue = Cue { group: tape.recorded, frame: tape.start_at(step) }
   prove every at in 0..tape.size_at(step) * tape.channels {
     if at % tape.channels == 0 {
@@ -119,15 +117,7 @@ pub proof fn blocks_hold<n>(tape: Tape<n>, blocks: Blocks<n>, steps: [Int], cue:
       }
     }
   } by {
-    prove cue.group.has_part(
-      tape.recorded,
-      lane / n * n,
-      n,
-      tape.start_at(steps[lane / n]) - cue.frame,
-    )
     prove tape.is_block(blocks.part(lane / n), steps[lane / n])
-    prove tape.recorded.has(lane % n)
-      and identical(track.skipping(0), tape.recorded.tracks[lane % n])
   }
 }
 
@@ -180,11 +170,6 @@ pub proof fn source_is_right<w, n>(tape: Tape<n>, steps: [Int], cue: Cue) {
   }
 }
 
-pub proof fn stays_noted<n>(tape: Tape<n>, step: Int, extremes: [Span], more: [Span]) {
-  require every span in extremes { more.has(span) }
-  claim if tape.is_noted(step, extremes) { tape.is_noted(step, more) }
-}
-
 pub proof fn tame_part<n>(tape: Tape<n>, cue: Cue, steps: [Int], part: Int, extremes: [Span]) {
   require tape.is_valid(), tape.forward is none, tape.is_met(cue, steps), 0 <= part < steps.size
   require every lane, track in cue.group.tracks {
@@ -195,13 +180,10 @@ pub proof fn tame_part<n>(tape: Tape<n>, cue: Cue, steps: [Int], part: Int, extr
   claim tape.is_noted(steps[part], extremes)
 
   step = steps[part]
-  block_is_placed(tape, step)
   prove every k, track in tape.group.tracks {
     is_tame(track, tape.edge(step), tape.edge(step + 1), tape.low, tape.high)
   } by {
-    prove cue.group.has(part * n + k)
     own = cue.group.tracks[part * n + k]
-    prove identical(own.skipping(0), track) and own.skipped == tape.edge(step) - cue.frame
     prove every frame in tape.edge(step)..tape.edge(step + 1) {
       identical(track.sample(frame), own.sample(frame - own.skipped))
     }
@@ -215,8 +197,4 @@ pub proof fn state_is_true<n>(tape: Tape<n>, step: Int, source: Group, lane: Int
     states.get(tape.block_at(step)) is some(state)
       and identical(state.lane(lane % n), source.tracks[lane].true_memory(0))
   }
-
-  block_is_placed(tape, step)
-  prove tape.recorded.has(lane % n) and source.tracks[lane].skipped == tape.start_at(step)
-  prove identical(source.tracks[lane].skipping(0), tape.recorded.tracks[lane % n])
 }
