@@ -153,6 +153,13 @@ pub fn Detector.analyze(self, samples: [F32], heel_strikes: [Duration]) -> List<
     every stride in result { @has_true_dates(samples, stride) }
   }
 
+  // Each muscle has all the activations that start in the stride, and no others.
+  claim if succeeds and @findings(samples) returns found {
+    every stride in result {
+      strides.is_timed(found, stride.span, stride.outcome, @plan.min_frames)
+    }
+  }
+
   channels = @findings(samples)
   periods = strides.between(heel_strikes, @amplifier.sample_rate, samples.size / @plan.channels)
   report = strides.measure(channels, periods, @plan.min_frames)
