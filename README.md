@@ -85,15 +85,32 @@ Without AVX-512, the day takes about 1.7 s instead of 1.2 s. To time it yourself
 Neither call copies the recording. Analyzing half an hour of 16 channels (230 MB) takes another 20 MB at its peak, half of which is the report.
 
 ## What's proved
-- A stride in which clipping was found is never measured, no stride is dropped from the report, and an exclusion names a frame that was found to be clipped, in that stride or in a burst that reaches into it. Finding the clipped frames, cutting the recording into strides, and excluding every stride that a clipped burst reaches into are only tested.
-- A packet that's refused leaves a live stream as it was.
+src/model.stet says, for one channel at a time, which frames are above the threshold. The code that runs is proved against it, for any samples, settings and number of channels.
+
+- **Whole recordings.** In both modes, `find_bursts` returns every unbroken stretch above the threshold that lasts the minimum number of frames, once, whole and in order, and nothing else. That holds however the recording is cut into legs, and whatever the scouts guess.
+- **Live streams.** `push` switches a muscle on at the very frame that makes a stretch long enough, and off at the first frame after it. Each event comes once, in order, with the packet that has its frame. `open_burst` is the burst so far, if there is one.
+- **No later sample** has any part in a live decision, and nor does where the packets were cut. A lone frame, a packet and a whole recording all follow the one model.
+- **Muscles don't mix.** Given its threshold, a channel's bursts depend only on its own samples.
+- **A packet** is accepted exactly if it's whole frames of valid samples, and one that's refused leaves the stream as it was.
+- **Strides.** `analyze` returns one from each heel strike to the next. It's excluded exactly if a sample is clipped in it, or in a burst of either mode that reaches into it, and the reason names such a sample.
+- **Pairing.** Each burst is in one activation, two that are paired overlap, and none is left alone while one that overlaps it has yet to be paired. A measured stride has just the activations that start in it.
+- **No early credit.** Each decision in a report is at the frame where a stream would switch that muscle on, and `lead` counts from there.
+- **A recording** with no NaN is accepted exactly if it's whole frames of valid samples, and its heel strikes are inside it and in order.
+
+Where the proofs stop:
+- They take the thresholds, and the window and the minimum in frames, as given.
+- What they say of clipping and of refusing a whole recording leaves out one that has a NaN, which the prover can't follow through the filter.
+- They're about calls that return. Indexes, integer arithmetic and `require` lines that the compiler doesn't prove safe are checked at run time.
+- They rely on Stet's parallel loops giving a plain loop's results.
+
+Start with the claims in bursts.stet, src/live.stet and src/pairing.stet. The folders named proofs hold only the steps that lead to them.
 
 ## What's only tested
-- A channel switches on exactly when an unbroken stretch of frames above the threshold reaches the minimum length, and off at the first frame after that stretch. That's proved of the model in tests/trigger.stet, but the package runs a faster version, which tests compare with the model.
-- Envelopes, thresholds, and start and end samples are exactly those of the plain version in tests/plain.stet, in both modes, however a recording is cut into legs. test/compare.sh also compares the built package's bursts, on recordings of up to half an hour.
-- Live decisions don't depend on later samples or on the size of the packets, and a report's decision times are those of a real stream.
-- One channel doesn't affect another's bursts.
+- Envelopes, thresholds, and start and end samples are exactly those of the plain version in tests/plain.stet, which calls neither the package nor the model. test/compare.sh also compares the built package's bursts, on real threads and recordings of up to half an hour.
+- The window and the minimum duration are rounded to the right number of frames.
+- One channel's resting sample doesn't affect another's threshold, and a bad resting sample is refused.
+- A recording with a NaN is refused, and each refusal names the right frame and channel.
+- An exclusion names the lowest channel that it could.
 - The filter and the energy agree with their textbook formulas, and the made-up walks' true bursts are found.
-- The pairing of bursts, and the delays, leads, overlaps and summaries, which are also compared with tests/plain_strides.stet.
-
-Indexes and integer arithmetic that the compiler doesn't prove safe are checked at run time.
+- The delays, the counts of frames, the overlaps and the summaries, which are also compared with tests/plain_strides.stet.
+- The scouts do most of the work. If they didn't, the answers would still be right.

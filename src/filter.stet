@@ -1,7 +1,7 @@
 // Removes movement with a fourth-order Butterworth high-pass filter, and measures what's left.
 //
 // The order of the arithmetic here decides the last bit of each value, and so where a burst starts.
-// tests/plain.stet has to use the same order.
+// src/model.stet and tests/plain.stet have to use the same order.
 import math { pi }
 import ./model { Coefficients, Cue, Group, Memory, first_section, second_section }
 import ./rows { Row, joined, minus, part_of, same_bits, zeros }
