@@ -154,15 +154,14 @@ pub fn Detector.analyze(self, samples: [F32], heel_strikes: [Duration]) -> List<
   }
 
   // Each muscle has all the activations that start in the stride, and no others.
-  claim if succeeds and @findings(samples) returns found {
-    every stride in result {
-      strides.is_timed(found, stride.span, stride.outcome, @plan.min_frames)
-    }
+  claim if succeeds {
+    any found: List<Findings> { @are_findings(found, samples) and @are_timed(result, found) }
   }
 
   channels = @findings(samples)
   periods = strides.between(heel_strikes, @amplifier.sample_rate, samples.size / @plan.channels)
   report = strides.measure(channels, periods, @plan.min_frames)
+  prove @are_findings(channels, samples) and @are_timed(report, channels)
   prove every stride in report {
     @has_true_dates(samples, stride) and (has_nan(samples) or @is_judged(samples, stride))
   } by {
@@ -258,6 +257,14 @@ spec fn Detector.is_judged(self, samples: [F32], stride: Stride) -> Bool {
       and @is_clipped(samples, channel, frame)
       and not stride.span.covers(frame)
       and @is_linked(samples, channel, frame, stride.span)
+  }
+}
+
+spec fn Detector.are_timed(self, report: [Stride], found: [Findings]) -> Bool {
+  opaque
+
+  every stride in report {
+    strides.is_timed(found, stride.span, stride.outcome, @plan.min_frames)
   }
 }
 
