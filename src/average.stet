@@ -62,7 +62,7 @@ pub inline fn MovingSum.add(edit self, row: Row<n>) -> Row<n> {
 // Adds the energy that a filter finds in `input(start)`, `input(start + step)` and so on, up to
 // `end`. It shows each place, row and sum to `keep_going`, and returns the place that was refused,
 // or else the first at or past `end`.
-pub inline fn MovingSum.run(
+internal inline fn MovingSum.run(
   edit self,
   edit filter: Running<n>,
   weights: Weights<n>,

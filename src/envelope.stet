@@ -47,7 +47,7 @@ pub inline fn Stages.add(edit self, row: Row<n>) -> Row<n> {
 }
 
 // Takes rows through all the stages in one loop, as `MovingSum.run` describes.
-pub inline fn Stages.run(
+internal inline fn Stages.run(
   edit self,
   start: Size,
   end: Int,

@@ -61,7 +61,7 @@ pub type Glance =
 
 // Takes a single frame that hasn't been checked, if this group has all its channels. It makes no
 // calls, and so it has no registers to save. `longer` is the group with this frame added.
-pub simd fn Follower.glance(edit self, frame: [F32], longer: ProofOnly<Group>) -> Glance {
+internal simd fn Follower.glance(edit self, frame: [F32], longer: ProofOnly<Group>) -> Glance {
   spec now = old @scanner.seen
 
   proved require @can_take(frame, frame.size, longer) and frame.size == longer.tracks.size
@@ -84,7 +84,7 @@ pub simd fn Follower.glance(edit self, frame: [F32], longer: ProofOnly<Group>) -
 }
 
 // Has the scanner take a frame that `glance` left unsettled.
-pub inline fn Follower.finish_frame(edit self, above: Lanes) -> List<Event> {
+internal inline fn Follower.finish_frame(edit self, above: Lanes) -> List<Event> {
   proved require @awaits(above)
   claim @scanner.first_channel == old @scanner.first_channel
   claim @has_taken(old @group, old @scanner.seen, 1, result) and @scanner.keeps_others([], result)
@@ -95,7 +95,7 @@ pub inline fn Follower.finish_frame(edit self, above: Lanes) -> List<Event> {
 }
 
 // Takes a packet of `count` frames. `samples` begins with this group's part of the first.
-pub inline fn Follower.take_packet(
+internal inline fn Follower.take_packet(
   edit self,
   samples: [F32],
   channels: Count,
@@ -239,7 +239,7 @@ pub data Notes {
 // bounds, which cost nothing if they aren't used. Stopping at each crossing would empty the
 // processor's pipeline, so this notes the lanes that are above in every frame, and then looks for
 // the crossings.
-pub inline fn Follower.take_rows(
+internal inline fn Follower.take_rows(
   edit self,
   end: Size,
   step: Count,
@@ -360,7 +360,7 @@ inline fn crossings_in(run: [Lanes], count: Size) -> u32 {
 }
 
 // Skips to where one part of a scout has got to, which began at this one's frame `start`.
-pub fn Follower.adopt(edit self, other: Follower<16>, part: Size, start: Size) {
+internal fn Follower.adopt(edit self, other: Follower<16>, part: Size, start: Size) {
   spec end = start + other.scanner.seen
 
   proved require @is_valid() and other.is_valid() and @group.is_whole()

@@ -10,7 +10,7 @@ import ./model { Cue, Group }
 import ./rows { Row }
 
 // Returns whether every sample was valid, and strictly between `low` and `high`.
-pub simd fn forward<w, n>(
+internal simd fn forward<w, n>(
   edit follower: Follower<w>,
   blocks: Blocks<n>,
   low: F32,
@@ -47,7 +47,7 @@ pub simd fn forward<w, n>(
 //
 // Memory is slower than either this or `backward`, so each fetches half of the blocks that are
 // next.
-pub simd fn refilter<w, n>(
+internal simd fn refilter<w, n>(
   state: HighPass<w>,
   weights: Weights<w>,
   blocks: Blocks<n>,
@@ -78,7 +78,7 @@ pub simd fn refilter<w, n>(
   }
 }
 
-pub simd fn backward<w, n>(
+internal simd fn backward<w, n>(
   edit follower: Follower<w>,
   rows: [Row<w>],
   blocks: Blocks<n>,

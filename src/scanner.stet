@@ -47,7 +47,7 @@ pub fn Scanner.new(first_channel: Size, lanes: Size, min_frames: Count) -> Scann
 }
 
 // Takes the next frame only if it can't decide anything, and returns whether it did.
-pub inline fn Scanner.skip(edit self, above: Lanes, group: ProofOnly<Group>) -> Bool {
+internal inline fn Scanner.skip(edit self, above: Lanes, group: ProofOnly<Group>) -> Bool {
   proved require @follows(group) and is_mask(group, @seen, above)
   claim @follows(group)
   claim if result {
@@ -63,7 +63,7 @@ pub inline fn Scanner.skip(edit self, above: Lanes, group: ProofOnly<Group>) -> 
 }
 
 // Takes the next frame, whatever it is.
-pub inline fn Scanner.step(
+internal inline fn Scanner.step(
   edit self,
   above: Lanes,
   edit events: List<Event>,
@@ -81,7 +81,7 @@ pub inline fn Scanner.step(
 //
 // To take a run of frames, call this in order for each that differs from the one before it, and
 // then call `pass`. Each channel's events are added in order.
-pub inline fn Scanner.cross(
+internal inline fn Scanner.cross(
   edit self,
   ahead: Size,
   above: Lanes,
@@ -127,7 +127,7 @@ pub inline fn Scanner.cross(
 }
 
 // Ends a run of `count` frames.
-pub inline fn Scanner.pass(
+internal inline fn Scanner.pass(
   edit self,
   count: Size,
   edit events: List<Event>,

@@ -40,7 +40,7 @@ pub data Swept<n> {
 }
 
 // Sweeps a whole tape. `limits` has a `sum_limit` for each channel of its group.
-pub fn scout<n>(plan: Plan, limits: [F32], tape: Tape<n>, sizes: Sizes) -> Swept<n> {
+internal fn scout<n>(plan: Plan, limits: [F32], tape: Tape<n>, sizes: Sizes) -> Swept<n> {
   proved require is_task(plan, limits, tape)
 
   // Wherever the legs are, and whatever the scouts guessed, it ends as a single sweep would.

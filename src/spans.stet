@@ -99,6 +99,13 @@ pub spec fn are_in_order(spans: [Span]) -> Bool {
   }
 }
 
+pub proof fn neighbors_are_enough(spans: [Span]) {
+  require every i in 1..spans.size { spans[i - 1].end <= spans[i].start }
+  claim are_in_order(spans)
+
+  if spans.size > 1 { neighbors_are_enough(spans[..spans.size - 1]) }
+}
+
 // Whether they're in order, with at least a frame between each and the next.
 pub spec fn are_apart(spans: [Span]) -> Bool {
   every j in 0..spans.size {

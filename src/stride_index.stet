@@ -18,7 +18,7 @@ pub type Place {
   activations: Size = 0,          // How many do.
 }
 
-pub fn places(found: Findings, strides: [Span], min_frames: Count) -> List<Place> {
+internal fn places(found: Findings, strides: [Span], min_frames: Count) -> List<Place> {
   proved require are_in_order(strides)
   claim result.size == strides.size and every i, place in result { place.is_at(found, strides[i]) }
 

@@ -4,7 +4,7 @@ import ./exclusion { Exclusion, Findings, exclusion }
 import ./pairing { Activation, is_dated, pair_of }
 import ./plan { Count, frames_in }
 import ./problems { Problem }
-import ./spans { Span, are_in_order, frames_covered, frames_shared }
+import ./spans { Span, are_in_order, frames_covered, frames_shared, neighbors_are_enough }
 import ./stride_index { Active, Place, pairs_in, places }
 
 // From one heel strike up to the next.
@@ -60,7 +60,7 @@ pub fn between(heel_strikes: [Duration], sample_rate: F64, frames: Size) -> List
 }
 
 pub fn measure(channels: [Findings], spans: [Span], min_frames: Count) -> List<Stride> {
-  proved require are_in_order(spans)
+  require every i in 1..spans.size { spans[i - 1].end <= spans[i].start }
 
   // No stride is dropped, and none with a clipped frame is measured.
   claim result.map(stride => stride.span) == spans
@@ -71,6 +71,7 @@ pub fn measure(channels: [Findings], spans: [Span], min_frames: Count) -> List<S
   claim every stride in result { is_judged(channels, stride.span, stride.outcome) }
   claim every stride in result { is_timed(channels, stride.span, stride.outcome, min_frames) }
 
+  proof neighbors_are_enough(spans)
   index = parallel.map(channels, found => places(found, spans, min_frames))
   parallel.filled_by(spans.size, number => {
     span = spans[number]

@@ -48,7 +48,7 @@ pub fn Sweep.high_pass(self) -> read HighPass<w> { @follower.stages.high_pass }
 
 // Takes the block at this step. If the sweep is wider than the tape, each of its other parts takes
 // a block too, `spacing` steps after the one before. Those mustn't be at the recording's end.
-pub fn Sweep.take_blocks<w, n>(edit self, tape: Tape<n>, step: Size, spacing: Size = 0) {
+internal fn Sweep.take_blocks<w, n>(edit self, tape: Tape<n>, step: Size, spacing: Size = 0) {
   spec cue = (old self).follower.cue()
   spec steps = spaced(step, spacing, w / n)
 
@@ -191,7 +191,7 @@ inline fn filters_at<w, n>(
   side_by_side<w, n>(part => states[tape.block_at(step + part * spacing)])
 }
 
-pub fn Sweep.take_zeros(edit self, count: Count) {
+internal fn Sweep.take_zeros(edit self, count: Count) {
   spec cue = (old self).follower.cue()
 
   proved require @has_swept(cue.group, cue.frame)
@@ -240,7 +240,7 @@ fn Sweep.collect(edit self, since: ProofOnly<Cue>) {
 
 // Skips to where one part of another sweep has got to. That one began at this one's frame `start`,
 // and the two filters have to have agreed for a window and a minimum duration.
-pub fn Sweep.adopt(edit self, other: Sweep<16>, part: Size, start: Size) {
+internal fn Sweep.adopt(edit self, other: Sweep<16>, part: Size, start: Size) {
   spec group = old @follower.group
   spec now = old @follower.scanner.seen
   spec end = start + other.follower.scanner.seen
@@ -309,7 +309,7 @@ pub fn Sweep.free_scratch(edit self) {
 }
 
 // Ends the sweep, and returns each lane's bursts, including one that's still going on.
-pub fn Sweep.take_bursts(edit self) -> List<List<Span>> {
+internal fn Sweep.take_bursts(edit self) -> List<List<Span>> {
   spec group = old @follower.group
   spec now = old @follower.scanner.seen
 
