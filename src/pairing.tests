@@ -28,6 +28,12 @@ test "the tail of one live burst doesn't take the next one's place" {
   expect delays([span(10, 20), span(22, 40)], [span(12, 24), span(27, 45)]) == [6, 9]
 }
 
+test "a later piece of one burst isn't credited to the next" {
+  hindsight = [span(10, 40), span(42, 80)]
+  expect delays(hindsight, [span(12, 20), span(25, 44), span(46, 85)]) == [6, none, 8]
+  expect delays(hindsight, [span(12, 20), span(25, 85)]) == [6, none, none]
+}
+
 test "every burst is in exactly one activation, and those are in order" (
   frames: List<(Bool, Bool)>,
 ) {
