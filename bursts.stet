@@ -268,13 +268,16 @@ spec fn Detector.are_timed(self, report: [Stride], found: [Findings]) -> Bool {
   }
 }
 
-// Whether each decision is at a frame where a live stream would switch that muscle on.
+// Whether each decision is at a frame where a live stream would switch that muscle on, and is only
+// credited to a burst that it could have been about.
 spec fn Detector.has_true_dates(self, samples: [F32], stride: Stride) -> Bool {
   opaque
 
   :measured(measures) = stride.outcome else return true
   every channel, muscle in measures.muscles {
-    every activation in muscle.activations { @is_decision(samples, channel, activation) }
+    every activation in muscle.activations {
+      @is_decision(samples, channel, activation) and @is_earned(samples, channel, activation)
+    }
   }
 }
 
@@ -287,4 +290,15 @@ spec fn Detector.is_decision(self, samples: [F32], channel: Size, activation: Ac
     })
     :hindsight_only(_) => true
   }
+}
+
+// A delay is never negative, and a controller that switched on before the burst had lasted the
+// minimum stayed on until it had.
+spec fn Detector.is_earned(self, samples: [F32], channel: Size, activation: Activation) -> Bool {
+  :both(hindsight, burst) = activation else return true
+  activation.delay() is some(delay)
+    and delay >= 0
+    and every frame in burst.decided_at..hindsight.start + @plan.min_frames {
+      @live_track(samples, channel).is_above(frame)
+    }
 }

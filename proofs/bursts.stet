@@ -32,7 +32,10 @@ proof fn stride_is_true(detector: Detector, samples: [F32], channels: [Findings]
 
   if stride.outcome is :measured(measures) {
     prove every channel, muscle in measures.muscles {
-      every activation in muscle.activations { detector.is_decision(samples, channel, activation) }
+      every activation in muscle.activations {
+        detector.is_decision(samples, channel, activation)
+          and detector.is_earned(samples, channel, activation)
+      }
     } by {
       live_burst_was_found(channels[channel], stride.span, pairing.pair_of(activation))
     }
