@@ -4,6 +4,7 @@
 - **Which overlap does the spec mean?** It could be two muscles that are on together, or the part of a muscle's activity that both modes see. Each stride reports both.
 - **Should clipping on one channel exclude the whole stride?** It does, since the overlap of two muscles needs both of them.
 - **Should a short dip end a burst?** Many labs bridge such gaps. The spec says that a burst must stay above the threshold, so a single sample at or below it ends the burst.
+- **Should a controller get credit for switching on before hindsight's start, if it then stays on?** It doesn't, since it may have been set off by something else. So delays are never negative, and the two bursts are reported unpaired. The cost is that a slow rise that live really did catch first looks like a miss and a false alarm.
 
 ## Rules that must always hold
 1. A live decision never depends on a later sample, or on how the samples were cut into packets.
@@ -24,4 +25,5 @@
 - Heel strikes go to the nearest frame. They're refused if they're tied, out of order or outside the recording.
 - A burst that's still on when a recording ends is reported up to that end, if it's long enough by then.
 - A burst that starts before the first heel strike, or at or after the last, is in no stride's activations.
-- Each hindsight burst is paired with the first overlapping live burst that isn't paired yet, and the pair belongs to the stride where the hindsight one starts.
+- Each hindsight burst is paired with the first overlapping live burst that isn't paired yet and isn't too early, and the pair belongs to the stride where the hindsight one starts.
+- A live burst is too early for a hindsight one if it was decided before that began, or was over before that had lasted the minimum.

@@ -61,7 +61,7 @@ Live mode filters forward and averages the past. Hindsight filters both ways and
 | In each stride | Meaning |
 |-|-|
 | `activations` | A muscle's bursts that start in the stride, each found by both modes or by just one |
-| `delay()` | From hindsight's start to the frame at which live mode *decided*, so it includes the minimum duration |
+| `delay()` | From hindsight's start to the frame at which live mode *decided*, so it includes the minimum duration. It's never negative |
 | `lead` | From the decision on the last burst that both modes found to the heel strike that ends the stride |
 | `hindsight_frames`, `live_frames`, `shared_frames` | How long a muscle was on in each mode, and in both |
 | `overlaps` | How long each pair of muscles was on together, in each mode |
@@ -93,8 +93,8 @@ src/model.stet says, for one channel at a time, which frames are above the thres
 - **Muscles don't mix.** Given its threshold, a channel's bursts depend only on its own samples.
 - **A packet** is accepted exactly if it's whole frames of valid samples, and one that's refused leaves the stream as it was.
 - **Strides.** `analyze` returns one from each heel strike to the next. It's excluded exactly if a sample is clipped in it, or in a burst of either mode that reaches into it, and the reason names such a sample.
-- **Pairing.** Each burst is in one activation, two that are paired overlap, and none is left alone while one that overlaps it has yet to be paired. A measured stride has just the activations that start in it.
-- **No early credit.** Each decision in a report is at the frame where a stream would switch that muscle on, and `lead` counts from there.
+- **Pairing.** Each burst is in one activation, and a measured stride has just the activations that start in it. Two bursts are only paired if they overlap and the live one isn't too early, and none is left alone while such a partner is still free.
+- **No early credit.** Each decision in a report is at the frame where a stream would switch that muscle on, and `lead` counts from there. A decision is never credited to a burst that hindsight starts later, or if the stream switched off again before that burst had lasted the minimum.
 - **A recording** with no NaN is accepted exactly if it's whole frames of valid samples, and its heel strikes are inside it and in order.
 
 Where the proofs stop:

@@ -21,7 +21,7 @@ import ./src/resting
 import ./src/samples { checked_frames, clipping, has_nan, is_recording }
 import ./src/scanner
 import ./src/spans { Timeline }
-import ./src/stride_index { live_burst_was_found }
+import ./src/stride_index { pair_is_true }
 import ./src/strides
 import ./src/summary
 

@@ -37,7 +37,12 @@ proof fn stride_is_true(detector: Detector, samples: [F32], channels: [Findings]
           and detector.is_earned(samples, channel, activation)
       }
     } by {
-      live_burst_was_found(channels[channel], stride.span, pairing.pair_of(activation))
+      pair_is_true(
+        channels[channel],
+        stride.span,
+        pairing.pair_of(activation),
+        detector.plan.min_frames,
+      )
     }
   }
 }

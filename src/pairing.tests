@@ -12,7 +12,17 @@ fn delays(hindsight: [Span], live: [Span]) -> List<Int?> {
 
 test "the delay runs to the decision, and not to the live start" {
   expect delays([span(10, 30)], [span(13, 35)]) == [7]
-  expect delays([span(10, 30)], [span(2, 35)]) == [-4]
+  expect delays([span(10, 30)], [span(8, 35)]) == [2]
+}
+
+test "a decision from before a burst began isn't credited to it" {
+  expect delays([span(10, 30)], [span(6, 35)]) == [0]
+  expect delays([span(10, 30)], [each(span(5, 35), span(2, 35))]) == [none, none]
+}
+
+test "nor is one that's taken back before the burst has lasted the minimum" {
+  expect delays([span(10, 30)], [span(7, 15), span(17, 35)]) == [1, none]
+  expect delays([span(10, 30)], [span(7, 14), span(17, 35)]) == [none, 11]
 }
 
 test "bursts that only touch aren't paired" {

@@ -3,7 +3,7 @@
 part proofs/stride_index
 
 import ./exclusion { Findings }
-import ./pairing { Activation, Pair, Pairing, is_dated, pair_of, pairing_is_fair }
+import ./pairing { Activation, Pair, Pairing, is_dated, is_match, pair_of, pairing_is_fair }
 import ./plan { Count }
 import ./spans { Span, are_in_order }
 
@@ -20,14 +20,15 @@ pub type Place {
 
 internal fn places(found: Findings, strides: [Span], min_frames: Count) -> List<Place> {
   proved require are_in_order(strides)
-  claim result.size == strides.size and every i, place in result { place.is_at(found, strides[i]) }
+  claim result.size == strides.size
+    and every i, place in result { place.is_at(found, strides[i], min_frames) }
 
   (hindsight, live) = (found.hindsight.spans[..], found.live.spans[..])
   var all = List<Place>(), place = Place {}, pairing = Pairing {}
   all.reserve(strides.size)
   for done, stride in strides {
     invariant every later in strides[done..] {
-      place.is_before(found, later) and is_behind(pairing, found, later.start)
+      place.is_before(found, later) and is_behind(pairing, found, later.start, min_frames)
     }
 
     place.hindsight += leading(hindsight[place.hindsight..], span => span.end <= stride.start).size
@@ -35,8 +36,8 @@ internal fn places(found: Findings, strides: [Span], min_frames: Count) -> List<
     _ = pair_up_to(edit pairing, found, stride.start, min_frames)
     place.pairing = pairing
     place.activations = pair_up_to(edit pairing, found, stride.end, min_frames)
-    proof starts_are_found(found, stride, place.pairing, pairing)
-    prove place.is_at(found, stride)
+    proof starts_are_found(found, stride, place.pairing, pairing, min_frames)
+    prove place.is_at(found, stride, min_frames)
     all.push(place)
   }
 
@@ -50,14 +51,14 @@ inline fn pair_up_to(
   frame: Size,
   min_frames: Count,
 ) -> Size {
-  proved require is_behind(pairing, found, frame)
-  claim has_reached(pairing, found, frame)
-    and passed(pairing, found) == passed(old pairing, found) + result
+  proved require is_behind(pairing, found, frame, min_frames)
+  claim has_reached(pairing, found, frame, min_frames)
+    and passed(pairing, found, min_frames) == passed(old pairing, found, min_frames) + result
 
   var count: Size = 0, ahead = copy pairing
   while ahead.next(found.hindsight.spans, found.live.spans, min_frames) is some(activation)
       and activation.span().start < frame {
-    invariant ahead == pairing and is_behind(pairing, found, frame)
+    invariant ahead == pairing and is_behind(pairing, found, frame, min_frames)
 
     pairing = ahead
     count += 1
@@ -67,7 +68,7 @@ inline fn pair_up_to(
 }
 
 pub fn Place.active(self, found: Findings, stride: Span) -> Active {
-  claim if @is_at(found, stride) { result.has_all(found, stride) }
+  claim if @is_before(found, stride) { result.has_all(found, stride) }
 
   Active {
     hindsight: leading(found.hindsight.spans[@hindsight..], span => span.start < stride.end),
@@ -78,8 +79,8 @@ pub fn Place.active(self, found: Findings, stride: Span) -> Active {
 // Returns the activations that start in the stride.
 pub fn Place.paired(self, found: Findings, min_frames: Count) -> List<Activation> {
   claim every stride: Span {
-    if @is_at(found, stride) {
-      result.map(activation => pair_of(activation)) == pairs_in(found, stride)
+    if @is_at(found, stride, min_frames) {
+      result.map(activation => pair_of(activation)) == pairs_in(found, stride, min_frames)
     }
   }
 
@@ -92,8 +93,8 @@ pub fn Place.paired(self, found: Findings, min_frames: Count) -> List<Activation
     invariant activations.size == done
       and every activation in activations { is_dated(activation, min_frames) }
     invariant activations.map(activation => pair_of(activation))
-        + pairing.remaining(hindsight, live)
-      == @pairing.remaining(hindsight, live)
+        + pairing.remaining(hindsight, live, min_frames)
+      == @pairing.remaining(hindsight, live, min_frames)
 
     activations.push(pairing.next(hindsight, live, min_frames) else panic("they were counted"))
   }
@@ -109,27 +110,27 @@ inline fn leading(spans: [Span], test: fn(Span) -> Bool) -> [Span] {
 }
 
 // All of a channel's bursts, paired.
-spec fn all_pairs(found: Findings) -> [Pair] {
-  Pairing {}.remaining(found.hindsight.spans, found.live.spans)
+spec fn all_pairs(found: Findings, min_frames: Count) -> [Pair] {
+  Pairing {}.remaining(found.hindsight.spans, found.live.spans, min_frames)
 }
 
-pub spec fn pairs_in(found: Findings, stride: Span) -> [Pair] {
+pub spec fn pairs_in(found: Findings, stride: Span, min_frames: Count) -> [Pair] {
   opaque
 
-  all_pairs(found).filter(pair => stride.covers(pair.start()))
+  all_pairs(found, min_frames).filter(pair => stride.covers(pair.start()))
 }
 
-pub spec fn Place.is_at(self, found: Findings, stride: Span) -> Bool {
+pub spec fn Place.is_at(self, found: Findings, stride: Span, min_frames: Count) -> Bool {
   opaque
 
-  rest = @pairing.remaining(found.hindsight.spans, found.live.spans)
+  rest = @pairing.remaining(found.hindsight.spans, found.live.spans, min_frames)
   @is_before(found, stride)
     and @activations <= rest.size
-    and rest[..@activations] == pairs_in(found, stride)
+    and rest[..@activations] == pairs_in(found, stride, min_frames)
 }
 
 // Whether the bursts that it has passed all end before the stride.
-spec fn Place.is_before(self, found: Findings, stride: Span) -> Bool {
+pub spec fn Place.is_before(self, found: Findings, stride: Span) -> Bool {
   (every i, span in found.hindsight.spans { i >= @hindsight or span.end <= stride.start })
     and every i, span in found.live.spans { i >= @live or span.end <= stride.start }
 }

@@ -84,7 +84,7 @@ pub fn measure(channels: [Findings], spans: [Span], min_frames: Count) -> List<S
 
 fn outcome_of(channels: [Findings], at: [Place], stride: Span, min_frames: Count) -> Outcome {
   proved require at.size == channels.size
-    and every i, place in at { place.is_at(channels[i], stride) }
+    and every i, place in at { place.is_at(channels[i], stride, min_frames) }
   claim is_judged(channels, stride, result) and is_timed(channels, stride, result, min_frames)
   claim if result is :measured(_) { is_unclipped(channels, stride) }
   claim if result is :excluded(reason) { exclusion(channels, stride) == reason }
@@ -192,7 +192,8 @@ pub spec fn is_timed(
 ) -> Bool {
   :measured(measures) = outcome else return true
   measures.muscles.size == channels.size and every channel, muscle in measures.muscles {
-    muscle.activations.map(activation => pair_of(activation)) == pairs_in(channels[channel], stride)
+    muscle.activations.map(activation => pair_of(activation))
+        == pairs_in(channels[channel], stride, min_frames)
       and is_lead(muscle.lead, muscle.activations, stride.end)
       and every activation in muscle.activations { is_dated(activation, min_frames) }
   }

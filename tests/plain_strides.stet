@@ -63,7 +63,7 @@ fn pair(hindsight: [Span], live: [Span], min_frames: Int) -> List<Activation> {
   decided = live.map(span => LiveBurst { span, decided_at: span.start + min_frames - 1 })
   var activations = List<Activation>(), next: Size = 0
   for span in hindsight {
-    while decided.get(next) is some(burst) and burst.span.end <= span.start {
+    while decided.get(next) is some(burst) and is_for_something_earlier(burst, span, min_frames) {
       activations.push(:live_only(burst))
       next += 1
     }
@@ -78,6 +78,11 @@ fn pair(hindsight: [Span], live: [Span], min_frames: Int) -> List<Activation> {
 
   for burst in decided[next..] { activations.push(:live_only(burst)) }
   activations
+}
+
+fn is_for_something_earlier(burst: LiveBurst, span: Span, min_frames: Int) -> Bool {
+  if burst.span.start >= span.start { return false }
+  burst.decided_at < span.start or burst.span.end < span.start + min_frames
 }
 
 pub fn summarize(strides: [Stride], channel: Size) -> Summary {

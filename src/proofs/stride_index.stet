@@ -1,40 +1,49 @@
 part of stride_index
 
 // How many pairs it has returned.
-spec fn passed(pairing: Pairing, found: Findings) -> Int {
-  all_pairs(found).size - pairing.remaining(found.hindsight.spans, found.live.spans).size
+spec fn passed(pairing: Pairing, found: Findings, min_frames: Count) -> Int {
+  all_pairs(found, min_frames).size
+    - pairing.remaining(found.hindsight.spans, found.live.spans, min_frames).size
 }
 
 // Whether it has only passed pairs that start before this frame.
-spec fn is_behind(pairing: Pairing, found: Findings, frame: Int) -> Bool {
-  count = passed(pairing, found)
+spec fn is_behind(pairing: Pairing, found: Findings, frame: Int, min_frames: Count) -> Bool {
+  count = passed(pairing, found, min_frames)
   count >= 0
-    and all_pairs(found)[count..] == pairing.remaining(found.hindsight.spans, found.live.spans)
-    and every i in 0..count { all_pairs(found)[i].start() < frame }
+    and all_pairs(found, min_frames)[count..]
+      == pairing.remaining(found.hindsight.spans, found.live.spans, min_frames)
+    and every i in 0..count { all_pairs(found, min_frames)[i].start() < frame }
 }
 
-spec fn has_reached(pairing: Pairing, found: Findings, frame: Int) -> Bool {
-  is_behind(pairing, found, frame)
-    and (all_pairs(found).get(passed(pairing, found))?.start() else frame) >= frame
+spec fn has_reached(pairing: Pairing, found: Findings, frame: Int, min_frames: Count) -> Bool {
+  is_behind(pairing, found, frame, min_frames)
+    and (all_pairs(found, min_frames).get(passed(pairing, found, min_frames))?.start() else frame)
+      >= frame
 }
 
-proof fn starts_are_found(found: Findings, stride: Span, before: Pairing, after: Pairing) {
-  spec rest = before.remaining(found.hindsight.spans, found.live.spans)
-  spec count = passed(after, found) - passed(before, found)
+proof fn starts_are_found(
+  found: Findings,
+  stride: Span,
+  before: Pairing,
+  after: Pairing,
+  min_frames: Count,
+) {
+  spec rest = before.remaining(found.hindsight.spans, found.live.spans, min_frames)
+  spec count = passed(after, found, min_frames) - passed(before, found, min_frames)
 
-  require has_reached(before, found, stride.start),
-    has_reached(after, found, stride.end),
+  require has_reached(before, found, stride.start, min_frames),
+    has_reached(after, found, stride.end, min_frames),
     count >= 0
 
-  claim count <= rest.size and rest[..count] == pairs_in(found, stride)
+  claim count <= rest.size and rest[..count] == pairs_in(found, stride, min_frames)
 
-  all = all_pairs(found)
-  pairing_is_fair(found.hindsight.spans, found.live.spans)
+  all = all_pairs(found, min_frames)
+  pairing_is_fair(found.hindsight.spans, found.live.spans, min_frames)
   prove every j in 0..all.size {
     every i in 0..j { all[i].start() <= all[j].start() }
   }
 
-  filter_is_slice(all, stride, passed(before, found), passed(after, found))
+  filter_is_slice(all, stride, passed(before, found, min_frames), passed(after, found, min_frames))
 }
 
 proof fn filter_is_slice(pairs: [Pair], stride: Span, first: Int, end: Int) {
@@ -49,9 +58,12 @@ proof fn filter_is_slice(pairs: [Pair], stride: Span, first: Int, end: Int) {
   }
 }
 
-pub proof fn live_burst_was_found(found: Findings, stride: Span, pair: Pair) {
-  require pairs_in(found, stride).has(pair)
+pub proof fn pair_is_true(found: Findings, stride: Span, pair: Pair, min_frames: Count) {
+  require pairs_in(found, stride, min_frames).has(pair)
   claim if pair.live is some(burst) { found.live.spans.has(burst) }
+  claim pair.hindsight is none
+    or pair.live is none
+    or is_match(pair.hindsight, pair.live, min_frames)
 
-  pairing_is_fair(found.hindsight.spans, found.live.spans)
+  pairing_is_fair(found.hindsight.spans, found.live.spans, min_frames)
 }
