@@ -228,6 +228,23 @@ spec fn Detector.is_clipped(self, samples: [F32], channel: Int, frame: Int) -> B
     and (sample <= @amplifier.clip_low or sample >= @amplifier.clip_high)
 }
 
+spec fn Detector.is_clipping(self, timeline: Timeline, samples: [F32], channel: Int) -> Bool {
+  opaque
+
+  has_nan(samples) or every frame: Size {
+    timeline.covers(frame) == @is_clipped(samples, channel, frame)
+  }
+}
+
+// Whether these are each channel's clipped frames, and its bursts in both modes.
+spec fn Detector.are_findings(self, channels: [Findings], samples: [F32]) -> Bool {
+  channels.size == @plan.channels and every channel, found in channels {
+    @is_clipping(found.clipped, samples, channel)
+      and @are_bursts(found.live.spans, samples, channel, :live)
+      and @are_bursts(found.hindsight.spans, samples, channel, :hindsight)
+  }
+}
+
 // Whether a frame is in a burst, of either mode, that reaches into the stride.
 spec fn Detector.is_linked(self, samples: [F32], channel: Int, frame: Int, stride: Span) -> Bool {
   any burst: Span {

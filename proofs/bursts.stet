@@ -1,21 +1,5 @@
 part of bursts
 
-spec fn Detector.is_clipping(self, timeline: Timeline, samples: [F32], channel: Int) -> Bool {
-  opaque
-
-  has_nan(samples) or every frame: Size {
-    timeline.covers(frame) == @is_clipped(samples, channel, frame)
-  }
-}
-
-spec fn Detector.are_findings(self, channels: [Findings], samples: [F32]) -> Bool {
-  channels.size == @plan.channels and every channel, found in channels {
-    @is_clipping(found.clipped, samples, channel)
-      and @are_bursts(found.live.spans, samples, channel, :live)
-      and @are_bursts(found.hindsight.spans, samples, channel, :hindsight)
-  }
-}
-
 proof fn stride_is_true(detector: Detector, samples: [F32], channels: [Findings], stride: Stride) {
   require detector.are_findings(channels, samples),
     strides.is_judged(channels, stride.span, stride.outcome)
