@@ -5,6 +5,9 @@
 - **Should clipping on one channel exclude the whole stride?** It does, since the overlap of two muscles needs both of them.
 - **Should a short dip end a burst?** Many labs bridge such gaps. The spec says that a burst must stay above the threshold, so a single sample at or below it ends the burst.
 - **Should a controller get credit for switching on before hindsight's start, if it then stays on?** It doesn't, since it may have been set off by something else. So delays are never negative, and the two bursts are reported unpaired. The cost is that a slow rise that live really did catch first looks like a miss and a false alarm.
+- **Should the recovery from clipping exclude a stride?** It doesn't. After a channel has been held at a clip level for 200 ms or so, its return makes a live burst that has no clipped sample. If that runs past a heel strike and hindsight's doesn't, the next stride is measured, and its `live_frames` and live overlaps count up to about 30 ms of it. The alternative is to exclude for a settling time after any clipping.
+- **Which burst should `lead` count from?** It's the stride's last that both modes found, however early. So if live misses the burst before the step, an earlier one gives a longer lead. The alternative is to give no lead unless hindsight's last burst was paired.
+- **How little noise should a resting sample be allowed?** Any change at all is enough. So an unplugged channel with one stray sample gets a threshold near zero, and ordinary noise on it is then one long burst. Refusing it would take a least noise level from the lab.
 
 ## Rules that must always hold
 1. A live decision never depends on a later sample, or on how the samples were cut into packets.

@@ -46,7 +46,7 @@ For your own data, describe the equipment, as in `bursts.Amplifier { sample_rate
 | `detector.envelopes(samples, mode)`, `detector.thresholds(mode)` | The values behind the decisions, for plotting |
 | `walks.make(options)` | A made-up walk with movement, hum and known bursts |
 
-Bad settings or data fail with a `Problem` that says what's wrong. Asking for a channel that doesn't exist panics.
+Bad settings or data fail with a `Problem` that says what's wrong. Asking for a channel that doesn't exist panics, except that a `Summary` of no measured strides is empty for any channel.
 
 The demo prints a full report: `stet build demo/main.stet -o tmp/demo && tmp/demo`.
 
@@ -56,12 +56,12 @@ The demo prints a full report: `stet build demo/main.stet -o tmp/demo && tmp/dem
 3. A moving average smooths that into an *envelope* (`smoothing`, 20 ms).
 4. A burst is a stretch where the envelope stays above its threshold for at least `min_duration` (40 ms). The threshold is the resting envelope's mean plus some standard deviations (`deviations`, 8).
 
-Live mode filters forward and averages the past. Hindsight filters both ways and centers the average, so it has no lag, but it spreads a burst in both directions. On the made-up walks, its starts are up to 15 ms early. A burst that's stronger or more sudden spreads further, and a large enough spike can last as a burst. The defaults haven't been tried on real recordings.
+Live mode filters forward and averages the past. Hindsight filters both ways and centers the average, so it has no lag, but it spreads a burst in both directions. On made-up walks at 500 Hz to 4 kHz, its starts are up to about 15 ms early, and at 40 kHz about 20 ms. At 200 Hz it doesn't always find the true bursts. A burst that's stronger or more sudden spreads further, and a large enough spike can last as a burst. The defaults haven't been tried on real recordings.
 
 | In each stride | Meaning |
 |-|-|
 | `activations` | A muscle's bursts that start in the stride, each found by both modes or by just one |
-| `delay()` | From hindsight's start to the frame at which live mode *decided*, so it includes the minimum duration. It's never negative |
+| `delay()` | From hindsight's start to the frame at which live mode *decided*, so it includes the minimum duration. It's shorter than that if live's burst began first, but never negative |
 | `lead` | From the decision on the last burst that both modes found to the heel strike that ends the stride |
 | `hindsight_frames`, `live_frames`, `shared_frames` | How long a muscle was on in each mode, and in both |
 | `overlaps` | How long each pair of muscles was on together, in each mode |
@@ -111,6 +111,6 @@ Start with the claims in bursts.stet, src/live.stet and src/pairing.stet. The fo
 - One channel's resting sample doesn't affect another's threshold, and a bad resting sample is refused.
 - A recording with a NaN is refused, and each refusal names the right frame and channel.
 - An exclusion names the lowest channel that it could.
-- The filter and the energy agree with their textbook formulas, and the made-up walks' true bursts are found.
-- The delays, the counts of frames, the overlaps and the summaries, which are also compared with tests/plain_strides.stet.
+- The filter and the energy agree with their textbook formulas, and the true bursts of made-up walks at 1 and 2 kHz are found.
+- The exact delays, the counts of frames, the overlaps and the summaries, which are also compared with tests/plain_strides.stet.
 - The scouts do most of the work. If they didn't, the answers would still be right.
