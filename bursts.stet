@@ -161,6 +161,8 @@ pub fn Detector.analyze(self, samples: [F32], heel_strikes: [Duration]) -> List<
   channels = @findings(samples)
   periods = strides.between(heel_strikes, @amplifier.sample_rate, samples.size / @plan.channels)
   report = strides.measure(channels, periods, @plan.min_frames)
+
+  // These are the findings that the last claim says there are.
   prove @are_findings(channels, samples) and @are_timed(report, channels)
   prove every stride in report {
     @has_true_dates(samples, stride) and (has_nan(samples) or @is_judged(samples, stride))

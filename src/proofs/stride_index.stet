@@ -39,6 +39,8 @@ proof fn starts_are_found(
 
   all = all_pairs(found, min_frames)
   pairing_is_fair(found.hindsight.spans, found.live.spans, min_frames)
+
+  // The pairs are in order, so those that start in a stride are all together.
   prove every j in 0..all.size {
     every i in 0..j { all[i].start() <= all[j].start() }
   }
