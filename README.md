@@ -93,7 +93,7 @@ src/model.stet says, for one channel at a time, which frames are above the thres
 - **Muscles don't mix.** Given its threshold, a channel's bursts depend only on its own samples.
 - **A packet** is accepted exactly if it's whole frames of valid samples, and one that's refused leaves the stream as it was.
 - **Strides.** `analyze` returns one from each heel strike to the next. It's excluded exactly if a sample is clipped in it, or in a burst of either mode that reaches into it, and the reason names such a sample.
-- **Pairing.** Each burst is in one activation, and a measured stride has just the activations that start in it. Two bursts are only paired if they overlap and the live one isn't too early, and none is left alone while such a partner is still free.
+- **Pairing.** Each burst is in one activation, and a measured stride has just the activations that start in it. Two bursts are only paired if they overlap and the live one would get no early credit, and none is left alone while such a partner is still free.
 - **No early credit.** Each decision in a report is at the frame where a stream would switch that muscle on, and `lead` counts from there. A decision is never credited to a burst that hindsight starts later, or if the stream switched off again before that burst had lasted the minimum.
 - **A recording** with no NaN is accepted exactly if it's whole frames of valid samples, and its heel strikes are inside it and in order.
 
