@@ -1,11 +1,6 @@
 # Notes
 
 ## Open questions
-- **Which overlap does the spec mean?** It could be two muscles that are on together, or the part of a muscle's activity that both modes see. Each stride reports both.
-- **Should clipping on one channel exclude the whole stride?** It does, since the overlap of two muscles needs both of them.
-- **Should a short dip end a burst?** Many labs bridge such gaps. The spec says that a burst must stay above the threshold, so a single sample at or below it ends the burst.
-- **Should a controller get credit for switching on before hindsight's start, if it then stays on?** It doesn't, since it may have been set off by something else. So delays are never negative, and the two bursts are reported unpaired. The cost is that a slow rise that live really did catch first looks like a miss and a false alarm.
-- **Should the recovery from clipping exclude a stride?** It doesn't. After a channel has been held at a clip level for 200 ms or so, its return makes a live burst that has no clipped sample. If that runs past a heel strike and hindsight's doesn't, the next stride is measured, and its `live_frames` and live overlaps count up to about 30 ms of it. The alternative is to exclude for a settling time after any clipping.
 - **Which burst should `lead` count from?** It's the stride's last that both modes found, however early. So if live misses the burst before the step, an earlier one gives a longer lead. The alternative is to give no lead unless hindsight's last burst was paired.
 - **How little noise should a resting sample be allowed?** Any change at all is enough. So an unplugged channel with one stray sample gets a threshold near zero, and ordinary noise on it is then one long burst. Refusing it would take a least noise level from the lab.
 
@@ -19,14 +14,18 @@
 
 ## Other rules
 - A sample at a clip level, or past it, is clipped. Only strides are excluded for that: `find_bursts` and a live stream still report the bursts that clipping makes.
+- Clipping on any channel excludes the whole stride.
 - A stride is also excluded if a burst that reaches into it has a clipped sample outside it.
+- There's no settling time after clipping. A burst that the recovery makes excludes no stride unless it has a clipped sample.
 - A sample that's NaN, or is 1e12 or more in size, is refused. A refused packet doesn't advance a stream's count of frames.
 - A resting sample is refused if it's shorter than ten smoothing windows, is clipped, or has a channel that never changes.
 - Each mode has its own thresholds, from its own envelope of the resting sample.
 - The cutoff has to be from 0.0005 to 0.4 times the sample rate.
 - The minimum duration is rounded up to whole frames, and the smoothing window to the nearest odd number of them.
 - Heel strikes go to the nearest frame. They're refused if they're tied, out of order or outside the recording.
+- One sample at or below the threshold ends a burst.
 - A burst that's still on when a recording ends is reported up to that end, if it's long enough by then.
 - A burst that starts before the first heel strike, or at or after the last, is in no stride's activations.
 - Each hindsight burst is paired with the first overlapping live burst that isn't paired yet and isn't too early, and the pair belongs to the stride where the hindsight one starts.
-- A live burst is too early for a hindsight one if it was decided before that began, or was over before that had lasted the minimum.
+- A live burst is too early for a hindsight one if it was decided before that began, or was over before that had lasted the minimum. It gets no credit for that burst, even if it stays on through it.
+- A stride reports both kinds of overlap: two muscles that are on together, and the part of a muscle's activity that both modes see.

@@ -66,6 +66,8 @@ Live mode filters forward and averages the past. Hindsight filters both ways and
 | `hindsight_frames`, `live_frames`, `shared_frames` | How long a muscle was on in each mode, and in both |
 | `overlaps` | How long each pair of muscles was on together, in each mode |
 
+There's no settling time after clipping. When a channel comes back from 200 ms or so at a clip level, that makes a live burst with no clipped sample. If it runs past a heel strike, the tail of the recovery, up to about 30 ms, can count in the next stride's `live_frames` and live overlaps.
+
 ## Speed
 Filtering, energy, smoothing and the comparison with thresholds are one SIMD loop, with 4, 8 or 16 channels to a vector. These times are from a shared four-core Xeon with AVX-512, where runs vary by a fifth or more.
 
