@@ -22,6 +22,9 @@ pub fn noise(seed: Int, count: Size) -> List<F32> {
   samples
 }
 
+// Returns 2,000 samples that pass for noise, and are easy to make again in another language.
+pub fn chirp() -> List<F32> { List.filled_by(2000, t => F32(F64(t * t).sin())) }
+
 // At this rate, a frame is a millisecond.
 pub fn amplifier_with(channels: Size) -> Amplifier {
   Amplifier { sample_rate: 1000.0, channels, clip_low: -1000.0, clip_high: 1000.0 }

@@ -1,0 +1,64 @@
+import bursts { Detector, LiveBurst, MuscleTiming, Span, Spread, Stride, Summary }
+import ./helpers { amplifier_with, chirp, span }
+
+data Effort { span: Span, gain: F32 }
+
+fn strong(start: Size, end: Size) -> Effort { Effort { span: span(start, end), gain: 30.0 } }
+
+// Hindsight finds this one, and live doesn't.
+const weak = Effort { span: Span { start: 850, end: 890 }, gain: 2.0 }
+
+fn report(efforts: [Effort], heel_strikes: [Duration] = [0s, 1s]) -> List<Stride> {
+  var samples = chirp()
+  for effort in efforts {
+    for edit sample in samples[effort.span.start..effort.span.end] { sample *= effort.gain }
+  }
+
+  Detector(amplifier_with(1), chirp()).analyze(samples, heel_strikes)
+}
+
+fn timing(stride: Stride) -> MuscleTiming {
+  :measured(measures) = stride.outcome else panic("nothing is clipped")
+  measures.muscles[0]
+}
+
+test "a stride whose last burst live missed has no lead, though it has a delay" {
+  strides = report([strong(100, 300), weak])
+  expect timing(strides[0]).activations == [
+    :both(span(90, 314), LiveBurst { span: span(101, 335), decided_at: 140 }),
+    :hindsight_only(span(851, 893)),
+  ]
+
+  expect timing(strides[0]).lead is none
+  expect Summary(strides, 0) == Summary {
+    matched: 1,
+    hindsight_only: 1,
+    live_only: 0,
+    delay: Spread { min: 50, median: 50, max: 50 },
+    lead: none,
+  }
+}
+
+test "the lead counts from the decision on the last burst" {
+  muscle = timing(report([strong(100, 300), strong(850, 890)])[0])
+  expect muscle.activations is [:both(_, _), :both(_, last)] and last.decided_at == 890
+  expect muscle.lead == 110
+}
+
+test "a later burst that only live found has no part in the lead" {
+  muscle = timing(report([strong(100, 300), strong(800, 812)])[0])
+  expect muscle.activations is [:both(_, _), :live_only(last)] and last.span == span(801, 851)
+  expect muscle.lead == 860
+}
+
+test "a summary's lead covers just the strides that have one" {
+  strides = report([strong(100, 300), weak, strong(1700, 1900)], [0s, 1s, 2s])
+  expect strides.map(stride => timing(stride).lead) == [none, 261]
+  expect Summary(strides, 0).lead == Spread { min: 261, median: 261, max: 261 }
+}
+
+test "missing an earlier burst doesn't cost a stride its lead" {
+  muscle = timing(report([weak, strong(1100, 1300)], [0s, 1500ms])[0])
+  expect muscle.activations is [:hindsight_only(_), :both(_, last)] and last.decided_at == 1140
+  expect muscle.lead == 360
+}
