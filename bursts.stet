@@ -153,6 +153,11 @@ pub fn Detector.analyze(self, samples: [F32], heel_strikes: [Duration]) -> List<
     every stride in result { @has_true_dates(samples, stride) }
   }
 
+  // A controller that missed a stride's last burst gets no lead from an earlier one.
+  claim if succeeds {
+    every stride in result { @has_true_leads(samples, stride) }
+  }
+
   // Each muscle has all the activations that start in the stride, and no others.
   claim if succeeds {
     any found: List<Findings> { @are_findings(found, samples) and @are_timed(result, found) }
@@ -165,7 +170,9 @@ pub fn Detector.analyze(self, samples: [F32], heel_strikes: [Duration]) -> List<
   // These are the findings that the last claim says there are.
   prove @are_findings(channels, samples) and @are_timed(report, channels)
   prove every stride in report {
-    @has_true_dates(samples, stride) and (has_nan(samples) or @is_judged(samples, stride))
+    @has_true_dates(samples, stride)
+      and @has_true_leads(samples, stride)
+      and (has_nan(samples) or @is_judged(samples, stride))
   } by {
     stride_is_true(self, samples, channels, stride)
   }
@@ -320,4 +327,32 @@ spec fn Detector.is_earned(self, samples: [F32], channel: Size, activation: Acti
     and every frame in burst.decided_at..hindsight.start + @plan.min_frames {
       @live_track(samples, channel).is_above(frame)
     }
+}
+
+// Whether each muscle has a lead exactly if the last burst that hindsight starts in the stride is
+// paired, and it runs from that pair's decision to the heel strike.
+spec fn Detector.has_true_leads(self, samples: [F32], stride: Stride) -> Bool {
+  opaque
+
+  :measured(measures) = stride.outcome else return true
+  every channel, muscle in measures.muscles {
+    is_true_lead(muscle, @hindsight_track(samples, channel), stride.span)
+  }
+}
+
+spec fn is_true_lead(muscle: MuscleTiming, hindsight: Track, stride: Span) -> Bool {
+  caught = muscle.activations.first_where(
+    activation => activation is :both(burst, _) and is_last_burst(burst, hindsight, stride)
+  )
+
+  match caught {
+    some(:both(_, burst)) => muscle.lead is some(lead) and burst.decided_at + lead == stride.end
+    else => muscle.lead is none
+  }
+}
+
+spec fn is_last_burst(burst: Span, hindsight: Track, stride: Span) -> Bool {
+  hindsight.was_burst(burst) and stride.covers(burst.start) and every other: Span {
+    not (hindsight.was_burst(other) and burst.start < other.start < stride.end)
+  }
 }

@@ -6,6 +6,7 @@ proof fn stride_is_true(detector: Detector, samples: [F32], channels: [Findings]
   require strides.is_timed(channels, stride.span, stride.outcome, detector.plan.min_frames)
   claim has_nan(samples) or detector.is_judged(samples, stride)
   claim detector.has_true_dates(samples, stride)
+  claim detector.has_true_leads(samples, stride)
 
   prove every channel, found in channels {
     every frame: Size {
