@@ -1,7 +1,6 @@
 # Notes
 
 ## Open questions
-- **Which burst should `lead` count from?** It's the stride's last that both modes found, however early. So if live misses the burst before the step, an earlier one gives a longer lead. The alternative is to give no lead unless hindsight's last burst was paired.
 - **How little noise should a resting sample be allowed?** Any change at all is enough. So an unplugged channel with one stray sample gets a threshold near zero, and ordinary noise on it is then one long burst. Refusing it would take a least noise level from the lab.
 
 ## Rules that must always hold
@@ -11,6 +10,7 @@
 4. Start and end samples are exactly those of the plain version, in both modes, on any number of cores.
 5. A live controller is never credited with knowing of a burst before it could have.
 6. One muscle's signal never changes another muscle's bursts.
+7. A stride has a lead only if live caught the last burst that hindsight starts in it, and the lead counts from that decision.
 
 ## Other rules
 - A sample at a clip level, or past it, is clipped. Only strides are excluded for that: `find_bursts` and a live stream still report the bursts that clipping makes.

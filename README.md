@@ -62,9 +62,11 @@ Live mode filters forward and averages the past. Hindsight filters both ways and
 |-|-|
 | `activations` | A muscle's bursts that start in the stride, each found by both modes or by just one |
 | `delay()` | From hindsight's start to the frame at which live mode *decided*, so it includes the minimum duration. It's shorter than that if live's burst began first, but never negative |
-| `lead` | From the decision on the last burst that both modes found to the heel strike that ends the stride |
+| `lead` | From the live decision on the last burst that hindsight starts in the stride, to the heel strike that ends it. It may be negative. There's none if that burst is unpaired, for any reason, or if hindsight starts none. Bursts that only live found have no part in it |
 | `hindsight_frames`, `live_frames`, `shared_frames` | How long a muscle was on in each mode, and in both |
 | `overlaps` | How long each pair of muscles was on together, in each mode |
+
+A summary's lead covers just the strides that have one, so a summary can have a delay and no lead. A burst that both modes miss can't be known of, so if that's a stride's last, the lead still counts from an earlier one, and is too long.
 
 There's no settling time after clipping. When a channel comes back from 200 ms or so at a clip level, that makes a live burst with no clipped sample. If it runs past a heel strike, the tail of the recovery, up to about 30 ms, can count in the next stride's `live_frames` and live overlaps.
 
@@ -96,7 +98,8 @@ src/model.stet says, for one channel at a time, which frames are above the thres
 - **A packet** is accepted exactly if it's whole frames of valid samples, and one that's refused leaves the stream as it was.
 - **Strides.** `analyze` returns one from each heel strike to the next. It's excluded exactly if a sample is clipped in it, or in a burst of either mode that reaches into it, and the reason names such a sample.
 - **Pairing.** Each burst is in one activation, and a measured stride has just the activations that start in it. Two bursts are only paired if they overlap and the live one would get no early credit, and none is left alone while such a partner is still free.
-- **No early credit.** Each decision in a report is at the frame where a stream would switch that muscle on, and `lead` counts from there. A decision is never credited to a burst that hindsight starts later, or if the stream switched off again before that burst had lasted the minimum.
+- **No early credit.** Each decision in a report is at the frame where a stream would switch that muscle on. A decision is never credited to a burst that hindsight starts later, or if the stream switched off again before that burst had lasted the minimum.
+- **Leads.** A muscle has a lead in a measured stride exactly if the last burst that hindsight starts there is paired, and it runs from that pair's decision to the heel strike.
 - **A recording** with no NaN is accepted exactly if it's whole frames of valid samples, and its heel strikes are inside it and in order.
 
 Where the proofs stop:

@@ -14,14 +14,14 @@ import ./src/exclusion { Findings }
 import ./src/live
 import ./src/model { Track, track_of }
 import ./src/pairing
-import ./src/plan as planning { Plan }
+import ./src/plan as planning { Count, Plan }
 import ./src/problems
 import ./src/recording { Search }
 import ./src/resting
 import ./src/samples { checked_frames, clipping, has_nan, is_recording }
 import ./src/scanner
 import ./src/spans { Timeline }
-import ./src/stride_index { pair_is_true }
+import ./src/stride_index { pair_is_true, pairs_hold_the_bursts, pairs_in }
 import ./src/strides
 import ./src/summary
 

@@ -29,5 +29,33 @@ proof fn stride_is_true(detector: Detector, samples: [F32], channels: [Findings]
         detector.plan.min_frames,
       )
     }
+
+    prove every channel, muscle in measures.muscles {
+      is_true_lead(muscle, detector.hindsight_track(samples, channel), stride.span)
+    } by {
+      lead_is_true(
+        muscle,
+        channels[channel],
+        detector.hindsight_track(samples, channel),
+        stride.span,
+        detector.plan.min_frames,
+      )
+    }
   }
+}
+
+proof fn lead_is_true(
+  muscle: MuscleTiming,
+  found: Findings,
+  hindsight: Track,
+  stride: Span,
+  min_frames: Count,
+) {
+  require hindsight.had_bursts(found.hindsight.spans)
+  require muscle.activations.map(activation => pairing.pair_of(activation))
+    == pairs_in(found, stride, min_frames)
+  require strides.is_lead(muscle.lead, muscle.activations, stride.end)
+  claim is_true_lead(muscle, hindsight, stride)
+
+  pairs_hold_the_bursts(found, stride, min_frames)
 }

@@ -22,7 +22,8 @@ pub data MuscleTiming {
   activations: List<Activation>,
 
   // How much warning a controller had of the heel strike that ends the stride: the frames from its
-  // decision on the last activation that both modes found. It's negative if that came too late.
+  // decision on the last burst that hindsight starts in the stride. It's negative if that came too
+  // late, and none if that burst is unpaired or there isn't one.
   lead: Int?,
 
   // How many of the stride's own frames are in a burst, including one that began before it.
@@ -142,7 +143,11 @@ fn lead(activations: [Activation], heel_strike: Size) -> Int? {
   claim is_lead(result, activations, heel_strike)
 
   for activation in reverse activations {
-    if activation is :both(_, live) { return heel_strike - live.decided_at }
+    match activation {
+      :both(_, live) => return heel_strike - live.decided_at
+      :hindsight_only(_) => return none
+      :live_only(_) => {}
+    }
   }
 
   none
@@ -199,14 +204,13 @@ pub spec fn is_timed(
   }
 }
 
-spec fn is_lead(frames: Int?, activations: [Activation], heel_strike: Size) -> Bool {
+pub spec fn is_lead(frames: Int?, activations: [Activation], heel_strike: Size) -> Bool {
   opaque
 
-  last =
-    activations.find_last_where(activation => activation is :both(_, _)) else return frames is none
-  activations[last].decided_at() is some(decision)
-    and frames is some(count)
-    and decision + count == heel_strike
+  last = activations.find_last_where(activation => pair_of(activation).hindsight is not none)
+    else return frames is none
+  decision = activations[last].decided_at() else return frames is none
+  frames is some(count) and decision + count == heel_strike
 }
 
 // This is none if the time is outside the recording.

@@ -48,6 +48,22 @@ test "a false alarm or a missed burst gives no lead" {
   expect measures_of([findings([], [span(110, 130)], [span(150, 170)])])[0].muscles[0].lead is none
 }
 
+test "there's no lead if the last burst is unpaired, even though live was on for it" {
+  live = each<List<Span>>(
+    [span(112, 190)],                  // It never switched off after the first burst.
+    [span(112, 132), span(140, 190)],  // It decided before the last one began.
+  )
+
+  muscle = measures_of([findings([], [span(110, 130), span(150, 180)], live)])[0].muscles[0]
+  expect muscle.activations is [:both(_, _), .., :hindsight_only(_)]
+  expect muscle.lead is none
+}
+
+test "a missed burst that starts on the heel strike leaves the stride before it its lead" {
+  both = measures_of([findings([], [span(110, 130), span(200, 230)], [span(112, 132)])])
+  expect both.map(measures => measures.muscles[0].lead) == [79, none]
+}
+
 test "each pair of muscles has its overlap in both modes" {
   channels = [
     findings([], [span(90, 150)], [span(95, 160)]),

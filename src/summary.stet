@@ -1,14 +1,13 @@
 import sorted
 import ./strides { Stride }
 
-// How one muscle did over the strides that were measured. Times are in frames, and are none if no
-// burst was found by both modes.
+// How one muscle did over the strides that were measured. Times are in frames.
 pub data Summary {
   matched: Size,  // Bursts that both modes found.
   hindsight_only: Size,
   live_only: Size,
-  delay: Spread?,
-  lead: Spread?,
+  delay: Spread?,  // Over those bursts, if there are any.
+  lead: Spread?,   // Over the strides that have one, if any do.
 }
 
 // Of an even number of values, the median is the lower of the middle two.

@@ -32,9 +32,10 @@ fn outcome(channels: [Findings], stride: Span, min_frames: Int) -> Outcome {
 fn timing(found: Findings, stride: Span, min_frames: Int) -> MuscleTiming {
   activations = pair(found.hindsight.spans, found.live.spans, min_frames)
     .filter(activation => stride.start <= activation.span().start < stride.end)
+  last = found.hindsight.spans.filter(span => stride.start <= span.start < stride.end).last()
   var lead: Int? = none
   for activation in activations {
-    if activation is :both(_, live) { lead = stride.end - live.decided_at }
+    if activation is :both(span, live) and last == span { lead = stride.end - live.decided_at }
   }
 
   MuscleTiming {

@@ -69,3 +69,37 @@ pub proof fn pair_is_true(found: Findings, stride: Span, pair: Pair, min_frames:
 
   pairing_is_fair(found.hindsight.spans, found.live.spans, min_frames)
 }
+
+// A stride's pairs hold the bursts that hindsight starts in it, each once and in order.
+pub proof fn pairs_hold_the_bursts(found: Findings, stride: Span, min_frames: Count) {
+  spec pairs = pairs_in(found, stride, min_frames)
+
+  claim every burst: Span {
+    (found.hindsight.spans.has(burst) and stride.covers(burst.start))
+      == any pair in pairs { pair.hindsight == burst }
+  }
+
+  claim are_hindsight_in_order(pairs)
+
+  pairing_is_fair(found.hindsight.spans, found.live.spans, min_frames)
+  order_is_kept(all_pairs(found, min_frames))
+}
+
+proof fn order_is_kept(pairs: [Pair]) {
+  require are_in_order(pairs.filter_map(pair => pair.hindsight))
+  decreases pairs.size
+
+  claim are_hindsight_in_order(pairs)
+
+  if pairs.size > 0 { order_is_kept(pairs[..pairs.size - 1]) }
+}
+
+pub spec fn are_hindsight_in_order(pairs: [Pair]) -> Bool {
+  every j in 0..pairs.size {
+    every i in 0..j {
+      pairs[i].hindsight is none
+        or pairs[j].hindsight is none
+        or pairs[i].start() < pairs[j].start()
+    }
+  }
+}
