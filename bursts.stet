@@ -12,7 +12,7 @@ import ./src/average { is_limit, sum_limit }
 import ./src/envelope
 import ./src/exclusion { Findings }
 import ./src/live
-import ./src/model { Track, track_of }
+import ./src/model { Track, signal_of, track_of }
 import ./src/pairing
 import ./src/plan as planning { Count, Plan }
 import ./src/problems
@@ -71,6 +71,13 @@ pub fn Detector.new(amplifier: Amplifier, rest: [F32], settings: Settings = Sett
   claim if succeeds {
     identical(result.amplifier, amplifier) and identical(result.plan, Plan(amplifier, settings))
   }
+
+  // A flat channel is never accepted, and no other is refused as flat.
+  claim if succeeds {
+    every channel in 0..amplifier.channels { not is_flat_at_rest(amplifier, rest, channel) }
+  }
+
+  claim if fails :rest_flat(channel) { is_flat_at_rest(amplifier, rest, channel) }
 
   plan = Plan(amplifier, settings)
   resting.check_rest(plan, amplifier, rest)
@@ -214,6 +221,11 @@ pub fn Detector.milliseconds(self, frames: Int) -> F64 {
 spec fn are_limits(limits: [F32], thresholds: [F32], plan: Plan) -> Bool {
   limits.size == thresholds.size
     and every channel, limit in limits { is_limit(limit, thresholds[channel], plan.window) }
+}
+
+spec fn is_flat_at_rest(amplifier: Amplifier, rest: [F32], channel: Int) -> Bool {
+  0 <= channel < amplifier.channels
+    and resting.is_mostly_one_value(signal_of(rest, amplifier.channels, channel))
 }
 
 spec fn Detector.live_track(self, samples: [F32], channel: Int) -> Track {

@@ -51,3 +51,10 @@ fn threshold(values: [F32], deviations: F64) -> F32 {
 }
 
 expect threshold([2.0, 4.0, 4.0, 4.0, 5.0, 5.0, 7.0, 9.0], 3.0) == 11.0
+
+// Whether one value makes up more than nine tenths of the samples. To `==`, 0 and -0 are one value.
+pub spec fn is_mostly_one_value(signal: [F32]) -> Bool {
+  any value: F32 {
+    10 * signal.count(sample => sample == value) > 9 * signal.size
+  }
+}

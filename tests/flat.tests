@@ -1,5 +1,6 @@
 import bursts { Detector }
-import ./helpers { amplifier_with, chirp }
+import random
+import ./helpers { amplifier_with, chirp, noise }
 
 // Returns 2,000 frames of one channel, which read 0 but for a 1 at each of these.
 fn dead_but_for(strays: [Int]) -> List<F32> {
@@ -42,4 +43,26 @@ test "a bad sample or too few come first, and then each channel's clipping befor
   clipped = dead.map(sample => sample * 1000.0)
   expect Detector(amplifier_with(2), interleaved([clipped, dead])) fails :rest_clipped(700, 0)
   expect Detector(amplifier_with(2), interleaved([dead, clipped])) fails :rest_flat(0)
+}
+
+test "a channel is refused just if one value is over nine tenths of it, wherever that falls" (
+  seed: u32,
+) {
+  var rng = random.new(seed)
+  (channels, frames) = (1 + rng.below(4), 210 + rng.below(30))
+  (suspect, stuck) = (rng.below(channels), frames * 9 / 10 - 1 + rng.below(4))
+
+  // The other samples come first, last or anywhere, and may all be one value too.
+  var signal = if rng.chance(0.5) { noise(-1, frames) } else { List.filled(frames, F32(7)) }
+  signal[..stuck].fill(F32(rng.below(3) - 1))
+  if rng.chance(0.5) { signal.reverse() }
+  if rng.chance(0.5) { rng.shuffle(edit signal) }
+
+  var rest = noise(seed, channels * frames)
+  for frame, sample in signal { rest[frame * channels + suspect] = sample }
+  if 10 * stuck > 9 * frames {
+    expect Detector(amplifier_with(channels), rest) fails :rest_flat(named) and named == suspect
+  } else {
+    expect Detector(amplifier_with(channels), rest) succeeds
+  }
 }
