@@ -1,8 +1,5 @@
 # Notes
 
-## Open questions
-- **How little noise should a resting sample be allowed?** Any change at all is enough. So an unplugged channel with one stray sample gets a threshold near zero, and ordinary noise on it is then one long burst. Refusing it would take a least noise level from the lab.
-
 ## Rules that must always hold
 1. A live decision never depends on a later sample, or on how the samples were cut into packets.
 2. A burst stays above the resting threshold for at least the minimum duration, and every stretch that does so is reported once, whole.
@@ -11,6 +8,7 @@
 5. A live controller is never credited with knowing of a burst before it could have.
 6. One muscle's signal never changes another muscle's bursts.
 7. A stride has a lead only if live caught the last burst that hindsight starts in it, and the lead counts from that decision.
+8. A resting sample with a flat channel is never accepted, and a channel that isn't flat is never refused as flat.
 
 ## Other rules
 - A sample at a clip level, or past it, is clipped. Only strides are excluded for that: `find_bursts` and a live stream still report the bursts that clipping makes.
@@ -18,7 +16,7 @@
 - A stride is also excluded if a burst that reaches into it has a clipped sample outside it.
 - There's no settling time after clipping. A burst that the recovery makes excludes no stride unless it has a clipped sample.
 - A sample that's NaN, or is 1e12 or more in size, is refused. A refused packet doesn't advance a stream's count of frames.
-- A resting sample is refused if it's shorter than ten smoothing windows, is clipped, or has a channel that never changes.
+- A resting sample is refused if it's shorter than ten smoothing windows, is clipped, or has a flat channel. Bad samples and the length are checked first, and then each channel in turn, for clipping and then for flatness.
 - Each mode has its own thresholds, from its own envelope of the resting sample.
 - The cutoff has to be from 0.0005 to 0.4 times the sample rate.
 - The minimum duration is rounded up to whole frames, and the smoothing window to the nearest odd number of them.

@@ -48,6 +48,8 @@ For your own data, describe the equipment, as in `bursts.Amplifier { sample_rate
 
 Bad settings or data fail with a `Problem` that says what's wrong. Asking for a channel that doesn't exist panics, except that a `Summary` of no measured strides is empty for any channel.
 
+A resting sample is refused if a channel is *flat*, as when it's unplugged: one value makes up more than nine tenths of its samples, wherever they fall. Exactly nine tenths is accepted, and 0 and -0 are one value. No rule can tell every dead channel from a quiet one, so a dead channel with more noise than that is accepted.
+
 The demo prints a full report: `stet build demo/main.stet -o tmp/demo && tmp/demo`.
 
 ## What it measures
@@ -101,6 +103,7 @@ src/model.stet says, for one channel at a time, which frames are above the thres
 - **No early credit.** Each decision in a report is at the frame where a stream would switch that muscle on. A decision is never credited to a burst that hindsight starts later, or if the stream switched off again before that burst had lasted the minimum.
 - **Leads.** A muscle has a lead in a measured stride exactly if the last burst that hindsight starts there is paired, and it runs from that pair's decision to the heel strike.
 - **A recording** with no NaN is accepted exactly if it's whole frames of valid samples, and its heel strikes are inside it and in order.
+- **A resting sample** with a flat channel is never accepted, and a channel that's refused as flat is flat.
 
 Where the proofs stop:
 - They take the thresholds, and the window and the minimum in frames, as given.
@@ -113,7 +116,8 @@ Start with the claims in bursts.stet, src/live.stet and src/pairing.stet. The fo
 ## What's only tested
 - Envelopes, thresholds, and start and end samples are exactly those of the plain version in tests/plain.stet, which calls neither the package nor the model. test/compare.sh also compares the built package's bursts, on real threads and recordings of up to half an hour.
 - The window and the minimum duration are rounded to the right number of frames.
-- One channel's resting sample doesn't affect another's threshold, and a bad resting sample is refused.
+- One channel's resting sample doesn't affect another's threshold.
+- A good resting sample is accepted, one that's short, clipped or has a bad sample is refused, and the refusals come in the right order.
 - A recording with a NaN is refused, and each refusal names the right frame and channel.
 - An exclusion names the lowest channel that it could.
 - The filter and the energy agree with their textbook formulas, and the true bursts of made-up walks at 1 and 2 kHz are found.

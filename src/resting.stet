@@ -1,6 +1,6 @@
 // Sets each channel's threshold from a recording of the muscles at rest.
 import ./envelope { Mode, envelopes }
-import ./plan { Amplifier, Count, Plan }
+import ./plan { Amplifier, Plan }
 import ./problems { Problem }
 import ./samples { checked_frames, clipping }
 import ./spans { Span }
@@ -24,17 +24,42 @@ pub fn check_rest(plan: Plan, amplifier: Amplifier, rest: [F32]) fails Problem {
     amplifier.clip_high,
   ) {
     if clipped.spans.first() is some(span) { fail :rest_clipped(span.start, channel) }
-    if is_flat(rest[channel..], plan.channels) { fail :rest_flat(channel) }
+    signal = List.filled_by(frames, frame => rest[frame * plan.channels + channel])
+    if is_flat(signal) { fail :rest_flat(channel) }
   }
 }
 
-// Whether the channel of the first sample never changes, as when its electrode is unplugged.
-fn is_flat(rest: [F32], channels: Count) -> Bool {
-  for at in 0..rest.size by channels {
-    if rest[at] != rest[0] { return false }
+// Whether a channel hardly changes, as when its electrode is unplugged.
+fn is_flat(signal: [F32]) -> Bool {
+  claim result == is_mostly_one_value(signal)
+
+  usual = majority(signal)
+  10 * signal.count(sample => sample == usual) > 9 * signal.size
+}
+
+// Returns the value that more than half the samples have, if there is one, and otherwise any value.
+// This is Boyer and Moore's vote, in which each sample cancels one that differs from it.
+fn majority(signal: [F32]) -> F32 {
+  claim every value: F32 {
+    value == result or 2 * signal.count(sample => sample == value) <= signal.size
   }
 
-  true
+  var leader: F32 = 0.0, margin: Size = 0
+  for done, next in signal {
+    invariant every value: F32 {
+      2 * signal[..done].count(sample => sample == value)
+        <= if value == leader { done + margin } else { done - margin }
+    }
+
+    if margin == 0 {
+      leader = next
+      margin = 1
+    } else {
+      margin += if next == leader { 1 } else { -1 }
+    }
+  }
+
+  leader
 }
 
 // Each mode has its own thresholds, since hindsight filters twice and so sees less noise.
