@@ -101,7 +101,6 @@ internal inline fn MovingSum.run(
     if at >= end { break }
 
     second_row = input(at)
-    proof rows_follow(at, step)
     second_sum = add_to_lap(edit slots, edit next, edit head, filter.energy(weights, second_row))
     if not keep_going(at, second_row, second_sum) { break }
     at += step

@@ -205,6 +205,8 @@ simd fn Follower.skim(edit self, samples: [F32], start: Size, channels: Count) -
   // The spare lanes of the last frames would reach past the packet.
   while above == steady and stop < samples.size {
     invariant above == steady or stop < samples.size
+
+    // No lane has crossed before this frame.
     invariant is_steady(cue.group, first, cue.frame_at(stop, channels), steady)
     invariant @has_reached(cue.frame_at(stop, channels), above)
 

@@ -17,7 +17,7 @@ import ./plan { Count, Plan }
 import ./rows { max_lanes }
 import ./spans { Span }
 import ./sweep { Sweep, spaced }
-import ./tape { Tape, block_is_placed, spread }
+import ./tape { Tape, spread }
 
 // These change no answer. Tests make them small, so that a short recording has many legs.
 pub data Sizes {
@@ -65,7 +65,6 @@ internal fn scout<n>(plan: Plan, limits: [F32], tape: Tape<n>, sizes: Sizes) -> 
 
     spec (guesses, extremes, streak) = (states, sweep.extremes, agreed)
     leg = legs.around(step)
-    proof block_is_placed(tape, step)
     agreed = if leg is not none and states[step].is_same(sweep.high_pass()) {
       agreed + 1
     } else {

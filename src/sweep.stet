@@ -120,7 +120,6 @@ inline fn Sweep.take_forward<w, n>(
 
   proof blocks_hold(tape, blocks, steps, cue)
   prove blocks.size == tape.size_at(step) * blocks.channels
-  prove blocks.size / blocks.channels == tape.size_at(step)
   is_tame = forward<w, n>(edit @follower, blocks, tape.low, tape.high, edit @notes)
   @collect(proof_only(cue))
   if is_tame {

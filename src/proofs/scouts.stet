@@ -69,7 +69,6 @@ proof fn party_is_ready<n>(
     and group.has_limits(all_limits)
     and group.has_plan(plan, tape.taken(first))
 
-  prove group.tracks.size == 16
   prove every lane, track in group.tracks {
     group.has(lane) == tape.group.has(lane % n)
       and (not group.has(lane)
