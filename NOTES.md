@@ -9,12 +9,14 @@
 6. One muscle's signal never changes another muscle's bursts.
 7. A stride has a lead only if live caught the last burst that hindsight starts in it, and the lead counts from that decision.
 8. A resting sample with a flat channel is never accepted, and a channel that isn't flat is never refused as flat.
+9. The announcements that are scored are exactly those that a live stream gives for the same samples, however they're cut into packets. No heel strike or later sample has any part in them.
+10. No announcement comes less than a pause after another, or after a clipped sample on a channel that the rule names, and none comes at such a sample's frame.
 
 ## Other rules
 - A sample at a clip level, or past it, is clipped. Only strides are excluded for that: `find_bursts` and a live stream still report the bursts that clipping makes.
 - Clipping on any channel excludes the whole stride.
 - A stride is also excluded if a burst that reaches into it has a clipped sample outside it.
-- There's no settling time after clipping. A burst that the recovery makes excludes no stride unless it has a clipped sample.
+- Bursts and strides have no settling time after clipping. A burst that the recovery makes excludes no stride unless it has a clipped sample.
 - A sample that's NaN, or is 1e12 or more in size, is refused. A refused packet doesn't advance a stream's count of frames.
 - A resting sample is refused if it's shorter than ten smoothing windows, is clipped, or has a flat channel. Bad samples and the length are checked first, and then each channel in turn, for clipping and then for flatness.
 - Each mode has its own thresholds, from its own envelope of the resting sample.
@@ -27,3 +29,15 @@
 - Each hindsight burst is paired with the first overlapping live burst that isn't paired yet and isn't too early, and the pair belongs to the stride where the hindsight one starts.
 - A live burst is too early for a hindsight one if it was decided before that began, or was over before that had lasted the minimum. It gets no credit for that burst, even if it stays on through it.
 - A stride reports both kinds of overlap: two muscles that are on together, and the part of a muscle's activity that both modes see.
+
+## Step rules
+- A rule has voters, how many of them are needed, vetoes (none by default), a pause (400 ms), and a least and a greatest useful warning (50 and 300 ms). The greatest is rounded down to whole frames, and the least and the pause up.
+- A rule is refused if it has no voter, names a channel that doesn't exist or names one twice, needs fewer than one voter or more than it has, has a time that's negative or over a minute, or has a least warning above its greatest before rounding. The first of those is the reason given, with the channels taken one by one, voters first. Scoring checks the rule before the recording.
+- A muscle is on from the frame at which live mode decides on its burst, up to but not including the one at which it switches off. The end of a recording switches nothing off.
+- A rule holds at a frame if enough voters are on and no veto is, after all of that frame's switches. A step is announced where it holds and didn't at the frame before, with the voters that are on, in channel order.
+- A pause starts at each announcement, and at each clipped sample on a voter or a veto. Exactly a pause later is allowed. An announcement that's held back never comes later, and starts no pause.
+- A stream with a rule gives each announcement with the packet that has its frame, as well as the events. Its memory doesn't grow, and a refused packet changes nothing.
+- Scoring refuses input and excludes strides just as `analyze` does, even for a channel that the rule doesn't name.
+- An announcement belongs to the stride that has its frame, and its warning runs to the heel strike that ends it. It's early if that's over the greatest, late if it's under the least, in time if it's the stride's first that is neither, and otherwise a repeat.
+- A measured stride's step is announced if it has one in time, even after an early one, and missed if not. An announcement in an excluded stride, or in none, is unscored and has no warning, but still starts a pause.
+- A score's summary counts the steps announced and missed, the strides excluded, and the early, late, repeated and unscored announcements. It gives the spread of the warnings in time, as for a lead.
