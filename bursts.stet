@@ -25,6 +25,8 @@ import ./src/stride_index { pair_is_true, pairs_hold_the_bursts, pairs_in }
 import ./src/strides
 import ./src/summary
 
+pub type RuleTime = problems.RuleTime
+
 // For finding bursts.
 pub type Amplifier = planning.Amplifier
 pub type Settings = planning.Settings

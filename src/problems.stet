@@ -8,6 +8,14 @@ pub type Problem =
   | rest_flat(channel: Size)
   | heel_strike_outside(index: Size)
   | heel_strike_out_of_order(index: Size)
+  | rule_has_no_voter
+  | rule_unknown_channel(channel: Int)
+  | rule_repeated_channel(channel: Int)
+  | rule_bad_needed(needed: Int, voters: Size)
+  | rule_bad_time(RuleTime)
+  | rule_warnings_out_of_order
+
+pub type RuleTime = pause | least_warning | greatest_warning
 
 pub table Setting | rule: Str {
   sample_rate     | "has to be finite and above 0"
@@ -35,6 +43,13 @@ pub Problem is Shown {
       :heel_strike_outside(index) => "heel strike {index} is outside the recording"
       :heel_strike_out_of_order(index) =>
         "heel strike {index} isn't in a later frame than the one before"
+      :rule_has_no_voter => "the rule has no voter"
+      :rule_unknown_channel(channel) => "the rule names channel {channel}, which doesn't exist"
+      :rule_repeated_channel(channel) => "the rule names channel {channel} twice"
+      :rule_bad_needed(needed, voters) =>
+        "the rule needs {needed} of its voters, and that has to be from 1 to {voters}"
+      :rule_bad_time(time) => "the rule's {time.name} has to be from 0 to a minute"
+      :rule_warnings_out_of_order => "the rule's least_warning is above its greatest_warning"
     }
   }
 }

@@ -9,4 +9,10 @@ test message {
   :rest_flat(2)                => "channel 2 has no noise at rest to set a threshold by"
   :heel_strike_outside(3)      => "heel strike 3 is outside the recording"
   :heel_strike_out_of_order(3) => "heel strike 3 isn't in a later frame than the one before"
+  :rule_has_no_voter           => "the rule has no voter"
+  :rule_unknown_channel(3)     => "the rule names channel 3, which doesn't exist"
+  :rule_repeated_channel(0)    => "the rule names channel 0 twice"
+  :rule_bad_needed(2, 1)       => "the rule needs 2 of its voters, and that has to be from 1 to 1"
+  :rule_bad_time(:pause)       => "the rule's pause has to be from 0 to a minute"
+  :rule_warnings_out_of_order  => "the rule's least_warning is above its greatest_warning"
 }

@@ -1,0 +1,65 @@
+// A lab's rule for announcing steps, and the same in frames.
+import ./plan { Amplifier, frames_in }
+import ./problems { Problem, RuleTime }
+
+// A step is announced when this comes to hold: enough of the voters are on, and no veto is.
+pub data StepRule {
+  voters: List<Int>,  // These are channels, and so are the vetoes.
+  needed: Int,
+  vetoes: List<Int> = [],
+
+  // Nothing is announced for this long after an announcement, or after a clipped sample on a voter
+  // or a veto.
+  pause: Duration = 400ms,
+
+  // An announcement is useful if it comes this long before the heel strike. Only a score uses them.
+  least_warning: Duration = 50ms,
+  greatest_warning: Duration = 300ms,
+}
+
+// A rule that has been checked.
+pub data RulePlan {
+  voters: List<Size>,  // In channel order.
+  needed: Int,
+  vetoes: List<Size>,
+  pause: Size,
+  least_warning: Size,
+  greatest_warning: Size,
+}
+
+pub fn RulePlan.new(rule: StepRule, amplifier: Amplifier) -> RulePlan fails Problem {
+  if rule.voters.is_empty() { fail :rule_has_no_voter }
+  check_channels(rule.voters + rule.vetoes, amplifier.channels)
+  if not (1 <= rule.needed <= rule.voters.size) {
+    fail :rule_bad_needed(rule.needed, rule.voters.size)
+  }
+
+  check_time(rule.pause, :pause)
+  check_time(rule.least_warning, :least_warning)
+  check_time(rule.greatest_warning, :greatest_warning)
+  if rule.least_warning > rule.greatest_warning { fail :rule_warnings_out_of_order }
+
+  rate = amplifier.sample_rate
+  RulePlan {
+    voters: rule.voters.sorted().map(channel => Size(channel)),
+    needed: rule.needed,
+    vetoes: rule.vetoes.map(channel => Size(channel)),
+    pause: frame_count(frames_in(rule.pause, rate).ceil()),
+    least_warning: frame_count(frames_in(rule.least_warning, rate).ceil()),
+    greatest_warning: frame_count(frames_in(rule.greatest_warning, rate).floor()),
+  }
+}
+
+fn check_channels(named: [Int], channels: Size) fails Problem {
+  for index, channel in named {
+    if not (0 <= channel < channels) { fail :rule_unknown_channel(channel) }
+    if named[..index].has(channel) { fail :rule_repeated_channel(channel) }
+  }
+}
+
+fn check_time(time: Duration, which: RuleTime) fails Problem {
+  if not (0s <= time <= 1m) { fail :rule_bad_time(which) }
+}
+
+// No two frames of a stream are 2^56 apart, so any longer time would give the same answers.
+fn frame_count(frames: F64) -> Size { frames.to_int_clamped(0, 1 << 56) }
