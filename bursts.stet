@@ -8,6 +8,7 @@ pub module
 part proofs/bursts
 
 import parallel
+import ./src/announcer
 import ./src/average { is_limit, sum_limit }
 import ./src/envelope
 import ./src/exclusion { Findings }
@@ -18,14 +19,14 @@ import ./src/plan as planning { Count, Plan }
 import ./src/problems
 import ./src/recording { Search }
 import ./src/resting
+import ./src/rule as rules { RulePlan }
 import ./src/samples { checked_frames, clipping, has_nan, is_recording }
 import ./src/scanner
 import ./src/spans { Timeline }
 import ./src/stride_index { pair_is_true, pairs_hold_the_bursts, pairs_in }
 import ./src/strides
 import ./src/summary
-
-pub type RuleTime = problems.RuleTime
+import ./src/vote
 
 // For finding bursts.
 pub type Amplifier = planning.Amplifier
@@ -51,6 +52,13 @@ pub type Activation = pairing.Activation
 pub type LiveBurst = pairing.LiveBurst
 pub type Summary = summary.Summary
 pub type Spread = summary.Spread
+
+// For announcing steps.
+pub type StepRule = rules.StepRule
+pub type RuleTime = problems.RuleTime
+pub type Announcer = announcer.Announcer
+pub type Update = announcer.Update
+pub type Announcement = vote.Announcement
 
 // Holds the settings and thresholds for one placement of the electrodes.
 pub type Detector {
@@ -116,6 +124,11 @@ pub fn Detector.start_live(self) -> Live {
   }
 
   live.start(@plan, @live_limits)
+}
+
+// Starts a stream that also announces steps.
+pub fn Detector.start_announcer(self, rule: StepRule) -> Announcer fails Problem {
+  announcer.start(@start_live(), RulePlan(rule, @amplifier), @amplifier)
 }
 
 // Returns each channel's bursts in a whole recording. One that starts at frame 0, or ends with the

@@ -1,0 +1,68 @@
+import bursts { Announcement, StepRule }
+import ./helpers { span }
+import ./trials { Change, clipped, lone_voter, streamed, strong, trial, trial_detector }
+
+fn frames_announced(changes: [Change], rule: StepRule) -> List<Size> {
+  streamed(trial(changes), rule).map(announcement => announcement.frame)
+}
+
+test "an announcement names the voters that are on, in channel order" {
+  samples = trial([strong(0, 100, 300), strong(0, 750, 950), strong(1, 800, 950)])
+  voters: List<Int> = each([0, 1], [1, 0])
+  expect streamed(samples, StepRule { voters, needed: 1 })
+    == [Announcement { frame: 140, voters: [0] }, Announcement { frame: 790, voters: [0] }]
+  expect streamed(samples, StepRule { voters, needed: 2 })
+    == [Announcement { frame: 840, voters: [0, 1] }]
+}
+
+test "a step is announced only while no veto is on" {
+  rule = StepRule { ..lone_voter, vetoes: [2] }
+  expect frames_announced([strong(0, 750, 950), strong(2, 600, 850)], rule) == [886]
+  expect frames_announced([strong(0, 750, 950), strong(2, 760, 950)], rule) == [790]
+  expect frames_announced([strong(0, 750, 950), strong(2, 750, 950)], rule) == []
+}
+
+test "an announcement that a pause holds back never comes, and starts no pause" {
+  changes = [strong(0, 100, 200), strong(0, 500, 600), strong(0, 700, 800)]
+  expect frames_announced(changes, StepRule { ..lone_voter, pause: 399ms }) == [140, 539]
+  expect frames_announced(changes, StepRule { ..lone_voter, pause: each(400ms, 399_100us) })
+    == [140, 740]
+}
+
+test "all of a frame's switches count together" {
+  (first, second) = each((0, 1), (1, 0))
+  rule = StepRule { voters: [0, 1], needed: 1, pause: 0s }
+  handover = [strong(first, 100, 300), strong(second, 295, 500)]
+  expect frames_announced(handover, rule) == [140]
+  expect frames_announced(handover, StepRule { ..rule, needed: 2 }) == []
+  expect frames_announced([strong(first, 100, 300), strong(second, 296, 500)], rule) == [140, 337]
+}
+
+test "clipping starts a pause only on a channel that the rule names" {
+  changes = [strong(0, 800, 950), strong(0, 1800, 1950), clipped(1, 500, 700)]
+  expect frames_announced(changes, lone_voter) == [840, 1840]
+  expect frames_announced(changes, StepRule { ..lone_voter, vetoes: [1] }) == [1840]
+}
+
+test "nothing is announced at a clipped sample, or less than a pause after the last" {
+  changes = [strong(0, 800, 950), strong(0, 1800, 1950), clipped(0, 500, 700)]
+  expect frames_announced(changes, StepRule { ..lone_voter, pause: each(400ms, 42ms) }) == [1840]
+  expect frames_announced(changes, StepRule { ..lone_voter, pause: each(41ms, 0s) }) == [740, 1840]
+}
+
+test "a stream with a bad rule isn't started" {
+  expect trial_detector()
+    .start_announcer(StepRule { ..lone_voter, voters: [3] }) fails :rule_unknown_channel(3)
+}
+
+test "a refused packet starts no pause, and doesn't advance the stream" {
+  samples = trial([strong(0, 100, 300)])
+  var announcer = trial_detector().start_announcer(lone_voter)
+  expect announcer.push(samples[..3 * 140]).announcements == []
+  expect announcer.push([1000.0, 0.0, 0.0, 0.0]) fails :partial_frame(4, 3)
+  expect announcer.push([1000.0, 0.0, F32.nan()]) fails :bad_sample(0, 2)
+  expect announcer.push([1000.0, 0.0, 0.0, 0.0, 1e12, 0.0]) fails :bad_sample(1, 1)
+  expect announcer.push(samples[3 * 140..3 * 141]).announcements
+    == [Announcement { frame: 140, voters: [0] }]
+  expect announcer.open_burst(0) == span(101, 141)
+}
