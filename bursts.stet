@@ -22,6 +22,7 @@ import ./src/resting
 import ./src/rule as rules { RulePlan }
 import ./src/samples { checked_frames, clipping, has_nan, is_recording }
 import ./src/scanner
+import ./src/score as scoring
 import ./src/spans { Timeline }
 import ./src/stride_index { pair_is_true, pairs_hold_the_bursts, pairs_in }
 import ./src/strides
@@ -59,6 +60,13 @@ pub type RuleTime = problems.RuleTime
 pub type Announcer = announcer.Announcer
 pub type Update = announcer.Update
 pub type Announcement = vote.Announcement
+
+// For scoring the announcements.
+pub type Score = scoring.Score
+pub type ScoredAnnouncement = scoring.ScoredAnnouncement
+pub type Verdict = scoring.Verdict
+pub type ScoredStride = scoring.ScoredStride
+pub type Step = scoring.Step
 
 // Holds the settings and thresholds for one placement of the electrodes.
 pub type Detector {
@@ -200,6 +208,16 @@ pub fn Detector.analyze(self, samples: [F32], heel_strikes: [Duration]) -> List<
   }
 
   report
+}
+
+// Runs a rule over a recording as a live stream would, and scores its announcements in the strides
+// that `analyze` reports.
+pub fn Detector.score(self, samples: [F32], heel_strikes: [Duration], rule: StepRule) -> Score
+    fails Problem {
+  plan = RulePlan(rule, @amplifier)
+  report = @analyze(samples, heel_strikes)
+  var stream = announcer.start(@start_live(), plan, @amplifier)
+  scoring.score(stream.push(samples).announcements, report, plan)
 }
 
 fn Detector.findings(self, samples: [F32]) -> List<Findings> fails Problem {

@@ -37,11 +37,14 @@ fn any_rule(edit rng: Rng, channels: Size) -> StepRule {
   var order = List.filled_by(channels, channel => Int(channel))
   rng.shuffle(edit order)
   voters = 1 + rng.below(channels)
+  least_warning = rng.below(10_000) * 1us
   StepRule {
     voters: order[..voters],
     needed: 1 + rng.below(1 + rng.below(voters)),
     vetoes: order[voters..].first_items(rng.below(3)),
     pause: rng.below([1, 3_000, 80_000][rng.below(3)]) * 1us,
+    least_warning,
+    greatest_warning: least_warning + rng.below(40_000) * 1us,
   }
 }
 
@@ -85,6 +88,18 @@ test "no announcement comes within a pause of another, or of a clipped sample" (
       frame => frame < tug or frame > tug and (frame - tug) * 1ms >= made.rule.pause
     )
   }
+}
+
+test "a score is the plain one, of a stream's announcements and a report's strides" (seed: u32) {
+  var rng = random.new(seed), heel_strikes = List<Duration>()
+  made = experiment(edit rng)
+  for frame in 0..=frames {
+    if rng.chance(0.03) { heel_strikes.push(frame * 1ms) }
+  }
+
+  report = made.detector.analyze(made.samples, heel_strikes)
+  expect made.detector.score(made.samples, heel_strikes, made.rule)
+    == plain_steps.score(made.rule, amplifier_with(made.channels), made.announcements(), report)
 }
 
 test "the made-up rules have plenty to announce" {

@@ -1,0 +1,130 @@
+import bursts { Score, Step, StepRule, Verdict }
+import ./trials { Change, clipped, lone_voter, streamed, strong, trial, trial_detector }
+
+// Also checks that a stream gives the announcements that were scored.
+fn scored(changes: [Change], rule: StepRule, heel_strikes: [Duration] = [0s, 1s]) -> Score {
+  samples = trial(changes)
+  score = trial_detector().score(samples, heel_strikes, rule)
+  expect score.announcements.map(one => one.announcement) == streamed(samples, rule)
+  score
+}
+
+fn verdicts(score: Score) -> List<(Size, Verdict)> {
+  score.announcements.map(one => (one.announcement.frame, one.verdict))
+}
+
+fn steps(score: Score) -> List<Step> { score.strides.map(stride => stride.step) }
+
+test "one voter is early, where two that agree are in time" {
+  changes = [strong(0, 100, 300), strong(0, 750, 950), strong(1, 800, 950)]
+  voters: List<Int> = each([0, 1], [1, 0])
+  either = scored(changes, StepRule { voters, needed: 1 })
+  expect verdicts(either) == [(140, :early(860)), (790, :in_time(210))]
+  expect steps(either) == [:announced(210)]
+  expect verdicts(scored(changes, StepRule { voters, needed: 2 })) == [(840, :in_time(160))]
+}
+
+test "a veto shortens the warning, or costs the step" {
+  rule = StepRule { ..lone_voter, vetoes: [2] }
+  expect verdicts(scored([strong(0, 750, 950), strong(2, 600, 850)], rule))
+    == [(886, :in_time(114))]
+  expect verdicts(scored([strong(0, 750, 950), strong(2, 760, 950)], rule))
+    == [(790, :in_time(210))]
+
+  blocked = scored([strong(0, 750, 950), strong(2, 750, 950)], rule)
+  expect verdicts(blocked) == [] and steps(blocked) == [:missed]
+}
+
+test "an early announcement's pause can cost the step" {
+  changes = [strong(0, 100, 200), strong(0, 500, 600), strong(0, 700, 800)]
+  short = scored(changes, StepRule { ..lone_voter, pause: 399ms })
+  expect verdicts(short) == [(140, :early(860)), (539, :early(461))] and steps(short) == [:missed]
+  expect verdicts(scored(changes, StepRule { ..lone_voter, pause: each(400ms, 399_100us) }))
+    == [(140, :early(860)), (740, :in_time(260))]
+}
+
+test "an announcement in an excluded stride is unscored" {
+  changes = [strong(0, 800, 950), strong(0, 1800, 1950), clipped(1, 500, 700)]
+  score = scored(changes, lone_voter, [0s, 1s, 2s])
+  expect verdicts(score) == [(840, :unscored), (1840, :in_time(160))]
+  expect score.announcements.map(one => one.stride) == [0, 1]
+  expect steps(score) == [:excluded(:clipped(1, 500)), :announced(160)]
+  expect verdicts(scored(changes, StepRule { ..lone_voter, vetoes: [1] }, [0s, 1s, 2s]))
+    == [(1840, :in_time(160))]
+}
+
+test "an unscored announcement still starts a pause" {
+  changes = [strong(0, 800, 950), strong(0, 1100, 1200), clipped(1, 500, 700)]
+  score = scored(changes, lone_voter, [0s, 1s, 1300ms][each(0, 1)..])
+  expect verdicts(score) == [(840, :unscored)] and steps(score).last() == :missed
+}
+
+test "a warning of exactly the least or the greatest is useful, and only a stride's first is in time" {
+  changes = [
+    strong(0, 300, 350),
+    strong(0, 660, 700),
+    strong(0, 910, 950),
+    strong(0, 1659, 1700),
+    strong(0, 1911, 1950),
+  ]
+
+  rule = StepRule { ..lone_voter, pause: 0s }
+  score = scored(changes, rule, [0s, 1s, 2s])
+  expect verdicts(score) == [
+    (340, :early(660)),
+    (700, :in_time(300)),
+    (950, :repeat(50)),
+    (1698, :early(302)),
+    (1950, :in_time(50)),
+  ]
+
+  narrower = StepRule { ..rule, least_warning: 50_100us, greatest_warning: 299_900us }
+  expect steps(scored(changes, narrower, [0s, 1s, 2s])) == [:missed, :missed]
+}
+
+test "an announcement at a heel strike belongs to the stride that it starts" {
+  changes = [strong(0, 100, 200), strong(0, 960, 1100), strong(0, 1460, 1600)]
+  score = scored(changes, lone_voter, [500ms, 1s, 1500ms])
+  expect verdicts(score) == [(140, :unscored), (1000, :early(500)), (1499, :late(1))]
+  expect score.announcements.map(one => one.stride) == [none, 1, 1]
+  expect steps(score) == [:missed, :missed]
+  expect verdicts(scored(changes, lone_voter, []))
+    == [(140, :unscored), (1000, :unscored), (1499, :unscored)]
+}
+
+test "the end of a recording doesn't lift a veto" {
+  changes = [strong(0, 1800, 2000), strong(2, 1700, 2000)]
+  expect verdicts(scored(changes, StepRule { ..lone_voter, vetoes: [2] }, [1s, 2s])) == []
+}
+
+test "a bad rule is refused, before the recording is looked at" {
+  (detector, samples) = (trial_detector(), trial([])[each(0, 1)..])
+  expect detector.score(samples, [], StepRule {
+    ..lone_voter,
+    least_warning: 301ms,
+  }) fails :rule_warnings_out_of_order
+
+  expect detector.score(samples, [], StepRule {
+    ..lone_voter,
+    vetoes: [0],
+  }) fails :rule_repeated_channel(0)
+
+  expect detector.score(samples, [], StepRule {
+    ..lone_voter,
+    voters: [3],
+  }) fails :rule_unknown_channel(3)
+
+  expect detector.score(samples, [], StepRule { ..lone_voter, needed: 2 }) fails :rule_bad_needed(
+    2,
+    1,
+  )
+}
+
+test "input is refused as it is for a report" {
+  detector = trial_detector()
+  expect detector.score([0.0, 0.0], [1s], lone_voter) fails :partial_frame(2, 3)
+  expect detector.score([0.0, 0.0, F32.nan()], [1s], lone_voter) fails :bad_sample(0, 2)
+  expect detector.score(trial([]), [0s, 2001ms], lone_voter) fails :heel_strike_outside(1)
+  expect detector.score(trial([]), [1s, 1s], lone_voter) fails :heel_strike_out_of_order(1)
+  expect detector.score([], [], lone_voter) == Score { announcements: [], strides: [] }
+}
