@@ -24,6 +24,7 @@ import ./src/samples { checked_frames, clipping, has_nan, is_recording }
 import ./src/scanner
 import ./src/score as scoring
 import ./src/spans { Timeline }
+import ./src/step_summary
 import ./src/stride_index { pair_is_true, pairs_hold_the_bursts, pairs_in }
 import ./src/strides
 import ./src/summary
@@ -67,6 +68,7 @@ pub type ScoredAnnouncement = scoring.ScoredAnnouncement
 pub type Verdict = scoring.Verdict
 pub type ScoredStride = scoring.ScoredStride
 pub type Step = scoring.Step
+pub type StepSummary = step_summary.StepSummary
 
 // Holds the settings and thresholds for one placement of the electrodes.
 pub type Detector {

@@ -42,7 +42,7 @@ pub fn Summary.new(strides: [Stride], channel: Size) -> Summary {
   }
 }
 
-fn spread(take values: List<Int>) -> Spread? {
+pub fn spread(take values: List<Int>) -> Spread? {
   (low, high) = (try values.min(), try values.max())
   middle = (values.size - 1) / 2
   sorted.select_nth(edit values[..], middle, (a, b) => a < b)

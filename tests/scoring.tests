@@ -1,5 +1,16 @@
-import bursts { Score, Step, StepRule, Verdict }
+import bursts { Score, Spread, Step, StepRule, StepSummary, Verdict }
 import ./trials { Change, clipped, lone_voter, streamed, strong, trial, trial_detector }
+
+const nothing = StepSummary {
+  announced: 0,
+  missed: 0,
+  excluded: 0,
+  early: 0,
+  late: 0,
+  repeats: 0,
+  unscored: 0,
+  warning: none,
+}
 
 // Also checks that a stream gives the announcements that were scored.
 fn scored(changes: [Change], rule: StepRule, heel_strikes: [Duration] = [0s, 1s]) -> Score {
@@ -33,6 +44,7 @@ test "a veto shortens the warning, or costs the step" {
 
   blocked = scored([strong(0, 750, 950), strong(2, 750, 950)], rule)
   expect verdicts(blocked) == [] and steps(blocked) == [:missed]
+  expect StepSummary(blocked) == StepSummary { ..nothing, missed: 1 }
 }
 
 test "an early announcement's pause can cost the step" {
@@ -49,6 +61,14 @@ test "an announcement in an excluded stride is unscored" {
   expect verdicts(score) == [(840, :unscored), (1840, :in_time(160))]
   expect score.announcements.map(one => one.stride) == [0, 1]
   expect steps(score) == [:excluded(:clipped(1, 500)), :announced(160)]
+  expect StepSummary(score) == StepSummary {
+    ..nothing,
+    announced: 1,
+    excluded: 1,
+    unscored: 1,
+    warning: Spread { min: 160, median: 160, max: 160 },
+  }
+
   expect verdicts(scored(changes, StepRule { ..lone_voter, vetoes: [1] }, [0s, 1s, 2s]))
     == [(1840, :in_time(160))]
 }
@@ -78,8 +98,18 @@ test "a warning of exactly the least or the greatest is useful, and only a strid
     (1950, :in_time(50)),
   ]
 
+  expect StepSummary(score) == StepSummary {
+    ..nothing,
+    announced: 2,
+    early: 2,
+    repeats: 1,
+    warning: Spread { min: 50, median: 50, max: 300 },
+  }
+
   narrower = StepRule { ..rule, least_warning: 50_100us, greatest_warning: 299_900us }
-  expect steps(scored(changes, narrower, [0s, 1s, 2s])) == [:missed, :missed]
+  missed = scored(changes, narrower, [0s, 1s, 2s])
+  expect steps(missed) == [:missed, :missed]
+  expect StepSummary(missed) == StepSummary { ..nothing, missed: 2, early: 3, late: 2 }
 }
 
 test "an announcement at a heel strike belongs to the stride that it starts" {
@@ -88,6 +118,7 @@ test "an announcement at a heel strike belongs to the stride that it starts" {
   expect verdicts(score) == [(140, :unscored), (1000, :early(500)), (1499, :late(1))]
   expect score.announcements.map(one => one.stride) == [none, 1, 1]
   expect steps(score) == [:missed, :missed]
+  expect StepSummary(score) == StepSummary { ..nothing, missed: 2, early: 1, late: 1, unscored: 1 }
   expect verdicts(scored(changes, lone_voter, []))
     == [(140, :unscored), (1000, :unscored), (1499, :unscored)]
 }
