@@ -1,6 +1,9 @@
-// Analyzes a made-up walk, to see which muscle would warn a prosthetic knee of a step soonest.
+// Analyzes a made-up walk, to see which muscle would warn a prosthetic knee of a step soonest, and
+// scores a rule that announces the steps.
 import unicode { Align }
-import ../bursts { Detector, Measures, Span, Spread, Stride, Summary }
+import ../bursts {
+  Detector, Measures, Score, Span, Spread, StepRule, StepSummary, Stride, Summary, Verdict,
+}
 import ../walks { Muscle }
 
 fn main() {
@@ -19,6 +22,17 @@ fn main() {
   }
 
   print_summary(detector, strides)
+
+  rule = StepRule {
+    voters: [Int(Muscle.biceps_femoris), Int(Muscle.semitendinosus)],
+    needed: 2,
+    vetoes: [Int(Muscle.rectus_femoris)],
+  }
+
+  Console.print("Announcing a step when both hamstrings are on, and rectus_femoris isn't")
+  score = detector.score(walk.samples, walk.heel_strikes, rule)
+  print_announcements(detector, score)
+  print_step_summary(detector, StepSummary(score))
 }
 
 fn print_bursts(detector: Detector, stride: Span, measures: Measures) {
@@ -70,6 +84,35 @@ fn print_summary(detector: Detector, strides: [Stride]) {
   }
 
   print_table(rows)
+}
+
+fn print_announcements(detector: Detector, score: Score) {
+  var rows: List<List<Text>> = [["announcement", "at (ms)", "warning (ms)"]]
+  for scored in score.announcements {
+    (verdict, warning) = described(scored.verdict)
+    rows.push([verdict, ms(detector, scored.announcement.frame), ms(detector, warning)])
+  }
+
+  print_table(rows)
+}
+
+fn described(verdict: Verdict) -> (Text, Int?) {
+  match verdict {
+    :early(warning) => ("early", warning)
+    :late(warning) => ("late", warning)
+    :in_time(warning) => ("in time", warning)
+    :repeat(warning) => ("repeat", warning)
+    :unscored => ("unscored", none)
+  }
+}
+
+fn print_step_summary(detector: Detector, summary: StepSummary) {
+  StepSummary { announced, missed, excluded, early, late, repeats, unscored, warning } = summary
+  Console.print("Steps: {announced} announced, {missed} missed, {excluded} excluded")
+  Console.print(
+    "Other announcements: {early} early, {late} late, {repeats} repeated, {unscored} unscored"
+  )
+  Console.print("Warning (ms): {spread_text(detector, warning)}")
 }
 
 fn print_table(rows: [List<Text>]) {
