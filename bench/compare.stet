@@ -1,7 +1,8 @@
 // Compares the built package with the plain version on long recordings, where scouts run on several
 // threads and in real vectors, as they don't in `stet test`.
-import ../bursts { Detector, Settings, Span }
+import ../bursts { Announcement, Detector, Settings, Span, StepRule }
 import ../tests/plain
+import ../tests/plain_steps
 import ./recordings { Recording }
 
 fn main() {
@@ -31,6 +32,43 @@ fn compare(recording: Recording, high_pass_hz: F64) {
   }
 
   Console.print("{name}: {live.sum(spans => spans.size)} live bursts are the same")
+  compare_steps(name, detector, recording, live, setup.min_frames)
+}
+
+fn compare_steps(
+  name: Str,
+  detector: Detector,
+  recording: Recording,
+  live: [List<Span>],
+  min_frames: Int,
+) {
+  Recording { amplifier, samples, heel_strikes, .. } = recording
+  channels = List.filled_by(amplifier.channels, channel => Int(channel))
+  voters = channels.first_items(max(1, channels.size - 1))
+  rule = StepRule { voters, needed: voters.size.ceil_div(3), vetoes: channels[voters.size..] }
+  due = plain_steps.announce(rule, amplifier, samples, live, min_frames)
+  for frames in [1, 20] {
+    if announced(detector, recording, rule, frames) != due { panic("{name}: an announcer differs") }
+  }
+
+  score = plain_steps.score(rule, amplifier, due, detector.analyze(samples, heel_strikes))
+  if detector.score(samples, heel_strikes, rule) != score { panic("{name}: the score differs") }
+
+  Console.print("{name}: {due.size} announcements are the same")
+}
+
+fn announced(
+  detector: Detector,
+  recording: Recording,
+  rule: StepRule,
+  frames: Size,
+) -> List<Announcement> {
+  var announcer = detector.start_announcer(rule), announcements = List<Announcement>()
+  for packet in recording.samples.chunks(frames * recording.amplifier.channels) {
+    announcements.extend(announcer.push(packet).announcements)
+  }
+
+  announcements
 }
 
 fn replayed(detector: Detector, recording: Recording, frames: Size) -> List<List<Span>> {

@@ -17,11 +17,12 @@ pub fn announce(
 ) -> List<Announcement> {
   frames = samples.size / amplifier.channels
   on = bursts.map(spans => frames_on(spans, frames, min_frames))
+  named = rule.voters + rule.vetoes
   pause = frames_at_least(rule.pause, amplifier)
 
   var announcements = List<Announcement>(), starts = List<Int>()
   for frame in 0..frames {
-    is_clipped = (rule.voters + rule.vetoes).any(channel => {
+    is_clipped = named.any(channel => {
       sample = samples[frame * amplifier.channels + channel]
       not (amplifier.clip_low < sample < amplifier.clip_high)
     })
