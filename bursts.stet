@@ -19,11 +19,12 @@ import ./src/plan as planning { Count, Plan }
 import ./src/problems
 import ./src/recording { Search }
 import ./src/resting
-import ./src/rule as rules { RulePlan }
+import ./src/rule as rules { RulePlan, is_rule }
 import ./src/samples { checked_frames, clipping, has_nan, is_recording }
 import ./src/scanner
 import ./src/score as scoring
 import ./src/spans { Timeline }
+import ./src/step_model { Scene }
 import ./src/step_summary
 import ./src/stride_index { pair_is_true, pairs_hold_the_bursts, pairs_in }
 import ./src/strides
@@ -138,7 +139,13 @@ pub fn Detector.start_live(self) -> Live {
 
 // Starts a stream that also announces steps.
 pub fn Detector.start_announcer(self, rule: StepRule) -> Announcer fails Problem {
-  announcer.start(@start_live(), RulePlan(rule, @amplifier), @amplifier)
+  claim succeeds == is_rule(rule, @plan.channels)
+  claim if succeeds {
+    identical(announcer.scene_of(result), @scene([], RulePlan(rule, @amplifier)))
+      and announcer.frames_taken(result) == 0
+  }
+
+  announcer.start(@plan, @live_limits, @amplifier, rule)
 }
 
 // Returns each channel's bursts in a whole recording. One that starts at frame 0, or ends with the
@@ -216,10 +223,49 @@ pub fn Detector.analyze(self, samples: [F32], heel_strikes: [Duration]) -> List<
 // that `analyze` reports.
 pub fn Detector.score(self, samples: [F32], heel_strikes: [Duration], rule: StepRule) -> Score
     fails Problem {
-  plan = RulePlan(rule, @amplifier)
+  // The announcements are all those of the model that a stream follows, which has no heel strikes.
+  claim if succeeds {
+    vote.are_announced(
+      result.announcements.map(scored => scored.announcement),
+      @scene(samples, RulePlan(rule, @amplifier)),
+      0,
+      samples.size / @plan.channels,
+    )
+  }
+
+  // A knee isn't unlocked twice within a pause, or by a tug on a cable.
+  claim if succeeds {
+    every j in 0..result.announcements.size {
+      every i in 0..j {
+        result.announcements[j].announcement.frame - result.announcements[i].announcement.frame
+          >= RulePlan(rule, @amplifier).pause
+      }
+    }
+  }
+
+  claim if succeeds {
+    every scored in result.announcements {
+      @is_clear_of_clipping(
+        samples,
+        rule,
+        scored.announcement.frame,
+        RulePlan(rule, @amplifier).pause,
+      )
+    }
+  }
+
+  var stream = @start_announcer(rule)
   report = @analyze(samples, heel_strikes)
-  var stream = announcer.start(@start_live(), plan, @amplifier)
-  scoring.score(stream.push(samples).announcements, report, plan)
+  announcements = stream.push(samples).announcements
+  plan = RulePlan(rule, @amplifier)
+  prove identical(announcer.scene_of(stream), @scene(samples, plan))
+  prove every one in announcements {
+    @is_clear_of_clipping(samples, rule, one.frame, plan.pause)
+  } by {
+    tugs_announce_nothing(self, samples, rule, plan, one.frame)
+  }
+
+  scoring.score(announcements, report, plan)
 }
 
 fn Detector.findings(self, samples: [F32]) -> List<Findings> fails Problem {
@@ -401,5 +447,29 @@ spec fn is_true_lead(muscle: MuscleTiming, hindsight: Track, stride: Span) -> Bo
 spec fn is_last_burst(burst: Span, hindsight: Track, stride: Span) -> Bool {
   hindsight.was_burst(burst) and stride.covers(burst.start) and every other: Span {
     not (hindsight.was_burst(other) and burst.start < other.start < stride.end)
+  }
+}
+
+spec fn Detector.scene(self, samples: [F32], rule: RulePlan) -> Scene {
+  Scene {
+    rule,
+    clip_low: @amplifier.clip_low,
+    clip_high: @amplifier.clip_high,
+    tracks: range_list(0, @plan.channels).map(channel => @live_track(samples, channel)),
+  }
+}
+
+// Whether no channel that the rule names is clipped at this frame, or less than a pause before it.
+spec fn Detector.is_clear_of_clipping(
+  self,
+  samples: [F32],
+  rule: StepRule,
+  frame: Int,
+  pause: Int,
+) -> Bool {
+  every channel in rule.voters + rule.vetoes {
+    every tug in 0..frame + 1 {
+      if @is_clipped(samples, channel, tug) { tug < frame and frame - tug >= pause }
+    }
   }
 }

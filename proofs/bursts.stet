@@ -59,3 +59,35 @@ proof fn lead_is_true(
 
   pairs_hold_the_bursts(found, stride, min_frames)
 }
+
+proof fn tugs_announce_nothing(
+  detector: Detector,
+  samples: [F32],
+  rule: StepRule,
+  plan: RulePlan,
+  frame: Size,
+) {
+  spec channels = detector.plan.channels
+  spec scene = detector.scene(samples, plan)
+
+  require scene.is_announced(frame), frame < samples.size / channels, is_rule(rule, channels)
+  require every channel: Size {
+    plan.voters.has(channel) == rule.voters.has(channel)
+      and plan.vetoes.has(channel) == rule.vetoes.has(channel)
+  }
+
+  claim detector.is_clear_of_clipping(samples, rule, frame, plan.pause)
+
+  prove every channel in rule.voters + rule.vetoes {
+    every tug in 0..frame + 1 {
+      if detector.is_clipped(samples, channel, tug) { scene.is_clipped(tug) }
+    }
+  } by {
+    prove 0 <= channel < channels and (plan.voters.has(channel) or plan.vetoes.has(channel))
+    prove identical(scene.tracks[channel], detector.live_track(samples, channel))
+    prove identical(
+      samples.get(tug * channels + channel) else 0.0,
+      scene.tracks[channel].sample(tug),
+    )
+  }
+}

@@ -168,6 +168,8 @@ spec data Heard { tracks: List<Track>, frames: Int }
 
 pub spec fn tracks_of(live: Live) -> [Track] { live.heard.tracks }
 
+pub spec fn frames_of(live: Live) -> Int { live.heard.frames }
+
 spec fn Heard.and_then(self, samples: [F32]) -> Heard {
   opaque
 

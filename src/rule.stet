@@ -28,6 +28,25 @@ pub data RulePlan {
 }
 
 pub fn RulePlan.new(rule: StepRule, amplifier: Amplifier) -> RulePlan fails Problem {
+  claim succeeds == is_rule(rule, amplifier.channels)
+  claim if succeeds {
+    result.fits(amplifier.channels) and result.needed == rule.needed
+  }
+
+  claim if succeeds {
+    every channel: Size {
+      result.voters.has(channel) == rule.voters.has(channel)
+        and result.vetoes.has(channel) == rule.vetoes.has(channel)
+    }
+  }
+
+  // The voters are in channel order, and none counts twice.
+  claim if succeeds {
+    every j in 0..result.voters.size {
+      every i in 0..j { result.voters[i] < result.voters[j] }
+    }
+  }
+
   if rule.voters.is_empty() { fail :rule_has_no_voter }
   check_channels(rule.voters + rule.vetoes, amplifier.channels)
   if not (1 <= rule.needed <= rule.voters.size) {
@@ -51,6 +70,8 @@ pub fn RulePlan.new(rule: StepRule, amplifier: Amplifier) -> RulePlan fails Prob
 }
 
 fn check_channels(named: [Int], channels: Size) fails Problem {
+  claim succeeds == are_distinct_channels(named, channels)
+
   for index, channel in named {
     if not (0 <= channel < channels) { fail :rule_unknown_channel(channel) }
     if named[..index].has(channel) { fail :rule_repeated_channel(channel) }
@@ -63,3 +84,24 @@ fn check_time(time: Duration, which: RuleTime) fails Problem {
 
 // No two frames of a stream are 2^56 apart, so any longer time would give the same answers.
 fn frame_count(frames: F64) -> Size { frames.to_int_clamped(0, 1 << 56) }
+
+pub spec fn is_rule(rule: StepRule, channels: Int) -> Bool {
+  are_distinct_channels(rule.voters + rule.vetoes, channels)
+    and 1 <= rule.needed <= rule.voters.size
+    and 0s <= rule.pause <= 60s
+    and 0s <= rule.least_warning <= rule.greatest_warning <= 60s
+}
+
+spec fn are_distinct_channels(named: [Int], channels: Int) -> Bool {
+  every j, channel in named {
+    0 <= channel < channels and every i in 0..j { named[i] != channel }
+  }
+}
+
+// Whether it needs a voter, and names only channels that exist.
+pub spec fn RulePlan.fits(self, channels: Int) -> Bool {
+  @needed >= 1
+    and channels >= 1
+    and (every channel in @voters { channel < channels })
+    and every channel in @vetoes { channel < channels }
+}

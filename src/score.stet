@@ -28,6 +28,8 @@ pub type Step = announced(warning: Int) | missed | excluded(Exclusion)
 
 // The announcements and the report's strides are both in order.
 pub fn score(announcements: [Announcement], report: [Stride], rule: RulePlan) -> Score {
+  claim result.announcements.map(scored => scored.announcement) == announcements
+
   var strides = report.map(stride => unannounced(stride)), scored = List<ScoredAnnouncement>()
   for announcement in announcements {
     stride = stride_with(report, announcement.frame)

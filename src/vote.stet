@@ -1,7 +1,13 @@
 // Applies a step rule to a live stream's events, a frame at a time.
-import ./plan { Amplifier, Count }
+part proofs/vote
+
+import ./plan { Amplifier }
 import ./rule { RulePlan }
-import ./scanner { Event }
+import ./scanner { Event, is_due }
+import ./spans { Span }
+import ./step_model {
+  Scene, announcements_ignore_the_future, same_muscles_are_on, votes_are_settled,
+}
 
 // A step is coming. No frame after `frame` had any part in saying so.
 pub data Announcement {
@@ -16,10 +22,15 @@ pub type Vote {
   is_on: List<Bool>,      // For each channel, at the last frame that was seen.
   holds: Bool = false,    // Whether the rule held at that frame.
   paused_until: Int = 0,  // The first frame that's a whole pause after the latest start.
-  seen: Size = 0,
+  pub readonly seen: Size = 0,
 }
 
 pub fn Vote.new(rule: RulePlan, amplifier: Amplifier) -> Vote {
+  claim result.seen == 0
+  claim every scene: Scene {
+    if scene.is_for(rule, amplifier) and rule.fits(amplifier.channels) { result.follows(scene) }
+  }
+
   Vote {
     rule,
     clip_low: amplifier.clip_low,
@@ -29,12 +40,40 @@ pub fn Vote.new(rule: RulePlan, amplifier: Amplifier) -> Vote {
 }
 
 // Takes a packet that a live stream has accepted, and the events that it gave for it.
-pub fn Vote.take_packet(edit self, samples: [F32], events: [Event]) -> List<Announcement> {
+internal fn Vote.take_packet(
+  edit self,
+  samples: [F32],
+  events: [Event],
+  scene: ProofOnly<Scene>,
+) -> List<Announcement> {
+  spec start = old @seen
+  spec end = start + samples.size / scene.tracks.size
+
+  proved require @follows(scene) and is_packet(samples, scene, @seen)
+  proved require are_due(events, scene, start, end) and are_by_frame(events)
+  claim @follows(scene) and @seen == end
+  claim are_announced(result, scene, start, end)
+
+  channels = @is_on.size
   var announcements = List<Announcement>(), next: Size = 0
-  for frame in samples.chunks(@is_on.size) {
+  for index in 0..samples.size / channels {
+    invariant @follows(scene) and @seen == start + index
+    invariant are_announced(announcements, scene, start, @seen)
+    invariant next <= events.size
+      and every i, event in events { (i < next) == (event.decided_at < @seen) }
+
     first = next
-    while next < events.size and events[next].decided_at == @seen { next += 1 }
-    if @take_frame(frame, events[first..next]) is some(announcement) {
+    while next < events.size and events[next].decided_at == @seen {
+      invariant first <= next <= events.size
+        and every i in first..next { events[i].decided_at == @seen }
+
+      next += 1
+    }
+
+    frame = samples[index * channels..(index + 1) * channels]
+    prove is_frame(frame, scene, @seen)
+    proof frame_events(events, scene, start, end, @seen, first, next)
+    if @take_frame(frame, events[first..next], scene) is some(announcement) {
       announcements.push(announcement)
     }
   }
@@ -42,11 +81,34 @@ pub fn Vote.take_packet(edit self, samples: [F32], events: [Event]) -> List<Anno
   announcements
 }
 
-inline fn Vote.take_frame(edit self, samples: [F32], events: [Event]) -> Announcement? {
+inline fn Vote.take_frame(
+  edit self,
+  samples: [F32],
+  events: [Event],
+  scene: ProofOnly<Scene>,
+) -> Announcement? {
+  proved require @follows(scene)
+    and is_frame(samples, scene, @seen)
+    and are_due(events, scene, @seen, @seen + 1)
+  claim @follows(scene) and @seen == old @seen + 1
+  claim (result is not none) == scene.is_announced(old @seen)
+  claim if result is some(announcement) {
+    announcement.frame == old @seen and announcement.voters == scene.voters_on(old @seen)
+  }
+
   (frame, held) = (@seen, @holds)
+  if events.is_empty() {
+    proof nothing_switches(self, scene, frame)
+  }
+
+  if not events.is_empty() { @switch(events, scene) }
+  prove @has_counted(scene, frame)
   @seen += 1
-  if not events.is_empty() { @switch(events) }
-  if @has_clipped(samples, @rule.voters) or @has_clipped(samples, @rule.vetoes) {
+  is_clipped = @has_clipped(samples, @rule.voters) or @has_clipped(samples, @rule.vetoes)
+  prove is_clipped == scene.is_clipped(frame)
+  prove scene.is_announced(frame)
+    == (not is_clipped and @holds and not held and frame >= @paused_until)
+  if is_clipped {
     @paused_until = frame + @rule.pause
     return none
   }
@@ -54,16 +116,77 @@ inline fn Vote.take_frame(edit self, samples: [F32], events: [Event]) -> Announc
   if held or not @holds or frame < @paused_until { return none }
 
   @paused_until = frame + @rule.pause
+  proof lists_the_voters(scene.rule.voters, @is_on, scene, frame)
   Announcement { frame, voters: @rule.voters.filter(channel => @is_on[channel]) }
 }
 
 // All of a frame's switches are made before the votes are counted.
-fn Vote.switch(edit self, events: [Event]) {
-  for event in events { @is_on[event.channel] = event.switch is :on(_) }
+fn Vote.switch(edit self, events: [Event], scene: ProofOnly<Scene>) {
+  proved require @follows(scene) and are_due(events, scene, @seen, @seen + 1)
+  claim @has_counted(scene, @seen)
+    and identical(self, Vote { ..old self, is_on: @is_on, holds: @holds })
+
+  proof events_are_the_switches(events, scene, @seen)
+  for index, event in events {
+    invariant @is_on.size == scene.tracks.size and every channel, is_on in @is_on {
+      is_on == scene.is_on(channel, @seen)
+        or any i in index..events.size { events[i].channel == channel }
+    }
+
+    @is_on[event.channel] = event.switch is :on(_)
+  }
+
+  proof lists_the_voters(scene.rule.voters, @is_on, scene, @seen)
   @holds = @rule.voters.count(channel => @is_on[channel]) >= @rule.needed
     and not @rule.vetoes.any(channel => @is_on[channel])
 }
 
 inline fn Vote.has_clipped(self, samples: [F32], channels: [Size]) -> Bool {
   channels.any(channel => samples[channel] <= @clip_low or samples[channel] >= @clip_high)
+}
+
+// Whether these are exactly the scene's announcements from `start` up to `end`, in order.
+pub spec fn are_announced(
+  announcements: [Announcement],
+  scene: Scene,
+  start: Int,
+  end: Int,
+) -> Bool {
+  are_in_order(announcements)
+    and (every one in announcements {
+      start <= one.frame < end
+        and scene.is_announced(one.frame)
+        and one.voters == scene.voters_on(one.frame)
+    })
+    and every frame in start..end {
+      not scene.is_announced(frame) or any one in announcements { one.frame == frame }
+    }
+}
+
+spec fn are_in_order(announcements: [Announcement]) -> Bool {
+  every j in 0..announcements.size {
+    every i in 0..j { announcements[i].frame < announcements[j].frame }
+  }
+}
+
+// Whether these are exactly the events that are due from `start` up to `end`.
+pub spec fn are_due(events: [Event], scene: Scene, start: Int, end: Int) -> Bool {
+  opaque
+
+  every event: Event {
+    events.has(event)
+      == (event.channel < scene.tracks.size
+        and start <= event.decided_at < end
+        and is_due(scene.tracks[event.channel], event))
+  }
+}
+
+// Whether it's as the scene says, after the frames that it has seen.
+pub spec fn Vote.follows(self, scene: Scene) -> Bool {
+  identical(@rule, scene.rule)
+    and identical(@clip_low, scene.clip_low)
+    and identical(@clip_high, scene.clip_high)
+    and @rule.fits(scene.tracks.size)
+    and @has_counted(scene, @seen - 1)
+    and is_pause_end(@paused_until, scene, @seen)
 }

@@ -1,0 +1,130 @@
+part of vote
+
+spec fn Vote.has_counted(self, scene: Scene, frame: Int) -> Bool {
+  @holds == scene.holds(frame)
+    and @is_on.size == scene.tracks.size
+    and every channel, is_on in @is_on { is_on == scene.is_on(channel, frame) }
+}
+
+spec fn starts_pause(scene: Scene, frame: Int) -> Bool {
+  scene.is_clipped(frame) or scene.is_announced(frame)
+}
+
+// Whether `end` is a pause after the latest start before `now`, or is 0 if there's been none.
+spec fn is_pause_end(end: Int, scene: Scene, now: Int) -> Bool {
+  latest = end - scene.rule.pause
+  (end == 0 or 0 <= latest < now and starts_pause(scene, latest))
+    and every frame in 0..now { frame <= latest or not starts_pause(scene, frame) }
+}
+
+spec fn is_frame(samples: [F32], scene: Scene, frame: Int) -> Bool {
+  samples.size == scene.tracks.size
+    and every channel, track in scene.tracks { identical(samples[channel], track.sample(frame)) }
+}
+
+// Whether these are the scene's samples from the frame `start` on.
+spec fn is_packet(samples: [F32], scene: Scene, start: Int) -> Bool {
+  channels = scene.tracks.size
+  channels > 0 and every index in 0..samples.size / channels {
+    every channel, track in scene.tracks {
+      identical(samples.get(index * channels + channel), some(track.sample(start + index)))
+    }
+  }
+}
+
+spec fn are_by_frame(events: [Event]) -> Bool {
+  every j in 0..events.size {
+    every i in 0..j { events[i].decided_at <= events[j].decided_at }
+  }
+}
+
+proof fn frame_events(
+  events: [Event],
+  scene: Scene,
+  start: Int,
+  end: Int,
+  frame: Int,
+  first: Int,
+  next: Int,
+) {
+  require are_due(events, scene, start, end),
+    start <= frame < end,
+    0 <= first <= next <= events.size
+  require every i, event in events { (first <= i < next) == (event.decided_at == frame) }
+  claim are_due(events[first..next], scene, frame, frame + 1)
+}
+
+// Each event says how its muscle is from its frame on, and no muscle changes without one.
+proof fn events_are_the_switches(events: [Event], scene: Scene, frame: Size) {
+  require are_due(events, scene, frame, frame + 1), scene.tracks.size <= 1 << 56
+  claim every event in events {
+    scene.is_on(event.channel, frame) == (event.switch is :on(_))
+  }
+
+  claim every channel in 0..scene.tracks.size {
+    scene.is_on(channel, frame) == scene.is_on(channel, frame - 1)
+      or any event in events { event.channel == channel }
+  }
+
+  prove every channel in 0..scene.tracks.size {
+    scene.is_on(channel, frame) == scene.is_on(channel, frame - 1)
+      or any event in events { event.channel == channel }
+  } by {
+    change_has_an_event(events, scene, channel, frame)
+  }
+}
+
+proof fn change_has_an_event(events: [Event], scene: Scene, channel: Size, frame: Size) {
+  require are_due(events, scene, frame, frame + 1), channel < scene.tracks.size
+  claim scene.is_on(channel, frame) == scene.is_on(channel, frame - 1)
+    or any event in events { event.channel == channel }
+
+  track = scene.tracks[channel]
+  prove every start in 0..frame {
+    if track.is_long_stretch(start, frame) {
+      track.is_long_stretch(start, frame + 1) or events.has(Event {
+        channel,
+        switch: :off(Span { start, end: frame }),
+        decided_at: frame,
+      })
+    }
+  }
+
+  prove every start in 0..frame + 1 {
+    if track.is_long_stretch(start, frame + 1) {
+      track.is_long_stretch(start, frame)
+        or events.has(Event { channel, switch: :on(start), decided_at: frame })
+    }
+  }
+}
+
+proof fn nothing_switches(vote: Vote, scene: Scene, frame: Size) {
+  require vote.has_counted(scene, frame - 1), are_due([], scene, frame, frame + 1)
+  require scene.rule.fits(scene.tracks.size)
+  claim vote.has_counted(scene, frame)
+
+  events_are_the_switches([], scene, frame)
+  same_muscles_are_on(scene.rule.voters, scene, frame, scene, frame - 1)
+}
+
+proof fn lists_the_voters(channels: [Size], flags: [Bool], scene: Scene, frame: Int) {
+  require every channel in channels {
+    channel < flags.size and flags[channel] == scene.is_on(channel, frame)
+  }
+
+  claim channels.filter(channel => flags[channel])
+    == channels.filter(channel => scene.is_on(channel, frame))
+
+  if channels.size > 0 {
+    lists_the_voters(channels[..channels.size - 1], flags, scene, frame)
+  }
+}
+
+// Samples that have just arrived change nothing that it has seen.
+pub proof fn keeps_following(vote: Vote, scene: Scene, later: Scene) {
+  require vote.follows(scene), later.continues(scene, vote.seen)
+  claim vote.follows(later)
+
+  announcements_ignore_the_future(scene, later, vote.seen)
+  votes_are_settled(scene, later, vote.seen, vote.seen - 1)
+}

@@ -1,0 +1,85 @@
+// What the claims measure announcements against: the rule's own words, over the model's tracks.
+// None of this is compiled, and it calls none of the code that is.
+part proofs/step_model
+
+import ./model { Track, past_is_settled }
+import ./plan { Amplifier }
+import ./rule { RulePlan }
+
+// All that a rule has to go by, with a track for each channel. It has no packets or heel strikes.
+pub spec data Scene { rule: RulePlan, clip_low: F32, clip_high: F32, tracks: List<Track> }
+
+pub spec fn Scene.is_for(self, rule: RulePlan, amplifier: Amplifier) -> Bool {
+  identical(@rule, rule)
+    and identical(@clip_low, amplifier.clip_low)
+    and identical(@clip_high, amplifier.clip_high)
+    and @tracks.size == amplifier.channels
+}
+
+// Whether a stretch above the threshold has lasted the minimum by this frame, and is still going.
+pub spec fn Scene.is_on(self, channel: Int, frame: Int) -> Bool {
+  opaque
+
+  @tracks.get(channel) is some(track)
+    and any start in 0..frame + 1 { track.is_long_stretch(start, frame + 1) }
+}
+
+pub spec fn Scene.voters_on(self, frame: Int) -> [Size] {
+  @rule.voters.filter(channel => @is_on(channel, frame))
+}
+
+pub spec fn Scene.holds(self, frame: Int) -> Bool {
+  opaque
+
+  @voters_on(frame).size >= @rule.needed
+    and every channel in @rule.vetoes { not @is_on(channel, frame) }
+}
+
+// Whether a voter or a veto has a clipped sample in this frame.
+pub spec fn Scene.is_clipped(self, frame: Int) -> Bool {
+  opaque
+
+  @clips_any(@rule.voters, frame) or @clips_any(@rule.vetoes, frame)
+}
+
+pub spec fn Scene.clips_any(self, channels: [Size], frame: Int) -> Bool {
+  any channel in channels {
+    @tracks.get(channel) is some(track)
+      and (track.sample(frame) <= @clip_low or track.sample(frame) >= @clip_high)
+  }
+}
+
+pub spec fn Scene.is_announced(self, frame: Int) -> Bool {
+  opaque
+
+  decreases frame
+
+  @holds(frame) and not @holds(frame - 1) and not @is_clipped(frame) and every earlier in 0..frame {
+    frame - earlier >= @rule.pause or not (@is_clipped(earlier) or @is_announced(earlier))
+  }
+}
+
+// Whether the two are the same before the frame `now`, whatever comes after.
+pub spec fn Scene.continues(self, other: Scene, now: Int) -> Bool {
+  identical(self, Scene { ..other, tracks: @tracks })
+    and @tracks.size == other.tracks.size
+    and every channel, track in @tracks { track.continues(other.tracks[channel], now) }
+}
+
+// No sample from `now` on has any part in what's announced before then.
+pub proof fn announcements_ignore_the_future(scene: Scene, later: Scene, now: Int) {
+  require now >= 0, later.continues(scene, now)
+  decreases now
+
+  claim every frame in 0..now {
+    scene.is_announced(frame) == later.is_announced(frame)
+      and scene.voters_on(frame) == later.voters_on(frame)
+      and scene.is_clipped(frame) == later.is_clipped(frame)
+  }
+
+  if now > 0 {
+    announcements_ignore_the_future(scene, later, now - 1)
+    votes_are_settled(scene, later, now, now - 1)
+    votes_are_settled(scene, later, now, now - 2)
+  }
+}
