@@ -254,6 +254,14 @@ pub fn Detector.score(self, samples: [F32], heel_strikes: [Duration], rule: Step
     }
   }
 
+  // Input is refused, and strides are excluded, just as `analyze` does it.
+  claim has_nan(samples)
+    or succeeds == (is_rule(rule, @plan.channels) and @analyze(samples, heel_strikes) returns _)
+  claim if succeeds {
+    @analyze(samples, heel_strikes) returns strides_found
+      and scoring.is_scored(result, strides_found, RulePlan(rule, @amplifier))
+  }
+
   var stream = @start_announcer(rule)
   report = @analyze(samples, heel_strikes)
   announcements = stream.push(samples).announcements
@@ -265,6 +273,7 @@ pub fn Detector.score(self, samples: [F32], heel_strikes: [Duration], rule: Step
     tugs_announce_nothing(self, samples, rule, plan, one.frame)
   }
 
+  prove scoring.are_consecutive(report)
   scoring.score(announcements, report, plan)
 }
 

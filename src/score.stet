@@ -3,7 +3,7 @@ import ./exclusion { Exclusion }
 import ./rule { RulePlan }
 import ./spans { Span }
 import ./strides { Stride }
-import ./vote { Announcement }
+import ./vote { Announcement, are_in_order }
 
 pub data Score { announcements: List<ScoredAnnouncement>, strides: List<ScoredStride> }
 
@@ -29,12 +29,20 @@ pub type Step = announced(warning: Int) | missed | excluded(Exclusion)
 // The announcements and the report's strides are both in order.
 pub fn score(announcements: [Announcement], report: [Stride], rule: RulePlan) -> Score {
   claim result.announcements.map(scored => scored.announcement) == announcements
+  claim if are_in_order(announcements) and are_consecutive(report) {
+    is_scored(result, report, rule)
+  }
 
   var strides = report.map(stride => unannounced(stride)), scored = List<ScoredAnnouncement>()
-  for announcement in announcements {
+  for index, announcement in announcements {
+    invariant scored.map(one => one.announcement) == announcements[..index]
+    invariant if are_in_order(announcements) and are_consecutive(report) {
+      is_scored(Score { announcements: scored, strides }, report, rule)
+    }
+
     stride = stride_with(report, announcement.frame)
     verdict: Verdict = match stride {
-      some(index) => strides[index].judge(announcement.frame, rule)
+      some(number) => strides[number].judge(announcement.frame, rule)
       none => :unscored
     }
 
@@ -52,6 +60,8 @@ fn unannounced(stride: Stride) -> ScoredStride {
 }
 
 fn stride_with(report: [Stride], frame: Size) -> Size? {
+  claim if are_consecutive(report) { is_stride_of(result, report, frame) }
+
   index = report.partition_point(stride => stride.span.end <= frame)
   if index < report.size and report[index].span.start <= frame { index } else { none }
 }
@@ -67,4 +77,75 @@ fn ScoredStride.judge(edit self, frame: Size, rule: RulePlan) -> Verdict {
 
   @step = :announced(warning)
   :in_time(warning)
+}
+
+// Whether each announcement has its true verdict, and each of the report's strides its true step.
+pub spec fn is_scored(score: Score, report: [Stride], rule: RulePlan) -> Bool {
+  score.strides.size == report.size
+    and (every one in score.announcements {
+      is_stride_of(one.stride, report, one.announcement.frame)
+        and has_true_verdict(one, score.announcements, report, rule)
+    })
+    and every number, stride in score.strides {
+      is_true_step(stride, report[number], score.announcements, rule)
+    }
+}
+
+spec fn is_stride_of(stride: Size?, report: [Stride], frame: Int) -> Bool {
+  match stride {
+    some(number) => number < report.size and report[number].span.covers(frame)
+    none => every other in report { not other.span.covers(frame) }
+  }
+}
+
+spec fn has_true_verdict(
+  one: ScoredAnnouncement,
+  all: [ScoredAnnouncement],
+  report: [Stride],
+  rule: RulePlan,
+) -> Bool {
+  number = one.stride else return one.verdict is :unscored
+  Stride { span, outcome } = report.get(number) else return false
+  frame = one.announcement.frame
+  if outcome is :excluded(_) { return one.verdict is :unscored }
+
+  is_first = every other in all {
+    other.announcement.frame >= frame or not is_useful(other, span, rule)
+  }
+
+  match one.verdict {
+    :early(warning) => frame + warning == span.end and warning > rule.greatest_warning
+    :late(warning) => frame + warning == span.end and warning < rule.least_warning
+    :in_time(warning) => frame + warning == span.end and is_useful(one, span, rule) and is_first
+    :repeat(warning) => frame + warning == span.end and is_useful(one, span, rule) and not is_first
+    :unscored => false
+  }
+}
+
+spec fn is_true_step(
+  scored: ScoredStride,
+  stride: Stride,
+  all: [ScoredAnnouncement],
+  rule: RulePlan,
+) -> Bool {
+  scored.span == stride.span and match scored.step {
+    :announced(warning) => stride.outcome is :measured(_) and any one in all {
+      one.verdict == :in_time(warning) and is_useful(one, stride.span, rule)
+    }
+    :missed => stride.outcome is :measured(_)
+      and every one in all { not is_useful(one, stride.span, rule) }
+    :excluded(reason) => stride.outcome is :excluded(cause) and cause == reason
+  }
+}
+
+// Whether an announcement is in the stride, and is neither early nor late.
+spec fn is_useful(one: ScoredAnnouncement, stride: Span, rule: RulePlan) -> Bool {
+  frame = one.announcement.frame
+  stride.covers(frame) and rule.least_warning <= stride.end - frame <= rule.greatest_warning
+}
+
+pub spec fn are_consecutive(report: [Stride]) -> Bool {
+  every j in 0..report.size {
+    every i in 0..j { report[i].span.end <= report[j].span.start }
+  }
 }

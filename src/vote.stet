@@ -163,7 +163,7 @@ pub spec fn are_announced(
     }
 }
 
-spec fn are_in_order(announcements: [Announcement]) -> Bool {
+pub spec fn are_in_order(announcements: [Announcement]) -> Bool {
   every j in 0..announcements.size {
     every i in 0..j { announcements[i].frame < announcements[j].frame }
   }
