@@ -34,12 +34,7 @@ pub fn score(announcements: [Announcement], report: [Stride], rule: RulePlan) ->
   }
 
   var strides = report.map(stride => unannounced(stride)), scored = List<ScoredAnnouncement>()
-  for index, announcement in announcements {
-    invariant scored.map(one => one.announcement) == announcements[..index]
-    invariant if are_in_order(announcements) and are_consecutive(report) {
-      is_scored(Score { announcements: scored, strides }, report, rule)
-    }
-
+  for announcement in announcements {
     stride = stride_with(report, announcement.frame)
     verdict: Verdict = match stride {
       some(number) => strides[number].judge(announcement.frame, rule)

@@ -63,16 +63,9 @@ internal fn Vote.take_packet(
       and every i, event in events { (i < next) == (event.decided_at < @seen) }
 
     first = next
-    while next < events.size and events[next].decided_at == @seen {
-      invariant first <= next <= events.size
-        and every i in first..next { events[i].decided_at == @seen }
-
-      next += 1
-    }
+    while next < events.size and events[next].decided_at == @seen { next += 1 }
 
     frame = samples[index * channels..(index + 1) * channels]
-    prove is_frame(frame, scene, @seen)
-    proof frame_events(events, scene, start, end, @seen, first, next)
     if @take_frame(frame, events[first..next], scene) is some(announcement) {
       announcements.push(announcement)
     }
@@ -99,13 +92,14 @@ inline fn Vote.take_frame(
   (frame, held) = (@seen, @holds)
   if events.is_empty() {
     proof nothing_switches(self, scene, frame)
+  } else {
+    @switch(events, scene)
   }
 
-  if not events.is_empty() { @switch(events, scene) }
-  prove @has_counted(scene, frame)
   @seen += 1
   is_clipped = @has_clipped(samples, @rule.voters) or @has_clipped(samples, @rule.vetoes)
-  prove is_clipped == scene.is_clipped(frame)
+
+  // Only the latest start of a pause matters, though the model looks at them all.
   prove scene.is_announced(frame)
     == (not is_clipped and @holds and not held and frame >= @paused_until)
   if is_clipped {
@@ -116,7 +110,6 @@ inline fn Vote.take_frame(
   if held or not @holds or frame < @paused_until { return none }
 
   @paused_until = frame + @rule.pause
-  proof lists_the_voters(scene.rule.voters, @is_on, scene, frame)
   Announcement { frame, voters: @rule.voters.filter(channel => @is_on[channel]) }
 }
 

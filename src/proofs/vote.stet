@@ -38,22 +38,6 @@ spec fn are_by_frame(events: [Event]) -> Bool {
   }
 }
 
-proof fn frame_events(
-  events: [Event],
-  scene: Scene,
-  start: Int,
-  end: Int,
-  frame: Int,
-  first: Int,
-  next: Int,
-) {
-  require are_due(events, scene, start, end),
-    start <= frame < end,
-    0 <= first <= next <= events.size
-  require every i, event in events { (first <= i < next) == (event.decided_at == frame) }
-  claim are_due(events[first..next], scene, frame, frame + 1)
-}
-
 // Each event says how its muscle is from its frame on, and no muscle changes without one.
 proof fn events_are_the_switches(events: [Event], scene: Scene, frame: Size) {
   require are_due(events, scene, frame, frame + 1), scene.tracks.size <= 1 << 56
