@@ -1,5 +1,5 @@
 # bursts
-A Stet package that finds when thigh muscles switch on and off in noisy electrical (EMG) recordings, and compares hindsight with what a live controller could know. Give it a recording, a resting sample and the times of one foot's heel strikes. For each stride, it reports the bursts' timing, their overlap, and how late a controller would have learned of them.
+A Stet package that finds when thigh muscles switch on and off in noisy electrical (EMG) recordings, and compares hindsight with what a live controller could know. Give it a recording, a resting sample and the times of one foot's heel strikes. For each stride, it reports the bursts' timing, their overlap, and how late a controller would have learned of them. It can also announce steps live, by a rule over several muscles, and score the announcements.
 
 ## Using it
 Add it to your program with `stet add PATH/TO/THIS/FOLDER lab/bursts`. This example uses a made-up walk:
@@ -43,14 +43,17 @@ For your own data, describe the equipment, as in `bursts.Amplifier { sample_rate
 | `Summary(strides, channel)` | One muscle's counts, delay and lead over the measured strides |
 | `detector.find_bursts(samples, mode)` | Each channel's bursts, where `mode` is `:live` or `:hindsight` |
 | `detector.start_live()` | A stream, with `push(samples)` and `open_burst(channel)` |
+| `detector.start_announcer(rule)` | The same, but `push` returns `announcements` as well as `events` |
+| `detector.score(samples, heel_strikes, rule)` | Each announcement with its verdict, and each stride's step: announced, missed or excluded |
+| `StepSummary(score)` | The counts of those, and the least, median and greatest warning in time |
 | `detector.envelopes(samples, mode)`, `detector.thresholds(mode)` | The values behind the decisions, for plotting |
 | `walks.make(options)` | A made-up walk with movement, hum and known bursts |
 
-Bad settings or data fail with a `Problem` that says what's wrong. Asking for a channel that doesn't exist panics, except that a `Summary` of no measured strides is empty for any channel.
+Bad settings, rules or data fail with a `Problem` that says what's wrong. Outside a rule, asking for a channel that doesn't exist panics, except that a `Summary` of no measured strides is empty for any channel.
 
 A resting sample is refused if a channel is *flat*, as when it's unplugged: one value makes up more than nine tenths of its samples, wherever they fall. Exactly nine tenths is accepted, and 0 and -0 are one value. No rule can tell every dead channel from a quiet one, so a dead channel with more noise than that is accepted.
 
-The demo prints a full report: `stet build demo/main.stet -o tmp/demo && tmp/demo`.
+The demo prints a full report, and scores a rule: `stet build demo/main.stet -o tmp/demo && tmp/demo`.
 
 ## What it measures
 1. A fourth-order Butterworth filter removes movement (`high_pass_hz`, 30 by default).
@@ -70,7 +73,56 @@ Live mode filters forward and averages the past. Hindsight filters both ways and
 
 A summary's lead covers just the strides that have one, so a summary can have a delay and no lead. A burst that both modes miss can't be known of, so if that's a stride's last, the lead still counts from an earlier one, and is too long.
 
-There's no settling time after clipping. When a channel comes back from 200 ms or so at a clip level, that makes a live burst with no clipped sample. If it runs past a heel strike, the tail of the recovery, up to about 30 ms, can count in the next stride's `live_frames` and live overlaps.
+Bursts and strides have no settling time after clipping. When a channel comes back from 200 ms or so at a clip level, that makes a live burst with no clipped sample. If it runs past a heel strike, the tail of the recovery, up to about 30 ms, can count in the next stride's `live_frames` and live overlaps.
+
+## Announcing steps
+A lead picks its burst with hindsight. A *step rule* goes only by what a live controller knows:
+
+```stet
+import lab/bursts { Detector, StepRule, StepSummary }
+import lab/bursts/walks
+
+fn main() {
+  walk = walks.make(walks.Options { strides: 3 })
+  detector = Detector(walk.amplifier, walk.rest)
+
+  // Both hamstrings have to be on, and the rectus femoris off.
+  rule = StepRule { voters: [1, 2], needed: 2, vetoes: [0] }
+
+  // Run it live, here ten frames at a time.
+  var announcer = detector.start_announcer(rule)
+  for packet in walk.samples.chunks(10 * walk.amplifier.channels) {
+    for announcement in announcer.push(packet).announcements {
+      Console.print("frame {announcement.frame}: a step is coming, say {announcement.voters}")
+    }
+  }
+
+  // Score the same announcements against the heel strikes.
+  summary = StepSummary(detector.score(walk.samples, walk.heel_strikes, rule))
+  Console.print("{summary.announced} announced, {summary.missed} missed, {summary.early} early")
+  if summary.warning is some(frames) {
+    Console.print("the median warning is {detector.milliseconds(frames.median)} ms")
+  }
+}
+```
+
+A muscle is *on* from the frame at which live mode decides on its burst, up to but not including the one at which it switches off. The rule *holds* at a frame if at least `needed` voters are on and no veto is, after all of that frame's switches. A step is announced where the rule holds and didn't at the frame before.
+
+A `pause` (400 ms) starts at each announcement, and at each clipped sample on a voter or a veto. Nothing is announced at such a sample's frame, or less than a pause after the latest start, and what's held back never comes later. The pause is all that guards against a tug on a cable, so with a very short one, the burst that a channel makes as it recovers can announce a step.
+
+An announcement's *warning* runs to the heel strike that ends the stride it's in.
+
+| Verdict | When |
+|-|-|
+| `:early` | The warning is over `greatest_warning` (300 ms) |
+| `:late` | It's under `least_warning` (50 ms) |
+| `:in_time` | It's the stride's first that is neither |
+| `:repeat` | It's a later one that is neither |
+| `:unscored` | The stride is excluded, as in `analyze`, or the announcement is in none |
+
+A measured stride's step is announced if it has one in time, and missed if not. An early announcement before that doesn't make it a miss, so read a summary's `early` beside its `announced`.
+
+A rule's times can be from 0 to a minute. The greatest warning is rounded down to whole frames, and the least and the pause up. A rule can't name a channel twice, even as a voter and a veto.
 
 ## Speed
 Filtering, energy, smoothing and the comparison with thresholds are one SIMD loop, with 4, 8 or 16 channels to a vector. These times are from a shared four-core Xeon with AVX-512, where runs vary by a fifth or more.
@@ -90,6 +142,8 @@ Without AVX-512, the day takes about 1.7 s instead of 1.2 s. To time it yourself
 
 Neither call copies the recording. Analyzing half an hour of 16 channels (230 MB) takes another 20 MB at its peak, half of which is the report.
 
+An announcer checks each voter and veto for clipping in every frame, without SIMD, and takes up to about three times as long as a stream with no rule. `score` is an `analyze` and then an announcer on one core, which comes to about 0.2 s for that half hour.
+
 ## What's proved
 src/model.stet says, for one channel at a time, which frames are above the threshold. The code that runs is proved against it, for any samples, settings and number of channels.
 
@@ -104,22 +158,28 @@ src/model.stet says, for one channel at a time, which frames are above the thres
 - **Leads.** A muscle has a lead in a measured stride exactly if the last burst that hindsight starts there is paired, and it runs from that pair's decision to the heel strike.
 - **A recording** with no NaN is accepted exactly if it's whole frames of valid samples, and its heel strikes are inside it and in order.
 - **A resting sample** with a flat channel is never accepted, and a channel that's refused as flat is flat.
+- **Announcements.** An announcer's `push` returns just the announcements that the rule makes at the packet's frames, in order, each with the voters that are on. `score` has just those of the whole recording. Both follow src/step_model.stet, in which no later sample, heel strike or cut between packets has any part. A refused packet leaves an announcer as it was.
+- **Pauses.** No announcement comes less than a pause after another, or at a clipped sample on a channel that the rule names, or less than a pause after one.
+- **Scores.** Each announcement has the stride, verdict and warning given above, and a measured stride's step is announced exactly if it has one in time. The strides, and the reasons for excluding them, are those of `analyze`.
+- **A rule** is accepted exactly if it has voters, needs from one to all of them, names only channels that exist and none twice, and has times from 0 to a minute, with the least warning not above the greatest. With such a rule, `score` accepts just what `analyze` does.
 
 Where the proofs stop:
-- They take the thresholds, and the window and the minimum in frames, as given.
-- What they say of clipping and of refusing a whole recording leaves out one that has a NaN, which the prover can't follow through the filter.
+- They take the thresholds, and the window, the minimum and a rule's times in frames, as given.
+- What they say of clipping in strides and of refusing a whole recording leaves out one that has a NaN, which the prover can't follow through the filter.
 - They're about calls that return. Indexes, integer arithmetic and `require` lines that the compiler doesn't prove safe are checked at run time.
 - They rely on Stet's parallel loops giving a plain loop's results.
 
-Start with the claims in bursts.stet, src/live.stet and src/pairing.stet. The folders named proofs hold only the steps that lead to them.
+Start with the claims in bursts.stet, src/live.stet, src/announcer.stet and src/pairing.stet. The folders named proofs hold only the steps that lead to them.
 
 ## What's only tested
 - Envelopes, thresholds, and start and end samples are exactly those of the plain version in tests/plain.stet, which calls neither the package nor the model. test/compare.sh also compares the built package's bursts, on real threads and recordings of up to half an hour.
-- The window and the minimum duration are rounded to the right number of frames.
+- The window, the minimum duration and a rule's times are rounded to the right number of frames.
 - One channel's resting sample doesn't affect another's threshold.
 - A good resting sample is accepted, one that's short, clipped or has a bad sample is refused, and the refusals come in the right order.
 - A recording with a NaN is refused, and each refusal names the right frame and channel.
 - An exclusion names the lowest channel that it could.
 - The filter and the energy agree with their textbook formulas, and the true bursts of made-up walks at 1 and 2 kHz are found.
 - The exact delays, the counts of frames, the overlaps and the summaries, which are also compared with tests/plain_strides.stet.
+- A step summary's counts and warnings are right, and `start_announcer` and `score` give the right reason when they refuse.
+- An announcer's events come in the same order as those of a stream with no rule. Its announcements and the scores are also compared with tests/plain_steps.stet, and test/compare.sh does that for the built package.
 - The scouts do most of the work. If they didn't, the answers would still be right.
