@@ -1,5 +1,8 @@
 # Notes
 
+## Open question
+Should a step still be announced if a voter or a veto clips during its wait? The ticket on waits announces every decided step, and doesn't mention clipping. But that announcement would come at a clipped sample or less than a pause after one, which rule 10 forbids. So it's dropped, and that can cost a step whose decision was sound. To announce it, rule 10 would have to be about decisions instead.
+
 ## Rules that must always hold
 1. A live decision never depends on a later sample, or on how the samples were cut into packets.
 2. A burst stays above the resting threshold for at least the minimum duration, and every stretch that does so is reported once, whole.
@@ -11,6 +14,7 @@
 8. A resting sample with a flat channel is never accepted, and a channel that isn't flat is never refused as flat.
 9. The announcements that are scored are exactly those that a live stream gives for the same samples, however they're cut into packets. No heel strike or later sample has any part in them.
 10. No announcement comes less than a pause after another, or after a clipped sample on a channel that the rule names, and none comes at such a sample's frame.
+11. Each announcement comes exactly the wait after a frame at which the same rule with no wait announces, and has the same voters.
 
 ## Other rules
 - A sample at a clip level, or past it, is clipped. Only strides are excluded for that: `find_bursts` and a live stream still report the bursts that clipping makes.
@@ -31,13 +35,15 @@
 - A stride reports both kinds of overlap: two muscles that are on together, and the part of a muscle's activity that both modes see.
 
 ## Step rules
-- A rule has voters, how many of them are needed, vetoes (none by default), a pause (400 ms), and a least and a greatest useful warning (50 and 300 ms). The greatest is rounded down to whole frames, and the least and the pause up.
-- A rule is refused if it has no voter, names a channel that doesn't exist or names one twice, needs fewer than one voter or more than it has, has a time that's negative or over a minute, or has a least warning above its greatest before rounding. The first of those is the reason given, with the channels taken one by one, voters first. Scoring checks the rule before the recording.
+- A rule has voters, how many of them are needed, vetoes (none by default), a pause (400 ms), a wait (0), and a least and a greatest useful warning (50 and 300 ms). The greatest is rounded down to whole frames, and the least, the pause and the wait up.
+- A rule is refused if it has no voter, names a channel that doesn't exist or names one twice, needs fewer than one voter or more than it has, has a pause or a warning that's negative or over a minute, has a least warning above its greatest, or has a wait that's negative or longer than its pause. Times are compared before rounding. The first of those is the reason given, with the channels taken one by one, voters first. Scoring checks the rule before the recording.
 - A muscle is on from the frame at which live mode decides on its burst, up to but not including the one at which it switches off. The end of a recording switches nothing off.
-- A rule holds at a frame if enough voters are on and no veto is, after all of that frame's switches. A step is announced where it holds and didn't at the frame before, with the voters that are on, in channel order.
-- A pause starts at each announcement, and at each clipped sample on a voter or a veto. Exactly a pause later is allowed. An announcement that's held back never comes later, and starts no pause.
-- A stream with a rule gives each announcement with the packet that has its frame, as well as the events. Its memory doesn't grow, and a refused packet changes nothing.
+- A rule holds at a frame if enough voters are on and no veto is, after all of that frame's switches. A step is decided where it holds and didn't at the frame before.
+- A pause starts at each decision, and at each clipped sample on a voter or a veto. No step is decided in it, but exactly a pause later is allowed. One that's held back never comes later, and starts no pause.
+- A step is announced the wait after it's decided. The announcement has that later frame, and the voters that were on at the decision, in channel order. Muscles that switch during the wait don't change it, even vetoes.
+- A clipped sample on a voter or a veto during the wait, up to and including the announcement's frame, drops the announcement for good.
+- A stream with a rule gives each announcement with the packet that has its frame, so one that's still waiting when the samples end is never given or scored. Events don't wait. The stream's memory doesn't grow, and a refused packet changes nothing, so it doesn't count towards a wait.
 - Scoring refuses input and excludes strides just as `analyze` does, even for a channel that the rule doesn't name.
-- An announcement belongs to the stride that has its frame, and its warning runs to the heel strike that ends it. It's early if that's over the greatest, late if it's under the least, in time if it's the stride's first that is neither, and otherwise a repeat.
-- A measured stride's step is announced if it has one in time, even after an early one, and missed if not. An announcement in an excluded stride, or in none, is unscored and has no warning, but still starts a pause.
+- An announcement belongs to the stride that has its frame, even if it was decided in an earlier one, and its warning runs to the heel strike that ends it. It's early if that's over the greatest, late if it's under the least, in time if it's the stride's first that is neither, and otherwise a repeat.
+- A measured stride's step is announced if it has one in time, even after an early one, and missed if not. An announcement in an excluded stride, or in none, is unscored and has no warning, but its decision still starts a pause.
 - A score's summary counts the steps announced and missed, the strides excluded, and the early, late, repeated and unscored announcements. It gives the spread of the warnings in time, as for a lead.
