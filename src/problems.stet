@@ -14,6 +14,7 @@ pub type Problem =
   | rule_bad_needed(needed: Int, voters: Size)
   | rule_bad_time(RuleTime)
   | rule_warnings_out_of_order
+  | rule_bad_wait
 
 pub type RuleTime = pause | least_warning | greatest_warning
 
@@ -50,6 +51,7 @@ pub Problem is Shown {
         "the rule needs {needed} of its voters, and that has to be from 1 to {voters}"
       :rule_bad_time(time) => "the rule's {time.name} has to be from 0 to a minute"
       :rule_warnings_out_of_order => "the rule's least_warning is above its greatest_warning"
+      :rule_bad_wait => "the rule's wait has to be from 0 to its pause"
     }
   }
 }

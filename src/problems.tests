@@ -15,4 +15,5 @@ test message {
   :rule_bad_needed(2, 1)       => "the rule needs 2 of its voters, and that has to be from 1 to 1"
   :rule_bad_time(:pause)       => "the rule's pause has to be from 0 to a minute"
   :rule_warnings_out_of_order  => "the rule's least_warning is above its greatest_warning"
+  :rule_bad_wait               => "the rule's wait has to be from 0 to its pause"
 }

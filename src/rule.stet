@@ -2,15 +2,17 @@
 import ./plan { Amplifier, frames_in }
 import ./problems { Problem, RuleTime }
 
-// A step is announced when this comes to hold: enough of the voters are on, and no veto is.
+// A step is decided when this comes to hold: enough of the voters are on, and no veto is.
 pub data StepRule {
   voters: List<Int>,  // These are channels, and so are the vetoes.
   needed: Int,
   vetoes: List<Int> = [],
 
-  // Nothing is announced for this long after an announcement, or after a clipped sample on a voter
-  // or a veto.
+  // No step is decided for this long after another, or after a clipped sample on a voter or a veto.
   pause: Duration = 400ms,
+
+  // A step is announced this long after it's decided. It can't be longer than the pause.
+  wait: Duration = 0s,
 
   // An announcement is useful if it comes this long before the heel strike. Only a score uses them.
   least_warning: Duration = 50ms,
@@ -23,9 +25,10 @@ pub data RulePlan {
   needed: Int,
   vetoes: List<Size>,
   pause: Size,
+  wait: Size,
   least_warning: Size,
   greatest_warning: Size,
-}
+} where wait <= pause
 
 pub fn RulePlan.new(rule: StepRule, amplifier: Amplifier) -> RulePlan fails Problem {
   claim succeeds == is_rule(rule, amplifier.channels)
@@ -57,6 +60,7 @@ pub fn RulePlan.new(rule: StepRule, amplifier: Amplifier) -> RulePlan fails Prob
   check_time(rule.least_warning, :least_warning)
   check_time(rule.greatest_warning, :greatest_warning)
   if rule.least_warning > rule.greatest_warning { fail :rule_warnings_out_of_order }
+  if not (0s <= rule.wait <= rule.pause) { fail :rule_bad_wait }
 
   rate = amplifier.sample_rate
   RulePlan {
@@ -64,6 +68,7 @@ pub fn RulePlan.new(rule: StepRule, amplifier: Amplifier) -> RulePlan fails Prob
     needed: rule.needed,
     vetoes: rule.vetoes.map(channel => Size(channel)),
     pause: frame_count(frames_in(rule.pause, rate).ceil()),
+    wait: frame_count(frames_in(rule.wait, rate).ceil()),
     least_warning: frame_count(frames_in(rule.least_warning, rate).ceil()),
     greatest_warning: frame_count(frames_in(rule.greatest_warning, rate).floor()),
   }
@@ -88,7 +93,7 @@ fn frame_count(frames: F64) -> Size { frames.to_int_clamped(0, 1 << 56) }
 pub spec fn is_rule(rule: StepRule, channels: Int) -> Bool {
   are_distinct_channels(rule.voters + rule.vetoes, channels)
     and 1 <= rule.needed <= rule.voters.size
-    and 0s <= rule.pause <= 60s
+    and 0s <= rule.wait <= rule.pause <= 60s
     and 0s <= rule.least_warning <= rule.greatest_warning <= 60s
 }
 

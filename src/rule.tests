@@ -11,6 +11,7 @@ expect plan_of(StepRule { voters: [2, 0], needed: 2 }) == RulePlan {
   needed: 2,
   vetoes: [],
   pause: 400,
+  wait: 0,
   least_warning: 50,
   greatest_warning: 300,
 }
@@ -19,9 +20,17 @@ type Micros = Int where 0 <= it <= 60_000_000
 
 test "the greatest warning is rounded down, and the other times up" (micros: Micros, hz: u16) {
   (time, rate) = (micros * 1us, Int(hz) + 1)
-  rule = StepRule { ..lone_voter, pause: time, least_warning: time, greatest_warning: time }
+  rule = StepRule {
+    ..lone_voter,
+    pause: time,
+    wait: time,
+    least_warning: time,
+    greatest_warning: time,
+  }
+
   plan = plan_of(rule, F64(rate))
   expect plan.pause == (micros * rate).ceil_div(1_000_000) and plan.least_warning == plan.pause
+  expect plan.wait == plan.pause
   expect plan.greatest_warning == micros * rate / 1_000_000
 }
 
@@ -70,4 +79,21 @@ test "the warnings are compared before they're rounded" {
 
   plan = plan_of(StepRule { ..lone_voter, least_warning: 50_100us, greatest_warning: 50_900us })
   expect (plan.least_warning, plan.greatest_warning) == (51, 50)
+}
+
+test "a wait can be from 0 to the pause, and they're compared before they're rounded" {
+  expect plan_of(StepRule { ..lone_voter, wait: 400ms }).wait == 400
+  expect plan_of(StepRule { ..lone_voter, wait: 1us }).wait == 1
+
+  (wait, pause) =
+    each((-1ms, 400ms), (-1us, 400ms), (400_100us, 400ms), (399_900us, 399_500us), (1ms, 0s))
+  expect plan_of(StepRule { ..lone_voter, wait, pause }) fails :rule_bad_wait
+}
+
+test "any other fault is reported before a bad wait" {
+  rule = StepRule { ..lone_voter, wait: each(-1ms, 2m) }
+  expect plan_of(rule) fails :rule_bad_wait
+  expect plan_of(StepRule { ..rule, voters: [] }) fails :rule_has_no_voter
+  expect plan_of(StepRule { ..rule, pause: -1ms }) fails :rule_bad_time(:pause)
+  expect plan_of(StepRule { ..rule, least_warning: 301ms }) fails :rule_warnings_out_of_order
 }
