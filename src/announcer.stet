@@ -15,7 +15,7 @@ pub type Announcer { live: Live, vote: Vote, scene: ProofOnly<Scene> }
     and @vote.follows(@scene)
     and @vote.seen == frames_of(@live)
 
-// What a packet's frames decide.
+// What's due at a packet's frames.
 pub data Update { events: List<Event>, announcements: List<Announcement> }
 
 // `limits` has a `sum_limit` for each channel.

@@ -12,17 +12,24 @@ import ./step_model {
 // A step is coming. No frame after `frame` had any part in saying so.
 pub data Announcement {
   frame: Size,
-  voters: List<Size>,  // Those that are on, in channel order.
+  voters: List<Size>,  // Those that were on when the step was decided, in channel order.
 }
+
+// A step that has been decided, and the frame at which to announce it.
+data Decision { due_at: Int, voters: List<Size> }
 
 pub type Vote {
   rule: RulePlan,
   clip_low: F32,
   clip_high: F32,
+  named: List<Size>,      // The voters and the vetoes.
   is_on: List<Bool>,      // For each channel, at the last frame that was seen.
   holds: Bool = false,    // Whether the rule held at that frame.
   paused_until: Int = 0,  // The first frame that's a whole pause after the latest start.
   pub readonly seen: Size = 0,
+
+  // A wait is no longer than the pause, so only one step can be waiting.
+  waiting: Decision? = none,
 }
 
 pub fn Vote.new(rule: RulePlan, amplifier: Amplifier) -> Vote {
@@ -35,6 +42,7 @@ pub fn Vote.new(rule: RulePlan, amplifier: Amplifier) -> Vote {
     rule,
     clip_low: amplifier.clip_low,
     clip_high: amplifier.clip_high,
+    named: rule.voters + rule.vetoes,
     is_on: List.filled(amplifier.channels, false),
   }
 }
@@ -66,9 +74,7 @@ internal fn Vote.take_packet(
     while next < events.size and events[next].decided_at == @seen { next += 1 }
 
     frame = samples[index * channels..(index + 1) * channels]
-    if @take_frame(frame, events[first..next], scene) is some(announcement) {
-      announcements.push(announcement)
-    }
+    @take_frame(frame, events[first..next], edit announcements, scene)
   }
 
   announcements
@@ -78,15 +84,18 @@ inline fn Vote.take_frame(
   edit self,
   samples: [F32],
   events: [Event],
+  edit announcements: List<Announcement>,
   scene: ProofOnly<Scene>,
-) -> Announcement? {
+) {
   proved require @follows(scene)
     and is_frame(samples, scene, @seen)
     and are_due(events, scene, @seen, @seen + 1)
   claim @follows(scene) and @seen == old @seen + 1
-  claim (result is not none) == scene.is_announced(old @seen)
-  claim if result is some(announcement) {
-    announcement.frame == old @seen and announcement.voters == scene.voters_on(old @seen)
+  claim if scene.is_announced(old @seen) {
+    announcements
+      == old announcements + [Announcement { frame: old @seen, voters: scene.voters_on(old @seen) }]
+  } else {
+    announcements == old announcements
   }
 
   (frame, held) = (@seen, @holds)
@@ -97,20 +106,32 @@ inline fn Vote.take_frame(
   }
 
   @seen += 1
-  is_clipped = @has_clipped(samples, @rule.voters) or @has_clipped(samples, @rule.vetoes)
+  is_clipped =
+    @named.any(channel => samples[channel] <= @clip_low or samples[channel] >= @clip_high)
 
   // Only the latest start of a pause matters, though the model looks at them all.
   prove scene.is_announced(frame)
     == (not is_clipped and @holds and not held and frame >= @paused_until)
   if is_clipped {
     @paused_until = frame + @rule.pause
-    return none
+    @waiting = none  // Its announcement would fall in this pause.
+    return
   }
 
-  if held or not @holds or frame < @paused_until { return none }
+  // A step that waits a whole pause is due at the first frame that can decide another.
+  @announce_if_due(frame, edit announcements)
+  if held or not @holds or frame < @paused_until { return }
 
   @paused_until = frame + @rule.pause
-  Announcement { frame, voters: @rule.voters.filter(channel => @is_on[channel]) }
+  voters = @rule.voters.filter(channel => @is_on[channel])
+  @waiting = Decision { due_at: frame + @rule.wait, voters }
+  @announce_if_due(frame, edit announcements)  // With no wait, it's due at once.
+}
+
+inline fn Vote.announce_if_due(edit self, frame: Size, edit announcements: List<Announcement>) {
+  if @waiting?.due_at == frame and @waiting.take() is some(step) {
+    announcements.push(Announcement { frame, voters: step.voters })
+  }
 }
 
 // All of a frame's switches are made before the votes are counted.
@@ -132,10 +153,6 @@ fn Vote.switch(edit self, events: [Event], scene: ProofOnly<Scene>) {
   proof lists_the_voters(scene.rule.voters, @is_on, scene, @seen)
   @holds = @rule.voters.count(channel => @is_on[channel]) >= @rule.needed
     and not @rule.vetoes.any(channel => @is_on[channel])
-}
-
-inline fn Vote.has_clipped(self, samples: [F32], channels: [Size]) -> Bool {
-  channels.any(channel => samples[channel] <= @clip_low or samples[channel] >= @clip_high)
 }
 
 // Whether these are exactly the scene's announcements from `start` up to `end`, in order.

@@ -1,4 +1,4 @@
-import bursts { Announcement, StepRule }
+import bursts { Announcement, StepRule, Update }
 import ./helpers { span }
 import ./trials { Change, clipped, lone_voter, streamed, strong, trial, trial_detector }
 
@@ -65,4 +65,40 @@ test "a refused packet starts no pause, and doesn't advance the stream" {
   expect announcer.push(samples[3 * 140..3 * 141]).announcements
     == [Announcement { frame: 140, voters: [0] }]
   expect announcer.open_burst(0) == span(101, 141)
+}
+
+test "a step is announced the wait later, whatever the muscles do meanwhile" {
+  rule = StepRule { voters: [0, 1], needed: 1, vetoes: [2], wait: 100ms }
+  samples = trial([strong(0, 750, 950), strong(1, 800, 950), strong(2, 760, 950)])
+  expect streamed(samples, rule) == [Announcement { frame: 890, voters: [0] }]
+}
+
+test "an announcement comes with the packet that has its frame, and events don't wait" {
+  samples = trial([strong(0, 500, 600)])
+  var announcer = trial_detector().start_announcer(StepRule { ..lone_voter, wait: 250ms })
+  first = announcer.push(samples[..3 * 789])
+  expect first.events.map(event => (event.channel, event.decided_at)) == [(0, 539), (0, 642)]
+  expect first.announcements == []
+  expect announcer.push([]) == Update { events: [], announcements: [] }
+
+  // Nor does the clipped sample in a refused packet drop the step.
+  var refused = copy samples[3 * 789..3 * 799]
+  refused[0] = each(refused[0], 1000.0)
+  refused[29] = F32.nan()
+  expect announcer.push(refused) fails :bad_sample(9, 2)
+  expect announcer.push(samples[3 * 789..3 * 790])
+    == Update { events: [], announcements: [Announcement { frame: 789, voters: [0] }] }
+}
+
+test "clipping on a voter or a veto during the wait drops the announcement" {
+  rule = StepRule { ..lone_voter, vetoes: [1], wait: 250ms }
+  tug = each(540, 700, 789)  // The step is decided at 539.
+  changes = [strong(0, 500, 600), strong(0, 1500, 1600), clipped(each(0, 1), tug, tug + 1)]
+  expect frames_announced(changes, rule) == [1790]
+}
+
+test "clipping after the wait, or on a channel that the rule doesn't name, drops nothing" {
+  rule = StepRule { ..lone_voter, vetoes: [1], wait: 250ms }
+  tug = each(clipped(0, 790, 791), clipped(1, 790, 791), clipped(2, 540, 790))
+  expect frames_announced([strong(0, 500, 600), tug], rule) == [789]
 }

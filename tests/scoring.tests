@@ -128,6 +128,46 @@ test "the end of a recording doesn't lift a veto" {
   expect verdicts(scored(changes, StepRule { ..lone_voter, vetoes: [2] }, [1s, 2s])) == []
 }
 
+test "a wait brings an early announcement into time" {
+  (wait, frame, verdict, step) = each(
+    (0s, 539, Verdict.early(461), Step.missed),
+    (160ms, 699, Verdict.early(301), Step.missed),
+    (160_100us, 700, Verdict.in_time(300), Step.announced(300)),
+    (250ms, 789, Verdict.in_time(211), Step.announced(211)),
+    (400ms, 939, Verdict.in_time(61), Step.announced(61)),
+  )
+
+  score = scored([strong(0, 500, 600)], StepRule { ..lone_voter, wait })
+  expect verdicts(score) == [(frame, verdict)] and steps(score) == [step]
+  expect score.announcements[0].announcement.voters == [0]
+}
+
+test "a veto that comes on during the wait doesn't cost the step" {
+  changes = [strong(0, 750, 950), strong(1, 800, 950), strong(2, 760, 950)]
+  rule = StepRule { voters: [0, 1], needed: 1, vetoes: [2], wait: 100ms }
+  expect verdicts(scored(changes, rule)) == [(890, :in_time(110))]
+}
+
+test "a pause counts from the decision, and a wait can take all of it" {
+  changes = [strong(0, 100, 200), strong(0, 500, 600), strong(0, 700, 800)]
+  expect verdicts(scored(changes, StepRule { ..lone_voter, wait: 200ms }))
+    == [(340, :early(660)), (940, :in_time(60))]
+  expect verdicts(scored(changes, StepRule { ..lone_voter, wait: 200ms, pause: 399ms }))
+    == [(340, :early(660)), (739, :in_time(261))]
+  expect verdicts(scored(changes, StepRule { ..lone_voter, wait: 399ms, pause: 399ms }))
+    == [(539, :early(461)), (938, :in_time(62))]
+}
+
+test "a wait can carry an announcement into the next stride, or past the recording's end" {
+  changes = [strong(0, 800, 950), strong(0, 1800, 1950)]
+  expect verdicts(scored(changes, StepRule { ..lone_voter, wait: 159ms }, [0s, 1s, 2s]))
+    == [(999, :late(1)), (1999, :late(1))]
+
+  carried = scored(changes, StepRule { ..lone_voter, wait: 160ms }, [0s, 1s, 2s])
+  expect verdicts(carried) == [(1000, :early(1000))] and carried.announcements[0].stride == 1
+  expect StepSummary(carried) == StepSummary { ..nothing, missed: 2, early: 1 }
+}
+
 test "a bad rule is refused, before the recording is looked at" {
   (detector, samples) = (trial_detector(), trial([])[each(0, 1)..])
   expect detector.score(samples, [], StepRule {
@@ -145,6 +185,7 @@ test "a bad rule is refused, before the recording is looked at" {
     voters: [3],
   }) fails :rule_unknown_channel(3)
 
+  expect detector.score(samples, [], StepRule { ..lone_voter, wait: -1ms }) fails :rule_bad_wait
   expect detector.score(samples, [], StepRule { ..lone_voter, needed: 2 }) fails :rule_bad_needed(
     2,
     1,
