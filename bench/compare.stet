@@ -32,7 +32,9 @@ fn compare(recording: Recording, high_pass_hz: F64) {
   }
 
   Console.print("{name}: {live.sum(spans => spans.size)} live bursts are the same")
-  compare_steps(name, detector, recording, live, setup.min_frames)
+  for wait in [0s, 250ms] {
+    compare_steps("{name}, waiting {wait}", detector, recording, live, setup.min_frames, wait)
+  }
 }
 
 fn compare_steps(
@@ -41,11 +43,13 @@ fn compare_steps(
   recording: Recording,
   live: [List<Span>],
   min_frames: Int,
+  wait: Duration,
 ) {
   Recording { amplifier, samples, heel_strikes, .. } = recording
   channels = List.filled_by(amplifier.channels, channel => Int(channel))
   voters = channels.first_items(max(1, channels.size - 1))
-  rule = StepRule { voters, needed: voters.size.ceil_div(3), vetoes: channels[voters.size..] }
+  vetoes = channels[voters.size..]
+  rule = StepRule { voters, needed: voters.size.ceil_div(3), vetoes, wait }
   due = plain_steps.announce(rule, amplifier, samples, live, min_frames)
   for frames in [1, 20] {
     if announced(detector, recording, rule, frames) != due { panic("{name}: an announcer differs") }

@@ -19,6 +19,7 @@ pub fn announce(
   on = bursts.map(spans => frames_on(spans, frames, min_frames))
   named = rule.voters + rule.vetoes
   pause = frames_at_least(rule.pause, amplifier)
+  wait = frames_at_least(rule.wait, amplifier)
 
   var announcements = List<Announcement>(), starts = List<Int>()
   for frame in 0..frames {
@@ -29,6 +30,7 @@ pub fn announce(
 
     if is_clipped {
       starts.push(frame)
+      announcements.retain(announcement => announcement.frame < frame)
     } else if holds(rule, on, frame)
         and not holds(rule, on, frame - 1)
         and starts.all(start => frame - start >= pause) {
@@ -38,11 +40,11 @@ pub fn announce(
         if rule.voters.has(channel) and on[channel][frame] { voters.push(channel) }
       }
 
-      announcements.push(Announcement { frame, voters })
+      announcements.push(Announcement { frame: frame + wait, voters })
     }
   }
 
-  announcements
+  announcements.filter(announcement => announcement.frame < frames)
 }
 
 fn frames_on(bursts: [Span], frames: Size, min_frames: Int) -> List<Bool> {

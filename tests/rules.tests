@@ -38,11 +38,13 @@ fn any_rule(edit rng: Rng, channels: Size) -> StepRule {
   rng.shuffle(edit order)
   voters = 1 + rng.below(channels)
   least_warning = rng.below(10_000) * 1us
+  pause = rng.below([1, 3_000, 80_000][rng.below(3)])
   StepRule {
     voters: order[..voters],
     needed: 1 + rng.below(1 + rng.below(voters)),
     vetoes: order[voters..].first_items(rng.below(3)),
-    pause: rng.below([1, 3_000, 80_000][rng.below(3)]) * 1us,
+    pause: pause * 1us,
+    wait: [0, rng.below(pause + 1), pause][rng.below(3)] * 1us,
     least_warning,
     greatest_warning: least_warning + rng.below(40_000) * 1us,
   }
@@ -88,6 +90,25 @@ test "no announcement comes within a pause of another, or of a clipped sample" (
       frame => frame < tug or frame > tug and (frame - tug) * 1ms >= made.rule.pause
     )
   }
+}
+
+test "a wait only delays announcements, unless clipping or the end comes first" (seed: u32) {
+  var rng = random.new(seed)
+  made = experiment(edit rng)
+  wait = made.rule.wait.micros().ceil_div(1000)
+  named = made.rule.voters + made.rule.vetoes
+  at_once = Experiment { ..made, rule: StepRule { ..made.rule, wait: 0s } }.announcements()
+  expect made.announcements() == at_once.filter_map(one => {
+    due = one.frame + wait
+    if due >= frames { return none }
+    for frame in one.frame..=due {
+      if named.any(channel => made.samples[frame * made.channels + channel].abs() >= 1000.0) {
+        return none
+      }
+    }
+
+    Announcement { ..one, frame: due }
+  })
 }
 
 test "a score is the plain one, of a stream's announcements and a report's strides" (seed: u32) {
