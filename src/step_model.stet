@@ -49,14 +49,25 @@ pub spec fn Scene.clips_any(self, channels: [Size], frame: Int) -> Bool {
   }
 }
 
-pub spec fn Scene.is_announced(self, frame: Int) -> Bool {
+pub spec fn Scene.is_decided(self, frame: Int) -> Bool {
   opaque
 
   decreases frame
 
   @holds(frame) and not @holds(frame - 1) and not @is_clipped(frame) and every earlier in 0..frame {
-    frame - earlier >= @rule.pause or not (@is_clipped(earlier) or @is_announced(earlier))
+    frame - earlier >= @rule.pause or not (@is_clipped(earlier) or @is_decided(earlier))
   }
+}
+
+// Whether a step was decided at `frame`, and nothing has clipped from then up to `end`.
+pub spec fn Scene.stands(self, frame: Int, end: Int) -> Bool {
+  frame >= 0 and @is_decided(frame) and every later in frame..end { not @is_clipped(later) }
+}
+
+pub spec fn Scene.is_announced(self, frame: Int) -> Bool {
+  opaque
+
+  @stands(frame - @rule.wait, frame + 1)
 }
 
 // Whether the two are the same before the frame `now`, whatever comes after.
@@ -73,6 +84,7 @@ pub proof fn announcements_ignore_the_future(scene: Scene, later: Scene, now: In
 
   claim every frame in 0..now {
     scene.is_announced(frame) == later.is_announced(frame)
+      and scene.is_decided(frame) == later.is_decided(frame)
       and scene.voters_on(frame) == later.voters_on(frame)
       and scene.is_clipped(frame) == later.is_clipped(frame)
   }

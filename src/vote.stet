@@ -93,7 +93,8 @@ inline fn Vote.take_frame(
   claim @follows(scene) and @seen == old @seen + 1
   claim if scene.is_announced(old @seen) {
     announcements
-      == old announcements + [Announcement { frame: old @seen, voters: scene.voters_on(old @seen) }]
+      == old announcements
+        + [Announcement { frame: old @seen, voters: scene.voters_on(old @seen - scene.rule.wait) }]
   } else {
     announcements == old announcements
   }
@@ -110,7 +111,7 @@ inline fn Vote.take_frame(
     @named.any(channel => samples[channel] <= @clip_low or samples[channel] >= @clip_high)
 
   // Only the latest start of a pause matters, though the model looks at them all.
-  prove scene.is_announced(frame)
+  prove scene.is_decided(frame)
     == (not is_clipped and @holds and not held and frame >= @paused_until)
   if is_clipped {
     @paused_until = frame + @rule.pause
@@ -166,7 +167,7 @@ pub spec fn are_announced(
     and (every one in announcements {
       start <= one.frame < end
         and scene.is_announced(one.frame)
-        and one.voters == scene.voters_on(one.frame)
+        and one.voters == scene.voters_on(one.frame - scene.rule.wait)
     })
     and every frame in start..end {
       not scene.is_announced(frame) or any one in announcements { one.frame == frame }
@@ -197,6 +198,8 @@ pub spec fn Vote.follows(self, scene: Scene) -> Bool {
     and identical(@clip_low, scene.clip_low)
     and identical(@clip_high, scene.clip_high)
     and @rule.fits(scene.tracks.size)
+    and @named == @rule.voters + @rule.vetoes
     and @has_counted(scene, @seen - 1)
     and is_pause_end(@paused_until, scene, @seen)
+    and is_waiting(@waiting, scene, @seen)
 }

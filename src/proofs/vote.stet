@@ -7,7 +7,7 @@ spec fn Vote.has_counted(self, scene: Scene, frame: Int) -> Bool {
 }
 
 spec fn starts_pause(scene: Scene, frame: Int) -> Bool {
-  scene.is_clipped(frame) or scene.is_announced(frame)
+  scene.is_clipped(frame) or scene.is_decided(frame)
 }
 
 // Whether `end` is a pause after the latest start before `now`, or is 0 if there's been none.
@@ -15,6 +15,19 @@ spec fn is_pause_end(end: Int, scene: Scene, now: Int) -> Bool {
   latest = end - scene.rule.pause
   (end == 0 or 0 <= latest < now and starts_pause(scene, latest))
     and every frame in 0..now { frame <= latest or not starts_pause(scene, frame) }
+}
+
+// Whether this is the one step that was decided before `now`, still stands and wasn't yet due.
+spec fn is_waiting(waiting: Decision?, scene: Scene, now: Int) -> Bool {
+  wait = scene.rule.wait
+  (if waiting is some(step) {
+    now <= step.due_at < now + wait
+      and scene.stands(step.due_at - wait, now)
+      and step.voters == scene.voters_on(step.due_at - wait)
+  })
+    and every frame in now - wait..now {
+      if scene.stands(frame, now) { waiting is some(step) and step.due_at == frame + wait }
+    }
 }
 
 spec fn is_frame(samples: [F32], scene: Scene, frame: Int) -> Bool {
