@@ -277,6 +277,31 @@ pub fn Detector.score(self, samples: [F32], heel_strikes: [Duration], rule: Step
   scoring.score(announcements, report, plan)
 }
 
+// Each announcement comes exactly the wait after one by the same rule with no wait, and has the
+// same voters.
+pub proof fn wait_only_delays(
+  detector: Detector,
+  samples: [F32],
+  heel_strikes: [Duration],
+  rule: StepRule,
+) {
+  spec no_wait = StepRule { ..rule, wait: 0s }
+
+  claim if detector.score(samples, heel_strikes, rule) returns waited
+      and detector.score(samples, heel_strikes, no_wait) returns at_once {
+    vote.are_delayed(
+      waited.announcements.map(scored => scored.announcement),
+      at_once.announcements.map(scored => scored.announcement),
+      RulePlan(rule, detector.amplifier).wait,
+    )
+  }
+
+  rules.wait_stands_alone(rule, detector.amplifier)
+  if RulePlan(rule, detector.amplifier) returns plan {
+    vote.wait_delays(detector.scene(samples, plan), samples.size / detector.plan.channels)
+  }
+}
+
 fn Detector.findings(self, samples: [F32]) -> List<Findings> fails Problem {
   claim has_nan(samples) or succeeds == is_recording(samples, @plan.channels)
   claim if succeeds { @are_findings(result, samples) }

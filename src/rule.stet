@@ -110,3 +110,18 @@ pub spec fn RulePlan.fits(self, channels: Int) -> Bool {
     and (every channel in @voters { channel < channels })
     and every channel in @vetoes { channel < channels }
 }
+
+// Taking the wait out of a rule changes nothing else in its plan.
+pub proof fn wait_stands_alone(rule: StepRule, amplifier: Amplifier) {
+  claim if RulePlan(rule, amplifier) returns plan
+      and RulePlan(StepRule { ..rule, wait: 0s }, amplifier) returns at_once {
+    identical(at_once, RulePlan { ..plan, wait: 0 })
+  }
+
+  no_time_is_no_frames(frames_in(0s, amplifier.sample_rate))
+}
+
+proof fn no_time_is_no_frames(frames: F64) {
+  require not (frames > 0.0)
+  claim frame_count(frames.ceil()) == 0
+}

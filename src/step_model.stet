@@ -70,6 +70,10 @@ pub spec fn Scene.is_announced(self, frame: Int) -> Bool {
   @stands(frame - @rule.wait, frame + 1)
 }
 
+pub spec fn Scene.without_wait(self) -> Scene {
+  Scene { ..self, rule: RulePlan { ..@rule, wait: 0 } }
+}
+
 // Whether the two are the same before the frame `now`, whatever comes after.
 pub spec fn Scene.continues(self, other: Scene, now: Int) -> Bool {
   identical(self, Scene { ..other, tracks: @tracks })
@@ -93,5 +97,26 @@ pub proof fn announcements_ignore_the_future(scene: Scene, later: Scene, now: In
     announcements_ignore_the_future(scene, later, now - 1)
     votes_are_settled(scene, later, now, now - 1)
     votes_are_settled(scene, later, now, now - 2)
+  }
+}
+
+// A wait has no part in deciding a step: that happens just where the rule with no wait announces.
+pub proof fn decisions_ignore_the_wait(scene: Scene, now: Int) {
+  spec at_once = scene.without_wait()
+
+  require now >= 0
+  decreases now
+
+  claim every frame in 0..now {
+    scene.is_decided(frame) == at_once.is_decided(frame)
+      and scene.is_decided(frame) == at_once.is_announced(frame)
+      and scene.voters_on(frame) == at_once.voters_on(frame)
+      and scene.is_clipped(frame) == at_once.is_clipped(frame)
+  }
+
+  if now > 0 {
+    decisions_ignore_the_wait(scene, now - 1)
+    same_muscles_are_on(scene.rule.voters, scene, now - 1, at_once, now - 1)
+    same_muscles_are_on(scene.rule.voters, scene, now - 2, at_once, now - 2)
   }
 }

@@ -6,7 +6,8 @@ import ./rule { RulePlan }
 import ./scanner { Event, is_due }
 import ./spans { Span }
 import ./step_model {
-  Scene, announcements_ignore_the_future, same_muscles_are_on, votes_are_settled,
+  Scene, announcements_ignore_the_future, decisions_ignore_the_wait, same_muscles_are_on,
+  votes_are_settled,
 }
 
 // A step is coming. No frame after `frame` had any part in saying so.
@@ -172,6 +173,15 @@ pub spec fn are_announced(
     and every frame in start..end {
       not scene.is_announced(frame) or any one in announcements { one.frame == frame }
     }
+}
+
+// Whether each of `waited` comes exactly `wait` after one of `at_once`, and has its voters.
+pub spec fn are_delayed(waited: [Announcement], at_once: [Announcement], wait: Int) -> Bool {
+  every one in waited {
+    any other in at_once {
+      one.frame == other.frame + wait and one.voters == other.voters
+    }
+  }
 }
 
 pub spec fn are_in_order(announcements: [Announcement]) -> Bool {

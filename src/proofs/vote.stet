@@ -125,3 +125,16 @@ pub proof fn keeps_following(vote: Vote, scene: Scene, later: Scene) {
   announcements_ignore_the_future(scene, later, vote.seen)
   votes_are_settled(scene, later, vote.seen, vote.seen - 1)
 }
+
+pub proof fn wait_delays(scene: Scene, end: Size) {
+  claim every waited: [Announcement] {
+    every at_once: [Announcement] {
+      if are_announced(waited, scene, 0, end)
+          and are_announced(at_once, scene.without_wait(), 0, end) {
+        are_delayed(waited, at_once, scene.rule.wait)
+      }
+    }
+  }
+
+  decisions_ignore_the_wait(scene, end)
+}
