@@ -273,7 +273,6 @@ pub fn Detector.score(self, samples: [F32], heel_strikes: [Duration], rule: Step
     tugs_announce_nothing(self, samples, rule, plan, one.frame)
   }
 
-  prove scoring.are_consecutive(report)
   scoring.score(announcements, report, plan)
 }
 

@@ -85,9 +85,5 @@ proof fn tugs_announce_nothing(
   } by {
     prove 0 <= channel < channels and (plan.voters.has(channel) or plan.vetoes.has(channel))
     prove identical(scene.tracks[channel], detector.live_track(samples, channel))
-    prove identical(
-      samples.get(tug * channels + channel) else 0.0,
-      scene.tracks[channel].sample(tug),
-    )
   }
 }

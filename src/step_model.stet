@@ -114,9 +114,5 @@ pub proof fn decisions_ignore_the_wait(scene: Scene, now: Int) {
       and scene.is_clipped(frame) == at_once.is_clipped(frame)
   }
 
-  if now > 0 {
-    decisions_ignore_the_wait(scene, now - 1)
-    same_muscles_are_on(scene.rule.voters, scene, now - 1, at_once, now - 1)
-    same_muscles_are_on(scene.rule.voters, scene, now - 2, at_once, now - 2)
-  }
+  if now > 0 { decisions_ignore_the_wait(scene, now - 1) }
 }
