@@ -106,11 +106,17 @@ fn main() {
 }
 ```
 
-A muscle is *on* from the frame at which live mode decides on its burst, up to but not including the one at which it switches off. The rule *holds* at a frame if at least `needed` voters are on and no veto is, after all of that frame's switches. A step is announced where the rule holds and didn't at the frame before.
+A muscle is *on* from the frame at which live mode decides on its burst, up to but not including the one at which it switches off. The rule *holds* at a frame if at least `needed` voters are on and no veto is, after all of that frame's switches. A step is *decided* where the rule holds and didn't at the frame before.
 
-A `pause` (400 ms) starts at each announcement, and at each clipped sample on a voter or a veto. Nothing is announced at such a sample's frame, or less than a pause after the latest start, and what's held back never comes later. The pause is all that guards against a tug on a cable, so with a very short one, the burst that a channel makes as it recovers can announce a step.
+A `pause` (400 ms) starts at each decision, and at each clipped sample on a voter or a veto. Nothing is decided at such a sample's frame, or less than a pause after the latest start, and what's held back never comes later. The pause is all that guards against a tug on a cable, so with a very short one, the burst that a channel makes as it recovers can announce a step.
 
-An announcement's *warning* runs to the heel strike that ends the stride it's in.
+A step is announced a `wait` (0) after it's decided, which lets a rule use a muscle that comes on too soon. On the demo's walk, the rectus femoris alone is early in every measured stride, and `StepRule { voters: [0], needed: 1, wait: 250ms }` is in time.
+
+- The announcement has the later frame, and the voters that were on at the decision. Muscles that switch during the wait don't change it, even vetoes.
+- A stream gives it with the packet that has its frame, so one that's still waiting when the samples end is never given or scored. Events don't wait, and a refused packet doesn't count towards the wait.
+- If a voter or a veto clips during the wait, up to and including that frame, the announcement is dropped, as it would come in the pause after a tug on a cable.
+
+An announcement's *warning* runs from its frame to the heel strike that ends the stride it's in, so a wait can carry it into the next stride.
 
 | Verdict | When |
 |-|-|
@@ -122,7 +128,7 @@ An announcement's *warning* runs to the heel strike that ends the stride it's in
 
 A measured stride's step is announced if it has one in time, and missed if not. An early announcement before that doesn't make it a miss, so read a summary's `early` beside its `announced`.
 
-A rule's times can be from 0 to a minute. The greatest warning is rounded down to whole frames, and the least and the pause up. A rule can't name a channel twice, even as a voter and a veto.
+A rule's times can be from 0 to a minute, and its wait can't be longer than its pause, before rounding. The greatest warning is rounded down to whole frames, and the least, the pause and the wait up. A rule can't name a channel twice, even as a voter and a veto.
 
 ## Speed
 Filtering, energy, smoothing and the comparison with thresholds are one SIMD loop, with 4, 8 or 16 channels to a vector. These times are from a shared four-core Xeon with AVX-512, where runs vary by a fifth or more.
@@ -158,10 +164,11 @@ src/model.stet says, for one channel at a time, which frames are above the thres
 - **Leads.** A muscle has a lead in a measured stride exactly if the last burst that hindsight starts there is paired, and it runs from that pair's decision to the heel strike.
 - **A recording** with no NaN is accepted exactly if it's whole frames of valid samples, and its heel strikes are inside it and in order.
 - **A resting sample** with a flat channel is never accepted, and a channel that's refused as flat is flat.
-- **Announcements.** An announcer's `push` returns just the announcements that the rule makes at the packet's frames, in order, each with the voters that are on. `score` has just those of the whole recording. Both follow src/step_model.stet, in which no later sample, heel strike or cut between packets has any part. A refused packet leaves an announcer as it was.
+- **Announcements.** An announcer's `push` returns just the announcements that the rule makes at the packet's frames, in order, each with the voters that were on at its decision. `score` has just those of the whole recording. Both follow src/step_model.stet, in which no later sample, heel strike or cut between packets has any part. A refused packet leaves an announcer as it was.
+- **Waits.** Each announcement comes exactly the wait after one that the same rule makes with no wait, and has the same voters. A step that's decided is announced then, unless a voter or a veto clips during the wait or the samples end first.
 - **Pauses.** No announcement comes less than a pause after another, or at a clipped sample on a channel that the rule names, or less than a pause after one.
 - **Scores.** Each announcement has the stride, verdict and warning given above, and a measured stride's step is announced exactly if it has one in time. The strides, and the reasons for excluding them, are those of `analyze`.
-- **A rule** is accepted exactly if it has voters, needs from one to all of them, names only channels that exist and none twice, and has times from 0 to a minute, with the least warning not above the greatest. With such a rule, `score` accepts just what `analyze` does.
+- **A rule** is accepted exactly if it has voters, needs from one to all of them, names only channels that exist and none twice, and has times from 0 to a minute, with the least warning not above the greatest and the wait not above the pause. With such a rule, `score` accepts just what `analyze` does.
 
 Where the proofs stop:
 - They take the thresholds, and the window, the minimum and a rule's times in frames, as given.
@@ -173,7 +180,7 @@ Start with the claims in bursts.stet, src/live.stet, src/announcer.stet and src/
 
 ## What's only tested
 - Envelopes, thresholds, and start and end samples are exactly those of the plain version in tests/plain.stet, which calls neither the package nor the model. test/compare.sh also compares the built package's bursts, on real threads and recordings of up to half an hour.
-- The window, the minimum duration and a rule's times are rounded to the right number of frames.
+- The window, the minimum duration and a rule's times are rounded to the right number of frames. That a wait still fits in its pause after rounding is checked on every call.
 - One channel's resting sample doesn't affect another's threshold.
 - A good resting sample is accepted, one that's short, clipped or has a bad sample is refused, and the refusals come in the right order.
 - A recording with a NaN is refused, and each refusal names the right frame and channel.

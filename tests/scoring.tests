@@ -1,4 +1,5 @@
-import bursts { Score, Spread, Step, StepRule, StepSummary, Verdict }
+import bursts { Detector, Score, Spread, Step, StepRule, StepSummary, Verdict }
+import ../walks
 import ./trials { Change, clipped, lone_voter, streamed, strong, trial, trial_detector }
 
 const nothing = StepSummary {
@@ -166,6 +167,26 @@ test "a wait can carry an announcement into the next stride, or past the recordi
   carried = scored(changes, StepRule { ..lone_voter, wait: 160ms }, [0s, 1s, 2s])
   expect verdicts(carried) == [(1000, :early(1000))] and carried.announcements[0].stride == 1
   expect StepSummary(carried) == StepSummary { ..nothing, missed: 2, early: 1 }
+}
+
+test "on the demo's walk, the rectus femoris is early with no wait, and in time with one" {
+  walk = walks.make(walks.Options { strides: 5, clipped_strides: [2] })
+  detector = Detector(walk.amplifier, walk.rest)
+  (wait, summary) = each(
+    (0s, StepSummary { ..nothing, missed: 4, excluded: 1, early: 4 }),
+    (
+      250ms,
+      StepSummary {
+        ..nothing,
+        announced: 4,
+        excluded: 1,
+        warning: Spread { min: 363, median: 398, max: 431 },
+      },
+    ),
+  )
+
+  rule = StepRule { ..lone_voter, wait }
+  expect StepSummary(detector.score(walk.samples, walk.heel_strikes, rule)) == summary
 }
 
 test "a bad rule is refused, before the recording is looked at" {
