@@ -151,29 +151,39 @@ Neither call copies the recording. Analyzing half an hour of 16 channels (230 MB
 An announcer checks each voter and veto for clipping in every frame, without SIMD, and takes up to about three times as long as a stream with no rule. `score` is an `analyze` and then an announcer on one core, which comes to about 0.2 s for that half hour.
 
 ## What's proved
-src/model.stet says, for one channel at a time, which frames are above the threshold. The code that runs is proved against it, for any samples, settings and number of channels.
+These hold for any samples, settings and number of channels, within the limits that follow the lists. They're proved against two short models: src/model.stet says which of a channel's frames are above its threshold, and src/step_model.stet says when a rule announces a step.
 
-- **Whole recordings.** In both modes, `find_bursts` returns every unbroken stretch above the threshold that lasts the minimum number of frames, once, whole and in order, and nothing else. That holds however the recording is cut into legs, and whatever the scouts guess.
-- **Live streams.** `push` switches a muscle on at the very frame that makes a stretch long enough, and off at the first frame after it. Each event comes once, in order, with the packet that has its frame. `open_burst` is the burst so far, if there is one.
-- **No later sample** has any part in a live decision, and nor does where the packets were cut. A lone frame, a packet and a whole recording all follow the one model.
+Bursts:
+- **Whole recordings.** In both modes, `find_bursts` returns every unbroken stretch above the threshold that lasts the minimum duration, once, whole and in order, and nothing else. How the work is shared among cores makes no difference.
+- **Live streams.** A stream from `start_live` switches a muscle on at the very frame that makes a stretch long enough, and off at the first frame after the stretch. Each event comes once, in order, with the packet that has its frame. `open_burst` is the burst so far, if there is one.
+- **A live decision** never depends on a later sample, or on how the samples were cut into packets.
 - **Muscles don't mix.** Given its threshold, a channel's bursts depend only on its own samples.
-- **A packet** is accepted exactly if it's whole frames of valid samples, and one that's refused leaves the stream as it was.
-- **Strides.** `analyze` returns one from each heel strike to the next. It's excluded exactly if a sample is clipped in it, or in a burst of either mode that reaches into it, and the reason names such a sample.
-- **Pairing.** Each burst is in one activation, and a measured stride has just the activations that start in it. Two bursts are only paired if they overlap and the live one would get no early credit, and none is left alone while such a partner is still free.
-- **No early credit.** Each decision in a report is at the frame where a stream would switch that muscle on. A decision is never credited to a burst that hindsight starts later, or if the stream switched off again before that burst had lasted the minimum.
-- **Leads.** A muscle has a lead in a measured stride exactly if the last burst that hindsight starts there is paired, and it runs from that pair's decision to the heel strike.
-- **A recording** with no NaN is accepted exactly if it's whole frames of valid samples, and its heel strikes are inside it and in order.
-- **A resting sample** with a flat channel is never accepted, and a channel that's refused as flat is flat.
-- **Announcements.** An announcer's `push` returns just the announcements that the rule makes at the packet's frames, in order, each with the voters that were on at its decision. `score` has just those of the whole recording. Both follow src/step_model.stet, in which no later sample, heel strike or cut between packets has any part. A refused packet leaves an announcer as it was.
-- **Waits.** Each announcement comes exactly the wait after one that the same rule makes with no wait, and has the same voters. A step that's decided is announced then, unless a voter or a veto clips during the wait or the samples end first.
-- **Pauses.** No announcement comes less than a pause after another, or at a clipped sample on a channel that the rule names, or less than a pause after one.
+
+Strides:
+- **Exclusions.** `analyze` returns a stride from each heel strike to the next. It's excluded exactly if a sample is clipped in it, or in a burst of either mode that reaches into it, and the reason names such a sample.
+- **Activations.** A measured stride has just the activations that start in it, and no burst is in two of them.
+- **No early credit.** Each decision in a report is at the frame where a stream would switch that muscle on. A live burst is never paired with a hindsight one that starts after that decision, or if it switched off before the hindsight one had lasted the minimum.
+- **Pairing.** Two bursts are only paired if they overlap. None is left alone while a burst that it could be paired with is still free.
+- **Leads.** A muscle has a lead in a measured stride exactly if the last burst that hindsight starts there is paired. The lead runs from that pair's decision to the heel strike.
+
+Steps:
+- **Announcements.** An announcer returns just the announcements that the rule makes, in order. Each comes with the packet that has its frame, and names the voters that were on at its decision. `score` has the same ones. No later sample, heel strike or cut between packets changes them.
+- **Waits.** Each announcement comes exactly the wait after one that the same rule makes with no wait, and has the same voters. Every step that's decided is announced, unless a voter or a veto clips during the wait or the samples end first.
+- **Pauses.** No announcement comes less than a pause after another. Once a voter or a veto clips, none comes at that frame or less than a pause later.
 - **Scores.** Each announcement has the stride, verdict and warning given above, and a measured stride's step is announced exactly if it has one in time. The strides, and the reasons for excluding them, are those of `analyze`.
-- **A rule** is accepted exactly if it has voters, needs from one to all of them, names only channels that exist and none twice, and has times from 0 to a minute, with the least warning not above the greatest and the wait not above the pause. With such a rule, `score` accepts just what `analyze` does.
+
+Input, where a sample is *valid* if it's a number below 1e12 in size:
+- **A packet** is accepted exactly if it's whole frames of valid samples. One that's refused leaves a stream or an announcer as it was.
+- **A recording** is accepted exactly if it's whole frames of valid samples, and each heel strike is inside it, at a later frame than the one before.
+- **A resting sample** with a flat channel is never accepted, and a channel that's refused as flat is flat.
+- **A rule** is accepted exactly if it needs from one to all of its voters, names only channels that exist and none twice, and has times from 0 to a minute, with the least warning not above the greatest and the wait not above the pause. With such a rule, `score` accepts just what `analyze` does.
 
 Where the proofs stop:
-- They take the thresholds, and the window, the minimum and a rule's times in frames, as given.
-- What they say of clipping in strides and of refusing a whole recording leaves out one that has a NaN, which the prover can't follow through the filter.
-- They're about calls that return. Indexes, integer arithmetic and `require` lines that the compiler doesn't prove safe are checked at run time.
+- They don't say that a burst is a muscle's. A knock that doesn't clip can make one, and announce a step. The recovery from clipping can make one too, which may count in a measured stride.
+- Working out the thresholds is only tested. So is turning times into frames, for the smoothing, the minimum duration, the pause, the wait and the useful warnings. The proofs take those numbers as given.
+- For a whole recording that has a NaN, they don't say that it's refused, or which strides are excluded. That it's refused is only tested.
+- An announcer's events are proved to be a live stream's, but that each comes once and in order is only tested. So is its `open_burst`.
+- They're about calls that return, and don't rule out a panic. Indexes, integer arithmetic and `require` lines that the compiler doesn't prove safe are checked at run time.
 - They rely on Stet's parallel loops giving a plain loop's results.
 
 Start with the claims in bursts.stet, src/live.stet, src/announcer.stet and src/pairing.stet. The folders named proofs hold only the steps that lead to them.
@@ -189,4 +199,4 @@ Start with the claims in bursts.stet, src/live.stet, src/announcer.stet and src/
 - The exact delays, the counts of frames, the overlaps and the summaries, which are also compared with tests/plain_strides.stet.
 - A step summary's counts and warnings are right, and `start_announcer` and `score` give the right reason when they refuse.
 - An announcer's events come in the same order as those of a stream with no rule. Its announcements and the scores are also compared with tests/plain_steps.stet, and test/compare.sh does that for the built package.
-- The scouts do most of the work. If they didn't, the answers would still be right.
+- Most of a long recording's results come from the legs that are filtered at once (see Speed). If they didn't, the answers would still be right.
