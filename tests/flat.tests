@@ -1,14 +1,10 @@
 import bursts { Detector }
 import random
-import ./helpers { amplifier_with, chirp, noise }
+import ./helpers { amplifier_with, chirp, interleaved, noise }
 
 // Returns 2,000 frames of one channel, which read 0 but for a 1 at each of these.
 fn dead_but_for(strays: [Int]) -> List<F32> {
   List.filled_by(2000, frame => if strays.has(frame) { F32(1) } else { 0.0 })
-}
-
-fn interleaved(channels: [List<F32>]) -> List<F32> {
-  List.filled_by(2000 * channels.size, at => channels[at % channels.size][at / channels.size])
 }
 
 test "a dead channel is refused, though it has a stray sample" {
