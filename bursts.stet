@@ -100,10 +100,27 @@ pub fn Detector.new(amplifier: Amplifier, rest: [F32], settings: Settings = Sett
 
   claim if fails :rest_flat(channel) { is_flat_at_rest(amplifier, rest, channel) }
 
+  // An unsteady channel is never accepted, and a steady one is never refused as unsteady.
+  claim if succeeds {
+    every values in resting.settled_envelopes(result.plan, rest, :live) {
+      not resting.is_unsteady(values)
+    }
+  }
+
+  claim if fails :rest_unsteady(channel) {
+    not resting.is_steady(
+      resting.settled_envelopes(Plan(amplifier, settings), rest, :live)[channel]
+    )
+  }
+
   plan = Plan(amplifier, settings)
   resting.check_rest(plan, amplifier, rest)
-  live_thresholds = resting.thresholds(plan, rest, :live, settings.deviations)
-  hindsight_thresholds = resting.thresholds(plan, rest, :hindsight, settings.deviations)
+  live_rest = resting.settled_envelopes(plan, rest, :live)
+
+  // Each mode has its own thresholds, since hindsight filters twice and so sees less noise.
+  hindsight_rest = resting.settled_envelopes(plan, rest, :hindsight)
+  live_thresholds = resting.thresholds(live_rest, settings.deviations)
+  hindsight_thresholds = resting.thresholds(hindsight_rest, settings.deviations)
   Detector {
     amplifier,
     plan,

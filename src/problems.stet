@@ -6,6 +6,7 @@ pub type Problem =
   | rest_too_short(frames: Size, needed: Int)
   | rest_clipped(frame: Size, channel: Size)
   | rest_flat(channel: Size)
+  | rest_unsteady(channel: Size)
   | heel_strike_outside(index: Size)
   | heel_strike_out_of_order(index: Size)
   | rule_has_no_voter
@@ -41,6 +42,7 @@ pub Problem is Shown {
       :rest_clipped(frame, channel) =>
         "the resting sample is clipped at frame {frame} of channel {channel}"
       :rest_flat(channel) => "channel {channel} has no noise at rest to set a threshold by"
+      :rest_unsteady(channel) => "channel {channel} is too unsteady at rest to set a threshold by"
       :heel_strike_outside(index) => "heel strike {index} is outside the recording"
       :heel_strike_out_of_order(index) =>
         "heel strike {index} isn't in a later frame than the one before"

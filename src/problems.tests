@@ -7,6 +7,7 @@ test message {
   :rest_too_short(7, 210)      => "the resting sample has 7 frames, and needs 210"
   :rest_clipped(7, 2)          => "the resting sample is clipped at frame 7 of channel 2"
   :rest_flat(2)                => "channel 2 has no noise at rest to set a threshold by"
+  :rest_unsteady(2)            => "channel 2 is too unsteady at rest to set a threshold by"
   :heel_strike_outside(3)      => "heel strike 3 is outside the recording"
   :heel_strike_out_of_order(3) => "heel strike 3 isn't in a later frame than the one before"
   :rule_has_no_voter           => "the rule has no voter"

@@ -62,17 +62,27 @@ fn majority(signal: [F32]) -> F32 {
   leader
 }
 
-// Each mode has its own thresholds, since hindsight filters twice and so sees less noise.
-pub fn thresholds(plan: Plan, rest: [F32], mode: Mode, deviations: F64) -> List<F32> {
+// Returns each channel's envelope over the frames that set its threshold.
+pub fn settled_envelopes(plan: Plan, rest: [F32], mode: Mode) -> List<List<F32>> {
   // Near either end, the window isn't full.
   edge = plan.window + 1
-  envelopes(plan, rest, mode).map(values => threshold(values[edge..values.size - edge], deviations))
+  envelopes(plan, rest, mode).map(values => copy values[edge..values.size - edge])
+}
+
+pub fn thresholds(settled: [List<F32>], deviations: F64) -> List<F32> {
+  settled.map(values => threshold(values, deviations))
 }
 
 fn threshold(values: [F32], deviations: F64) -> F32 {
-  mean = values.sum(value => F64(value)) / F64(values.size)
-  variance = values.sum(value => (F64(value) - mean) * (F64(value) - mean)) / F64(values.size)
-  F32(mean + deviations * variance.sqrt())
+  F32(mean(values) + deviations * standard_deviation(values))
+}
+
+fn mean(values: [F32]) -> F64 { values.sum(value => F64(value)) / F64(values.size) }
+
+fn standard_deviation(values: [F32]) -> F64 {
+  center = mean(values)
+  squares = values.sum(value => (F64(value) - center) * (F64(value) - center))
+  (squares / F64(values.size)).sqrt()
 }
 
 expect threshold([2.0, 4.0, 4.0, 4.0, 5.0, 5.0, 7.0, 9.0], 3.0) == 11.0
@@ -82,4 +92,23 @@ pub spec fn is_mostly_one_value(signal: [F32]) -> Bool {
   any value: F32 {
     10 * signal.count(sample => sample == value) > 9 * signal.size
   }
+}
+
+// Whether the standard deviation is more than four times the median.
+pub spec fn is_unsteady(values: [F32]) -> Bool {
+  any median in values {
+    is_median(median, values) and standard_deviation(values) > 4.0 * F64(median)
+  }
+}
+
+pub spec fn is_steady(values: [F32]) -> Bool {
+  any median in values {
+    is_median(median, values) and standard_deviation(values) <= 4.0 * F64(median)
+  }
+}
+
+// Whether sorting would put this value in the middle, or in the lower of two middle places.
+spec fn is_median(median: F32, values: [F32]) -> Bool {
+  middle = (values.size - 1) / 2
+  values.count(value => value < median) <= middle < values.count(value => value <= median)
 }
