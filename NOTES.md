@@ -1,7 +1,7 @@
 # Notes
 
 ## Open question
-Should a step still be announced if a voter or a veto clips during its wait? The ticket on waits announces every decided step, and doesn't mention clipping. But that announcement would come at a clipped sample or less than a pause after one, which rule 10 forbids. So it's dropped, and that can cost a step whose decision was sound. To announce it, rule 10 would have to be about decisions instead.
+Should hindsight's resting envelope have to be steady too? The rule names only the live one, so a spike in a resting sample's last smoothing window is accepted, and can still blind hindsight. With 2,000 frames of sin(t × t) at 1 kHz, and 100 at frame 1985, hindsight misses a burst of ten times the resting size, so its stride has no lead. Announcements aren't affected.
 
 ## Rules that must always hold
 1. A live decision never depends on a later sample, or on how the samples were cut into packets.
@@ -15,6 +15,7 @@ Should a step still be announced if a voter or a veto clips during its wait? The
 9. The announcements that are scored are exactly those that a live stream gives for the same samples, however they're cut into packets. No heel strike or later sample has any part in them.
 10. No announcement comes less than a pause after another, or after a clipped sample on a channel that the rule names, and none comes at such a sample's frame.
 11. Each announcement comes exactly the wait after a frame at which the same rule with no wait announces, and has the same voters.
+12. A resting sample with an unsteady channel is never accepted.
 
 ## Other rules
 - A sample at a clip level, or past it, is clipped. Only strides are excluded for that: `find_bursts` and a live stream still report the bursts that clipping makes.
@@ -22,7 +23,7 @@ Should a step still be announced if a voter or a veto clips during its wait? The
 - A stride is also excluded if a burst that reaches into it has a clipped sample outside it.
 - Bursts and strides have no settling time after clipping. A burst that the recovery makes excludes no stride unless it has a clipped sample.
 - A sample that's NaN, or is 1e12 or more in size, is refused. A refused packet doesn't advance a stream's count of frames.
-- A resting sample is refused if it's shorter than ten smoothing windows, is clipped, or has a flat channel. Bad samples and the length are checked first, and then each channel in turn, for clipping and then for flatness.
+- A resting sample is refused if it's shorter than ten smoothing windows, is clipped, or has a flat or an unsteady channel. Bad samples and the length are checked first, and then each channel in turn, for clipping and then for flatness. Only if they all pass is the lowest unsteady channel refused.
 - Each mode has its own thresholds, from its own envelope of the resting sample.
 - The cutoff has to be from 0.0005 to 0.4 times the sample rate.
 - The minimum duration is rounded up to whole frames, and the smoothing window to the nearest odd number of them.

@@ -130,6 +130,14 @@ A measured stride's step is announced if it has one in time, and missed if not. 
 
 A rule's times can be from 0 to a minute, and its wait can't be longer than its pause, before rounding. The greatest warning is rounded down to whole frames, and the least, the pause and the wait up. A rule can't name a channel twice, even as a voter and a veto.
 
+## Disturbances
+These rules guard against spikes, jolts, false starts and tugs on a cable. None of them can tell every disturbance from a muscle.
+
+**A spike at rest.** A resting sample is refused if a channel is *unsteady*: its live envelope, over the frames that set its threshold, has a standard deviation of more than four times its median. Of an even count, that's the lower middle value. The reason, `:rest_unsteady`, names the lowest such channel, and any other refusal comes first. Record the sample again.
+- A smaller spike is accepted, though it can raise the threshold more than tenfold. So is a muscle that's tense for most of the sample, which can blind its channel.
+- The last smoothing window isn't checked, as it sets no live threshold. But hindsight spreads a spike there back, and can be blinded by it.
+- A nearly flat or very short sample may be refused with no spike in it.
+
 ## Speed
 Filtering, energy, smoothing and the comparison with thresholds are one SIMD loop, with 4, 8 or 16 channels to a vector. These times are from a shared four-core Xeon with AVX-512, where runs vary by a fifth or more.
 
@@ -175,12 +183,12 @@ Steps:
 Input, where a sample is *valid* if it's a number below 1e12 in size:
 - **A packet** is accepted exactly if it's whole frames of valid samples. One that's refused leaves a stream or an announcer as it was.
 - **A recording** is accepted exactly if it's whole frames of valid samples, and each heel strike is inside it, at a later frame than the one before.
-- **A resting sample** with a flat channel is never accepted, and a channel that's refused as flat is flat.
+- **A resting sample** with a flat or an unsteady channel is never accepted. A channel that's refused as flat is flat, and a steady one is never refused as unsteady.
 - **A rule** is accepted exactly if it needs from one to all of its voters, names only channels that exist and none twice, and has times from 0 to a minute, with the least warning not above the greatest and the wait not above the pause. With such a rule, `score` accepts just what `analyze` does.
 
 Where the proofs stop:
 - They don't say that a burst is a muscle's. A knock that doesn't clip can make one, and announce a step. The recovery from clipping can make one too, which may count in a measured stride.
-- Working out the thresholds is only tested. So is turning times into frames, for the smoothing, the minimum duration, the pause, the wait and the useful warnings. The proofs take those numbers as given.
+- Working out the thresholds is only tested, as are the resting envelope and standard deviation by which a channel is unsteady. So is turning times into frames, for the smoothing, the minimum duration, the pause, the wait and the useful warnings. The proofs take those numbers as given.
 - For a whole recording that has a NaN, they don't say that it's refused, or which strides are excluded. That it's refused is only tested.
 - An announcer's events are proved to be a live stream's, but that each comes once and in order is only tested. So is its `open_burst`.
 - They're about calls that return, and don't rule out a panic. Indexes, integer arithmetic and `require` lines that the compiler doesn't prove safe are checked at run time.
@@ -189,7 +197,7 @@ Where the proofs stop:
 Start with the claims in bursts.stet, src/live.stet, src/announcer.stet and src/pairing.stet. The folders named proofs hold only the steps that lead to them.
 
 ## What's only tested
-- Envelopes, thresholds, and start and end samples are exactly those of the plain version in tests/plain.stet, which calls neither the package nor the model. test/compare.sh also compares the built package's bursts, on real threads and recordings of up to half an hour.
+- Envelopes, thresholds, unsteady channels, and start and end samples are exactly those of the plain version in tests/plain.stet, which calls neither the package nor the model. test/compare.sh also compares the built package's bursts, on real threads and recordings of up to half an hour.
 - The window, the minimum duration and a rule's times are rounded to the right number of frames. That a wait still fits in its pause after rounding is checked on every call.
 - One channel's resting sample doesn't affect another's threshold.
 - A good resting sample is accepted, one that's short, clipped or has a bad sample is refused, and the refusals come in the right order.

@@ -116,6 +116,7 @@ pub fn Detector.new(amplifier: Amplifier, rest: [F32], settings: Settings = Sett
   plan = Plan(amplifier, settings)
   resting.check_rest(plan, amplifier, rest)
   live_rest = resting.settled_envelopes(plan, rest, :live)
+  resting.check_steady(live_rest)
 
   // Each mode has its own thresholds, since hindsight filters twice and so sees less noise.
   hindsight_rest = resting.settled_envelopes(plan, rest, :hindsight)

@@ -1,4 +1,6 @@
 // Sets each channel's threshold from a recording of the muscles at rest.
+part proofs/resting
+
 import ./envelope { Mode, envelopes }
 import ./plan { Amplifier, Plan }
 import ./problems { Problem }
@@ -67,6 +69,25 @@ pub fn settled_envelopes(plan: Plan, rest: [F32], mode: Mode) -> List<List<F32>>
   // Near either end, the window isn't full.
   edge = plan.window + 1
   envelopes(plan, rest, mode).map(values => copy values[edge..values.size - edge])
+}
+
+// Refuses a spike or a twitch at rest, which could raise a threshold above the muscle's bursts.
+pub fn check_steady(settled: [List<F32>]) fails Problem {
+  for channel, values in settled {
+    if varies_too_much(values) { fail :rest_unsteady(channel) }
+  }
+}
+
+// The median is under a quarter of the deviation just if at least half of the values are.
+fn varies_too_much(values: [F32]) -> Bool {
+  claim if result { not is_steady(values) } else { not is_unsteady(values) }
+
+  deviation = standard_deviation(values)
+  prove every median in values { bounds_the_count(median, values, deviation) } by {
+    count_is_bounded(median, values, deviation)
+  }
+
+  2 * values.count(value => 4.0 * F64(value) < deviation) >= values.size
 }
 
 pub fn thresholds(settled: [List<F32>], deviations: F64) -> List<F32> {

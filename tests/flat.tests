@@ -1,6 +1,7 @@
 import bursts { Detector }
 import random
 import ./helpers { amplifier_with, chirp, interleaved, noise }
+import ./plain
 
 // Returns 2,000 frames of one channel, which read 0 but for a 1 at each of these.
 fn dead_but_for(strays: [Int]) -> List<F32> {
@@ -41,7 +42,7 @@ test "a bad sample or too few come first, and then each channel's clipping befor
   expect Detector(amplifier_with(2), interleaved([dead, clipped])) fails :rest_flat(0)
 }
 
-test "a channel is refused just if one value is over nine tenths of it, wherever that falls" (
+test "a channel is flat just if one value is over nine tenths of it, wherever that falls" (
   seed: u32,
 ) {
   var rng = random.new(seed)
@@ -58,6 +59,8 @@ test "a channel is refused just if one value is over nine tenths of it, wherever
   for frame, sample in signal { rest[frame * channels + suspect] = sample }
   if 10 * stuck > 9 * frames {
     expect Detector(amplifier_with(channels), rest) fails :rest_flat(named) and named == suspect
+  } else if plain.is_unsteady(plain.live_envelope(signal, 0.03, 21), 21) {
+    expect Detector(amplifier_with(channels), rest) fails :rest_unsteady(named) and named == suspect
   } else {
     expect Detector(amplifier_with(channels), rest) succeeds
   }

@@ -26,7 +26,13 @@ test "a resting sample needs ten windows" {
   expect Detector(amplifier_with(1), []) fails :rest_too_short(0, 210)
   expect Detector(amplifier_with(1), noise(1, 209)) fails :rest_too_short(209, 210)
   expect Detector(amplifier_with(1), noise(1, 210)) succeeds
-  expect Detector(amplifier_with(1), noise(1, 10), Settings { smoothing: 0s }) succeeds
+  expect Detector(amplifier_with(1), noise(2, 10), Settings { smoothing: 0s }) succeeds
+}
+
+test "plain noise can be unsteady, if there's very little of it" {
+  rest = noise(1, 10)
+  expect plain.is_unsteady(plain.live_envelope(rest, 0.03, 1), 1)
+  expect Detector(amplifier_with(1), rest, Settings { smoothing: 0s }) fails :rest_unsteady(0)
 }
 
 test "a resting sample that's clipped, flat or broken is refused" {
