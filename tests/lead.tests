@@ -1,4 +1,5 @@
 import bursts { Detector, LiveBurst, MuscleTiming, Span, Spread, Stride, Summary }
+import ../walks
 import ./helpers { amplifier_with, chirp, span }
 
 data Effort { span: Span, gain: F32 }
@@ -61,4 +62,36 @@ test "missing an earlier burst doesn't cost a stride its lead" {
   muscle = timing(report([weak, strong(1100, 1300)], [0s, 1500ms])[0])
   expect muscle.activations is [:hindsight_only(_), :both(_, last)] and last.decided_at == 1140
   expect muscle.lead == 360
+}
+
+test "a burst that live starts at or after the heel strike doesn't replace the lead" {
+  (start, live_start, lead) = each((1010, 1011, 210), (999, 1000, 210), (998, 999, -38))
+  muscle = timing(report([strong(750, 900), strong(start, 1200)], [0s, 1s, 2s])[0])
+  [:both(_, _), :both(hindsight, live)] = muscle.activations else panic("both start in the stride")
+  expect live.span.start == live_start and (start != 1010 or hindsight.start == 999)
+  expect muscle.activations[1].delay() == live_start + 39 - hindsight.start
+  expect muscle.lead == lead
+}
+
+test "with that burst passed over, there's no lead if no other is left, or the last is unpaired" {
+  alone = report([strong(1010, 1200)], [0s, 1s, 2s])
+  expect alone.map(stride => timing(stride).lead) == [none, none]
+
+  missed = report([strong(100, 300), weak, strong(1010, 1200)], [0s, 1s, 2s])
+  expect timing(missed[0]).activations[1] == :hindsight_only(span(851, 893))
+  expect missed.map(stride => timing(stride).lead) == [none, none]
+}
+
+test "a jolt at each heel strike leaves a walk's leads as they were" {
+  walk = walks.make(walks.Options { strides: 3 })
+  detector = Detector(walk.amplifier, walk.rest)
+  smooth = detector.analyze(walk.samples, walk.heel_strikes)
+  var samples = copy walk.samples
+  for stride in smooth {
+    for frame in stride.span.end..stride.span.end + 20 { samples[4 * frame] += 200.0 }
+  }
+
+  jolted = detector.analyze(samples, walk.heel_strikes)
+  expect jolted.all(stride => timing(stride).activations.size == 2)
+  expect jolted.map(stride => timing(stride).lead) == smooth.map(stride => timing(stride).lead)
 }
