@@ -215,6 +215,11 @@ pub fn Detector.analyze(self, samples: [F32], heel_strikes: [Duration]) -> List<
     every stride in result { @has_true_leads(samples, stride) }
   }
 
+  // No lead is so late that live can only have seen its burst from the heel strike on.
+  claim if succeeds {
+    every stride in result { @has_own_leads(stride) }
+  }
+
   // Each muscle has all the activations that start in the stride, and no others.
   claim if succeeds {
     any found: List<Findings> { @are_findings(found, samples) and @are_timed(result, found) }
@@ -229,6 +234,7 @@ pub fn Detector.analyze(self, samples: [F32], heel_strikes: [Duration]) -> List<
   prove every stride in report {
     @has_true_dates(samples, stride)
       and @has_true_leads(samples, stride)
+      and @has_own_leads(stride)
       and (has_nan(samples) or @is_judged(samples, stride))
   } by {
     stride_is_true(self, samples, channels, stride)
@@ -473,8 +479,8 @@ spec fn Detector.is_earned(self, samples: [F32], channel: Size, activation: Acti
     }
 }
 
-// Whether each muscle has a lead exactly if the last burst that hindsight starts in the stride is
-// paired, and it runs from that pair's decision to the heel strike.
+// Whether each muscle has a lead exactly if the last burst that counts for one is paired, and it
+// runs from that pair's decision to the heel strike.
 spec fn Detector.has_true_leads(self, samples: [F32], stride: Stride) -> Bool {
   opaque
 
@@ -486,7 +492,7 @@ spec fn Detector.has_true_leads(self, samples: [F32], stride: Stride) -> Bool {
 
 spec fn is_true_lead(muscle: MuscleTiming, hindsight: Track, stride: Span) -> Bool {
   caught = muscle.activations.first_where(
-    activation => activation is :both(burst, _) and is_last_burst(burst, hindsight, stride)
+    activation => activation is :both(burst, _) and is_last_burst(burst, muscle, hindsight, stride)
   )
 
   match caught {
@@ -495,9 +501,28 @@ spec fn is_true_lead(muscle: MuscleTiming, hindsight: Track, stride: Span) -> Bo
   }
 }
 
-spec fn is_last_burst(burst: Span, hindsight: Track, stride: Span) -> Bool {
-  hindsight.was_burst(burst) and stride.covers(burst.start) and every other: Span {
-    not (hindsight.was_burst(other) and burst.start < other.start < stride.end)
+spec fn is_last_burst(burst: Span, muscle: MuscleTiming, hindsight: Track, stride: Span) -> Bool {
+  counts_for_lead(burst, muscle, hindsight, stride) and every other: Span {
+    not (counts_for_lead(other, muscle, hindsight, stride) and burst.start < other.start)
+  }
+}
+
+// Whether hindsight starts this burst in the stride, and any live partner starts before its end.
+spec fn counts_for_lead(burst: Span, muscle: MuscleTiming, hindsight: Track, stride: Span) -> Bool {
+  hindsight.was_burst(burst)
+    and stride.covers(burst.start)
+    and every activation in muscle.activations {
+      if activation is :both(span, partner) and span == burst { partner.span.start < stride.end }
+    }
+}
+
+// Whether each lead's decision rests on at least one frame from before the heel strike.
+spec fn Detector.has_own_leads(self, stride: Stride) -> Bool {
+  opaque
+
+  :measured(measures) = stride.outcome else return true
+  every muscle in measures.muscles {
+    if muscle.lead is some(lead) { lead + @plan.min_frames > 1 }
   }
 }
 

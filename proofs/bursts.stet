@@ -7,6 +7,7 @@ proof fn stride_is_true(detector: Detector, samples: [F32], channels: [Findings]
   claim has_nan(samples) or detector.is_judged(samples, stride)
   claim detector.has_true_dates(samples, stride)
   claim detector.has_true_leads(samples, stride)
+  claim detector.has_own_leads(stride)
 
   prove every channel, found in channels {
     every frame: Size {

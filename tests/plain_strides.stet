@@ -32,7 +32,12 @@ fn outcome(channels: [Findings], stride: Span, min_frames: Int) -> Outcome {
 fn timing(found: Findings, stride: Span, min_frames: Int) -> MuscleTiming {
   activations = pair(found.hindsight.spans, found.live.spans, min_frames)
     .filter(activation => stride.start <= activation.span().start < stride.end)
-  last = found.hindsight.spans.filter(span => stride.start <= span.start < stride.end).last()
+  passed_over = activations
+    .filter(activation => activation is :both(_, live) and live.span.start >= stride.end)
+    .map(activation => activation.span())
+  last = found.hindsight.spans
+    .filter(span => stride.start <= span.start < stride.end and not passed_over.has(span))
+    .last()
   var lead: Int? = none
   for activation in activations {
     if activation is :both(span, live) and last == span { lead = stride.end - live.decided_at }
