@@ -10,7 +10,7 @@ Should hindsight's resting envelope have to be steady too? The rule names only t
 4. Start and end samples are exactly those of the plain version, in both modes, on any number of cores.
 5. A live controller is never credited with knowing of a burst before it could have.
 6. One muscle's signal never changes another muscle's bursts.
-7. A stride has a lead only if live caught the last burst that hindsight starts in it, and the lead counts from that decision.
+7. A stride has a lead only if live caught the last burst that hindsight starts in it, and the lead counts from that decision. A burst is passed over for this if its paired live burst starts at or after the heel strike that ends the stride.
 8. A resting sample with a flat channel is never accepted, and a channel that isn't flat is never refused as flat.
 9. The announcements that are scored are exactly those that a live stream gives for the same samples, however they're cut into packets. No heel strike or later sample has any part in them.
 10. No announcement comes less than a pause after another, or after a clipped sample on a channel that the rule names, and none comes at such a sample's frame.

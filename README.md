@@ -67,7 +67,7 @@ Live mode filters forward and averages the past. Hindsight filters both ways and
 |-|-|
 | `activations` | A muscle's bursts that start in the stride, each found by both modes or by just one |
 | `delay()` | From hindsight's start to the frame at which live mode *decided*, so it includes the minimum duration. It's shorter than that if live's burst began first, but never negative |
-| `lead` | From the live decision on the last burst that hindsight starts in the stride, to the heel strike that ends it. It may be negative. There's none if that burst is unpaired, for any reason, or if hindsight starts none. Bursts that only live found have no part in it |
+| `lead` | From the live decision on the last burst that hindsight starts in the stride, to the heel strike that ends it, passing over a jolt (see Disturbances). It may be negative. There's none if that burst is unpaired, for any reason, or if there's no such burst. Bursts that only live found have no part in it |
 | `hindsight_frames`, `live_frames`, `shared_frames` | How long a muscle was on in each mode, and in both |
 | `overlaps` | How long each pair of muscles was on together, in each mode |
 
@@ -138,6 +138,9 @@ These rules guard against spikes, jolts, false starts and tugs on a cable. None 
 - The last smoothing window isn't checked, as it sets no live threshold. But hindsight spreads a spike there back, and can be blinded by it.
 - A nearly flat or very short sample may be refused with no spike in it.
 
+**A jolt at the heel strike.** Hindsight spreads a jolt, or a real burst just after the strike, back into the stride before. So a lead passes over a hindsight burst whose paired live burst starts at or after the strike that ends the stride, and goes by the last of the others. That burst is still an activation of the stride, with its delay.
+- A jolt that live starts even a frame before the strike still replaces the lead, as when strikes are timed a little late. One that only hindsight finds leaves the stride with none.
+
 ## Speed
 Filtering, energy, smoothing and the comparison with thresholds are one SIMD loop, with 4, 8 or 16 channels to a vector. These times are from a shared four-core Xeon with AVX-512, where runs vary by a fifth or more.
 
@@ -172,7 +175,7 @@ Strides:
 - **Activations.** A measured stride has just the activations that start in it, and no burst is in two of them.
 - **No early credit.** Each decision in a report is at the frame where a stream would switch that muscle on. A live burst is never paired with a hindsight one that starts after that decision, or if it switched off before the hindsight one had lasted the minimum.
 - **Pairing.** Two bursts are only paired if they overlap. None is left alone while a burst that it could be paired with is still free.
-- **Leads.** A muscle has a lead in a measured stride exactly if the last burst that hindsight starts there is paired. The lead runs from that pair's decision to the heel strike.
+- **Leads.** A muscle has a lead in a measured stride exactly if the last burst that hindsight starts there is paired, passing over any whose live partner starts at or after the heel strike. The lead runs from that pair's decision to the heel strike, and that decision rests on at least one frame before the strike.
 
 Steps:
 - **Announcements.** An announcer returns just the announcements that the rule makes, in order. Each comes with the packet that has its frame, and names the voters that were on at its decision. `score` has the same ones. No later sample, heel strike or cut between packets changes them.

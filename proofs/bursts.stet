@@ -33,6 +33,7 @@ proof fn stride_is_true(detector: Detector, samples: [F32], channels: [Findings]
 
     prove every channel, muscle in measures.muscles {
       is_true_lead(muscle, detector.hindsight_track(samples, channel), stride.span)
+        and if muscle.lead is some(lead) { lead + detector.plan.min_frames > 1 }
     } by {
       lead_is_true(
         muscle,
@@ -59,6 +60,31 @@ proof fn lead_is_true(
   claim is_true_lead(muscle, hindsight, stride)
 
   pairs_hold_the_bursts(found, stride, min_frames)
+  pairs = pairs_in(found, stride, min_frames)
+  prove every i, activation in muscle.activations { pairs[i] == pairing.pair_of(activation) }
+
+  // Each burst is in just one pair, so that pair alone says whether it counts.
+  prove every pair in pairs {
+    if pair.hindsight is some(burst) {
+      counts_for_lead(burst, muscle, hindsight, stride) == strides.counts_for_lead(pair, stride.end)
+    }
+  }
+
+  last = muscle.activations.find_last_where(
+    activation => strides.counts_for_lead(pairing.pair_of(activation), stride.end)
+  )
+
+  prove every burst: Span {
+    if counts_for_lead(burst, muscle, hindsight, stride) {
+      last is some(at) and burst.start <= pairs[at].start()
+    }
+  }
+
+  prove every i, pair in pairs {
+    if pair.hindsight is some(burst) {
+      is_last_burst(burst, muscle, hindsight, stride) == (last == i)
+    }
+  }
 }
 
 proof fn tugs_announce_nothing(

@@ -1,7 +1,7 @@
 // Cuts a recording at its heel strikes, and measures each stride.
 import parallel
 import ./exclusion { Exclusion, Findings, exclusion }
-import ./pairing { Activation, is_dated, pair_of }
+import ./pairing { Activation, Pair, is_dated, pair_of }
 import ./plan { Count, frames_in }
 import ./problems { Problem }
 import ./spans { Span, are_in_order, frames_covered, frames_shared, neighbors_are_enough }
@@ -22,8 +22,9 @@ pub data MuscleTiming {
   activations: List<Activation>,
 
   // How much warning a controller had of the heel strike that ends the stride: the frames from its
-  // decision on the last burst that hindsight starts in the stride. It's negative if that came too
-  // late, and none if that burst is unpaired or there isn't one.
+  // decision on the last burst that hindsight starts in the stride, passing over one whose live
+  // partner starts at or after that strike. It's negative if the decision came too late, and none
+  // if that burst is unpaired or there isn't one.
   lead: Int?,
 
   // How many of the stride's own frames are in a burst, including one that began before it.
@@ -144,6 +145,8 @@ fn lead(activations: [Activation], heel_strike: Size) -> Int? {
 
   for activation in reverse activations {
     match activation {
+      // Hindsight spreads a jolt back over the heel strike, and live doesn't.
+      :both(_, live) if live.span.start >= heel_strike => {}
       :both(_, live) => return heel_strike - live.decided_at
       :hindsight_only(_) => return none
       :live_only(_) => {}
@@ -207,10 +210,15 @@ pub spec fn is_timed(
 pub spec fn is_lead(frames: Int?, activations: [Activation], heel_strike: Size) -> Bool {
   opaque
 
-  last = activations.find_last_where(activation => pair_of(activation).hindsight is not none)
-    else return frames is none
+  last = activations.find_last_where(
+    activation => counts_for_lead(pair_of(activation), heel_strike)
+  ) else return frames is none
   decision = activations[last].decided_at() else return frames is none
   frames is some(count) and decision + count == heel_strike
+}
+
+pub spec fn counts_for_lead(pair: Pair, heel_strike: Size) -> Bool {
+  pair.hindsight is not none and if pair.live is some(burst) { burst.start < heel_strike }
 }
 
 // This is none if the time is outside the recording.
