@@ -28,12 +28,19 @@ pub fn trial(changes: [Change]) -> List<F32> {
 
 pub fn trial_detector() -> Detector { Detector(amplifier_with(3), trial([])) }
 
-// Returns what a stream announces, which has to be the same for each size of packet.
 pub fn streamed(samples: [F32], rule: StepRule) -> List<Announcement> {
-  fresh = trial_detector().start_announcer(rule)
+  streamed_by(trial_detector(), samples, rule)
+}
+
+// Returns what a stream announces, which has to be the same for each size of packet.
+pub fn streamed_by(detector: Detector, samples: [F32], rule: StepRule) -> List<Announcement> {
+  fresh = detector.start_announcer(rule)
+  channels = detector.thresholds(:live).size
   runs = [1, 7, 2000].map(frames => {
     var announcer = copy fresh
-    samples.chunks(3 * frames).list().flat_map(packet => announcer.push(packet).announcements)
+    samples.chunks(channels * frames)
+      .list()
+      .flat_map(packet => announcer.push(packet).announcements)
   })
 
   expect runs.all(run => run == runs[0])
