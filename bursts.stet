@@ -278,6 +278,13 @@ pub fn Detector.score(self, samples: [F32], heel_strikes: [Duration], rule: Step
     }
   }
 
+  // Nor is a step decided so soon that its muscles may have been on all along.
+  claim if succeeds {
+    every scored in result.announcements {
+      scored.announcement.frame - RulePlan(rule, @amplifier).wait >= @plan.window + @plan.min_frames
+    }
+  }
+
   // Input is refused, and strides are excluded, just as `analyze` does it.
   claim has_nan(samples)
     or succeeds == (is_rule(rule, @plan.channels) and @analyze(samples, heel_strikes) returns _)

@@ -33,7 +33,7 @@ fn compare(recording: Recording, high_pass_hz: F64) {
 
   Console.print("{name}: {live.sum(spans => spans.size)} live bursts are the same")
   for wait in [0s, 250ms] {
-    compare_steps("{name}, waiting {wait}", detector, recording, live, setup.min_frames, wait)
+    compare_steps("{name}, waiting {wait}", detector, recording, live, setup, wait)
   }
 }
 
@@ -42,7 +42,7 @@ fn compare_steps(
   detector: Detector,
   recording: Recording,
   live: [List<Span>],
-  min_frames: Int,
+  setup: plain.Setup,
   wait: Duration,
 ) {
   Recording { amplifier, samples, heel_strikes, .. } = recording
@@ -50,7 +50,7 @@ fn compare_steps(
   voters = channels.first_items(max(1, channels.size - 1))
   vetoes = channels[voters.size..]
   rule = StepRule { voters, needed: voters.size.ceil_div(3), vetoes, wait }
-  due = plain_steps.announce(rule, amplifier, samples, live, min_frames)
+  due = plain_steps.announce(rule, amplifier, samples, live, setup)
   for frames in [1, 20] {
     if announced(detector, recording, rule, frames) != due { panic("{name}: an announcer differs") }
   }

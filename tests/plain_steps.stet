@@ -6,6 +6,7 @@ import /src/score { Score, ScoredAnnouncement, ScoredStride, Step, Verdict }
 import /src/spans { Span }
 import /src/strides { Stride }
 import /src/vote { Announcement }
+import ./plain { Setup }
 
 // `bursts` has each channel's live bursts.
 pub fn announce(
@@ -13,10 +14,10 @@ pub fn announce(
   amplifier: Amplifier,
   samples: [F32],
   bursts: [List<Span>],
-  min_frames: Int,
+  setup: Setup,
 ) -> List<Announcement> {
   frames = samples.size / amplifier.channels
-  on = bursts.map(spans => frames_on(spans, frames, min_frames))
+  on = bursts.map(spans => frames_on(spans, frames, setup.min_frames))
   named = rule.voters + rule.vetoes
   pause = frames_at_least(rule.pause, amplifier)
   wait = frames_at_least(rule.wait, amplifier)
@@ -33,6 +34,7 @@ pub fn announce(
       announcements.retain(announcement => announcement.frame < frame)
     } else if holds(rule, on, frame)
         and not holds(rule, on, frame - 1)
+        and frame >= setup.window + setup.min_frames
         and starts.all(start => frame - start >= pause) {
       starts.push(frame)
       var voters = List<Size>()

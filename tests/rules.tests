@@ -2,13 +2,14 @@
 import bursts { Announcement, Detector, Settings, StepRule }
 import random { Rng }
 import ./helpers { amplifier_with, noise, restless }
+import ./plain { Setup }
 import ./plain_steps
 
 const frames = 500
 
 data Experiment {
   channels: Size,
-  min_frames: Int,
+  setup: Setup,
   detector: Detector,
   rule: StepRule,
   samples: List<F32>,
@@ -26,7 +27,7 @@ fn experiment(edit rng: Rng) -> Experiment {
 
   Experiment {
     channels,
-    min_frames,
+    setup: Setup(amplifier_with(channels), settings),
     detector: Detector(amplifier_with(channels), noise(-1, channels * 200), settings),
     rule: any_rule(edit rng, channels),
     samples,
@@ -57,9 +58,9 @@ fn Experiment.announcements(self) -> List<Announcement> {
 
 test "each packet gets the plain version's announcements, and a stream's events" (seed: u32) {
   var rng = random.new(seed)
-  Experiment { channels, min_frames, detector, rule, samples } = experiment(edit rng)
+  Experiment { channels, setup, detector, rule, samples } = experiment(edit rng)
   found = detector.find_bursts(samples, :live)
-  due = plain_steps.announce(rule, amplifier_with(channels), samples, found, min_frames)
+  due = plain_steps.announce(rule, amplifier_with(channels), samples, found, setup)
 
   var announcer = detector.start_announcer(rule), live = detector.start_live(), start = 0
   while start < frames {
