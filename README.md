@@ -106,7 +106,7 @@ fn main() {
 }
 ```
 
-A muscle is *on* from the frame at which live mode decides on its burst, up to but not including the one at which it switches off. The rule *holds* at a frame if at least `needed` voters are on and no veto is, after all of that frame's switches. A step is *decided* where the rule holds and didn't at the frame before.
+A muscle is *on* from the frame at which live mode decides on its burst, up to but not including the one at which it switches off. The rule *holds* at a frame if at least `needed` voters are on and no veto is, after all of that frame's switches. A step is *decided* where the rule holds and didn't at the frame before, except at the very start (see Disturbances).
 
 A `pause` (400 ms) starts at each decision, and at each clipped sample on a voter or a veto. Nothing is decided at such a sample's frame, or less than a pause after the latest start, and what's held back never comes later. The pause is all that guards against a tug on a cable, so with a very short one, the burst that a channel makes as it recovers can announce a step.
 
@@ -140,6 +140,9 @@ These rules guard against spikes, jolts, false starts and tugs on a cable. None 
 
 **A jolt at the heel strike.** Hindsight spreads a jolt, or a real burst just after the strike, back into the stride before. So a lead passes over a hindsight burst whose paired live burst starts at or after the strike that ends the stride, and goes by the last of the others. That burst is still an activation of the stride, with its delay.
 - A jolt that live starts even a frame before the strike still replaces the lead, as when strikes are timed a little late. One that only hindsight finds leaves the stride with none.
+
+**A tense start.** No step is decided at a frame whose number is less than the smoothing window plus the minimum duration, which is 61 at 1 kHz with the defaults. One that's held back never comes later, and starts no pause. A stream still switches the muscle on, and a report times its burst from where the samples begin.
+- A true step that soon is lost. A muscle that's tense from the start can still announce one later, if it dips under its threshold and comes back, or if a veto switches off.
 
 ## Speed
 Filtering, energy, smoothing and the comparison with thresholds are one SIMD loop, with 4, 8 or 16 channels to a vector. These times are from a shared four-core Xeon with AVX-512, where runs vary by a fifth or more.

@@ -159,7 +159,7 @@ pub fn Detector.start_live(self) -> Live {
 pub fn Detector.start_announcer(self, rule: StepRule) -> Announcer fails Problem {
   claim succeeds == is_rule(rule, @plan.channels)
   claim if succeeds {
-    identical(announcer.scene_of(result), @scene([], RulePlan(rule, @amplifier)))
+    identical(announcer.scene_of(result), @scene([], RulePlan(rule, @amplifier, @plan)))
       and announcer.frames_taken(result) == 0
   }
 
@@ -251,7 +251,7 @@ pub fn Detector.score(self, samples: [F32], heel_strikes: [Duration], rule: Step
   claim if succeeds {
     vote.are_announced(
       result.announcements.map(scored => scored.announcement),
-      @scene(samples, RulePlan(rule, @amplifier)),
+      @scene(samples, RulePlan(rule, @amplifier, @plan)),
       0,
       samples.size / @plan.channels,
     )
@@ -262,7 +262,7 @@ pub fn Detector.score(self, samples: [F32], heel_strikes: [Duration], rule: Step
     every j in 0..result.announcements.size {
       every i in 0..j {
         result.announcements[j].announcement.frame - result.announcements[i].announcement.frame
-          >= RulePlan(rule, @amplifier).pause
+          >= RulePlan(rule, @amplifier, @plan).pause
       }
     }
   }
@@ -273,7 +273,7 @@ pub fn Detector.score(self, samples: [F32], heel_strikes: [Duration], rule: Step
         samples,
         rule,
         scored.announcement.frame,
-        RulePlan(rule, @amplifier).pause,
+        RulePlan(rule, @amplifier, @plan).pause,
       )
     }
   }
@@ -281,7 +281,8 @@ pub fn Detector.score(self, samples: [F32], heel_strikes: [Duration], rule: Step
   // Nor is a step decided so soon that its muscles may have been on all along.
   claim if succeeds {
     every scored in result.announcements {
-      scored.announcement.frame - RulePlan(rule, @amplifier).wait >= @plan.window + @plan.min_frames
+      scored.announcement.frame - RulePlan(rule, @amplifier, @plan).wait
+        >= @plan.window + @plan.min_frames
     }
   }
 
@@ -290,13 +291,13 @@ pub fn Detector.score(self, samples: [F32], heel_strikes: [Duration], rule: Step
     or succeeds == (is_rule(rule, @plan.channels) and @analyze(samples, heel_strikes) returns _)
   claim if succeeds {
     @analyze(samples, heel_strikes) returns strides_found
-      and scoring.is_scored(result, strides_found, RulePlan(rule, @amplifier))
+      and scoring.is_scored(result, strides_found, RulePlan(rule, @amplifier, @plan))
   }
 
   var stream = @start_announcer(rule)
   report = @analyze(samples, heel_strikes)
   announcements = stream.push(samples).announcements
-  plan = RulePlan(rule, @amplifier)
+  plan = RulePlan(rule, @amplifier, @plan)
   prove identical(announcer.scene_of(stream), @scene(samples, plan))
   prove every one in announcements {
     @is_clear_of_clipping(samples, rule, one.frame, plan.pause)
@@ -322,12 +323,12 @@ pub proof fn wait_only_delays(
     vote.are_delayed(
       waited.announcements.map(scored => scored.announcement),
       at_once.announcements.map(scored => scored.announcement),
-      RulePlan(rule, detector.amplifier).wait,
+      RulePlan(rule, detector.amplifier, detector.plan).wait,
     )
   }
 
-  rules.wait_stands_alone(rule, detector.amplifier)
-  if RulePlan(rule, detector.amplifier) returns plan {
+  rules.wait_stands_alone(rule, detector.amplifier, detector.plan)
+  if RulePlan(rule, detector.amplifier, detector.plan) returns plan {
     vote.wait_delays(detector.scene(samples, plan), samples.size / detector.plan.channels)
   }
 }

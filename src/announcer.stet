@@ -24,12 +24,12 @@ pub fn start(plan: Plan, limits: [F32], amplifier: Amplifier, rule: StepRule) ->
   require limits.size == plan.channels, plan.channels == amplifier.channels
   claim succeeds == is_rule(rule, amplifier.channels)
   claim if succeeds {
-    scene_of(result).is_for(RulePlan(rule, amplifier), amplifier)
+    scene_of(result).is_for(RulePlan(rule, amplifier, plan), amplifier)
       and identical(scene_of(result).tracks, limits.map(limit => Track { plan, limit, signal: [] }))
       and frames_taken(result) == 0
   }
 
-  checked = RulePlan(rule, amplifier)
+  checked = RulePlan(rule, amplifier, plan)
   stream = live.start(plan, limits)
   spec scene = Scene {
     rule: checked,

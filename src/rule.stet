@@ -1,5 +1,5 @@
 // A lab's rule for announcing steps, and the same in frames.
-import ./plan { Amplifier, frames_in }
+import ./plan { Amplifier, Plan, frames_in }
 import ./problems { Problem, RuleTime }
 
 // A step is decided when this comes to hold: enough of the voters are on, and no veto is.
@@ -28,9 +28,12 @@ pub data RulePlan {
   wait: Size,
   least_warning: Size,
   greatest_warning: Size,
+
+  // No step is decided before this frame, as its muscles may have been on all along.
+  warm_up: Int,
 } where wait <= pause
 
-pub fn RulePlan.new(rule: StepRule, amplifier: Amplifier) -> RulePlan fails Problem {
+pub fn RulePlan.new(rule: StepRule, amplifier: Amplifier, plan: Plan) -> RulePlan fails Problem {
   claim succeeds == is_rule(rule, amplifier.channels)
   claim if succeeds {
     result.fits(amplifier.channels) and result.needed == rule.needed
@@ -71,6 +74,7 @@ pub fn RulePlan.new(rule: StepRule, amplifier: Amplifier) -> RulePlan fails Prob
     wait: frame_count(frames_in(rule.wait, rate).ceil()),
     least_warning: frame_count(frames_in(rule.least_warning, rate).ceil()),
     greatest_warning: frame_count(frames_in(rule.greatest_warning, rate).floor()),
+    warm_up: plan.window + plan.min_frames,
   }
 }
 
@@ -112,10 +116,10 @@ pub spec fn RulePlan.fits(self, channels: Int) -> Bool {
 }
 
 // Taking the wait out of a rule changes nothing else in its plan.
-pub proof fn wait_stands_alone(rule: StepRule, amplifier: Amplifier) {
-  claim if RulePlan(rule, amplifier) returns plan
-      and RulePlan(StepRule { ..rule, wait: 0s }, amplifier) returns at_once {
-    identical(at_once, RulePlan { ..plan, wait: 0 })
+pub proof fn wait_stands_alone(rule: StepRule, amplifier: Amplifier, plan: Plan) {
+  claim if RulePlan(rule, amplifier, plan) returns waited
+      and RulePlan(StepRule { ..rule, wait: 0s }, amplifier, plan) returns at_once {
+    identical(at_once, RulePlan { ..waited, wait: 0 })
   }
 
   no_time_is_no_frames(frames_in(0s, amplifier.sample_rate))

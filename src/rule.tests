@@ -1,9 +1,14 @@
 import /tests/helpers { amplifier_with }
+import ./plan { Settings }
 
 const lone_voter = StepRule { voters: [0], needed: 1 }
 
 fn plan_of(rule: StepRule, sample_rate: F64 = 1000.0) -> RulePlan {
-  RulePlan(rule, Amplifier { ..amplifier_with(3), sample_rate })
+  RulePlan(
+    rule,
+    Amplifier { ..amplifier_with(3), sample_rate },
+    Plan(amplifier_with(3), Settings {}),
+  )
 }
 
 expect plan_of(StepRule { voters: [2, 0], needed: 2 }) == RulePlan {
@@ -14,6 +19,7 @@ expect plan_of(StepRule { voters: [2, 0], needed: 2 }) == RulePlan {
   wait: 0,
   least_warning: 50,
   greatest_warning: 300,
+  warm_up: 61,
 }
 
 type Micros = Int where 0 <= it <= 60_000_000

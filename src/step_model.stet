@@ -54,9 +54,13 @@ pub spec fn Scene.is_decided(self, frame: Int) -> Bool {
 
   decreases frame
 
-  @holds(frame) and not @holds(frame - 1) and not @is_clipped(frame) and every earlier in 0..frame {
-    frame - earlier >= @rule.pause or not (@is_clipped(earlier) or @is_decided(earlier))
-  }
+  frame >= @rule.warm_up
+    and @holds(frame)
+    and not @holds(frame - 1)
+    and not @is_clipped(frame)
+    and every earlier in 0..frame {
+      frame - earlier >= @rule.pause or not (@is_clipped(earlier) or @is_decided(earlier))
+    }
 }
 
 // Whether a step was decided at `frame`, and nothing has clipped from then up to `end`.

@@ -113,7 +113,7 @@ inline fn Vote.take_frame(
 
   // Only the latest start of a pause matters, though the model looks at them all.
   prove scene.is_decided(frame)
-    == (not is_clipped and @holds and not held and frame >= @paused_until)
+    == (not is_clipped and @holds and not held and frame >= max(@paused_until, @rule.warm_up))
   if is_clipped {
     @paused_until = frame + @rule.pause
     @waiting = none  // Its announcement would fall in this pause.
@@ -122,7 +122,7 @@ inline fn Vote.take_frame(
 
   // A step that waits a whole pause is due at the first frame that can decide another.
   @announce_if_due(frame, edit announcements)
-  if held or not @holds or frame < @paused_until { return }
+  if held or not @holds or frame < @paused_until or frame < @rule.warm_up { return }
 
   @paused_until = frame + @rule.pause
   voters = @rule.voters.filter(channel => @is_on[channel])
