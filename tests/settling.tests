@@ -1,11 +1,16 @@
 // The start of a recording, and the time around a tug on a cable.
-import bursts { Detector, Event, StepRule }
-import ./helpers { amplifier_with, chirp, scaled, span }
+import bursts { Amplifier, Detector, Event, Settings, StepRule }
+import ./helpers { amplifier_with, chirp, interleaved, scaled, span, stuck }
 import ./trials { lone_voter, streamed_by }
 
 const heel_strikes = [0s, 1s, 2s]
 
 fn usual() -> Detector { Detector(amplifier_with(1), chirp()) }
+
+fn at_10_hz() -> Detector {
+  amplifier = Amplifier { ..amplifier_with(1), clip_low: -32767.0, clip_high: 32767.0 }
+  Detector(amplifier, chirp(), Settings { high_pass_hz: 10.0 })
+}
 
 // Also checks that a score and a stream agree.
 fn announced(detector: Detector, samples: [F32], rule: StepRule = lone_voter) -> List<Size> {
@@ -34,4 +39,20 @@ test "that muscle is still switched on, and timed" {
     == Event { channel: 0, switch: :on(live_start), decided_at }
   expect usual().analyze(tense_from(start), heel_strikes)[0].outcome is :measured(measures)
     and measures.muscles[0].activations[0].decided_at() == decided_at
+}
+
+test "a tug whose ringing outlasts the rule's pause announces no step" {
+  samples = scaled(stuck(chirp(), span(330, 630), 32767.0), span(1700, 1900), 30.0)
+  expect announced(at_10_hz(), samples) == [1739]
+}
+
+test "a step can be announced exactly the settling time after a tug, and no sooner" {
+  detector = Detector(amplifier_with(2), interleaved([chirp(), chirp()]))
+  rule = StepRule { ..lone_voter, vetoes: [1], pause: 0s }
+  voter = scaled(chirp(), span(800, 950), 30.0)
+  settled = interleaved([voter, stuck(chirp(), span(652, 653), 1000.0)])
+  expect announced(detector, settled, rule) == [840]
+
+  settling = interleaved([voter, stuck(chirp(), span(653, 654), 1000.0)])
+  expect announced(detector, settling, rule) == []
 }
