@@ -273,7 +273,7 @@ pub fn Detector.score(self, samples: [F32], heel_strikes: [Duration], rule: Step
         samples,
         rule,
         scored.announcement.frame,
-        RulePlan(rule, @amplifier, @plan).pause,
+        max(RulePlan(rule, @amplifier, @plan).pause, @plan.settling),
       )
     }
   }

@@ -2,7 +2,7 @@ import /tests/helpers { noise }
 import /tests/plain
 
 fn plan_for(channels: Count, window: Count) -> Plan {
-  Plan { channels, cutoff: 0.01, window, min_frames: 1 }
+  Plan { channels, cutoff: 0.01, window, min_frames: 1, settling: 1 }
 }
 
 fn expect_plain_envelopes(plan: Plan, samples: [F32]) {

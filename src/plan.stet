@@ -26,6 +26,9 @@ pub data Settings {
 // No recording that fits in memory is this long.
 const max_frames = 1 << 40
 
+// After a tug on a cable, the filter is given this many cycles of its cutoff to stop ringing.
+const ringing_cycles = 5.0
+
 pub type Count = Int where 1 <= it <= 1 << 56
 
 // An amplifier and settings that have been checked.
@@ -34,6 +37,9 @@ pub data Plan {
   cutoff: F64,    // Cycles a frame.
   window: Count,  // This is odd, so that it has a middle frame.
   min_frames: Count,
+
+  // How long clipping is taken to disturb an envelope: the filter rings, and the window empties.
+  settling: Count,
 }
 
 pub fn Plan.new(amplifier: Amplifier, settings: Settings) -> Plan fails Problem {
@@ -58,7 +64,12 @@ pub fn Plan.new(amplifier: Amplifier, settings: Settings) -> Plan fails Problem 
   min_frames = frames_in(settings.min_duration, rate).ceil().to_int(1, max_frames)
     else fail :bad_setting(:min_duration)
 
-  Plan { channels, cutoff, window: smoothing / 2 * 2 + 1, min_frames }
+  // Dividing by `cutoff`, which has been rounded, could add a frame to a whole number of them.
+  ringing = (ringing_cycles * rate / settings.high_pass_hz).ceil().to_int(0, max_frames)
+    else panic("the cutoff was checked")
+
+  window = smoothing / 2 * 2 + 1
+  Plan { channels, cutoff, window, min_frames, settling: ringing + window }
 }
 
 // Dividing last keeps a whole number of frames exact, so that rounding it up doesn't add one.

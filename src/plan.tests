@@ -12,7 +12,7 @@ fn refused(equipment: Amplifier = amplifier, settings: Settings = Settings {}) -
 }
 
 expect Plan(amplifier, Settings {})
-  == Plan { channels: 4, cutoff: 0.015, window: 41, min_frames: 80 }
+  == Plan { channels: 4, cutoff: 0.015, window: 41, min_frames: 80, settling: 375 }
 
 expect Plan(amplifier, Settings { smoothing: 0s }).window == 1
 
@@ -39,6 +39,22 @@ test "the window grows at each even number of frames, and not before" {
   even = each(2, 4, 20, 1000)
   expect window_for(1000 * even - 1, 1000) == even - 1
   expect window_for(1000 * even, 1000) == even + 1
+}
+
+test "the settling time is five cycles of the cutoff, rounded up, and a window" (
+  hz: u8,
+  extra: u16,
+) {
+  cutoff = Int(hz) + 1
+  rate = 3 * cutoff + Int(extra) % (1997 * cutoff + 1)
+  settings = Settings { high_pass_hz: F64(cutoff) }
+  plan = Plan(Amplifier { ..amplifier, sample_rate: F64(rate) }, settings)
+  expect plan.settling == (5 * rate).ceil_div(cutoff) + plan.window
+}
+
+test "there's a settling time at each end of the cutoff's range" {
+  (high_pass_hz, ringing) = each((1.0, 10_000), (800.0, 13))
+  expect Plan(amplifier, Settings { high_pass_hz }).settling == ringing + 41
 }
 
 test "an impossible amplifier is refused" {

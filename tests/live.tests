@@ -79,7 +79,15 @@ test "a stream that mixes lone frames and packets has a whole recording's bursts
 
 test "each switch comes with the very frame that settles it" (seed: u32, channels: Channels) {
   samples = restless(seed, channels, frames)
-  setup = plain.Setup { channels, cutoff: 0.03, window: 9, min_frames, deviations: 8.0 }
+  setup = plain.Setup {
+    channels,
+    cutoff: 0.03,
+    window: 9,
+    min_frames,
+    settling: 176,
+    deviations: 8.0,
+  }
+
   found = plain.find(setup, noise(-1, channels * 200), samples, plain.live_envelope)
 
   var live = detector_with(channels).start_live()

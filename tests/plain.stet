@@ -95,19 +95,28 @@ pub fn bursts(envelope: [F32], level: F32, min_frames: Int) -> List<Span> {
   found
 }
 
-pub data Setup { channels: Int, cutoff: F64, window: Int, min_frames: Int, deviations: F64 }
+pub data Setup {
+  channels: Int,
+  cutoff: F64,
+  window: Int,
+  min_frames: Int,
+  settling: Int,
+  deviations: F64,
+}
 
 // Counts up to each length in frames, where the package rounds.
 pub fn Setup.new(amplifier: Amplifier, settings: Settings = Settings {}) -> Setup {
   rate = amplifier.sample_rate
-  var window = 1, min_frames = 1
+  var window = 1, min_frames = 1, ringing = 1
   while F64(window + 1) * 1e6 <= F64(settings.smoothing.micros()) * rate { window += 2 }
   while F64(min_frames) * 1e6 < F64(settings.min_duration.micros()) * rate { min_frames += 1 }
+  while F64(ringing) * settings.high_pass_hz < 5.0 * rate { ringing += 1 }
   Setup {
     channels: amplifier.channels,
     cutoff: settings.high_pass_hz / rate,
     window,
     min_frames,
+    settling: ringing + window,
     deviations: settings.deviations,
   }
 }

@@ -22,7 +22,7 @@ pub fn announce(
   pause = frames_at_least(rule.pause, amplifier)
   wait = frames_at_least(rule.wait, amplifier)
 
-  var announcements = List<Announcement>(), starts = List<Int>()
+  var announcements = List<Announcement>(), starts = List<Int>(), tugs = List<Int>()
   for frame in 0..frames {
     is_clipped = named.any(channel => {
       sample = samples[frame * amplifier.channels + channel]
@@ -31,11 +31,13 @@ pub fn announce(
 
     if is_clipped {
       starts.push(frame)
+      tugs.push(frame)
       announcements.retain(announcement => announcement.frame < frame)
     } else if holds(rule, on, frame)
         and not holds(rule, on, frame - 1)
         and frame >= setup.window + setup.min_frames
-        and starts.all(start => frame - start >= pause) {
+        and starts.all(start => frame - start >= pause)
+        and tugs.all(tug => frame - tug >= setup.settling) {
       starts.push(frame)
       var voters = List<Size>()
       for channel in 0..amplifier.channels {

@@ -19,7 +19,10 @@ data Experiment {
 fn experiment(edit rng: Rng) -> Experiment {
   channels = [1, 2, 3, 4, 7, 16, 18][rng.below(7)]
   min_frames = [1, 3, 12][rng.below(3)]
-  settings = Settings { smoothing: 5ms, min_duration: min_frames * 1ms }
+
+  // With the higher cutoffs, the settling time can be shorter than the pause.
+  high_pass_hz = [30.0, 150.0, 400.0][rng.below(3)]
+  settings = Settings { high_pass_hz, smoothing: 5ms, min_duration: min_frames * 1ms }
   var samples = restless(rng.below(1 << 32), channels, frames)
   for _ in 0..rng.below(2 * channels + 1) {
     samples[rng.below(samples.size)] = F32([-1001, -1000, -999, 999, 1000, 1001][rng.below(6)])
@@ -73,7 +76,7 @@ test "each packet gets the plain version's announcements, and a stream's events"
   }
 }
 
-test "no announcement comes within a pause of another, or of a clipped sample" (seed: u32) {
+test "no announcement comes within a pause of another, or too soon after clipping" (seed: u32) {
   var rng = random.new(seed)
   made = experiment(edit rng)
   announced = made.announcements().map(announcement => announcement.frame)
@@ -90,6 +93,8 @@ test "no announcement comes within a pause of another, or of a clipped sample" (
     expect announced.all(
       frame => frame < tug or frame > tug and (frame - tug) * 1ms >= made.rule.pause
     )
+
+    expect announced.all(frame => frame < tug or frame - tug >= made.setup.settling)
   }
 }
 

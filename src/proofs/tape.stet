@@ -16,7 +16,7 @@ pub spec fn spread<w, n>(narrow: Group, starts: [Int]) -> Group {
   }
 
   blank = Track {
-    plan: Plan { channels: 1, cutoff: 0.0, window: 1, min_frames: 1 },
+    plan: Plan { channels: 1, cutoff: 0.0, window: 1, min_frames: 1, settling: 1 },
     limit: 0.0,
     signal: [],
   }
