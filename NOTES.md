@@ -16,6 +16,7 @@ Should hindsight's resting envelope have to be steady too? The rule names only t
 10. No announcement comes less than a pause after another, or after a clipped sample on a channel that the rule names, and none comes at such a sample's frame.
 11. Each announcement comes exactly the wait after a frame at which the same rule with no wait announces, and has the same voters.
 12. A resting sample with an unsteady channel is never accepted.
+13. No step is announced less than the settling time after a voter or a veto clips.
 
 ## Other rules
 - A sample at a clip level, or past it, is clipped. Only strides are excluded for that: `find_bursts` and a live stream still report the bursts that clipping makes.
@@ -40,7 +41,7 @@ Should hindsight's resting envelope have to be steady too? The rule names only t
 - A rule is refused if it has no voter, names a channel that doesn't exist or names one twice, needs fewer than one voter or more than it has, has a pause or a warning that's negative or over a minute, has a least warning above its greatest, or has a wait that's negative or longer than its pause. Times are compared before rounding. The first of those is the reason given, with the channels taken one by one, voters first. Scoring checks the rule before the recording.
 - A muscle is on from the frame at which live mode decides on its burst, up to but not including the one at which it switches off. The end of a recording switches nothing off.
 - A rule holds at a frame if enough voters are on and no veto is, after all of that frame's switches. A step is decided where it holds and didn't at the frame before, unless the frame's number is less than the window plus the minimum duration.
-- A pause starts at each decision, and at each clipped sample on a voter or a veto. No step is decided in it, but exactly a pause later is allowed. One that's held back, by a pause or at the start, never comes later, and starts no pause.
+- A pause starts at each decision, and at each clipped sample on a voter or a veto. The second kind lasts the rule's pause or the settling time, whichever is longer. No step is decided in a pause, but exactly its length later is allowed. One that's held back, by a pause or at the start, never comes later, and starts no pause.
 - A step is announced the wait after it's decided. The announcement has that later frame, and the voters that were on at the decision, in channel order. Muscles that switch during the wait don't change it, even vetoes.
 - A clipped sample on a voter or a veto during the wait, up to and including the announcement's frame, drops the announcement for good.
 - A stream with a rule gives each announcement with the packet that has its frame, so one that's still waiting when the samples end is never given or scored. Events don't wait. The stream's memory doesn't grow, and a refused packet changes nothing, so it doesn't count towards a wait.

@@ -108,7 +108,7 @@ fn main() {
 
 A muscle is *on* from the frame at which live mode decides on its burst, up to but not including the one at which it switches off. The rule *holds* at a frame if at least `needed` voters are on and no veto is, after all of that frame's switches. A step is *decided* where the rule holds and didn't at the frame before, except at the very start (see Disturbances).
 
-A `pause` (400 ms) starts at each decision, and at each clipped sample on a voter or a veto. Nothing is decided at such a sample's frame, or less than a pause after the latest start, and what's held back never comes later. The pause is all that guards against a tug on a cable, so with a very short one, the burst that a channel makes as it recovers can announce a step.
+A `pause` (400 ms) starts at each decision, and at each clipped sample on a voter or a veto. Nothing is decided at such a sample's frame, or less than a pause after the latest start, and what's held back never comes later. After clipping, the pause lasts at least the settling time (see Disturbances).
 
 A step is announced a `wait` (0) after it's decided, which lets a rule use a muscle that comes on too soon. On the demo's walk, the rectus femoris alone is early in every measured stride, and `StepRule { voters: [0], needed: 1, wait: 250ms }` is in time.
 
@@ -143,6 +143,9 @@ These rules guard against spikes, jolts, false starts and tugs on a cable. None 
 
 **A tense start.** No step is decided at a frame whose number is less than the smoothing window plus the minimum duration, which is 61 at 1 kHz with the defaults. One that's held back never comes later, and starts no pause. A stream still switches the muscle on, and a report times its burst from where the samples begin.
 - A true step that soon is lost. A muscle that's tense from the start can still announce one later, if it dips under its threshold and comes back, or if a veto switches off.
+
+**A step after a tug.** The filter rings after clipping. The *settling time* is five times the sample rate divided by the cutoff, rounded up to whole frames, plus the smoothing window. At 1 kHz that's 188 ms with the defaults, and 521 ms with a 10 Hz cutoff. The pause that a clipped sample starts lasts the rule's pause or the settling time, whichever is longer.
+- A true step in that time is lost. A knock that doesn't clip can still announce a step, and so can a tug before it reaches the clip level.
 
 ## Speed
 Filtering, energy, smoothing and the comparison with thresholds are one SIMD loop, with 4, 8 or 16 channels to a vector. These times are from a shared four-core Xeon with AVX-512, where runs vary by a fifth or more.
@@ -183,7 +186,7 @@ Strides:
 Steps:
 - **Announcements.** An announcer returns just the announcements that the rule makes, in order. Each comes with the packet that has its frame, and names the voters that were on at its decision. `score` has the same ones. No later sample, heel strike or cut between packets changes them.
 - **Waits.** Each announcement comes exactly the wait after one that the same rule makes with no wait, and has the same voters. Every step that's decided is announced, unless a voter or a veto clips during the wait or the samples end first.
-- **Pauses.** No announcement comes less than a pause after another. Once a voter or a veto clips, none comes at that frame or less than a pause later.
+- **Pauses.** No announcement comes less than a pause after another. Once a voter or a veto clips, none comes at that frame, or less than a pause or the settling time later. No step is decided before the window plus the minimum duration.
 - **Scores.** Each announcement has the stride, verdict and warning given above, and a measured stride's step is announced exactly if it has one in time. The strides, and the reasons for excluding them, are those of `analyze`.
 
 Input, where a sample is *valid* if it's a number below 1e12 in size:
@@ -194,7 +197,7 @@ Input, where a sample is *valid* if it's a number below 1e12 in size:
 
 Where the proofs stop:
 - They don't say that a burst is a muscle's. A knock that doesn't clip can make one, and announce a step. The recovery from clipping can make one too, which may count in a measured stride.
-- Working out the thresholds is only tested, as are the resting envelope and standard deviation by which a channel is unsteady. So is turning times into frames, for the smoothing, the minimum duration, the pause, the wait and the useful warnings. The proofs take those numbers as given.
+- Working out the thresholds is only tested, as are the resting envelope and standard deviation by which a channel is unsteady. So is turning times into frames, for the smoothing, the minimum duration, the settling time, the pause, the wait and the useful warnings. The proofs take those numbers as given.
 - For a whole recording that has a NaN, they don't say that it's refused, or which strides are excluded. That it's refused is only tested.
 - An announcer's events are proved to be a live stream's, but that each comes once and in order is only tested. So is its `open_burst`.
 - They're about calls that return, and don't rule out a panic. Indexes, integer arithmetic and `require` lines that the compiler doesn't prove safe are checked at run time.
@@ -204,7 +207,7 @@ Start with the claims in bursts.stet, src/live.stet, src/announcer.stet and src/
 
 ## What's only tested
 - Envelopes, thresholds, unsteady channels, and start and end samples are exactly those of the plain version in tests/plain.stet, which calls neither the package nor the model. test/compare.sh also compares the built package's bursts, on real threads and recordings of up to half an hour.
-- The window, the minimum duration and a rule's times are rounded to the right number of frames. That a wait still fits in its pause after rounding is checked on every call.
+- The window, the minimum duration, the settling time and a rule's times are rounded to the right number of frames. That a wait still fits in its pause after rounding is checked on every call.
 - One channel's resting sample doesn't affect another's threshold.
 - A good resting sample is accepted, one that's short, clipped or has a bad sample is refused, and the refusals come in the right order.
 - A recording with a NaN is refused, and each refusal names the right frame and channel.

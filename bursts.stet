@@ -300,7 +300,7 @@ pub fn Detector.score(self, samples: [F32], heel_strikes: [Duration], rule: Step
   plan = RulePlan(rule, @amplifier, @plan)
   prove identical(announcer.scene_of(stream), @scene(samples, plan))
   prove every one in announcements {
-    @is_clear_of_clipping(samples, rule, one.frame, plan.pause)
+    @is_clear_of_clipping(samples, rule, one.frame, plan.clip_pause)
   } by {
     tugs_announce_nothing(self, samples, rule, plan, one.frame)
   }

@@ -103,7 +103,7 @@ proof fn tugs_announce_nothing(
       and plan.vetoes.has(channel) == rule.vetoes.has(channel)
   }
 
-  claim detector.is_clear_of_clipping(samples, rule, frame, plan.pause)
+  claim detector.is_clear_of_clipping(samples, rule, frame, plan.clip_pause)
 
   prove every channel in rule.voters + rule.vetoes {
     every tug in 0..frame + 1 {

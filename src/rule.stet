@@ -9,6 +9,7 @@ pub data StepRule {
   vetoes: List<Int> = [],
 
   // No step is decided for this long after another, or after a clipped sample on a voter or a veto.
+  // After clipping, the settling time takes its place if that's longer.
   pause: Duration = 400ms,
 
   // A step is announced this long after it's decided. It can't be longer than the pause.
@@ -24,14 +25,15 @@ pub data RulePlan {
   voters: List<Size>,  // In channel order.
   needed: Int,
   vetoes: List<Size>,
-  pause: Size,
+  pause: Size,       // After a decision.
+  clip_pause: Size,  // After a clipped sample.
   wait: Size,
   least_warning: Size,
   greatest_warning: Size,
 
   // No step is decided before this frame, as its muscles may have been on all along.
   warm_up: Int,
-} where wait <= pause
+} where wait <= pause <= clip_pause
 
 pub fn RulePlan.new(rule: StepRule, amplifier: Amplifier, plan: Plan) -> RulePlan fails Problem {
   claim succeeds == is_rule(rule, amplifier.channels)
@@ -66,11 +68,13 @@ pub fn RulePlan.new(rule: StepRule, amplifier: Amplifier, plan: Plan) -> RulePla
   if not (0s <= rule.wait <= rule.pause) { fail :rule_bad_wait }
 
   rate = amplifier.sample_rate
+  pause = frame_count(frames_in(rule.pause, rate).ceil())
   RulePlan {
     voters: rule.voters.sorted().map(channel => Size(channel)),
     needed: rule.needed,
     vetoes: rule.vetoes.map(channel => Size(channel)),
-    pause: frame_count(frames_in(rule.pause, rate).ceil()),
+    pause,
+    clip_pause: max(pause, plan.settling),
     wait: frame_count(frames_in(rule.wait, rate).ceil()),
     least_warning: frame_count(frames_in(rule.least_warning, rate).ceil()),
     greatest_warning: frame_count(frames_in(rule.greatest_warning, rate).floor()),

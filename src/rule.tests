@@ -16,6 +16,7 @@ expect plan_of(StepRule { voters: [2, 0], needed: 2 }) == RulePlan {
   needed: 2,
   vetoes: [],
   pause: 400,
+  clip_pause: 400,
   wait: 0,
   least_warning: 50,
   greatest_warning: 300,

@@ -59,7 +59,8 @@ pub spec fn Scene.is_decided(self, frame: Int) -> Bool {
     and not @holds(frame - 1)
     and not @is_clipped(frame)
     and every earlier in 0..frame {
-      frame - earlier >= @rule.pause or not (@is_clipped(earlier) or @is_decided(earlier))
+      (frame - earlier >= @rule.pause or not @is_decided(earlier))
+        and (frame - earlier >= @rule.clip_pause or not @is_clipped(earlier))
     }
 }
 

@@ -26,7 +26,7 @@ pub type Vote {
   named: List<Size>,      // The voters and the vetoes.
   is_on: List<Bool>,      // For each channel, at the last frame that was seen.
   holds: Bool = false,    // Whether the rule held at that frame.
-  paused_until: Int = 0,  // The first frame that's a whole pause after the latest start.
+  paused_until: Int = 0,  // The first frame after the latest pause.
   pub readonly seen: Size = 0,
 
   // A wait is no longer than the pause, so only one step can be waiting.
@@ -115,7 +115,7 @@ inline fn Vote.take_frame(
   prove scene.is_decided(frame)
     == (not is_clipped and @holds and not held and frame >= max(@paused_until, @rule.warm_up))
   if is_clipped {
-    @paused_until = frame + @rule.pause
+    @paused_until = frame + @rule.clip_pause
     @waiting = none  // Its announcement would fall in this pause.
     return
   }

@@ -6,15 +6,16 @@ spec fn Vote.has_counted(self, scene: Scene, frame: Int) -> Bool {
     and every channel, is_on in @is_on { is_on == scene.is_on(channel, frame) }
 }
 
-spec fn starts_pause(scene: Scene, frame: Int) -> Bool {
-  scene.is_clipped(frame) or scene.is_decided(frame)
+// This is 0 if the frame starts no pause.
+spec fn pause_end(scene: Scene, frame: Int) -> Int {
+  if scene.is_clipped(frame) { return frame + scene.rule.clip_pause }
+  if scene.is_decided(frame) { frame + scene.rule.pause } else { 0 }
 }
 
-// Whether `end` is a pause after the latest start before `now`, or is 0 if there's been none.
+// Whether `end` is the latest end of a pause that started before `now`, or is 0 if none did.
 spec fn is_pause_end(end: Int, scene: Scene, now: Int) -> Bool {
-  latest = end - scene.rule.pause
-  (end == 0 or 0 <= latest < now and starts_pause(scene, latest))
-    and every frame in 0..now { frame <= latest or not starts_pause(scene, frame) }
+  (end == 0 or any frame in 0..now { pause_end(scene, frame) == end })
+    and every frame in 0..now { pause_end(scene, frame) <= end }
 }
 
 // Whether this is the one step that was decided before `now`, still stands and wasn't yet due.
