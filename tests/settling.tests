@@ -1,5 +1,5 @@
 // The start of a recording, and the time around a tug on a cable.
-import bursts { Amplifier, Detector, Event, Settings, StepRule }
+import bursts { Amplifier, Detector, Event, Exclusion, Settings, StepRule }
 import ./helpers { amplifier_with, chirp, interleaved, scaled, span, stuck }
 import ./trials { lone_voter, streamed_by }
 
@@ -55,4 +55,35 @@ test "a step can be announced exactly the settling time after a tug, and no soon
 
   settling = interleaved([voter, stuck(chirp(), span(653, 654), 1000.0)])
   expect announced(detector, settling, rule) == []
+}
+
+// Returns why each stride is excluded, which has to be the same in a report and a score.
+fn exclusions(detector: Detector, samples: [F32]) -> List<Exclusion?> {
+  reasons = detector.analyze(samples, heel_strikes)
+    .map(stride => if stride.outcome is :excluded(reason) { some(reason) } else { none })
+  expect reasons
+    == detector.score(samples, heel_strikes, lone_voter).strides
+      .map(stride => if stride.step is :excluded(reason) { some(reason) } else { none })
+  reasons
+}
+
+fn tug(start: Size, end: Size) -> List<F32> { stuck(chirp(), span(start, end), 1000.0) }
+
+test "a stride that starts less than the settling time after clipping is excluded" {
+  expect exclusions(usual(), tug(731, 931)) is [some(:clipped(0, 731)), some(_)]
+  expect exclusions(usual(), tug(813, 814)) is [some(:clipped(0, 813)), some(_)]
+  expect exclusions(usual(), tug(812, 813)) == [:clipped(0, 812), none]
+}
+
+test "so is one that ends less than the settling time before it" {
+  expect exclusions(usual(), tug(1186, 1187)) is [some(_), some(:clipped(0, 1186))]
+  expect exclusions(usual(), tug(1187, 1188)) == [none, :clipped(0, 1187)]
+}
+
+test "with a lower cutoff, clipping spoils strides that are further away" {
+  after = stuck(scaled(chirp(), span(600, 750), 30.0), span(1309, 1509), 32767.0)
+  expect exclusions(at_10_hz(), after) is [some(_), some(:clipped(0, 1309))]
+
+  before = stuck(chirp(), span(296, 696), 32767.0)
+  expect exclusions(at_10_hz(), before) is [some(:clipped(0, 296)), some(_)]
 }
