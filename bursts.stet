@@ -200,7 +200,7 @@ pub fn Detector.analyze(self, samples: [F32], heel_strikes: [Duration]) -> List<
     strides.are_between(result.map(stride => stride.span), strikes)
   }
 
-  // No stride with a clipped sample is measured, and none is excluded without cause.
+  // No stride with a clipped sample in or near it is measured, and none is excluded without cause.
   claim if succeeds and not has_nan(samples) {
     every stride in result { @is_judged(samples, stride) }
   }
@@ -427,12 +427,8 @@ spec fn Detector.is_judged(self, samples: [F32], stride: Stride) -> Bool {
   opaque
 
   match stride.outcome {
-    :measured(_) => every channel in 0..@plan.channels {
-      every frame: Size {
-        if stride.span.covers(frame) or @is_linked(samples, channel, frame, stride.span) {
-          not @is_clipped(samples, channel, frame)
-        }
-      }
+    :measured(_) => @is_clean(samples, stride.span) and every channel in 0..@plan.channels {
+      every frame: Size { not @unsettles(samples, channel, frame, stride.span) }
     }
     :excluded(:clipped(channel, frame)) => channel < @plan.channels
       and @is_clipped(samples, channel, frame)
@@ -441,7 +437,26 @@ spec fn Detector.is_judged(self, samples: [F32], stride: Stride) -> Bool {
       and @is_clipped(samples, channel, frame)
       and not stride.span.covers(frame)
       and @is_linked(samples, channel, frame, stride.span)
+    :excluded(:clipped_nearby(channel, frame)) => channel < @plan.channels
+      and @unsettles(samples, channel, frame, stride.span)
+      and @is_clean(samples, stride.span)
   }
+}
+
+// Whether nothing is clipped in the stride, or in a burst that reaches into it.
+spec fn Detector.is_clean(self, samples: [F32], stride: Span) -> Bool {
+  every channel in 0..@plan.channels {
+    every frame: Size {
+      if stride.covers(frame) or @is_linked(samples, channel, frame, stride) {
+        not @is_clipped(samples, channel, frame)
+      }
+    }
+  }
+}
+
+// Whether a sample is clipped, and is less than the settling time from one of the stride's frames.
+spec fn Detector.unsettles(self, samples: [F32], channel: Int, frame: Int, stride: Span) -> Bool {
+  @is_clipped(samples, channel, frame) and stride.distance_to(frame) < @plan.settling
 }
 
 spec fn Detector.are_timed(self, report: [Stride], found: [Findings]) -> Bool {

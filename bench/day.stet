@@ -82,6 +82,7 @@ fn Tally.add_stride(edit self, stride: Stride) {
   match stride.outcome {
     :excluded(:clipped(channel, frame)) => @add([0, channel, frame])
     :excluded(:burst_clipped(channel, frame)) => @add([1, channel, frame])
+    :excluded(:clipped_nearby(channel, frame)) => @add([2, channel, frame])
     :measured(measures) => {
       for muscle in measures.muscles {
         @add([

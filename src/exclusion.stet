@@ -10,6 +10,8 @@ pub type Exclusion =
   | clipped(channel: Size, frame: Size)
   // The sample is outside the stride, but in a burst that reaches into it, and may have caused it.
   | burst_clipped(channel: Size, frame: Size)
+  // Neither of those applies, but the sample is less than the settling time from the stride.
+  | clipped_nearby(channel: Size, frame: Size)
 
 pub Exclusion is Shown {
   fn text(self) -> Text {
@@ -17,6 +19,8 @@ pub Exclusion is Shown {
       :clipped(channel, frame) => "channel {channel} is clipped at frame {frame}"
       :burst_clipped(channel, frame) =>
         "a burst on channel {channel} is clipped outside the stride, at frame {frame}"
+      :clipped_nearby(channel, frame) =>
+        "channel {channel} is clipped too near the stride, at frame {frame}"
     }
   }
 }

@@ -89,6 +89,11 @@ pub inline fn frames_shared(first: [Span], second: [Span], period: Span) -> Int 
 
 pub spec fn Span.covers(self, frame: Int) -> Bool { @start <= frame < @end }
 
+// How far a frame is from the nearest of the span's own.
+pub spec fn Span.distance_to(self, frame: Int) -> Int {
+  max(0, max(@start - frame, frame - (@end - 1)))
+}
+
 pub spec fn Timeline.covers(self, frame: Int) -> Bool {
   any span in @spans { span.covers(frame) }
 }

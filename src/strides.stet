@@ -188,6 +188,7 @@ pub spec fn is_judged(channels: [Findings], stride: Span, outcome: Outcome) -> B
       and found.clipped.covers(frame)
       and found.bears_on(stride, frame)
       and is_unclipped(channels, stride)
+    :excluded(:clipped_nearby(_, _)) => false
   }
 }
 

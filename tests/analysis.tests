@@ -76,7 +76,9 @@ test "a stride with a clipped sample is excluded, and a reason names a clipped s
     has_clip =
       samples[3 * stride.span.start..3 * stride.span.end].any(sample => sample.abs() >= 1000.0)
     expect has_clip == (stride.outcome is :excluded(:clipped(_, _)))
-    if stride.outcome is :excluded(:clipped(channel, frame) | :burst_clipped(channel, frame)) {
+    if stride.outcome is :excluded(
+      :clipped(channel, frame) | :burst_clipped(channel, frame) | :clipped_nearby(channel, frame)
+    ) {
       expect samples[3 * frame + channel].abs() == 1000.0
     }
   }

@@ -1,16 +1,21 @@
 // The plain version of a report on strides. It pairs all the bursts at once, and counts each frame.
-import /src/exclusion { Findings, exclusion }
+import /src/exclusion { Exclusion, Findings }
 import /src/pairing { Activation, LiveBurst }
 import /src/spans { Span, Timeline }
 import /src/strides { Measures, MuscleTiming, Outcome, Overlap, Stride }
 import /src/summary { Spread, Summary }
 
-pub fn measure(channels: [Findings], spans: [Span], min_frames: Int) -> List<Stride> {
-  spans.map(span => Stride { span, outcome: outcome(channels, span, min_frames) })
+pub fn measure(
+  channels: [Findings],
+  spans: [Span],
+  min_frames: Int,
+  settling: Int,
+) -> List<Stride> {
+  spans.map(span => Stride { span, outcome: outcome(channels, span, min_frames, settling) })
 }
 
-fn outcome(channels: [Findings], stride: Span, min_frames: Int) -> Outcome {
-  if exclusion(channels, stride) is some(reason) { return :excluded(reason) }
+fn outcome(channels: [Findings], stride: Span, min_frames: Int, settling: Int) -> Outcome {
+  if exclusion(channels, stride, settling) is some(reason) { return :excluded(reason) }
 
   var overlaps = List<Overlap>()
   for i, first in channels {
@@ -27,6 +32,36 @@ fn outcome(channels: [Findings], stride: Span, min_frames: Int) -> Outcome {
     muscles: channels.map(found => timing(found, stride, min_frames)),
     overlaps,
   })
+}
+
+fn exclusion(channels: [Findings], stride: Span, settling: Int) -> Exclusion? {
+  own = frames_of([stride])
+  for channel, found in channels {
+    for frame in frames_of(found.clipped.spans) {
+      if own.has(frame) { return :clipped(channel, frame) }
+    }
+  }
+
+  for channel, found in channels {
+    reaching = (found.hindsight.spans + found.live.spans).filter(span => span.overlaps(stride))
+    for frame in frames_of(reaching) {
+      if is_on(found.clipped, frame) { return :burst_clipped(channel, frame) }
+    }
+  }
+
+  for channel, found in channels {
+    for frame in frames_of(found.clipped.spans) {
+      if own.any(other => (other - frame).abs() < settling) {
+        return :clipped_nearby(channel, frame)
+      }
+    }
+  }
+
+  none
+}
+
+fn frames_of(spans: [Span]) -> List<Int> {
+  spans.flat_map(span => List.filled_by(span.size(), offset => span.start + offset))
 }
 
 fn timing(found: Findings, stride: Span, min_frames: Int) -> MuscleTiming {

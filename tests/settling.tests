@@ -70,20 +70,20 @@ fn exclusions(detector: Detector, samples: [F32]) -> List<Exclusion?> {
 fn tug(start: Size, end: Size) -> List<F32> { stuck(chirp(), span(start, end), 1000.0) }
 
 test "a stride that starts less than the settling time after clipping is excluded" {
-  expect exclusions(usual(), tug(731, 931)) is [some(:clipped(0, 731)), some(_)]
-  expect exclusions(usual(), tug(813, 814)) is [some(:clipped(0, 813)), some(_)]
+  expect exclusions(usual(), tug(731, 931)) == [:clipped(0, 731), :clipped_nearby(0, 813)]
+  expect exclusions(usual(), tug(813, 814)) == [:clipped(0, 813), :clipped_nearby(0, 813)]
   expect exclusions(usual(), tug(812, 813)) == [:clipped(0, 812), none]
 }
 
 test "so is one that ends less than the settling time before it" {
-  expect exclusions(usual(), tug(1186, 1187)) is [some(_), some(:clipped(0, 1186))]
+  expect exclusions(usual(), tug(1186, 1187)) == [:clipped_nearby(0, 1186), :clipped(0, 1186)]
   expect exclusions(usual(), tug(1187, 1188)) == [none, :clipped(0, 1187)]
 }
 
 test "with a lower cutoff, clipping spoils strides that are further away" {
   after = stuck(scaled(chirp(), span(600, 750), 30.0), span(1309, 1509), 32767.0)
-  expect exclusions(at_10_hz(), after) is [some(_), some(:clipped(0, 1309))]
+  expect exclusions(at_10_hz(), after) == [:clipped_nearby(0, 1309), :clipped(0, 1309)]
 
   before = stuck(chirp(), span(296, 696), 32767.0)
-  expect exclusions(at_10_hz(), before) is [some(:clipped(0, 296)), some(_)]
+  expect exclusions(at_10_hz(), before) == [:clipped(0, 296), :clipped_nearby(0, 480)]
 }
