@@ -17,12 +17,12 @@ Should hindsight's resting envelope have to be steady too? The rule names only t
 11. Each announcement comes exactly the wait after a frame at which the same rule with no wait announces, and has the same voters.
 12. A resting sample with an unsteady channel is never accepted.
 13. No step is announced less than the settling time after a voter or a veto clips.
+14. No stride is measured less than the settling time from a clipped sample.
 
 ## Other rules
 - A sample at a clip level, or past it, is clipped. Only strides are excluded for that: `find_bursts` and a live stream still report the bursts that clipping makes.
 - Clipping on any channel excludes the whole stride.
 - A stride is also excluded if a burst that reaches into it has a clipped sample outside it.
-- Bursts and strides have no settling time after clipping. A burst that the recovery makes excludes no stride unless it has a clipped sample.
 - A sample that's NaN, or is 1e12 or more in size, is refused. A refused packet doesn't advance a stream's count of frames.
 - A resting sample is refused if it's shorter than ten smoothing windows, is clipped, or has a flat or an unsteady channel. Bad samples and the length are checked first, and then each channel in turn, for clipping and then for flatness. Only if they all pass is the lowest unsteady channel refused.
 - Each mode has its own thresholds, from its own envelope of the resting sample.

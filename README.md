@@ -73,8 +73,6 @@ Live mode filters forward and averages the past. Hindsight filters both ways and
 
 A summary's lead covers just the strides that have one, so a summary can have a delay and no lead. A burst that both modes miss can't be known of, so if that's a stride's last, the lead still counts from an earlier one, and is too long.
 
-Bursts and strides have no settling time after clipping. When a channel comes back from 200 ms or so at a clip level, that makes a live burst with no clipped sample. If it runs past a heel strike, the tail of the recovery, up to about 30 ms, can count in the next stride's `live_frames` and live overlaps.
-
 ## Announcing steps
 A lead picks its burst with hindsight. A *step rule* goes only by what a live controller knows:
 
@@ -147,6 +145,10 @@ These rules guard against spikes, jolts, false starts and tugs on a cable. None 
 **A step after a tug.** The filter rings after clipping. The *settling time* is five times the sample rate divided by the cutoff, rounded up to whole frames, plus the smoothing window. At 1 kHz that's 188 ms with the defaults, and 521 ms with a 10 Hz cutoff. The pause that a clipped sample starts lasts the rule's pause or the settling time, whichever is longer.
 - A true step in that time is lost. A knock that doesn't clip can still announce a step, and so can a tug before it reaches the clip level.
 
+**A stride near a tug.** A stride is excluded if a sample is clipped in it (`:clipped`), or in a burst that reaches into it (`:burst_clipped`). Failing those, it's excluded if a clipped sample on any channel is less than the settling time from one of its frames, before or after (`:clipped_nearby`). That names the lowest such channel, and its first such sample.
+- A knock that doesn't clip excludes nothing, and nor does clipping just outside the recording. `find_bursts` and a stream's events still have the bursts that a tug makes.
+- The settling time doesn't depend on a tug's size, so one that's extremely large beside the resting noise can ring for longer, and get past both of these rules.
+
 ## Speed
 Filtering, energy, smoothing and the comparison with thresholds are one SIMD loop, with 4, 8 or 16 channels to a vector. These times are from a shared four-core Xeon with AVX-512, where runs vary by a fifth or more.
 
@@ -177,7 +179,7 @@ Bursts:
 - **Muscles don't mix.** Given its threshold, a channel's bursts depend only on its own samples.
 
 Strides:
-- **Exclusions.** `analyze` returns a stride from each heel strike to the next. It's excluded exactly if a sample is clipped in it, or in a burst of either mode that reaches into it, and the reason names such a sample.
+- **Exclusions.** `analyze` returns a stride from each heel strike to the next. It's excluded exactly if a sample is clipped in it, less than the settling time from it, or in a burst of either mode that reaches into it, and the reason names such a sample.
 - **Activations.** A measured stride has just the activations that start in it, and no burst is in two of them.
 - **No early credit.** Each decision in a report is at the frame where a stream would switch that muscle on. A live burst is never paired with a hindsight one that starts after that decision, or if it switched off before the hindsight one had lasted the minimum.
 - **Pairing.** Two bursts are only paired if they overlap. None is left alone while a burst that it could be paired with is still free.
@@ -196,7 +198,7 @@ Input, where a sample is *valid* if it's a number below 1e12 in size:
 - **A rule** is accepted exactly if it needs from one to all of its voters, names only channels that exist and none twice, and has times from 0 to a minute, with the least warning not above the greatest and the wait not above the pause. With such a rule, `score` accepts just what `analyze` does.
 
 Where the proofs stop:
-- They don't say that a burst is a muscle's. A knock that doesn't clip can make one, and announce a step. The recovery from clipping can make one too, which may count in a measured stride.
+- They don't say that a burst is a muscle's. A knock that doesn't clip can make one, and announce a step. Nor do they say that the ringing after a tug is over within the settling time.
 - Working out the thresholds is only tested, as are the resting envelope and standard deviation by which a channel is unsteady. So is turning times into frames, for the smoothing, the minimum duration, the settling time, the pause, the wait and the useful warnings. The proofs take those numbers as given.
 - For a whole recording that has a NaN, they don't say that it's refused, or which strides are excluded. That it's refused is only tested.
 - An announcer's events are proved to be a live stream's, but that each comes once and in order is only tested. So is its `open_burst`.
@@ -211,7 +213,7 @@ Start with the claims in bursts.stet, src/live.stet, src/announcer.stet and src/
 - One channel's resting sample doesn't affect another's threshold.
 - A good resting sample is accepted, one that's short, clipped or has a bad sample is refused, and the refusals come in the right order.
 - A recording with a NaN is refused, and each refusal names the right frame and channel.
-- An exclusion names the lowest channel that it could.
+- An exclusion names the lowest channel that it could, and `:clipped_nearby` names that channel's first such sample.
 - The filter and the energy agree with their textbook formulas, and the true bursts of made-up walks at 1 and 2 kHz are found.
 - The exact delays, the counts of frames, the overlaps and the summaries, which are also compared with tests/plain_strides.stet.
 - A step summary's counts and warnings are right, and `start_announcer` and `score` give the right reason when they refuse.

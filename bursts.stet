@@ -227,7 +227,7 @@ pub fn Detector.analyze(self, samples: [F32], heel_strikes: [Duration]) -> List<
 
   channels = @findings(samples)
   periods = strides.between(heel_strikes, @amplifier.sample_rate, samples.size / @plan.channels)
-  report = strides.measure(channels, periods, @plan.min_frames)
+  report = strides.measure(channels, periods, @plan.min_frames, @plan.settling)
 
   // These are the findings that the last claim says there are.
   prove @are_findings(channels, samples) and @are_timed(report, channels)

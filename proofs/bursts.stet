@@ -2,7 +2,7 @@ part of bursts
 
 proof fn stride_is_true(detector: Detector, samples: [F32], channels: [Findings], stride: Stride) {
   require detector.are_findings(channels, samples),
-    strides.is_judged(channels, stride.span, stride.outcome)
+    strides.is_judged(channels, stride.span, stride.outcome, detector.plan.settling)
   require strides.is_timed(channels, stride.span, stride.outcome, detector.plan.min_frames)
   claim has_nan(samples) or detector.is_judged(samples, stride)
   claim detector.has_true_dates(samples, stride)

@@ -1,4 +1,5 @@
 // Decides which strides clipping has spoiled.
+import ./plan { Count }
 import ./spans { Span, Timeline }
 
 // What was found on one channel, over a whole recording.
@@ -25,7 +26,7 @@ pub Exclusion is Shown {
   }
 }
 
-pub fn exclusion(channels: [Findings], stride: Span) -> Exclusion? {
+pub fn exclusion(channels: [Findings], stride: Span, settling: Count) -> Exclusion? {
   // A stride with a clipped frame is always excluded for it, and the reason is true.
   claim every findings in channels {
     every frame in stride.start..stride.end {
@@ -43,8 +44,15 @@ pub fn exclusion(channels: [Findings], stride: Span) -> Exclusion? {
         or links(channels[channel].live, stride, frame))
   }
 
-  // So is one that a clipped burst reaches into, and no other.
-  claim (result is none) == every findings in channels { findings.is_clean(stride) }
+  claim if result is some(:clipped_nearby(channel, frame)) {
+    channels[channel].unsettles(stride, frame, settling)
+      and every findings in channels { findings.is_clean(stride) }
+  }
+
+  // So is one that a clipped burst reaches into, or that's too near a clipped frame, and no other.
+  claim (result is none) == every findings in channels {
+    findings.is_clean(stride) and findings.is_settled(stride, settling)
+  }
 
   for channel, findings in channels {
     if findings.clipped.first_in(stride) is some(frame) { return :clipped(channel, frame) }
@@ -56,7 +64,17 @@ pub fn exclusion(channels: [Findings], stride: Span) -> Exclusion? {
     if found is some(frame) { return :burst_clipped(channel, frame) }
   }
 
+  nearby = surroundings(stride, settling)
+  for channel, findings in channels {
+    if findings.clipped.first_in(nearby) is some(frame) { return :clipped_nearby(channel, frame) }
+  }
+
   none
+}
+
+// Returns the frames that are less than the settling time from one of the stride's.
+pub fn surroundings(stride: Span, settling: Count) -> Span {
+  Span { start: max(stride.start - settling + 1, 0), end: stride.end + settling - 1 }
 }
 
 // Returns a clipped frame of a burst that overlaps the stride.
@@ -84,4 +102,12 @@ pub spec fn Findings.bears_on(self, stride: Span, frame: Int) -> Bool {
 
 pub spec fn Findings.is_clean(self, stride: Span) -> Bool {
   every frame: Size { not (@clipped.covers(frame) and @bears_on(stride, frame)) }
+}
+
+pub spec fn Findings.unsettles(self, stride: Span, frame: Int, settling: Count) -> Bool {
+  @clipped.covers(frame) and stride.distance_to(frame) < settling
+}
+
+pub spec fn Findings.is_settled(self, stride: Span, settling: Count) -> Bool {
+  every frame: Size { not @unsettles(stride, frame, settling) }
 }

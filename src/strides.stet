@@ -1,6 +1,6 @@
 // Cuts a recording at its heel strikes, and measures each stride.
 import parallel
-import ./exclusion { Exclusion, Findings, exclusion }
+import ./exclusion { Exclusion, Findings, exclusion, surroundings }
 import ./pairing { Activation, Pair, is_dated, pair_of }
 import ./plan { Count, frames_in }
 import ./problems { Problem }
@@ -61,7 +61,12 @@ pub fn between(heel_strikes: [Duration], sample_rate: F64, frames: Size) -> List
   strides
 }
 
-pub fn measure(channels: [Findings], spans: [Span], min_frames: Count) -> List<Stride> {
+pub fn measure(
+  channels: [Findings],
+  spans: [Span],
+  min_frames: Count,
+  settling: Count,
+) -> List<Stride> {
   require every i in 1..spans.size { spans[i - 1].end <= spans[i].start }
 
   // No stride is dropped, and none with a clipped frame is measured.
@@ -70,7 +75,7 @@ pub fn measure(channels: [Findings], spans: [Span], min_frames: Count) -> List<S
     if stride.outcome is :measured(_) { is_unclipped(channels, stride.span) }
   }
 
-  claim every stride in result { is_judged(channels, stride.span, stride.outcome) }
+  claim every stride in result { is_judged(channels, stride.span, stride.outcome, settling) }
   claim every stride in result { is_timed(channels, stride.span, stride.outcome, min_frames) }
 
   proof neighbors_are_enough(spans)
@@ -79,20 +84,28 @@ pub fn measure(channels: [Findings], spans: [Span], min_frames: Count) -> List<S
     span = spans[number]
     Stride {
       span,
-      outcome: outcome_of(channels, index.map(list => list[number]), span, min_frames),
+      outcome: outcome_of(channels, index.map(list => list[number]), span, min_frames, settling),
     }
   })
 }
 
-fn outcome_of(channels: [Findings], at: [Place], stride: Span, min_frames: Count) -> Outcome {
+fn outcome_of(
+  channels: [Findings],
+  at: [Place],
+  stride: Span,
+  min_frames: Count,
+  settling: Count,
+) -> Outcome {
   proved require at.size == channels.size
     and every i, place in at { place.is_at(channels[i], stride, min_frames) }
-  claim is_judged(channels, stride, result) and is_timed(channels, stride, result, min_frames)
+  claim is_judged(channels, stride, result, settling)
+    and is_timed(channels, stride, result, min_frames)
   claim if result is :measured(_) { is_unclipped(channels, stride) }
-  claim if result is :excluded(reason) { exclusion(channels, stride) == reason }
+  claim if result is :excluded(reason) { exclusion(channels, stride, settling) == reason }
 
   active = List.filled_by(channels.size, i => at[i].active(channels[i], stride))
-  if is_near_clipping(channels, active, stride) and exclusion(channels, stride) is some(reason) {
+  if is_near_clipping(channels, active, stride, settling)
+      and exclusion(channels, stride, settling) is some(reason) {
     return :excluded(reason)
   }
 
@@ -103,18 +116,21 @@ fn outcome_of(channels: [Findings], at: [Place], stride: Span, min_frames: Count
   :measured(Measures { muscles, overlaps: overlaps(active, stride) })
 }
 
-// Whether a channel is clipped in the stride or in a burst that reaches into it. Few strides are,
-// and this is quicker than looking for the reason.
-fn is_near_clipping(channels: [Findings], active: [Active], stride: Span) -> Bool {
+// Whether a channel is clipped in or near the stride, or in a burst that reaches into it. Few
+// strides are, and this is quicker than looking for the reason.
+fn is_near_clipping(channels: [Findings], active: [Active], stride: Span, settling: Count) -> Bool {
   proved require active.size == channels.size
     and every i, bursts in active { bursts.has_all(channels[i], stride) }
   claim if not result { is_unclipped(channels, stride) }
   claim if not result {
-    every found in channels { found.is_clean(stride) }
+    every found in channels {
+      found.is_clean(stride) and found.is_settled(stride, settling)
+    }
   }
 
+  nearby = surroundings(stride, settling)
   for i, found in channels {
-    reach = widened(widened(stride, active[i].hindsight), active[i].live)
+    reach = widened(widened(nearby, active[i].hindsight), active[i].live)
     if found.clipped.first_in(reach) is not none { return true }
   }
 
@@ -178,17 +194,27 @@ spec fn is_unclipped(channels: [Findings], stride: Span) -> Bool {
   }
 }
 
-// Whether a stride is measured if no clipped frame bears on it, and otherwise names one that does.
-pub spec fn is_judged(channels: [Findings], stride: Span, outcome: Outcome) -> Bool {
+// Whether a stride is measured if no clipped frame bears on it or is near it, and otherwise names
+// such a frame.
+pub spec fn is_judged(
+  channels: [Findings],
+  stride: Span,
+  outcome: Outcome,
+  settling: Count,
+) -> Bool {
   match outcome {
-    :measured(_) => every found in channels { found.is_clean(stride) }
+    :measured(_) => every found in channels {
+      found.is_clean(stride) and found.is_settled(stride, settling)
+    }
     :excluded(:clipped(channel, frame)) =>
       channels.get(channel) is some(found) and found.clipped.covers(frame) and stride.covers(frame)
     :excluded(:burst_clipped(channel, frame)) => channels.get(channel) is some(found)
       and found.clipped.covers(frame)
       and found.bears_on(stride, frame)
       and is_unclipped(channels, stride)
-    :excluded(:clipped_nearby(_, _)) => false
+    :excluded(:clipped_nearby(channel, frame)) => channels.get(channel) is some(found)
+      and found.unsettles(stride, frame, settling)
+      and every other in channels { other.is_clean(stride) }
   }
 }
 

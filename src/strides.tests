@@ -12,7 +12,7 @@ test "heel strikes that are outside the recording, tied or unsorted are refused"
 }
 
 fn measures_of(channels: [Findings]) -> List<Measures> {
-  measure(channels, [span(100, 200), span(200, 300)], 10).map(stride => {
+  measure(channels, [span(100, 200), span(200, 300)], 10, 1).map(stride => {
     :measured(measures) = stride.outcome else panic("nothing is clipped")
     measures
   })

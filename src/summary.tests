@@ -14,7 +14,7 @@ test "a summary counts each kind of activation, and leaves out an excluded strid
     live: [span(20, 30), span(40, 50), span(62, 85), span(170, 195)],
   )
 
-  strides = measure([findings(), channel], [span(0, 100), span(100, 200)], 10)
+  strides = measure([findings(), channel], [span(0, 100), span(100, 200)], 10, 1)
   expect Summary(strides, 1) == Summary {
     matched: 1,
     hindsight_only: 1,

@@ -31,7 +31,7 @@ test "strides and summaries are exactly the plain ones" (seed: u32) {
 
   spans = between(strikes, 1000.0, 200)
   settling = 1 + rng.below(15)
-  strides = measure(channels, spans, 3)
+  strides = measure(channels, spans, 3, settling)
   expect strides == plain_strides.measure(channels, spans, 3, settling)
   for channel in 0..channels.size {
     expect Summary(strides, channel) == plain_strides.summarize(strides, channel)
