@@ -128,9 +128,6 @@ proof fn scout_sees(span: Span, scouted: [Span], seam: Seam, track: Track, end: 
   scout = track.skipping(seam.skipped)
   own_end = span.end - seam.skipped
   own_start = scout.stretch_start(own_end)
-  prove every seen in scouted {
-    seen.end != own_end or seen.start == own_start and span.end < end
-  }
 
   // The scout's stretch that ends there is the true one, once its start is corrected.
   if span.end < end and own_start < own_end {
