@@ -1,7 +1,9 @@
 # Notes
 
-## Open question
+## Open questions
 Should hindsight's resting envelope have to be steady too? The rule names only the live one, so a spike in a resting sample's last smoothing window is accepted, and can still blind hindsight. With 2,000 frames of sin(t × t) at 1 kHz, and 100 at frame 1985, hindsight misses a burst of ten times the resting size, so its stride has no lead. Announcements aren't affected.
+
+Should the settling time grow with the amplifier's range? With that signal and no spike, a 5 Hz cutoff, clip levels of ±1,000,000, and frames 330 to 629 at the upper one, the ringing outlasts it and announces a step at 1765.
 
 ## Rules that must always hold
 1. A live decision never depends on a later sample, or on how the samples were cut into packets.

@@ -147,7 +147,7 @@ These rules guard against spikes, jolts, false starts and tugs on a cable. None 
 
 **A stride near a tug.** A stride is excluded if a sample is clipped in it (`:clipped`), or in a burst that reaches into it (`:burst_clipped`). Failing those, it's excluded if a clipped sample on any channel is less than the settling time from one of its frames, before or after (`:clipped_nearby`). That names the lowest such channel, and its first such sample.
 - A knock that doesn't clip excludes nothing, and nor does clipping just outside the recording. `find_bursts` and a stream's events still have the bursts that a tug makes.
-- The settling time doesn't depend on a tug's size, so one that's extremely large beside the resting noise can ring for longer, and get past both of these rules.
+- The settling time doesn't depend on a tug's size, so one that's a million times the resting noise can ring for longer. So can a far smaller one, if the cutoff is near the top of its range. What's left can count in a measured stride, or announce a step.
 
 ## Speed
 Filtering, energy, smoothing and the comparison with thresholds are one SIMD loop, with 4, 8 or 16 channels to a vector. These times are from a shared four-core Xeon with AVX-512, where runs vary by a fifth or more.
