@@ -13,6 +13,8 @@ const min_windows = 10
 
 // Refuses a resting sample that would give a misleading threshold.
 pub fn check_rest(plan: Plan, amplifier: Amplifier, rest: [F32]) fails Problem {
+  claim never (fails :rest_unsteady(_))
+
   frames = checked_frames(rest, plan.channels)
   needed = min_windows * plan.window
   if frames < needed { fail :rest_too_short(frames, needed) }
@@ -73,6 +75,12 @@ pub fn settled_envelopes(plan: Plan, rest: [F32], mode: Mode) -> List<List<F32>>
 
 // Refuses a spike or a twitch at rest, which could raise a threshold above the muscle's bursts.
 pub fn check_steady(settled: [List<F32>]) fails Problem {
+  claim if succeeds {
+    every values in settled { not is_unsteady(values) }
+  }
+
+  claim if fails :rest_unsteady(channel) { not is_steady(settled[channel]) }
+
   for channel, values in settled {
     if varies_too_much(values) { fail :rest_unsteady(channel) }
   }
@@ -117,12 +125,16 @@ pub spec fn is_mostly_one_value(signal: [F32]) -> Bool {
 
 // Whether the standard deviation is more than four times the median.
 pub spec fn is_unsteady(values: [F32]) -> Bool {
+  opaque
+
   any median in values {
     is_median(median, values) and standard_deviation(values) > 4.0 * F64(median)
   }
 }
 
 pub spec fn is_steady(values: [F32]) -> Bool {
+  opaque
+
   any median in values {
     is_median(median, values) and standard_deviation(values) <= 4.0 * F64(median)
   }
