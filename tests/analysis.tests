@@ -1,6 +1,7 @@
-import bursts { Detector, MuscleTiming, Span }
+import bursts { Detector, MuscleTiming }
 import ../walks
-import ./helpers { amplifier_with, noise, restless, span }
+import ./helpers { amplifier_with, noise, restless }
+import ./trials { Change, changed, strong }
 
 test "a walk's clipped stride is excluded, and in the others live trails hindsight" {
   walk = walks.make(walks.Options { strides: 3, clipped_strides: [1] })
@@ -36,13 +37,9 @@ test "a controller that's stopped at a reported decision knows, and a frame earl
   }
 }
 
-// Returns the timing of a muscle that's on during these spans, in a stride of one second.
-fn timing_with(on: [Span]) -> MuscleTiming {
-  var samples = noise(1, 1000)
-  for part in on {
-    for edit sample in samples[part.start..part.end] { sample *= 30.0 }
-  }
-
+// Returns a muscle's timing in a stride of one second, with random noise in place of a trial's.
+fn timing_with(changes: [Change]) -> MuscleTiming {
+  samples = changed([noise(1, 1000)], changes)
   detector = Detector(amplifier_with(1), noise(-1, 2000))
   :measured(measures) =
     detector.analyze(samples, [0s, 1s])[0].outcome else panic("nothing is clipped")
@@ -50,11 +47,11 @@ fn timing_with(on: [Span]) -> MuscleTiming {
 }
 
 test "a false alarm just before a burst doesn't shorten its delay, or lengthen the warning" {
-  burst = span(300, 500)
+  burst = strong(0, 300, 500)
   alone = timing_with([burst])
 
   // Only live takes these for bursts. It switches off again just after hindsight's burst begins.
-  twitched = timing_with([each(span(246, 262), span(250, 266)), burst])
+  twitched = timing_with([each(strong(0, 246, 262), strong(0, 250, 266)), burst])
   expect twitched.activations.map(activation => activation.delay())
     == [none, alone.activations[0].delay()]
   expect twitched.lead == alone.lead

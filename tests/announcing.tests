@@ -1,17 +1,19 @@
 import bursts { Announcement, StepRule, Update }
 import ./helpers { span }
-import ./trials { Change, clipped, lone_voter, streamed, strong, trial, trial_detector }
+import ./trials { Change, Rig, clipped, lone_voter, strong }
+
+const rig = Rig { channels: 3 }
 
 fn frames_announced(changes: [Change], rule: StepRule) -> List<Size> {
-  streamed(trial(changes), rule).map(announcement => announcement.frame)
+  rig.streamed(changes, rule).map(announcement => announcement.frame)
 }
 
 test "an announcement names the voters that are on, in channel order" {
-  samples = trial([strong(0, 100, 300), strong(0, 750, 950), strong(1, 800, 950)])
+  changes = [strong(0, 100, 300), strong(0, 750, 950), strong(1, 800, 950)]
   voters: List<Int> = each([0, 1], [1, 0])
-  expect streamed(samples, StepRule { voters, needed: 1 })
+  expect rig.streamed(changes, StepRule { voters, needed: 1 })
     == [Announcement { frame: 140, voters: [0] }, Announcement { frame: 790, voters: [0] }]
-  expect streamed(samples, StepRule { voters, needed: 2 })
+  expect rig.streamed(changes, StepRule { voters, needed: 2 })
     == [Announcement { frame: 840, voters: [0, 1] }]
 }
 
@@ -58,13 +60,13 @@ test "a pause that's longer than the settling time is what counts after clipping
 }
 
 test "a stream with a bad rule isn't started" {
-  expect trial_detector()
+  expect rig.detector()
     .start_announcer(StepRule { ..lone_voter, voters: [3] }) fails :rule_unknown_channel(3)
 }
 
 test "a refused packet starts no pause, and doesn't advance the stream" {
-  samples = trial([strong(0, 100, 300)])
-  var announcer = trial_detector().start_announcer(lone_voter)
+  samples = rig.recording([strong(0, 100, 300)])
+  var announcer = rig.detector().start_announcer(lone_voter)
   expect announcer.push(samples[..3 * 140]).announcements == []
   expect announcer.push([1000.0, 0.0, 0.0, 0.0]) fails :partial_frame(4, 3)
   expect announcer.push([1000.0, 0.0, F32.nan()]) fails :bad_sample(0, 2)
@@ -76,13 +78,13 @@ test "a refused packet starts no pause, and doesn't advance the stream" {
 
 test "a step is announced the wait later, whatever the muscles do meanwhile" {
   rule = StepRule { voters: [0, 1], needed: 1, vetoes: [2], wait: 100ms }
-  samples = trial([strong(0, 750, 950), strong(1, 800, 950), strong(2, 760, 950)])
-  expect streamed(samples, rule) == [Announcement { frame: 890, voters: [0] }]
+  changes = [strong(0, 750, 950), strong(1, 800, 950), strong(2, 760, 950)]
+  expect rig.streamed(changes, rule) == [Announcement { frame: 890, voters: [0] }]
 }
 
 test "an announcement comes with the packet that has its frame, and events don't wait" {
-  samples = trial([strong(0, 500, 600)])
-  var announcer = trial_detector().start_announcer(StepRule { ..lone_voter, wait: 250ms })
+  samples = rig.recording([strong(0, 500, 600)])
+  var announcer = rig.detector().start_announcer(StepRule { ..lone_voter, wait: 250ms })
   first = announcer.push(samples[..3 * 789])
   expect first.events.map(event => (event.channel, event.decided_at)) == [(0, 539), (0, 642)]
   expect first.announcements == []

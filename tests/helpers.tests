@@ -25,18 +25,10 @@ pub fn noise(seed: Int, count: Size) -> List<F32> {
 // Returns 2,000 samples that pass for noise, and are easy to make again in another language.
 pub fn chirp() -> List<F32> { List.filled_by(2000, t => F32(F64(t * t).sin())) }
 
-pub fn scaled(take signal: List<F32>, part: Span, gain: F32) -> List<F32> {
-  for edit sample in signal[part.start..part.end] { sample *= gain }
-  signal
-}
-
-pub fn stuck(take signal: List<F32>, part: Span, value: F32) -> List<F32> {
-  signal[part.start..part.end].fill(value)
-  signal
-}
-
 pub fn interleaved(channels: [List<F32>]) -> List<F32> {
-  List.filled_by(2000 * channels.size, at => channels[at % channels.size][at / channels.size])
+  frames = channels[0].size
+  expect channels.all(signal => signal.size == frames)
+  List.filled_by(frames * channels.size, at => channels[at % channels.size][at / channels.size])
 }
 
 // At this rate, a frame is a millisecond.

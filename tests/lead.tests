@@ -1,22 +1,12 @@
-import bursts { Detector, LiveBurst, MuscleTiming, Span, Spread, Stride, Summary }
+import bursts { Detector, LiveBurst, MuscleTiming, Spread, Stride, Summary }
 import ../walks
-import ./helpers { amplifier_with, chirp, span }
+import ./helpers { span }
+import ./trials { Rig, scaled, strong, two_strides }
 
-data Effort { span: Span, gain: F32 }
-
-fn strong(start: Size, end: Size) -> Effort { Effort { span: span(start, end), gain: 30.0 } }
+const rig = Rig {}
 
 // Hindsight finds this one, and live doesn't.
-const weak = Effort { span: Span { start: 850, end: 890 }, gain: 2.0 }
-
-fn report(efforts: [Effort], heel_strikes: [Duration] = [0s, 1s]) -> List<Stride> {
-  var samples = chirp()
-  for effort in efforts {
-    for edit sample in samples[effort.span.start..effort.span.end] { sample *= effort.gain }
-  }
-
-  Detector(amplifier_with(1), chirp()).analyze(samples, heel_strikes)
-}
+const weak = scaled(0, 850, 890, 2.0)
 
 fn timing(stride: Stride) -> MuscleTiming {
   :measured(measures) = stride.outcome else panic("nothing is clipped")
@@ -24,7 +14,7 @@ fn timing(stride: Stride) -> MuscleTiming {
 }
 
 test "a stride whose last burst live missed has no lead, though it has a delay" {
-  strides = report([strong(100, 300), weak])
+  strides = rig.report([strong(0, 100, 300), weak])
   expect timing(strides[0]).activations == [
     :both(span(90, 314), LiveBurst { span: span(101, 335), decided_at: 140 }),
     :hindsight_only(span(851, 893)),
@@ -41,32 +31,32 @@ test "a stride whose last burst live missed has no lead, though it has a delay" 
 }
 
 test "the lead counts from the decision on the last burst" {
-  muscle = timing(report([strong(100, 300), strong(850, 890)])[0])
+  muscle = timing(rig.report([strong(0, 100, 300), strong(0, 850, 890)])[0])
   expect muscle.activations is [:both(_, _), :both(_, last)] and last.decided_at == 890
   expect muscle.lead == 110
 }
 
 test "a later burst that only live found has no part in the lead" {
-  muscle = timing(report([strong(100, 300), strong(800, 812)])[0])
+  muscle = timing(rig.report([strong(0, 100, 300), strong(0, 800, 812)])[0])
   expect muscle.activations is [:both(_, _), :live_only(last)] and last.span == span(801, 851)
   expect muscle.lead == 860
 }
 
 test "a summary's lead covers just the strides that have one" {
-  strides = report([strong(100, 300), weak, strong(1700, 1900)], [0s, 1s, 2s])
+  strides = rig.report([strong(0, 100, 300), weak, strong(0, 1700, 1900)], two_strides)
   expect strides.map(stride => timing(stride).lead) == [none, 261]
   expect Summary(strides, 0).lead == Spread { min: 261, median: 261, max: 261 }
 }
 
 test "missing an earlier burst doesn't cost a stride its lead" {
-  muscle = timing(report([weak, strong(1100, 1300)], [0s, 1500ms])[0])
+  muscle = timing(rig.report([weak, strong(0, 1100, 1300)], [0s, 1500ms])[0])
   expect muscle.activations is [:hindsight_only(_), :both(_, last)] and last.decided_at == 1140
   expect muscle.lead == 360
 }
 
 test "a burst that live starts at or after the heel strike doesn't replace the lead" {
   (start, live_start, lead) = each((1010, 1011, 210), (999, 1000, 210), (998, 999, -38))
-  muscle = timing(report([strong(750, 900), strong(start, 1200)], [0s, 1s, 2s])[0])
+  muscle = timing(rig.report([strong(0, 750, 900), strong(0, start, 1200)], two_strides)[0])
   [:both(_, _), :both(hindsight, live)] = muscle.activations else panic("both start in the stride")
   expect live.span.start == live_start and (start != 1010 or hindsight.start == 999)
   expect muscle.activations[1].delay() == live_start + 39 - hindsight.start
@@ -74,10 +64,10 @@ test "a burst that live starts at or after the heel strike doesn't replace the l
 }
 
 test "with that burst passed over, there's no lead if no other is left, or the last is unpaired" {
-  alone = report([strong(1010, 1200)], [0s, 1s, 2s])
+  alone = rig.report([strong(0, 1010, 1200)], two_strides)
   expect alone.map(stride => timing(stride).lead) == [none, none]
 
-  missed = report([strong(100, 300), weak, strong(1010, 1200)], [0s, 1s, 2s])
+  missed = rig.report([strong(0, 100, 300), weak, strong(0, 1010, 1200)], two_strides)
   expect timing(missed[0]).activations[1] == :hindsight_only(span(851, 893))
   expect missed.map(stride => timing(stride).lead) == [none, none]
 }

@@ -1,6 +1,8 @@
 import bursts { Detector, Score, Spread, Step, StepRule, StepSummary, Verdict }
 import ../walks
-import ./trials { Change, clipped, lone_voter, streamed, strong, trial, trial_detector }
+import ./trials { Change, Rig, clipped, lone_voter, one_stride, strong, two_strides }
+
+const rig = Rig { channels: 3 }
 
 const nothing = StepSummary {
   announced: 0,
@@ -14,10 +16,9 @@ const nothing = StepSummary {
 }
 
 // Also checks that a stream gives the announcements that were scored.
-fn scored(changes: [Change], rule: StepRule, heel_strikes: [Duration] = [0s, 1s]) -> Score {
-  samples = trial(changes)
-  score = trial_detector().score(samples, heel_strikes, rule)
-  expect score.announcements.map(one => one.announcement) == streamed(samples, rule)
+fn scored(changes: [Change], rule: StepRule, heel_strikes: [Duration] = one_stride) -> Score {
+  score = rig.detector().score(rig.recording(changes), heel_strikes, rule)
+  expect score.announcements.map(one => one.announcement) == rig.streamed(changes, rule)
   score
 }
 
@@ -58,7 +59,7 @@ test "an early announcement's pause can cost the step" {
 
 test "an announcement in an excluded stride is unscored" {
   changes = [strong(0, 800, 950), strong(0, 1800, 1950), clipped(1, 500, 700)]
-  score = scored(changes, lone_voter, [0s, 1s, 2s])
+  score = scored(changes, lone_voter, two_strides)
   expect verdicts(score) == [(840, :unscored), (1840, :in_time(160))]
   expect score.announcements.map(one => one.stride) == [0, 1]
   expect steps(score) == [:excluded(:clipped(1, 500)), :announced(160)]
@@ -70,7 +71,7 @@ test "an announcement in an excluded stride is unscored" {
     warning: Spread { min: 160, median: 160, max: 160 },
   }
 
-  expect verdicts(scored(changes, StepRule { ..lone_voter, vetoes: [1] }, [0s, 1s, 2s]))
+  expect verdicts(scored(changes, StepRule { ..lone_voter, vetoes: [1] }, two_strides))
     == [(1840, :in_time(160))]
 }
 
@@ -90,7 +91,7 @@ test "a warning of exactly the least or the greatest is useful, and only a strid
   ]
 
   rule = StepRule { ..lone_voter, pause: 0s }
-  score = scored(changes, rule, [0s, 1s, 2s])
+  score = scored(changes, rule, two_strides)
   expect verdicts(score) == [
     (340, :early(660)),
     (700, :in_time(300)),
@@ -108,7 +109,7 @@ test "a warning of exactly the least or the greatest is useful, and only a strid
   }
 
   narrower = StepRule { ..rule, least_warning: 50_100us, greatest_warning: 299_900us }
-  missed = scored(changes, narrower, [0s, 1s, 2s])
+  missed = scored(changes, narrower, two_strides)
   expect steps(missed) == [:missed, :missed]
   expect StepSummary(missed) == StepSummary { ..nothing, missed: 2, early: 3, late: 2 }
 }
@@ -161,10 +162,10 @@ test "a pause counts from the decision, and a wait can take all of it" {
 
 test "a wait can carry an announcement into the next stride, or past the recording's end" {
   changes = [strong(0, 800, 950), strong(0, 1800, 1950)]
-  expect verdicts(scored(changes, StepRule { ..lone_voter, wait: 159ms }, [0s, 1s, 2s]))
+  expect verdicts(scored(changes, StepRule { ..lone_voter, wait: 159ms }, two_strides))
     == [(999, :late(1)), (1999, :late(1))]
 
-  carried = scored(changes, StepRule { ..lone_voter, wait: 160ms }, [0s, 1s, 2s])
+  carried = scored(changes, StepRule { ..lone_voter, wait: 160ms }, two_strides)
   expect verdicts(carried) == [(1000, :early(1000))] and carried.announcements[0].stride == 1
   expect StepSummary(carried) == StepSummary { ..nothing, missed: 2, early: 1 }
 }
@@ -190,7 +191,7 @@ test "on the demo's walk, the rectus femoris is early with no wait, and in time 
 }
 
 test "a bad rule is refused, before the recording is looked at" {
-  (detector, samples) = (trial_detector(), trial([])[each(0, 1)..])
+  (detector, samples) = (rig.detector(), rig.recording([])[each(0, 1)..])
   expect detector.score(samples, [], StepRule {
     ..lone_voter,
     least_warning: 301ms,
@@ -214,10 +215,10 @@ test "a bad rule is refused, before the recording is looked at" {
 }
 
 test "input is refused as it is for a report" {
-  detector = trial_detector()
+  detector = rig.detector()
   expect detector.score([0.0, 0.0], [1s], lone_voter) fails :partial_frame(2, 3)
   expect detector.score([0.0, 0.0, F32.nan()], [1s], lone_voter) fails :bad_sample(0, 2)
-  expect detector.score(trial([]), [0s, 2001ms], lone_voter) fails :heel_strike_outside(1)
-  expect detector.score(trial([]), [1s, 1s], lone_voter) fails :heel_strike_out_of_order(1)
+  expect detector.score(rig.recording([]), [0s, 2001ms], lone_voter) fails :heel_strike_outside(1)
+  expect detector.score(rig.recording([]), [1s, 1s], lone_voter) fails :heel_strike_out_of_order(1)
   expect detector.score([], [], lone_voter) == Score { announcements: [], strides: [] }
 }

@@ -1,44 +1,78 @@
-// Recordings of three channels and two seconds, in which a frame is a millisecond.
-import bursts { Announcement, Detector, Span, StepRule }
-import ./helpers { amplifier_with, chirp, span }
+// Trials of two seconds, in which a frame is a millisecond. Each channel has the same noise, both
+// at rest and in the recording, and a test lists what it changes.
+import bursts { Amplifier, Announcement, Detector, Settings, Span, StepRule, Stride }
+import ./helpers { amplifier_with, chirp, interleaved, span }
 
 pub const lone_voter = StepRule { voters: [0], needed: 1 }
 
-pub type Change = strong(channel: Size, Span) | clipped(channel: Size, Span)
+// The heel strikes for the first second, and for both.
+pub const one_stride = [0s, 1s]
+pub const two_strides = [0s, 1s, 2s]
 
-pub fn strong(channel: Size, start: Size, end: Size) -> Change {
-  :strong(channel, span(start, end))
+pub data Change { channel: Size, frames: Span, effect: Effect }
+
+pub type Effect = gain(F32) | value(F32)
+
+pub fn scaled(channel: Size, start: Size, end: Size, gain: F32) -> Change {
+  Change { channel, frames: span(start, end), effect: :gain(gain) }
 }
 
+pub fn stuck(channel: Size, start: Size, end: Size, value: F32) -> Change {
+  Change { channel, frames: span(start, end), effect: :value(value) }
+}
+
+pub fn strong(channel: Size, start: Size, end: Size) -> Change { scaled(channel, start, end, 30.0) }
+
+// This is at the usual clip level.
 pub fn clipped(channel: Size, start: Size, end: Size) -> Change {
-  :clipped(channel, span(start, end))
+  stuck(channel, start, end, 1000.0)
 }
 
-pub fn trial(changes: [Change]) -> List<F32> {
-  var samples = chirp().flat_map(sample => List.filled(3, sample))
+pub fn changed(take channels: List<List<F32>>, changes: [Change]) -> List<F32> {
   for change in changes {
-    match change {
-      :strong(channel, part) => for t in part.start..part.end { samples[3 * t + channel] *= 30.0 }
-      :clipped(channel, part) => for t in part.start..part.end { samples[3 * t + channel] = 1000.0 }
+    for edit sample in channels[change.channel][change.frames.start..change.frames.end] {
+      sample = match change.effect {
+        :gain(gain) => sample * gain
+        :value(value) => value
+      }
     }
   }
 
-  samples
+  interleaved(channels)
 }
 
-pub fn trial_detector() -> Detector { Detector(amplifier_with(3), trial([])) }
+// How the equipment is set up for a trial.
+pub data Rig {
+  channels: Size = 1,
+  clip_level: F32 = 1000.0,
+  settings: Settings = Settings {},
+  at_rest: List<Change> = [],
+}
 
-pub fn streamed(samples: [F32], rule: StepRule) -> List<Announcement> {
-  streamed_by(trial_detector(), samples, rule)
+pub fn Rig.recording(self, changes: [Change]) -> List<F32> {
+  changed(List.filled(@channels, chirp()), changes)
+}
+
+pub fn Rig.detector(self) -> Detector {
+  amplifier = Amplifier {
+    ..amplifier_with(@channels),
+    clip_low: -@clip_level,
+    clip_high: @clip_level,
+  }
+
+  Detector(amplifier, @recording(@at_rest), @settings)
+}
+
+pub fn Rig.report(self, changes: [Change], heel_strikes: [Duration] = one_stride) -> List<Stride> {
+  @detector().analyze(@recording(changes), heel_strikes)
 }
 
 // Returns what a stream announces, which has to be the same for each size of packet.
-pub fn streamed_by(detector: Detector, samples: [F32], rule: StepRule) -> List<Announcement> {
-  fresh = detector.start_announcer(rule)
-  channels = detector.thresholds(:live).size
+pub fn Rig.streamed(self, changes: [Change], rule: StepRule) -> List<Announcement> {
+  (fresh, samples) = (@detector().start_announcer(rule), @recording(changes))
   runs = [1, 7, 2000].map(frames => {
     var announcer = copy fresh
-    samples.chunks(channels * frames)
+    samples.chunks(@channels * frames)
       .list()
       .flat_map(packet => announcer.push(packet).announcements)
   })

@@ -1,37 +1,37 @@
 import bursts { Detector, Settings }
 import random
-import ./helpers { amplifier_with, chirp, interleaved, noise, scaled, span, stuck }
+import ./helpers { amplifier_with, noise }
 import ./plain
-import ./trials { lone_voter }
+import ./trials { Change, Rig, lone_voter, scaled, stuck, two_strides }
 
-fn spiked(height: F32) -> List<F32> { stuck(chirp(), span(1000, 1001), height) }
+fn spike(channel: Size, height: F32) -> Change { stuck(channel, 1000, 1001, height) }
 
 test "a resting sample with a spike is refused" {
-  expect Detector(amplifier_with(1), spiked(each(100.0, 23.0))) fails :rest_unsteady(0)
+  expect Rig { at_rest: [spike(0, each(100.0, 23.0))] }.detector() fails :rest_unsteady(0)
 }
 
 test "one with a slightly smaller spike is accepted, and still sees the step" {
-  detector = Detector(amplifier_with(1), spiked(22.0))
-  score = detector.score(scaled(chirp(), span(750, 950), 10.0), [0s, 1s, 2s], lone_voter)
+  rig = Rig { at_rest: [spike(0, 22.0)] }
+  score = rig.detector().score(rig.recording([scaled(0, 750, 950, 10.0)]), two_strides, lone_voter)
   expect score.announcements.map(one => one.announcement.frame) == [795]
 }
 
 test "a twitch at rest is refused, unless it's weak" {
-  expect Detector(amplifier_with(1), scaled(chirp(), span(900, 1100), 4.0)) fails :rest_unsteady(0)
-  expect Detector(amplifier_with(1), scaled(chirp(), span(900, 1100), 3.0)) succeeds
+  expect Rig { at_rest: [scaled(0, 900, 1100, 4.0)] }.detector() fails :rest_unsteady(0)
+  expect Rig { at_rest: [scaled(0, 900, 1100, 3.0)] }.detector() succeeds
 }
 
 test "the refusal names the lowest unsteady channel" {
-  rest = interleaved([chirp(), spiked(100.0), spiked(100.0)])
-  expect Detector(amplifier_with(3), rest) fails :rest_unsteady(1)
+  rig = Rig { channels: 3, at_rest: [spike(1, 100.0), spike(2, 100.0)] }
+  expect rig.detector() fails :rest_unsteady(1)
 }
 
 test "a flat or clipped channel is reported first, even if it's a higher one" {
-  flat = interleaved([chirp(), spiked(100.0), List.filled(2000, F32(0))])
-  expect Detector(amplifier_with(3), flat) fails :rest_flat(2)
+  flat = Rig { channels: 3, at_rest: [spike(1, 100.0), stuck(2, 0, 2000, 0.0)] }
+  expect flat.detector() fails :rest_flat(2)
 
-  clipped = interleaved([chirp(), spiked(100.0), spiked(1000.0)])
-  expect Detector(amplifier_with(3), clipped) fails :rest_clipped(1000, 2)
+  clipped = Rig { channels: 3, at_rest: [spike(1, 100.0), spike(2, 1000.0)] }
+  expect clipped.detector() fails :rest_clipped(1000, 2)
 }
 
 test "a disturbed resting sample is refused just if the plain version finds it unsteady" (
