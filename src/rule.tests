@@ -1,7 +1,5 @@
-import /tests/helpers { amplifier_with }
+import /tests/helpers { amplifier_with, lone_voter }
 import ./plan { Settings }
-
-const lone_voter = StepRule { voters: [0], needed: 1 }
 
 fn plan_of(rule: StepRule, sample_rate: F64 = 1000.0) -> RulePlan {
   RulePlan(

@@ -1,7 +1,7 @@
 import bursts { Detector, MuscleTiming }
 import ../walks
-import ./helpers { amplifier_with, noise, restless }
-import ./trials { Change, changed, strong }
+import ./helpers { amplifier_with, measures_of, noise, restless }
+import ./trials { Change, changed, one_stride, strong }
 
 test "a walk's clipped stride is excluded, and in the others live trails hindsight" {
   walk = walks.make(walks.Options { strides: 3, clipped_strides: [1] })
@@ -24,8 +24,7 @@ test "a walk's clipped stride is excluded, and in the others live trails hindsig
 test "a controller that's stopped at a reported decision knows, and a frame earlier doesn't" {
   detector = Detector(amplifier_with(1), noise(-1, 300))
   samples = restless(each(1..=5), 1, 900)
-  :measured(measures) =
-    detector.analyze(samples, [0s, 900ms])[0].outcome else panic("nothing is clipped")
+  measures = measures_of(detector.analyze(samples, [0s, 900ms])[0])
   decisions = measures.muscles[0].activations.filter_map(activation => activation.decided_at())
   expect not decisions.is_empty()
 
@@ -41,9 +40,7 @@ test "a controller that's stopped at a reported decision knows, and a frame earl
 fn timing_with(changes: [Change]) -> MuscleTiming {
   samples = changed([noise(1, 1000)], changes)
   detector = Detector(amplifier_with(1), noise(-1, 2000))
-  :measured(measures) =
-    detector.analyze(samples, [0s, 1s])[0].outcome else panic("nothing is clipped")
-  measures.muscles[0]
+  measures_of(detector.analyze(samples, one_stride)[0]).muscles[0]
 }
 
 test "a false alarm just before a burst doesn't shorten its delay, or lengthen the warning" {

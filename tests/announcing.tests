@@ -1,12 +1,8 @@
 import bursts { Announcement, StepRule, Update }
-import ./helpers { span }
-import ./trials { Change, Rig, clipped, lone_voter, strong }
+import ./helpers { lone_voter, span }
+import ./trials { Rig, clipped, strong }
 
 const rig = Rig { channels: 3 }
-
-fn frames_announced(changes: [Change], rule: StepRule) -> List<Size> {
-  rig.streamed(changes, rule).map(announcement => announcement.frame)
-}
 
 test "an announcement names the voters that are on, in channel order" {
   changes = [strong(0, 100, 300), strong(0, 750, 950), strong(1, 800, 950)]
@@ -19,15 +15,15 @@ test "an announcement names the voters that are on, in channel order" {
 
 test "a step is announced only while no veto is on" {
   rule = StepRule { ..lone_voter, vetoes: [2] }
-  expect frames_announced([strong(0, 750, 950), strong(2, 600, 850)], rule) == [886]
-  expect frames_announced([strong(0, 750, 950), strong(2, 760, 950)], rule) == [790]
-  expect frames_announced([strong(0, 750, 950), strong(2, 750, 950)], rule) == []
+  expect rig.frames_announced([strong(0, 750, 950), strong(2, 600, 850)], rule) == [886]
+  expect rig.frames_announced([strong(0, 750, 950), strong(2, 760, 950)], rule) == [790]
+  expect rig.frames_announced([strong(0, 750, 950), strong(2, 750, 950)], rule) == []
 }
 
 test "an announcement that a pause holds back never comes, and starts no pause" {
   changes = [strong(0, 100, 200), strong(0, 500, 600), strong(0, 700, 800)]
-  expect frames_announced(changes, StepRule { ..lone_voter, pause: 399ms }) == [140, 539]
-  expect frames_announced(changes, StepRule { ..lone_voter, pause: each(400ms, 399_100us) })
+  expect rig.frames_announced(changes, StepRule { ..lone_voter, pause: 399ms }) == [140, 539]
+  expect rig.frames_announced(changes, StepRule { ..lone_voter, pause: each(400ms, 399_100us) })
     == [140, 740]
 }
 
@@ -35,28 +31,31 @@ test "all of a frame's switches count together" {
   (first, second) = each((0, 1), (1, 0))
   rule = StepRule { voters: [0, 1], needed: 1, pause: 0s }
   handover = [strong(first, 100, 300), strong(second, 295, 500)]
-  expect frames_announced(handover, rule) == [140]
-  expect frames_announced(handover, StepRule { ..rule, needed: 2 }) == []
-  expect frames_announced([strong(first, 100, 300), strong(second, 296, 500)], rule) == [140, 337]
+  expect rig.frames_announced(handover, rule) == [140]
+  expect rig.frames_announced(handover, StepRule { ..rule, needed: 2 }) == []
+  expect rig.frames_announced([strong(first, 100, 300), strong(second, 296, 500)], rule)
+    == [140, 337]
 }
 
 test "clipping starts a pause only on a channel that the rule names" {
   changes = [strong(0, 800, 950), strong(0, 1800, 1950), clipped(1, 500, 700)]
-  expect frames_announced(changes, lone_voter) == [840, 1840]
-  expect frames_announced(changes, StepRule { ..lone_voter, vetoes: [1] }) == [1840]
+  expect rig.frames_announced(changes, lone_voter) == [840, 1840]
+  expect rig.frames_announced(changes, StepRule { ..lone_voter, vetoes: [1] }) == [1840]
 }
 
 test "nothing is announced at a clipped sample, or less than a pause after the last" {
   changes = [strong(0, 800, 950), strong(0, 1800, 1950), clipped(0, 500, 700)]
-  expect frames_announced(changes, StepRule { ..lone_voter, pause: each(400ms, 42ms, 41ms, 0s) })
-    == [1840]
+  expect rig.frames_announced(changes, StepRule {
+    ..lone_voter,
+    pause: each(400ms, 42ms, 41ms, 0s),
+  }) == [1840]
 }
 
 test "a pause that's longer than the settling time is what counts after clipping" {
   changes = [strong(0, 800, 950), clipped(1, 600, 601)]
   rule = StepRule { ..lone_voter, vetoes: [1] }
-  expect frames_announced(changes, StepRule { ..rule, pause: 240ms }) == [840]
-  expect frames_announced(changes, StepRule { ..rule, pause: 241ms }) == []
+  expect rig.frames_announced(changes, StepRule { ..rule, pause: 240ms }) == [840]
+  expect rig.frames_announced(changes, StepRule { ..rule, pause: 241ms }) == []
 }
 
 test "a stream with a bad rule isn't started" {
@@ -103,11 +102,11 @@ test "clipping on a voter or a veto during the wait drops the announcement" {
   rule = StepRule { ..lone_voter, vetoes: [1], wait: 250ms }
   tug = each(540, 700, 789)  // The step is decided at 539.
   changes = [strong(0, 500, 600), strong(0, 1500, 1600), clipped(each(0, 1), tug, tug + 1)]
-  expect frames_announced(changes, rule) == [1790]
+  expect rig.frames_announced(changes, rule) == [1790]
 }
 
 test "clipping after the wait, or on a channel that the rule doesn't name, drops nothing" {
   rule = StepRule { ..lone_voter, vetoes: [1], wait: 250ms }
   tug = each(clipped(0, 790, 791), clipped(1, 790, 791), clipped(2, 540, 790))
-  expect frames_announced([strong(0, 500, 600), tug], rule) == [789]
+  expect rig.frames_announced([strong(0, 500, 600), tug], rule) == [789]
 }

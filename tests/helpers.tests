@@ -1,7 +1,11 @@
 import random
 import /src/exclusion { Findings }
 import /src/plan { Amplifier }
+import /src/rule { StepRule }
 import /src/spans { Span, Timeline }
+import /src/strides { Measures, Stride }
+
+pub const lone_voter = StepRule { voters: [0], needed: 1 }
 
 pub fn span(start: Size, end: Size) -> Span { Span { start, end } }
 
@@ -51,4 +55,9 @@ pub fn restless(seed: Int, channels: Size, frames: Size) -> List<F32> {
 
 pub fn findings(clipped: [Span] = [], hindsight: [Span] = [], live: [Span] = []) -> Findings {
   Findings { clipped: Timeline(clipped), hindsight: Timeline(hindsight), live: Timeline(live) }
+}
+
+pub fn measures_of(stride: Stride) -> Measures {
+  :measured(measures) = stride.outcome else panic("nothing is clipped")
+  measures
 }

@@ -1,6 +1,6 @@
 import bursts { Detector, LiveBurst, MuscleTiming, Spread, Stride, Summary }
 import ../walks
-import ./helpers { span }
+import ./helpers { measures_of, span }
 import ./trials { Rig, scaled, strong, two_strides }
 
 const rig = Rig {}
@@ -8,10 +8,7 @@ const rig = Rig {}
 // Hindsight finds this one, and live doesn't.
 const weak = scaled(0, 850, 890, 2.0)
 
-fn timing(stride: Stride) -> MuscleTiming {
-  :measured(measures) = stride.outcome else panic("nothing is clipped")
-  measures.muscles[0]
-}
+fn timing(stride: Stride) -> MuscleTiming { measures_of(stride).muscles[0] }
 
 test "a stride whose last burst live missed has no lead, though it has a delay" {
   strides = rig.report([strong(0, 100, 300), weak])

@@ -1,6 +1,7 @@
 import bursts { Detector, Score, Spread, Step, StepRule, StepSummary, Verdict }
 import ../walks
-import ./trials { Change, Rig, clipped, lone_voter, one_stride, strong, two_strides }
+import ./helpers { lone_voter }
+import ./trials { Rig, clipped, strong, two_strides }
 
 const rig = Rig { channels: 3 }
 
@@ -15,13 +16,6 @@ const nothing = StepSummary {
   warning: none,
 }
 
-// Also checks that a stream gives the announcements that were scored.
-fn scored(changes: [Change], rule: StepRule, heel_strikes: [Duration] = one_stride) -> Score {
-  score = rig.detector().score(rig.recording(changes), heel_strikes, rule)
-  expect score.announcements.map(one => one.announcement) == rig.streamed(changes, rule)
-  score
-}
-
 fn verdicts(score: Score) -> List<(Size, Verdict)> {
   score.announcements.map(one => (one.announcement.frame, one.verdict))
 }
@@ -31,35 +25,35 @@ fn steps(score: Score) -> List<Step> { score.strides.map(stride => stride.step) 
 test "one voter is early, where two that agree are in time" {
   changes = [strong(0, 100, 300), strong(0, 750, 950), strong(1, 800, 950)]
   voters: List<Int> = each([0, 1], [1, 0])
-  either = scored(changes, StepRule { voters, needed: 1 })
+  either = rig.score(changes, StepRule { voters, needed: 1 })
   expect verdicts(either) == [(140, :early(860)), (790, :in_time(210))]
   expect steps(either) == [:announced(210)]
-  expect verdicts(scored(changes, StepRule { voters, needed: 2 })) == [(840, :in_time(160))]
+  expect verdicts(rig.score(changes, StepRule { voters, needed: 2 })) == [(840, :in_time(160))]
 }
 
 test "a veto shortens the warning, or costs the step" {
   rule = StepRule { ..lone_voter, vetoes: [2] }
-  expect verdicts(scored([strong(0, 750, 950), strong(2, 600, 850)], rule))
+  expect verdicts(rig.score([strong(0, 750, 950), strong(2, 600, 850)], rule))
     == [(886, :in_time(114))]
-  expect verdicts(scored([strong(0, 750, 950), strong(2, 760, 950)], rule))
+  expect verdicts(rig.score([strong(0, 750, 950), strong(2, 760, 950)], rule))
     == [(790, :in_time(210))]
 
-  blocked = scored([strong(0, 750, 950), strong(2, 750, 950)], rule)
+  blocked = rig.score([strong(0, 750, 950), strong(2, 750, 950)], rule)
   expect verdicts(blocked) == [] and steps(blocked) == [:missed]
   expect StepSummary(blocked) == StepSummary { ..nothing, missed: 1 }
 }
 
 test "an early announcement's pause can cost the step" {
   changes = [strong(0, 100, 200), strong(0, 500, 600), strong(0, 700, 800)]
-  short = scored(changes, StepRule { ..lone_voter, pause: 399ms })
+  short = rig.score(changes, StepRule { ..lone_voter, pause: 399ms })
   expect verdicts(short) == [(140, :early(860)), (539, :early(461))] and steps(short) == [:missed]
-  expect verdicts(scored(changes, StepRule { ..lone_voter, pause: each(400ms, 399_100us) }))
+  expect verdicts(rig.score(changes, StepRule { ..lone_voter, pause: each(400ms, 399_100us) }))
     == [(140, :early(860)), (740, :in_time(260))]
 }
 
 test "an announcement in an excluded stride is unscored" {
   changes = [strong(0, 800, 950), strong(0, 1800, 1950), clipped(1, 500, 700)]
-  score = scored(changes, lone_voter, two_strides)
+  score = rig.score(changes, lone_voter, two_strides)
   expect verdicts(score) == [(840, :unscored), (1840, :in_time(160))]
   expect score.announcements.map(one => one.stride) == [0, 1]
   expect steps(score) == [:excluded(:clipped(1, 500)), :announced(160)]
@@ -71,13 +65,13 @@ test "an announcement in an excluded stride is unscored" {
     warning: Spread { min: 160, median: 160, max: 160 },
   }
 
-  expect verdicts(scored(changes, StepRule { ..lone_voter, vetoes: [1] }, two_strides))
+  expect verdicts(rig.score(changes, StepRule { ..lone_voter, vetoes: [1] }, two_strides))
     == [(1840, :in_time(160))]
 }
 
 test "an unscored announcement still starts a pause" {
   changes = [strong(0, 800, 950), strong(0, 1100, 1200), clipped(1, 500, 700)]
-  score = scored(changes, lone_voter, [0s, 1s, 1300ms][each(0, 1)..])
+  score = rig.score(changes, lone_voter, [0s, 1s, 1300ms][each(0, 1)..])
   expect verdicts(score) == [(840, :unscored)] and steps(score).last() == :missed
 }
 
@@ -91,7 +85,7 @@ test "a warning of exactly the least or the greatest is useful, and only a strid
   ]
 
   rule = StepRule { ..lone_voter, pause: 0s }
-  score = scored(changes, rule, two_strides)
+  score = rig.score(changes, rule, two_strides)
   expect verdicts(score) == [
     (340, :early(660)),
     (700, :in_time(300)),
@@ -109,25 +103,25 @@ test "a warning of exactly the least or the greatest is useful, and only a strid
   }
 
   narrower = StepRule { ..rule, least_warning: 50_100us, greatest_warning: 299_900us }
-  missed = scored(changes, narrower, two_strides)
+  missed = rig.score(changes, narrower, two_strides)
   expect steps(missed) == [:missed, :missed]
   expect StepSummary(missed) == StepSummary { ..nothing, missed: 2, early: 3, late: 2 }
 }
 
 test "an announcement at a heel strike belongs to the stride that it starts" {
   changes = [strong(0, 100, 200), strong(0, 960, 1100), strong(0, 1460, 1600)]
-  score = scored(changes, lone_voter, [500ms, 1s, 1500ms])
+  score = rig.score(changes, lone_voter, [500ms, 1s, 1500ms])
   expect verdicts(score) == [(140, :unscored), (1000, :early(500)), (1499, :late(1))]
   expect score.announcements.map(one => one.stride) == [none, 1, 1]
   expect steps(score) == [:missed, :missed]
   expect StepSummary(score) == StepSummary { ..nothing, missed: 2, early: 1, late: 1, unscored: 1 }
-  expect verdicts(scored(changes, lone_voter, []))
+  expect verdicts(rig.score(changes, lone_voter, []))
     == [(140, :unscored), (1000, :unscored), (1499, :unscored)]
 }
 
 test "the end of a recording doesn't lift a veto" {
   changes = [strong(0, 1800, 2000), strong(2, 1700, 2000)]
-  expect verdicts(scored(changes, StepRule { ..lone_voter, vetoes: [2] }, [1s, 2s])) == []
+  expect verdicts(rig.score(changes, StepRule { ..lone_voter, vetoes: [2] }, [1s, 2s])) == []
 }
 
 test "a wait brings an early announcement into time" {
@@ -139,7 +133,7 @@ test "a wait brings an early announcement into time" {
     (400ms, 939, Verdict.in_time(61), Step.announced(61)),
   )
 
-  score = scored([strong(0, 500, 600)], StepRule { ..lone_voter, wait })
+  score = rig.score([strong(0, 500, 600)], StepRule { ..lone_voter, wait })
   expect verdicts(score) == [(frame, verdict)] and steps(score) == [step]
   expect score.announcements[0].announcement.voters == [0]
 }
@@ -147,25 +141,25 @@ test "a wait brings an early announcement into time" {
 test "a veto that comes on during the wait doesn't cost the step" {
   changes = [strong(0, 750, 950), strong(1, 800, 950), strong(2, 760, 950)]
   rule = StepRule { voters: [0, 1], needed: 1, vetoes: [2], wait: 100ms }
-  expect verdicts(scored(changes, rule)) == [(890, :in_time(110))]
+  expect verdicts(rig.score(changes, rule)) == [(890, :in_time(110))]
 }
 
 test "a pause counts from the decision, and a wait can take all of it" {
   changes = [strong(0, 100, 200), strong(0, 500, 600), strong(0, 700, 800)]
-  expect verdicts(scored(changes, StepRule { ..lone_voter, wait: 200ms }))
+  expect verdicts(rig.score(changes, StepRule { ..lone_voter, wait: 200ms }))
     == [(340, :early(660)), (940, :in_time(60))]
-  expect verdicts(scored(changes, StepRule { ..lone_voter, wait: 200ms, pause: 399ms }))
+  expect verdicts(rig.score(changes, StepRule { ..lone_voter, wait: 200ms, pause: 399ms }))
     == [(340, :early(660)), (739, :in_time(261))]
-  expect verdicts(scored(changes, StepRule { ..lone_voter, wait: 399ms, pause: 399ms }))
+  expect verdicts(rig.score(changes, StepRule { ..lone_voter, wait: 399ms, pause: 399ms }))
     == [(539, :early(461)), (938, :in_time(62))]
 }
 
 test "a wait can carry an announcement into the next stride, or past the recording's end" {
   changes = [strong(0, 800, 950), strong(0, 1800, 1950)]
-  expect verdicts(scored(changes, StepRule { ..lone_voter, wait: 159ms }, two_strides))
+  expect verdicts(rig.score(changes, StepRule { ..lone_voter, wait: 159ms }, two_strides))
     == [(999, :late(1)), (1999, :late(1))]
 
-  carried = scored(changes, StepRule { ..lone_voter, wait: 160ms }, two_strides)
+  carried = rig.score(changes, StepRule { ..lone_voter, wait: 160ms }, two_strides)
   expect verdicts(carried) == [(1000, :early(1000))] and carried.announcements[0].stride == 1
   expect StepSummary(carried) == StepSummary { ..nothing, missed: 2, early: 1 }
 }

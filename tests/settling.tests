@@ -1,26 +1,19 @@
 // The start of a recording, and the time around a tug on a cable.
 import bursts { Event, Exclusion, Settings, StepRule }
-import ./trials { Change, Rig, clipped, lone_voter, strong, stuck, two_strides }
+import ./helpers { lone_voter, measures_of }
+import ./trials { Change, Rig, clipped, strong, stuck, two_strides }
 
 const usual = Rig {}
 const at_10_hz = Rig { clip_level: 32767.0, settings: Settings { high_pass_hz: 10.0 } }
-
-// Also checks that a score and a stream agree.
-fn announced(rig: Rig, changes: [Change], rule: StepRule = lone_voter) -> List<Size> {
-  score = rig.detector().score(rig.recording(changes), two_strides, rule)
-  scored = score.announcements.map(one => one.announcement)
-  expect scored == rig.streamed(changes, rule)
-  scored.map(announcement => announcement.frame)
-}
 
 fn tense_from(start: Size) -> List<Change> { [strong(0, start, 200), strong(0, 300, 400)] }
 
 test "a muscle that's tense from the start announces no step, and starts no pause" {
   (start, frame) = each((0, 340), (20, 340), (21, 61))
-  expect announced(usual, tense_from(start)) == [frame]
+  expect usual.frames_announced(tense_from(start)) == [frame]
 
   // It's the decision that's too soon, however late its announcement would be.
-  expect announced(usual, tense_from(start), StepRule { ..lone_voter, wait: 100ms })
+  expect usual.frames_announced(tense_from(start), StepRule { ..lone_voter, wait: 100ms })
     == [frame + 100]
 }
 
@@ -29,19 +22,20 @@ test "that muscle is still switched on, and timed" {
   var announcer = usual.detector().start_announcer(lone_voter)
   expect announcer.push(usual.recording(tense_from(start))).events[0]
     == Event { channel: 0, switch: :on(live_start), decided_at }
-  expect usual.report(tense_from(start), two_strides)[0].outcome is :measured(measures)
-    and measures.muscles[0].activations[0].decided_at() == decided_at
+
+  measures = measures_of(usual.report(tense_from(start), two_strides)[0])
+  expect measures.muscles[0].activations[0].decided_at() == decided_at
 }
 
 test "a tug whose ringing outlasts the rule's pause announces no step" {
-  expect announced(at_10_hz, [stuck(0, 330, 630, 32767.0), strong(0, 1700, 1900)]) == [1739]
+  expect at_10_hz.frames_announced([stuck(0, 330, 630, 32767.0), strong(0, 1700, 1900)]) == [1739]
 }
 
 test "a step can be announced exactly the settling time after a tug, and no sooner" {
   rig = Rig { channels: 2 }
   rule = StepRule { ..lone_voter, vetoes: [1], pause: 0s }
-  expect announced(rig, [strong(0, 800, 950), clipped(1, 652, 653)], rule) == [840]
-  expect announced(rig, [strong(0, 800, 950), clipped(1, 653, 654)], rule) == []
+  expect rig.frames_announced([strong(0, 800, 950), clipped(1, 652, 653)], rule) == [840]
+  expect rig.frames_announced([strong(0, 800, 950), clipped(1, 653, 654)], rule) == []
 }
 
 // Returns why each stride is excluded, which has to be the same in a report and a score.
@@ -49,8 +43,7 @@ fn exclusions(rig: Rig, changes: [Change]) -> List<Exclusion?> {
   reasons = rig.report(changes, two_strides)
     .map(stride => if stride.outcome is :excluded(reason) { some(reason) } else { none })
   expect reasons
-    == rig.detector()
-      .score(rig.recording(changes), two_strides, lone_voter).strides
+    == rig.score(changes, lone_voter, two_strides).strides
       .map(stride => if stride.step is :excluded(reason) { some(reason) } else { none })
   reasons
 }

@@ -1,9 +1,7 @@
 // Trials of two seconds, in which a frame is a millisecond. Each channel has the same noise, both
 // at rest and in the recording, and a test lists what it changes.
-import bursts { Amplifier, Announcement, Detector, Settings, Span, StepRule, Stride }
-import ./helpers { amplifier_with, chirp, interleaved, span }
-
-pub const lone_voter = StepRule { voters: [0], needed: 1 }
+import bursts { Amplifier, Announcement, Detector, Score, Settings, Span, StepRule, Stride }
+import ./helpers { amplifier_with, chirp, interleaved, lone_voter, span }
 
 // The heel strikes for the first second, and for both.
 pub const one_stride = [0s, 1s]
@@ -65,6 +63,22 @@ pub fn Rig.detector(self) -> Detector {
 
 pub fn Rig.report(self, changes: [Change], heel_strikes: [Duration] = one_stride) -> List<Stride> {
   @detector().analyze(@recording(changes), heel_strikes)
+}
+
+// Also checks that a stream gives the announcements that were scored.
+pub fn Rig.score(
+  self,
+  changes: [Change],
+  rule: StepRule,
+  heel_strikes: [Duration] = one_stride,
+) -> Score {
+  score = @detector().score(@recording(changes), heel_strikes, rule)
+  expect score.announcements.map(one => one.announcement) == @streamed(changes, rule)
+  score
+}
+
+pub fn Rig.frames_announced(self, changes: [Change], rule: StepRule = lone_voter) -> List<Size> {
+  @score(changes, rule, two_strides).announcements.map(one => one.announcement.frame)
 }
 
 // Returns what a stream announces, which has to be the same for each size of packet.

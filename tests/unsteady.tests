@@ -2,7 +2,7 @@ import bursts { Detector, Settings }
 import random
 import ./helpers { amplifier_with, noise }
 import ./plain
-import ./trials { Change, Rig, lone_voter, scaled, stuck, two_strides }
+import ./trials { Change, Rig, scaled, stuck }
 
 fn spike(channel: Size, height: F32) -> Change { stuck(channel, 1000, 1001, height) }
 
@@ -12,8 +12,7 @@ test "a resting sample with a spike is refused" {
 
 test "one with a slightly smaller spike is accepted, and still sees the step" {
   rig = Rig { at_rest: [spike(0, 22.0)] }
-  score = rig.detector().score(rig.recording([scaled(0, 750, 950, 10.0)]), two_strides, lone_voter)
-  expect score.announcements.map(one => one.announcement.frame) == [795]
+  expect rig.frames_announced([scaled(0, 750, 950, 10.0)]) == [795]
 }
 
 test "a twitch at rest is refused, unless it's weak" {
