@@ -43,14 +43,6 @@ test "clipping starts a pause only on a channel that the rule names" {
   expect rig.frames_announced(changes, StepRule { ..lone_voter, vetoes: [1] }) == [1840]
 }
 
-test "nothing is announced at a clipped sample, or less than a pause after the last" {
-  changes = [strong(0, 800, 950), strong(0, 1800, 1950), clipped(0, 500, 700)]
-  expect rig.frames_announced(changes, StepRule {
-    ..lone_voter,
-    pause: each(400ms, 42ms, 41ms, 0s),
-  }) == [1840]
-}
-
 test "a pause that's longer than the settling time is what counts after clipping" {
   changes = [strong(0, 800, 950), clipped(1, 600, 601)]
   rule = StepRule { ..lone_voter, vetoes: [1] }

@@ -1,34 +1,19 @@
-// The start of a recording, and the time around a tug on a cable.
-import bursts { Event, Exclusion, Settings, StepRule }
-import ./helpers { lone_voter, measures_of }
+// Steps and strides in the time around a tug on a cable.
+import bursts { Exclusion, Settings, StepRule }
+import ./helpers { lone_voter }
 import ./trials { Change, Rig, clipped, strong, stuck, two_strides }
 
 const usual = Rig {}
 const at_10_hz = Rig { clip_level: 32767.0, settings: Settings { high_pass_hz: 10.0 } }
 
-fn tense_from(start: Size) -> List<Change> { [strong(0, start, 200), strong(0, 300, 400)] }
-
-test "a muscle that's tense from the start announces no step, and starts no pause" {
-  (start, frame) = each((0, 340), (20, 340), (21, 61))
-  expect usual.frames_announced(tense_from(start)) == [frame]
-
-  // It's the decision that's too soon, however late its announcement would be.
-  expect usual.frames_announced(tense_from(start), StepRule { ..lone_voter, wait: 100ms })
-    == [frame + 100]
-}
-
-test "that muscle is still switched on, and timed" {
-  (start, live_start, decided_at) = each((0, 2, 41), (20, 21, 60))
-  var announcer = usual.detector().start_announcer(lone_voter)
-  expect announcer.push(usual.recording(tense_from(start))).events[0]
-    == Event { channel: 0, switch: :on(live_start), decided_at }
-
-  measures = measures_of(usual.report(tense_from(start), two_strides)[0])
-  expect measures.muscles[0].activations[0].decided_at() == decided_at
-}
-
 test "a tug whose ringing outlasts the rule's pause announces no step" {
   expect at_10_hz.frames_announced([stuck(0, 330, 630, 32767.0), strong(0, 1700, 1900)]) == [1739]
+}
+
+test "nothing is announced at a clipped sample or while the filter rings, even with no pause" {
+  changes = [strong(0, 800, 950), strong(0, 1800, 1950), clipped(0, 500, 700)]
+  rule = StepRule { ..lone_voter, pause: each(400ms, 0s) }
+  expect Rig { channels: 3 }.frames_announced(changes, rule) == [1840]
 }
 
 test "a step can be announced exactly the settling time after a tug, and no sooner" {

@@ -1,0 +1,27 @@
+// A muscle that's already on when the samples begin.
+import bursts { Event, StepRule }
+import ./helpers { lone_voter, measures_of }
+import ./trials { Change, Rig, strong, two_strides }
+
+const usual = Rig {}
+
+fn tense_from(start: Size) -> List<Change> { [strong(0, start, 200), strong(0, 300, 400)] }
+
+test "a muscle that's tense from the start announces no step, and starts no pause" {
+  (start, frame) = each((0, 340), (20, 340), (21, 61))
+  expect usual.frames_announced(tense_from(start)) == [frame]
+
+  // It's the decision that's too soon, however late its announcement would be.
+  expect usual.frames_announced(tense_from(start), StepRule { ..lone_voter, wait: 100ms })
+    == [frame + 100]
+}
+
+test "that muscle is still switched on, and timed" {
+  (start, live_start, decided_at) = each((0, 2, 41), (20, 21, 60))
+  var announcer = usual.detector().start_announcer(lone_voter)
+  expect announcer.push(usual.recording(tense_from(start))).events[0]
+    == Event { channel: 0, switch: :on(live_start), decided_at }
+
+  measures = measures_of(usual.report(tense_from(start), two_strides)[0])
+  expect measures.muscles[0].activations[0].decided_at() == decided_at
+}
