@@ -1,7 +1,7 @@
 import bursts { Detector, Score, Spread, Step, StepRule, StepSummary, Verdict }
 import ../walks
 import ./helpers { lone_voter }
-import ./trials { Rig, clipped, strong, two_strides }
+import ./trials { Rig, clipped, steps, strong, two_strides, verdicts }
 
 const rig = Rig { channels: 3 }
 
@@ -15,12 +15,6 @@ const nothing = StepSummary {
   unscored: 0,
   warning: none,
 }
-
-fn verdicts(score: Score) -> List<(Size, Verdict)> {
-  score.announcements.map(one => (one.announcement.frame, one.verdict))
-}
-
-fn steps(score: Score) -> List<Step> { score.strides.map(stride => stride.step) }
 
 test "one voter is early, where two that agree are in time" {
   changes = [strong(0, 100, 300), strong(0, 750, 950), strong(1, 800, 950)]

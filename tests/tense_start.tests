@@ -1,7 +1,7 @@
 // A muscle that's already on when the samples begin.
 import bursts { Event, StepRule }
 import ./helpers { lone_voter, measures_of }
-import ./trials { Change, Rig, strong, two_strides }
+import ./trials { Change, Rig, strong, two_strides, verdicts }
 
 const usual = Rig {}
 
@@ -24,4 +24,13 @@ test "that muscle is still switched on, and timed" {
 
   measures = measures_of(usual.report(tense_from(start), two_strides)[0])
   expect measures.muscles[0].activations[0].decided_at() == decided_at
+}
+
+test "if a veto is tense from the start too, a step is announced where it switches off" {
+  rig = Rig { channels: 2 }
+  changes = [strong(0, 0, 400), strong(1, 0, 200)]
+  found = rig.detector().find_bursts(rig.recording(changes), :live)
+  expect found.map(spans => spans[0].start) == [2, 2] and found[1][0].end == 253
+  expect verdicts(rig.score(changes, StepRule { ..lone_voter, vetoes: [1] }, two_strides))
+    == [(253, :early(747))]
 }

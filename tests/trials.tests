@@ -1,6 +1,8 @@
 // Trials of two seconds, in which a frame is a millisecond. Each channel has the same noise, both
 // at rest and in the recording, and a test lists what it changes.
-import bursts { Amplifier, Announcement, Detector, Score, Settings, Span, StepRule, Stride }
+import bursts {
+  Amplifier, Announcement, Detector, Score, Settings, Span, Step, StepRule, Stride, Verdict,
+}
 import ./helpers { amplifier_with, chirp, interleaved, lone_voter, span }
 
 // The heel strikes for the first second, and for both.
@@ -94,3 +96,9 @@ pub fn Rig.streamed(self, changes: [Change], rule: StepRule) -> List<Announcemen
   expect runs.all(run => run == runs[0])
   runs[0]
 }
+
+pub fn verdicts(score: Score) -> List<(Size, Verdict)> {
+  score.announcements.map(one => (one.announcement.frame, one.verdict))
+}
+
+pub fn steps(score: Score) -> List<Step> { score.strides.map(stride => stride.step) }

@@ -1,7 +1,7 @@
 // Steps and strides in the time around a tug on a cable.
 import bursts { Exclusion, Settings, StepRule }
 import ./helpers { lone_voter }
-import ./trials { Change, Rig, clipped, strong, stuck, two_strides }
+import ./trials { Change, Rig, clipped, steps, strong, stuck, two_strides, verdicts }
 
 const usual = Rig {}
 const at_10_hz = Rig { clip_level: 32767.0, settings: Settings { high_pass_hz: 10.0 } }
@@ -24,11 +24,15 @@ test "a step can be announced exactly the settling time after a tug, and no soon
 }
 
 // Returns why each stride is excluded, which has to be the same in a report and a score.
-fn exclusions(rig: Rig, changes: [Change]) -> List<Exclusion?> {
-  reasons = rig.report(changes, two_strides)
+fn exclusions(
+  rig: Rig,
+  changes: [Change],
+  heel_strikes: [Duration] = two_strides,
+) -> List<Exclusion?> {
+  reasons = rig.report(changes, heel_strikes)
     .map(stride => if stride.outcome is :excluded(reason) { some(reason) } else { none })
   expect reasons
-    == rig.score(changes, lone_voter, two_strides).strides
+    == rig.score(changes, lone_voter, heel_strikes).strides
       .map(stride => if stride.step is :excluded(reason) { some(reason) } else { none })
   reasons
 }
@@ -51,4 +55,16 @@ test "with a lower cutoff, clipping spoils strides that are further away" {
 
   before = [stuck(0, 296, 696, 32767.0)]
   expect exclusions(at_10_hz, before) == [:clipped(0, 296), :clipped_nearby(0, 480)]
+}
+
+test "clipping that's in no stride still excludes one" {
+  score = usual.score([strong(0, 750, 950), clipped(0, 1100, 1101)], lone_voter, [0s, 1s])
+  expect steps(score) == [:excluded(:clipped_nearby(0, 1100))]
+  expect verdicts(score) == [(790, :unscored)]
+}
+
+test "one clipped sample can exclude several short strides" {
+  heel_strikes = [700ms, 813ms, 814ms, 1187ms, 1188ms, 1300ms]
+  expect exclusions(usual, [clipped(0, 1000, 1001)], heel_strikes)
+    == [none, :clipped_nearby(0, 1000), :clipped(0, 1000), :clipped_nearby(0, 1000), none]
 }
