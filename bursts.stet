@@ -249,43 +249,32 @@ pub fn Detector.analyze(self, samples: [F32], heel_strikes: [Duration]) -> List<
 // that `analyze` reports.
 pub fn Detector.score(self, samples: [F32], heel_strikes: [Duration], rule: StepRule) -> Score
     fails Problem {
+  spec checked = RulePlan(rule, @amplifier, @plan)
+  spec announced = result.announcements.map(scored => scored.announcement)
+
   // The announcements are all those of the model that a stream follows, which has no heel strikes.
   claim if succeeds {
-    vote.are_announced(
-      result.announcements.map(scored => scored.announcement),
-      @scene(samples, RulePlan(rule, @amplifier, @plan)),
-      0,
-      samples.size / @plan.channels,
-    )
+    vote.are_announced(announced, @scene(samples, checked), 0, samples.size / @plan.channels)
   }
 
   // A knee isn't unlocked twice within a pause, or by a tug on a cable.
   claim if succeeds {
-    every j in 0..result.announcements.size {
-      every i in 0..j {
-        result.announcements[j].announcement.frame - result.announcements[i].announcement.frame
-          >= RulePlan(rule, @amplifier, @plan).pause
+    every j, later in result.announcements {
+      every earlier in result.announcements[..j] {
+        later.announcement.frame - earlier.announcement.frame >= checked.pause
       }
     }
   }
 
   claim if succeeds {
-    every scored in result.announcements {
-      @is_clear_of_clipping(
-        samples,
-        rule,
-        scored.announcement.frame,
-        max(RulePlan(rule, @amplifier, @plan).pause, @plan.settling),
-      )
+    every one in announced {
+      @is_clear_of_clipping(samples, rule, one.frame, checked.pause)
     }
   }
 
   // Nor is a step decided so soon that its muscles may have been on all along.
   claim if succeeds {
-    every scored in result.announcements {
-      scored.announcement.frame - RulePlan(rule, @amplifier, @plan).wait
-        >= @plan.window + @plan.min_frames
-    }
+    every one in announced { one.frame - checked.wait >= @plan.window + @plan.min_frames }
   }
 
   // Input is refused, and strides are excluded, just as `analyze` does it.
@@ -293,7 +282,7 @@ pub fn Detector.score(self, samples: [F32], heel_strikes: [Duration], rule: Step
     or succeeds == (is_rule(rule, @plan.channels) and @analyze(samples, heel_strikes) returns _)
   claim if succeeds {
     @analyze(samples, heel_strikes) returns strides_found
-      and scoring.is_scored(result, strides_found, RulePlan(rule, @amplifier, @plan))
+      and scoring.is_scored(result, strides_found, checked)
   }
 
   var stream = @start_announcer(rule)
@@ -302,7 +291,7 @@ pub fn Detector.score(self, samples: [F32], heel_strikes: [Duration], rule: Step
   plan = RulePlan(rule, @amplifier, @plan)
   prove identical(announcer.scene_of(stream), @scene(samples, plan))
   prove every one in announcements {
-    @is_clear_of_clipping(samples, rule, one.frame, plan.clip_pause)
+    @is_clear_of_clipping(samples, rule, one.frame, plan.pause)
   } by {
     tugs_announce_nothing(self, samples, rule, plan, one.frame)
   }

@@ -98,12 +98,13 @@ proof fn tugs_announce_nothing(
   spec scene = detector.scene(samples, plan)
 
   require scene.is_announced(frame), frame < samples.size / channels, is_rule(rule, channels)
+  require plan.clip_pause >= detector.plan.settling
   require every channel: Size {
     plan.voters.has(channel) == rule.voters.has(channel)
       and plan.vetoes.has(channel) == rule.vetoes.has(channel)
   }
 
-  claim detector.is_clear_of_clipping(samples, rule, frame, plan.clip_pause)
+  claim detector.is_clear_of_clipping(samples, rule, frame, plan.pause)
 
   prove every channel in rule.voters + rule.vetoes {
     every tug in 0..frame + 1 {

@@ -196,7 +196,8 @@ spec fn Detector.scene(self, samples: [F32], rule: RulePlan) -> Scene {
   }
 }
 
-// Whether no channel that the rule names is clipped at this frame, or less than a pause before it.
+// Whether each clipped sample so far on a voter or a veto is before this frame, by at least the
+// pause and at least the settling time.
 spec fn Detector.is_clear_of_clipping(
   self,
   samples: [F32],
@@ -206,7 +207,9 @@ spec fn Detector.is_clear_of_clipping(
 ) -> Bool {
   every channel in rule.voters + rule.vetoes {
     every tug in 0..frame + 1 {
-      if @is_clipped(samples, channel, tug) { tug < frame and frame - tug >= pause }
+      if @is_clipped(samples, channel, tug) {
+        tug < frame and frame - tug >= max(pause, @plan.settling)
+      }
     }
   }
 }
