@@ -27,32 +27,11 @@ pub Exclusion is Shown {
 }
 
 pub fn exclusion(channels: [Findings], stride: Span, settling: Count) -> Exclusion? {
-  // A stride with a clipped frame is always excluded for it, and the reason is true.
-  claim every findings in channels {
-    every frame in stride.start..stride.end {
-      if findings.clipped.covers(frame) { result is some(:clipped(_, _)) }
-    }
-  }
+  claim (result is none) == is_measurable(channels, stride, settling)
+  claim if result is some(reason) { is_true_reason(reason, channels, stride, settling) }
 
-  claim if result is some(:clipped(channel, frame)) {
-    stride.covers(frame) and channels[channel].clipped.covers(frame)
-  }
-
-  claim if result is some(:burst_clipped(channel, frame)) {
-    channels[channel].clipped.covers(frame)
-      and (links(channels[channel].hindsight, stride, frame)
-        or links(channels[channel].live, stride, frame))
-  }
-
-  claim if result is some(:clipped_nearby(channel, frame)) {
-    channels[channel].unsettles(stride, frame, settling)
-      and every findings in channels { findings.is_clean(stride) }
-  }
-
-  // So is one that a clipped burst reaches into, or that's too near a clipped frame, and no other.
-  claim (result is none) == every findings in channels {
-    findings.is_clean(stride) and findings.is_settled(stride, settling)
-  }
+  // A stride with a clipped frame is always excluded for it.
+  claim is_unclipped(channels, stride) or result is some(:clipped(_, _))
 
   for channel, findings in channels {
     if findings.clipped.first_in(stride) is some(frame) { return :clipped(channel, frame) }
@@ -91,8 +70,42 @@ fn clipped_burst(bursts: Timeline, clipped: Timeline, stride: Span) -> Size? {
   none
 }
 
-spec fn links(bursts: Timeline, stride: Span, frame: Int) -> Bool {
-  any burst in bursts.spans { burst.overlaps(stride) and burst.covers(frame) }
+// Whether no clipped frame bears on the stride, or is near it.
+pub spec fn is_measurable(channels: [Findings], stride: Span, settling: Count) -> Bool {
+  every found in channels {
+    found.no_clip_bears_on(stride)
+      and every frame: Size { not found.is_clipped_near(stride, frame, settling) }
+  }
+}
+
+// Whether the reason names a clipped frame of its kind, and no earlier kind applies.
+pub spec fn is_true_reason(
+  reason: Exclusion,
+  channels: [Findings],
+  stride: Span,
+  settling: Count,
+) -> Bool {
+  match reason {
+    :clipped(channel, frame) =>
+      channels.get(channel) is some(found) and found.clipped.covers(frame) and stride.covers(frame)
+    :burst_clipped(channel, frame) => channels.get(channel) is some(found)
+      and found.clipped.covers(frame)
+      and found.bears_on(stride, frame)
+      and is_unclipped(channels, stride)
+    :clipped_nearby(channel, frame) => channels.get(channel) is some(found)
+      and found.is_clipped_near(stride, frame, settling)
+      and every other in channels { other.no_clip_bears_on(stride) }
+  }
+}
+
+spec fn is_unclipped(channels: [Findings], stride: Span) -> Bool {
+  every found in channels {
+    every frame in stride.start..stride.end { not found.clipped.covers(frame) }
+  }
+}
+
+spec fn Findings.no_clip_bears_on(self, stride: Span) -> Bool {
+  every frame: Size { not (@clipped.covers(frame) and @bears_on(stride, frame)) }
 }
 
 // Whether a frame is in the stride, or in a burst of either mode that reaches into it.
@@ -100,14 +113,10 @@ pub spec fn Findings.bears_on(self, stride: Span, frame: Int) -> Bool {
   stride.covers(frame) or links(@hindsight, stride, frame) or links(@live, stride, frame)
 }
 
-pub spec fn Findings.is_clean(self, stride: Span) -> Bool {
-  every frame: Size { not (@clipped.covers(frame) and @bears_on(stride, frame)) }
+spec fn links(bursts: Timeline, stride: Span, frame: Int) -> Bool {
+  any burst in bursts.spans { burst.overlaps(stride) and burst.covers(frame) }
 }
 
-pub spec fn Findings.unsettles(self, stride: Span, frame: Int, settling: Count) -> Bool {
+spec fn Findings.is_clipped_near(self, stride: Span, frame: Int, settling: Count) -> Bool {
   @clipped.covers(frame) and stride.distance_to(frame) < settling
-}
-
-pub spec fn Findings.is_settled(self, stride: Span, settling: Count) -> Bool {
-  every frame: Size { not @unsettles(stride, frame, settling) }
 }

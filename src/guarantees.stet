@@ -61,12 +61,14 @@ spec fn Detector.is_linked(self, samples: [F32], channel: Int, frame: Int, strid
   }
 }
 
+// Whether a stride is measured if no clipped sample bears on it or is near it, and otherwise names
+// such a sample.
 spec fn Detector.is_judged(self, samples: [F32], stride: Stride) -> Bool {
   opaque
 
   match stride.outcome {
-    :measured(_) => @is_clean(samples, stride.span) and every channel in 0..@plan.channels {
-      every frame: Size { not @unsettles(samples, channel, frame, stride.span) }
+    :measured(_) => @no_clip_bears_on(samples, stride.span) and every channel in 0..@plan.channels {
+      every frame: Size { not @is_clipped_near(samples, channel, frame, stride.span) }
     }
     :excluded(:clipped(channel, frame)) => channel < @plan.channels
       and @is_clipped(samples, channel, frame)
@@ -76,13 +78,13 @@ spec fn Detector.is_judged(self, samples: [F32], stride: Stride) -> Bool {
       and not stride.span.covers(frame)
       and @is_linked(samples, channel, frame, stride.span)
     :excluded(:clipped_nearby(channel, frame)) => channel < @plan.channels
-      and @unsettles(samples, channel, frame, stride.span)
-      and @is_clean(samples, stride.span)
+      and @is_clipped_near(samples, channel, frame, stride.span)
+      and @no_clip_bears_on(samples, stride.span)
   }
 }
 
 // Whether nothing is clipped in the stride, or in a burst that reaches into it.
-spec fn Detector.is_clean(self, samples: [F32], stride: Span) -> Bool {
+spec fn Detector.no_clip_bears_on(self, samples: [F32], stride: Span) -> Bool {
   every channel in 0..@plan.channels {
     every frame: Size {
       if stride.covers(frame) or @is_linked(samples, channel, frame, stride) {
@@ -93,7 +95,13 @@ spec fn Detector.is_clean(self, samples: [F32], stride: Span) -> Bool {
 }
 
 // Whether a sample is clipped, and is less than the settling time from one of the stride's frames.
-spec fn Detector.unsettles(self, samples: [F32], channel: Int, frame: Int, stride: Span) -> Bool {
+spec fn Detector.is_clipped_near(
+  self,
+  samples: [F32],
+  channel: Int,
+  frame: Int,
+  stride: Span,
+) -> Bool {
   @is_clipped(samples, channel, frame) and stride.distance_to(frame) < @plan.settling
 }
 

@@ -1,6 +1,6 @@
 // Cuts a recording at its heel strikes, and measures each stride.
 import parallel
-import ./exclusion { Exclusion, Findings, exclusion, surroundings }
+import ./exclusion { Exclusion, Findings, exclusion, is_measurable, is_true_reason, surroundings }
 import ./pairing { Activation, Pair, is_dated, pair_of }
 import ./plan { Count, frames_in }
 import ./problems { Problem }
@@ -69,12 +69,8 @@ pub fn measure(
 ) -> List<Stride> {
   require every i in 1..spans.size { spans[i - 1].end <= spans[i].start }
 
-  // No stride is dropped, and none with a clipped frame is measured.
+  // No stride is dropped, and each is measured unless clipping has spoiled it.
   claim result.map(stride => stride.span) == spans
-  claim every stride in result {
-    if stride.outcome is :measured(_) { is_unclipped(channels, stride.span) }
-  }
-
   claim every stride in result { is_judged(channels, stride.span, stride.outcome, settling) }
   claim every stride in result { is_timed(channels, stride.span, stride.outcome, min_frames) }
 
@@ -100,11 +96,10 @@ fn outcome_of(
     and every i, place in at { place.is_at(channels[i], stride, min_frames) }
   claim is_judged(channels, stride, result, settling)
     and is_timed(channels, stride, result, min_frames)
-  claim if result is :measured(_) { is_unclipped(channels, stride) }
   claim if result is :excluded(reason) { exclusion(channels, stride, settling) == reason }
 
   active = List.filled_by(channels.size, i => at[i].active(channels[i], stride))
-  if is_near_clipping(channels, active, stride, settling)
+  if may_be_excluded(channels, active, stride, settling)
       and exclusion(channels, stride, settling) is some(reason) {
     return :excluded(reason)
   }
@@ -116,17 +111,12 @@ fn outcome_of(
   :measured(Measures { muscles, overlaps: overlaps(active, stride) })
 }
 
-// Whether a channel is clipped in or near the stride, or in a burst that reaches into it. Few
-// strides are, and this is quicker than looking for the reason.
-fn is_near_clipping(channels: [Findings], active: [Active], stride: Span, settling: Count) -> Bool {
+// A quick test that rules out all three reasons at once, as it does for most strides. Only
+// `exclusion` says whether one applies, and which.
+fn may_be_excluded(channels: [Findings], active: [Active], stride: Span, settling: Count) -> Bool {
   proved require active.size == channels.size
     and every i, bursts in active { bursts.has_all(channels[i], stride) }
-  claim if not result { is_unclipped(channels, stride) }
-  claim if not result {
-    every found in channels {
-      found.is_clean(stride) and found.is_settled(stride, settling)
-    }
-  }
+  claim result or is_measurable(channels, stride, settling)
 
   nearby = surroundings(stride, settling)
   for i, found in channels {
@@ -188,12 +178,6 @@ fn overlaps(channels: [Active], stride: Span) -> List<Overlap> {
   pairs
 }
 
-spec fn is_unclipped(channels: [Findings], stride: Span) -> Bool {
-  every found in channels {
-    every frame in stride.start..stride.end { not found.clipped.covers(frame) }
-  }
-}
-
 // Whether a stride is measured if no clipped frame bears on it or is near it, and otherwise names
 // such a frame.
 pub spec fn is_judged(
@@ -203,18 +187,8 @@ pub spec fn is_judged(
   settling: Count,
 ) -> Bool {
   match outcome {
-    :measured(_) => every found in channels {
-      found.is_clean(stride) and found.is_settled(stride, settling)
-    }
-    :excluded(:clipped(channel, frame)) =>
-      channels.get(channel) is some(found) and found.clipped.covers(frame) and stride.covers(frame)
-    :excluded(:burst_clipped(channel, frame)) => channels.get(channel) is some(found)
-      and found.clipped.covers(frame)
-      and found.bears_on(stride, frame)
-      and is_unclipped(channels, stride)
-    :excluded(:clipped_nearby(channel, frame)) => channels.get(channel) is some(found)
-      and found.unsettles(stride, frame, settling)
-      and every other in channels { other.is_clean(stride) }
+    :measured(_) => is_measurable(channels, stride, settling)
+    :excluded(reason) => is_true_reason(reason, channels, stride, settling)
   }
 }
 
