@@ -20,7 +20,7 @@ import ./src/pairing
 import ./src/plan as planning { Count, Plan }
 import ./src/problems
 import ./src/recording { Search }
-import ./src/resting
+import ./src/resting { is_flat_at_rest }
 import ./src/rule as rules { RulePlan, is_rule }
 import ./src/samples { checked_frames, clipping, has_nan, is_recording }
 import ./src/scanner
@@ -97,10 +97,12 @@ pub fn Detector.new(amplifier: Amplifier, rest: [F32], settings: Settings = Sett
 
   // A flat channel is never accepted, and no other is refused as flat.
   claim if succeeds {
-    every channel in 0..amplifier.channels { not is_flat_at_rest(amplifier, rest, channel) }
+    every channel in 0..amplifier.channels {
+      not is_flat_at_rest(rest, amplifier.channels, channel)
+    }
   }
 
-  claim if fails :rest_flat(channel) { is_flat_at_rest(amplifier, rest, channel) }
+  claim if fails :rest_flat(channel) { is_flat_at_rest(rest, amplifier.channels, channel) }
 
   // An unsteady channel is never accepted, and a steady one is never refused as unsteady.
   claim if succeeds {
@@ -116,9 +118,7 @@ pub fn Detector.new(amplifier: Amplifier, rest: [F32], settings: Settings = Sett
   }
 
   plan = Plan(amplifier, settings)
-  resting.check_rest(plan, amplifier, rest)
-  live_rest = resting.settled_envelopes(plan, rest, :live)
-  resting.check_steady(live_rest)
+  live_rest = resting.checked_live_envelopes(plan, amplifier, rest)
 
   // Each mode has its own thresholds, since hindsight filters twice and so sees less noise.
   hindsight_rest = resting.settled_envelopes(plan, rest, :hindsight)

@@ -7,11 +7,6 @@ spec fn are_limits(limits: [F32], thresholds: [F32], plan: Plan) -> Bool {
     and every channel, limit in limits { is_limit(limit, thresholds[channel], plan.window) }
 }
 
-spec fn is_flat_at_rest(amplifier: Amplifier, rest: [F32], channel: Int) -> Bool {
-  0 <= channel < amplifier.channels
-    and resting.is_mostly_one_value(signal_of(rest, amplifier.channels, channel))
-}
-
 spec fn Detector.live_track(self, samples: [F32], channel: Int) -> Track {
   track_of(@plan, @live_limits.get(channel) else 0.0, samples, channel)
 }

@@ -2,6 +2,7 @@
 part proofs/resting
 
 import ./envelope { Mode, envelopes }
+import ./model { signal_of }
 import ./plan { Amplifier, Plan }
 import ./problems { Problem }
 import ./samples { checked_frames, clipping }
@@ -11,8 +12,47 @@ import ./spans { Span }
 // low.
 const min_windows = 10
 
-// Refuses a resting sample that would give a misleading threshold.
-pub fn check_rest(plan: Plan, amplifier: Amplifier, rest: [F32]) fails Problem {
+// Refuses a resting sample that would give a misleading threshold. The last check needs the live
+// envelopes, so they're returned for setting thresholds.
+pub fn checked_live_envelopes(plan: Plan, amplifier: Amplifier, rest: [F32]) -> List<List<F32>>
+    fails Problem {
+  claim if succeeds {
+    every values in result { not is_unsteady(values) }
+  }
+
+  claim if fails :rest_unsteady(channel) {
+    not is_steady(settled_envelopes(plan, rest, :live)[channel])
+  }
+
+  // This order is a rule: any other refusal, on any channel, comes before an unsteady one. A flat
+  // or clipped channel is often unsteady too, and that would hide what's wrong with it.
+  check_samples(plan, amplifier, rest)
+  live = settled_envelopes(plan, rest, :live)
+
+  // A spike or a twitch at rest could raise a threshold above the muscle's bursts.
+  if live.find_where(values => varies_too_much(values)) is some(channel) {
+    fail :rest_unsteady(channel)
+  }
+
+  live
+}
+
+// Returns each channel's envelope over the frames that set its threshold.
+pub fn settled_envelopes(plan: Plan, rest: [F32], mode: Mode) -> List<List<F32>> {
+  // Near either end, the window isn't full.
+  edge = plan.window + 1
+  envelopes(plan, rest, mode).map(values => copy values[edge..values.size - edge])
+}
+
+// Refuses bad samples or too few, and then each channel in turn if it's clipped or flat.
+fn check_samples(plan: Plan, amplifier: Amplifier, rest: [F32]) fails Problem {
+  claim if succeeds {
+    every channel in 0..plan.channels { not is_flat_at_rest(rest, plan.channels, channel) }
+  }
+
+  claim if fails :rest_flat(channel) { is_flat_at_rest(rest, plan.channels, channel) }
+
+  // This lets the caller prove that its own test of steadiness is behind every such refusal.
   claim never (fails :rest_unsteady(_))
 
   frames = checked_frames(rest, plan.channels)
@@ -66,26 +106,6 @@ fn majority(signal: [F32]) -> F32 {
   leader
 }
 
-// Returns each channel's envelope over the frames that set its threshold.
-pub fn settled_envelopes(plan: Plan, rest: [F32], mode: Mode) -> List<List<F32>> {
-  // Near either end, the window isn't full.
-  edge = plan.window + 1
-  envelopes(plan, rest, mode).map(values => copy values[edge..values.size - edge])
-}
-
-// Refuses a spike or a twitch at rest, which could raise a threshold above the muscle's bursts.
-pub fn check_steady(settled: [List<F32>]) fails Problem {
-  claim if succeeds {
-    every values in settled { not is_unsteady(values) }
-  }
-
-  claim if fails :rest_unsteady(channel) { not is_steady(settled[channel]) }
-
-  for channel, values in settled {
-    if varies_too_much(values) { fail :rest_unsteady(channel) }
-  }
-}
-
 // The median is under a quarter of the deviation just if at least half of the values are.
 fn varies_too_much(values: [F32]) -> Bool {
   claim if result { not is_steady(values) } else { not is_unsteady(values) }
@@ -116,8 +136,12 @@ fn standard_deviation(values: [F32]) -> F64 {
 
 expect threshold([2.0, 4.0, 4.0, 4.0, 5.0, 5.0, 7.0, 9.0], 3.0) == 11.0
 
+pub spec fn is_flat_at_rest(rest: [F32], channels: Size, channel: Int) -> Bool {
+  0 <= channel < channels and is_mostly_one_value(signal_of(rest, channels, channel))
+}
+
 // Whether one value makes up more than nine tenths of the samples. To `==`, 0 and -0 are one value.
-pub spec fn is_mostly_one_value(signal: [F32]) -> Bool {
+spec fn is_mostly_one_value(signal: [F32]) -> Bool {
   any value: F32 {
     10 * signal.count(sample => sample == value) > 9 * signal.size
   }
@@ -132,6 +156,9 @@ pub spec fn is_unsteady(values: [F32]) -> Bool {
   }
 }
 
+// This isn't just the opposite of `is_unsteady`, as neither holds of values that have a NaN, or of
+// no values. No proof rules those out for an envelope, so each answer claims only that it isn't the
+// wrong one: what's accepted isn't unsteady, and what's refused isn't steady.
 pub spec fn is_steady(values: [F32]) -> Bool {
   opaque
 
