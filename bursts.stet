@@ -106,14 +106,14 @@ pub fn Detector.new(amplifier: Amplifier, rest: [F32], settings: Settings = Sett
 
   // An unsteady channel is never accepted, and a steady one is never refused as unsteady.
   claim if succeeds {
-    every values in resting.settled_envelopes(result.plan, rest, :live) {
+    every values in resting.trimmed_envelopes(result.plan, rest, :live) {
       not resting.is_unsteady(values)
     }
   }
 
   claim if fails :rest_unsteady(channel) {
     not resting.is_steady(
-      resting.settled_envelopes(Plan(amplifier, settings), rest, :live)[channel]
+      resting.trimmed_envelopes(Plan(amplifier, settings), rest, :live)[channel]
     )
   }
 
@@ -121,7 +121,7 @@ pub fn Detector.new(amplifier: Amplifier, rest: [F32], settings: Settings = Sett
   live_rest = resting.checked_live_envelopes(plan, amplifier, rest)
 
   // Each mode has its own thresholds, since hindsight filters twice and so sees less noise.
-  hindsight_rest = resting.settled_envelopes(plan, rest, :hindsight)
+  hindsight_rest = resting.trimmed_envelopes(plan, rest, :hindsight)
   live_thresholds = resting.thresholds(live_rest, settings.deviations)
   hindsight_thresholds = resting.thresholds(hindsight_rest, settings.deviations)
   Detector {

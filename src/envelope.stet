@@ -23,8 +23,9 @@ pub fn Stages.new(plan: Plan, skipped: Size = 0) -> Stages<n> {
   }
 }
 
-// Call this with the first row, before it's passed to `add` or `run`.
-pub inline fn Stages.settle(edit self, first: Row<n>) {
+// Starts the filter as if the signal had always been at its first row. Call this before that row is
+// passed to `add` or `run`.
+pub inline fn Stages.prime(edit self, first: Row<n>) {
   claim every group: Group {
     if (old self).is_ready(group, 0) and group.is_input(0, first) { @follow(group, 0) }
   }
@@ -75,7 +76,7 @@ pub spec fn Stages.follow(self, group: Group, frame: Int) -> Bool {
   @is_ready(group, frame) and @high_pass.follows(group, frame)
 }
 
-// The same, except that before the first frame, the filter has yet to settle.
+// The same, except that before the first frame, the filter has yet to be primed.
 pub spec fn Stages.is_ready(self, group: Group, frame: Int) -> Bool {
   @weights.suit(group)
     and @window.follows(group, frame)
@@ -122,7 +123,7 @@ simd fn group_envelopes<n>(
     rows[..frames].reverse()
   }
 
-  stages.settle(rows[0])
+  stages.prime(rows[0])
   for edit row in rows { row = stages.add(row) }
   if mode is :hindsight { rows.reverse() }
 

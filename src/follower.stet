@@ -7,7 +7,7 @@ import ./average { lap_carries_over }
 import ./bounds { Bounds }
 import ./envelope { Stages }
 import ./filter { part_of_filter }
-import ./model { Cue, Group, Track, past_is_settled, rows_follow }
+import ./model { Cue, Group, Track, past_is_fixed, rows_follow }
 import ./plan { Count, Plan }
 import ./rows { Lanes, Row, lanes_above, load, load_padded }
 import ./samples { invalid_lanes, is_valid }
@@ -56,8 +56,8 @@ pub const lookahead = 1024
 
 pub type Glance =
   | quiet
-  | unsettled(above: Lanes)  // The scanner has yet to take the frame.
-  | declined                 // Nothing was done, since it's the first frame or has a bad sample.
+  | pending(above: Lanes)  // The scanner has yet to take the frame.
+  | declined               // Nothing was done, since it's the first frame or has a bad sample.
 
 // Takes a single frame that hasn't been checked, if this group has all its channels. It makes no
 // calls, and so it has no registers to save. `longer` is the group with this frame added.
@@ -69,7 +69,7 @@ internal simd fn Follower.glance(edit self, frame: [F32], longer: ProofOnly<Grou
   claim @scanner.first_channel == old @scanner.first_channel
   claim match result {
     :quiet => @has_taken(longer, now, 1, [])
-    :unsettled(above) => identical(@group, longer) and @scanner.seen == now and @awaits(above)
+    :pending(above) => identical(@group, longer) and @scanner.seen == now and @awaits(above)
     :declined => identical(self, old self)
   }
 
@@ -80,10 +80,10 @@ internal simd fn Follower.glance(edit self, frame: [F32], longer: ProofOnly<Grou
   @lengthen(longer)
   proof row_of_packet(@cue(), frame, frame.size, frame.size, 0, row)
   above = mask_of(@stages.add(row), @limits)
-  if @scanner.skip(above, @group) { :quiet } else { :unsettled(above) }
+  if @scanner.skip(above, @group) { :quiet } else { :pending(above) }
 }
 
-// Has the scanner take a frame that `glance` left unsettled.
+// Has the scanner take a frame that `glance` left pending.
 internal inline fn Follower.finish_frame(edit self, above: Lanes) -> List<Event> {
   proved require @awaits(above)
   claim @scanner.first_channel == old @scanner.first_channel
@@ -115,7 +115,7 @@ internal inline fn Follower.take_packet(
   if @scanner.seen == 0 {
     first = load_padded<n>(samples, 0)
     proof row_of_packet(cue, samples, samples.size, channels, 0, first)
-    @stages.settle(first)
+    @stages.prime(first)
   }
 
   var at: Size = 0
@@ -257,7 +257,7 @@ internal inline fn Follower.take_rows(
 
   claim @has_passed(old self, end / step, notes) and result.hold(cue, end / step)
 
-  if @scanner.seen == 0 { @stages.settle(input(0)) }
+  if @scanner.seen == 0 { @stages.prime(input(0)) }
 
   notes.above.grow_to(end.ceil_div(step) + 32, 0)
   edit above = notes.above[..]

@@ -1,7 +1,7 @@
 part proofs/live
 
 import ./follower { Follower, Glance }
-import ./model { Cue, Group, Track, group_of, past_is_settled, signal_of }
+import ./model { Cue, Group, Track, group_of, past_is_fixed, signal_of }
 import ./plan { Count, Plan }
 import ./problems { Problem }
 import ./rows { Lanes, group_count, max_lanes, of_group }
@@ -73,7 +73,7 @@ pub inline fn Live.push(edit self, samples: [F32]) -> List<Event> fails Problem 
 
     if glance is not :declined { @heard = proof_only(heard) }
     if glance is :quiet { return [] }
-    if glance is :unsettled(above) { return @groups.finish_frame(above, @heard) }
+    if glance is :pending(above) { return @groups.finish_frame(above, @heard) }
   }
 
   @push_packet(samples)
@@ -212,7 +212,7 @@ pub proof fn decisions_ignore_the_future(track: Track, other: Track, event: Even
   require other.continues(track, event.decided_at + 1)
   claim is_due(track, event) == is_due(other, event)
 
-  past_is_settled(track, other, event.decided_at + 1)
+  past_is_fixed(track, other, event.decided_at + 1)
 }
 
 // Two packets give a channel the same signal as one that holds them both.

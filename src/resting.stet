@@ -21,13 +21,13 @@ pub fn checked_live_envelopes(plan: Plan, amplifier: Amplifier, rest: [F32]) -> 
   }
 
   claim if fails :rest_unsteady(channel) {
-    not is_steady(settled_envelopes(plan, rest, :live)[channel])
+    not is_steady(trimmed_envelopes(plan, rest, :live)[channel])
   }
 
   // This order is a rule: any other refusal, on any channel, comes before an unsteady one. A flat
   // or clipped channel is often unsteady too, and that would hide what's wrong with it.
   check_samples(plan, amplifier, rest)
-  live = settled_envelopes(plan, rest, :live)
+  live = trimmed_envelopes(plan, rest, :live)
 
   // A spike or a twitch at rest could raise a threshold above the muscle's bursts.
   if live.find_where(values => varies_too_much(values)) is some(channel) {
@@ -38,7 +38,7 @@ pub fn checked_live_envelopes(plan: Plan, amplifier: Amplifier, rest: [F32]) -> 
 }
 
 // Returns each channel's envelope over the frames that set its threshold.
-pub fn settled_envelopes(plan: Plan, rest: [F32], mode: Mode) -> List<List<F32>> {
+pub fn trimmed_envelopes(plan: Plan, rest: [F32], mode: Mode) -> List<List<F32>> {
   // Near either end, the window isn't full.
   edge = plan.window + 1
   envelopes(plan, rest, mode).map(values => copy values[edge..values.size - edge])
@@ -118,8 +118,8 @@ fn varies_too_much(values: [F32]) -> Bool {
   2 * values.count(value => 4.0 * F64(value) < deviation) >= values.size
 }
 
-pub fn thresholds(settled: [List<F32>], deviations: F64) -> List<F32> {
-  settled.map(values => threshold(values, deviations))
+pub fn thresholds(trimmed: [List<F32>], deviations: F64) -> List<F32> {
+  trimmed.map(values => threshold(values, deviations))
 }
 
 fn threshold(values: [F32], deviations: F64) -> F32 {

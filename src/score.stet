@@ -29,7 +29,7 @@ pub type Step = announced(warning: Int) | missed | excluded(Exclusion)
 // The announcements and the report's strides are both in order.
 pub fn score(announcements: [Announcement], report: [Stride], rule: RulePlan) -> Score {
   claim result.announcements.map(scored => scored.announcement) == announcements
-  claim if are_in_order(announcements) and are_consecutive(report) {
+  claim if are_in_order(announcements) and strides_are_in_order(report) {
     is_scored(result, report, rule)
   }
 
@@ -55,7 +55,7 @@ fn unannounced(stride: Stride) -> ScoredStride {
 }
 
 fn stride_with(report: [Stride], frame: Size) -> Size? {
-  claim if are_consecutive(report) { is_stride_of(result, report, frame) }
+  claim if strides_are_in_order(report) { is_stride_of(result, report, frame) }
 
   index = report.partition_point(stride => stride.span.end <= frame)
   if index < report.size and report[index].span.start <= frame { index } else { none }
@@ -139,7 +139,8 @@ spec fn is_useful(one: ScoredAnnouncement, stride: Span, rule: RulePlan) -> Bool
   stride.covers(frame) and rule.least_warning <= stride.end - frame <= rule.greatest_warning
 }
 
-pub spec fn are_consecutive(report: [Stride]) -> Bool {
+// Whether each ends by the time that the next starts. There may be gaps.
+pub spec fn strides_are_in_order(report: [Stride]) -> Bool {
   every j in 0..report.size {
     every i in 0..j { report[i].span.end <= report[j].span.start }
   }

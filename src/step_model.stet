@@ -2,7 +2,7 @@
 // None of this is compiled, and it calls none of the code that is.
 part proofs/step_model
 
-import ./model { Track, past_is_settled }
+import ./model { Track, past_is_fixed }
 import ./plan { Amplifier }
 import ./rule { RulePlan }
 
@@ -100,8 +100,8 @@ pub proof fn announcements_ignore_the_future(scene: Scene, later: Scene, now: In
 
   if now > 0 {
     announcements_ignore_the_future(scene, later, now - 1)
-    votes_are_settled(scene, later, now, now - 1)
-    votes_are_settled(scene, later, now, now - 2)
+    votes_are_fixed(scene, later, now, now - 1)
+    votes_are_fixed(scene, later, now, now - 2)
   }
 }
 

@@ -7,7 +7,7 @@ import ./scanner { Event, is_due }
 import ./spans { Span }
 import ./step_model {
   Scene, announcements_ignore_the_future, decisions_ignore_the_wait, same_muscles_are_on,
-  votes_are_settled,
+  votes_are_fixed,
 }
 
 // A step is coming. No frame after `frame` had any part in saying so.

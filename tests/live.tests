@@ -77,7 +77,7 @@ test "a stream that mixes lone frames and packets has a whole recording's bursts
   expect found == detector.find_bursts(samples, :live)
 }
 
-test "each switch comes with the very frame that settles it" (seed: u32, channels: Channels) {
+test "each switch comes with the very frame that decides it" (seed: u32, channels: Channels) {
   samples = restless(seed, channels, frames)
   setup = plain.Setup {
     channels,

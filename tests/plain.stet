@@ -62,26 +62,26 @@ pub fn hindsight_envelope(signal: [F32], cutoff: F64, window: Int) -> List<F32> 
 }
 
 pub fn threshold(resting_envelope: [F32], window: Int, deviations: F64) -> F32 {
-  (mean, deviation) = mean_and_deviation(settled_part(resting_envelope, window))
+  (mean, deviation) = mean_and_deviation(without_ends(resting_envelope, window))
   F32(mean + deviations * deviation)
 }
 
 pub fn is_unsteady(resting_envelope: [F32], window: Int) -> Bool {
-  settled = settled_part(resting_envelope, window)
-  median = settled.sorted_by(value => value)[(settled.size - 1) / 2]
-  mean_and_deviation(settled).1 > 4.0 * F64(median)
+  trimmed = without_ends(resting_envelope, window)
+  median = trimmed.sorted_by(value => value)[(trimmed.size - 1) / 2]
+  mean_and_deviation(trimmed).1 > 4.0 * F64(median)
 }
 
-fn settled_part(resting_envelope: [F32], window: Int) -> [F32] {
+fn without_ends(resting_envelope: [F32], window: Int) -> [F32] {
   resting_envelope[window + 1..resting_envelope.size - window - 1]
 }
 
-fn mean_and_deviation(settled: [F32]) -> (F64, F64) {
+fn mean_and_deviation(trimmed: [F32]) -> (F64, F64) {
   var total = 0.0, squares = 0.0
-  for value in settled { total += F64(value) }
-  mean = total / F64(settled.size)
-  for value in settled { squares += (F64(value) - mean) * (F64(value) - mean) }
-  (mean, (squares / F64(settled.size)).sqrt())
+  for value in trimmed { total += F64(value) }
+  mean = total / F64(trimmed.size)
+  for value in trimmed { squares += (F64(value) - mean) * (F64(value) - mean) }
+  (mean, (squares / F64(trimmed.size)).sqrt())
 }
 
 pub fn bursts(envelope: [F32], level: F32, min_frames: Int) -> List<Span> {

@@ -43,7 +43,7 @@ proof fn stays_valid<n>(follower: Follower<n>, longer: Group) {
         and every frame in 0..now { track.is_above(frame) == later.is_above(frame) }
     }
   } by {
-    past_is_settled(group.tracks[k], longer.tracks[k], now)
+    past_is_fixed(group.tracks[k], longer.tracks[k], now)
     lap_carries_over(follower.stages.window.lane(k), group.tracks[k], longer.tracks[k], now)
   }
 }

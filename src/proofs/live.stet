@@ -42,7 +42,7 @@ spec fn Groups.follow(self, heard: Heard) -> Bool {
   }
 }
 
-// Whether a lone group has glanced at the last frame that was heard, and left it unsettled.
+// Whether a lone group has glanced at the last frame that was heard, and left it pending.
 spec fn Groups.await_last(self, above: Lanes, heard: Heard) -> Bool {
   heard.tracks.size <= max_lanes and match self {
     :narrow(group) => awaits_last(group, above, heard)

@@ -72,13 +72,13 @@ pub proof fn windows_agree(track: Track, other: Track, frame: Int) {
 }
 
 // Nothing that the model has worked out by `now` depends on the samples from then on.
-pub proof fn past_is_settled(track: Track, later: Track, now: Int) {
+pub proof fn past_is_fixed(track: Track, later: Track, now: Int) {
   require now >= 0, later.continues(track, now)
   claim now == 0 or identical(track.memory(now), later.memory(now))
   claim track.has_energy_of(later, -track.plan.window, now)
   claim every frame in 0..now { track.is_above(frame) == later.is_above(frame) }
 
-  // The filters settle on the same first sample, and so agree from the start.
+  // The filters are primed with the same first sample, and so agree from the start.
   if now > 0 { filters_agree(track, later, 0, now) }
   prove every frame in 0..now { track.is_above(frame) == later.is_above(frame) } by {
     windows_agree(track, later, frame)

@@ -1,6 +1,6 @@
 part of step_model
 
-pub proof fn votes_are_settled(scene: Scene, later: Scene, now: Int, frame: Int) {
+pub proof fn votes_are_fixed(scene: Scene, later: Scene, now: Int, frame: Int) {
   require frame < now, now >= 0, later.continues(scene, now)
   claim every channel: Size { scene.is_on(channel, frame) == later.is_on(channel, frame) }
   claim scene.voters_on(frame) == later.voters_on(frame)
@@ -9,7 +9,7 @@ pub proof fn votes_are_settled(scene: Scene, later: Scene, now: Int, frame: Int)
 
   prove every channel: Size { scene.is_on(channel, frame) == later.is_on(channel, frame) } by {
     if channel < scene.tracks.size {
-      past_is_settled(scene.tracks[channel], later.tracks[channel], now)
+      past_is_fixed(scene.tracks[channel], later.tracks[channel], now)
     }
   }
 

@@ -124,7 +124,7 @@ pub proof fn keeps_following(vote: Vote, scene: Scene, later: Scene) {
   claim vote.follows(later)
 
   announcements_ignore_the_future(scene, later, vote.seen)
-  votes_are_settled(scene, later, vote.seen, vote.seen - 1)
+  votes_are_fixed(scene, later, vote.seen, vote.seen - 1)
 }
 
 pub proof fn wait_delays(scene: Scene, end: Size) {
