@@ -1,8 +1,8 @@
-import /tests/helpers { noise }
+import /tests/helpers { noise, plan_with }
 import /tests/plain
 
 fn plan_for(channels: Count, window: Count) -> Plan {
-  Plan { channels, cutoff: 0.01, window, min_frames: 1, settling: 1 }
+  plan_with(channels, 0.01, window, min_frames: 1)
 }
 
 fn expect_plain_envelopes(plan: Plan, samples: [F32]) {

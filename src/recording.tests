@@ -1,4 +1,4 @@
-import /tests/helpers { noise, restless }
+import /tests/helpers { noise, plan_with, restless }
 import /tests/plain
 import ./average { sum_limit }
 import ./samples { clipping }
@@ -31,7 +31,7 @@ test "with scouts, start and end samples are exactly the plain ones" (
 ) {
   // The lowest of these cutoffs leaves most legs to the true sweep.
   cutoff = [0.25, 0.15, 0.04][Int(seed % 3)]
-  plan = Plan { channels, cutoff, window: 2 * half - 1, min_frames, settling: 1 }
+  plan = plan_with(channels, cutoff, 2 * half - 1, min_frames)
   sizes = Sizes { block: 4 * block, min_leg: 2, max_legs: 4 }
   expect_plain_bursts(plan, sizes, restless(seed, channels, 700 + Int(extra_frames)))
 }
@@ -46,11 +46,7 @@ test "a burst can last through several legs, and a channel can go flat for sever
     samples[frame * channels] = if is_flat { 7.0 } else { F32(frame % 3) * 50.0 }
   }
 
-  expect_plain_bursts(
-    Plan { channels, cutoff: 0.25, window: 5, min_frames: 7, settling: 1 },
-    small,
-    samples,
-  )
+  expect_plain_bursts(plan_with(channels, cutoff: 0.25, window: 5, min_frames: 7), small, samples)
 }
 
 test "a burst isn't cut short for beginning before the scout that sees it end" {
@@ -58,12 +54,12 @@ test "a burst isn't cut short for beginning before the scout that sees it end" {
   samples = noise(1, 5000)
   period = each(270, 290, 310)
   loud = List.filled_by(5000, at => samples[at] * if at % period < 225 { 100.0 } else { 0.1 })
-  plan = Plan { channels: 1, cutoff: 0.25, window: 5, min_frames: 200, settling: 1 }
+  plan = plan_with(1, cutoff: 0.25, window: 5, min_frames: 200)
   expect_plain_bursts(plan, Sizes { block: 10, min_leg: 2, max_legs: 8 }, loud)
 }
 
 fn search_of(channels: Channels, limits: [F32]) -> Search {
-  plan = Plan { channels, cutoff: 0.25, window: 5, min_frames: 3, settling: 1 }
+  plan = plan_with(channels, cutoff: 0.25, window: 5, min_frames: 3)
   Search { plan, live_limits: limits, hindsight_limits: none, low: -50.0, high: 60.0, sizes: small }
 }
 

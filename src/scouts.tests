@@ -1,11 +1,11 @@
-import /tests/helpers { noise, restless }
+import /tests/helpers { noise, plan_with, restless }
 
 const sizes = Sizes { block: 10, min_leg: 4, max_legs: 4 }
 const no_scouts = Sizes { ..sizes, max_legs: 1 }
 
 // Returns the share of the steps that were taken from scouts, forward and backward.
 fn shares_skipped<n>(channels: Count, cutoff: F64) -> (F64, F64) {
-  plan = Plan { channels, cutoff, window: 5, min_frames: 7, settling: 1 }
+  plan = plan_with(channels, cutoff, window: 5, min_frames: 7)
   samples = restless(1, channels, 2003)
   limits = List.filled(channels, F32(10))
   tape = Tape<n> { samples, channels, frames: 2003, block_frames: sizes.block_frames(plan) }
@@ -42,7 +42,7 @@ fn bursts_with(plan: Plan, tape: Tape<4>, chosen: Sizes) -> List<List<Span>> {
 // third block, while the scout only sees a stretch that's too short.
 test "a scout isn't trusted until its sums have been right for the minimum duration" {
   block = 101
-  plan = Plan { channels: 1, cutoff: 0.25, window: block, min_frames: block, settling: 1 }
+  plan = plan_with(1, cutoff: 0.25, window: block, min_frames: block)
   few = Sizes { block, min_leg: 2, max_legs: 4 }
   var samples = noise(1, 24 * block).map(sample => sample / 10.0)
   leg = 7 * block

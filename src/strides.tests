@@ -1,4 +1,4 @@
-import /tests/helpers { findings, measures_of, span }
+import /tests/helpers { findings, measures_of, no_settling, span }
 
 test "heel strikes go to the nearest frame, and may be at either end of the recording" {
   expect between([0s, 10_400us, 20_600us, 30ms], 1000.0, 30)
@@ -12,7 +12,8 @@ test "heel strikes that are outside the recording, tied or unsorted are refused"
 }
 
 fn measured(channels: [Findings]) -> List<Measures> {
-  measure(channels, [span(100, 200), span(200, 300)], 10, 1).map(stride => measures_of(stride))
+  measure(channels, [span(100, 200), span(200, 300)], 10, no_settling)
+    .map(stride => measures_of(stride))
 }
 
 test "a burst across a heel strike belongs to the stride it starts in, and its frames to both" {

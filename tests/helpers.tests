@@ -1,6 +1,6 @@
 import random
 import /src/exclusion { Findings }
-import /src/plan { Amplifier }
+import /src/plan { Amplifier, Count, Plan }
 import /src/rule { StepRule }
 import /src/spans { Span, Timeline }
 import /src/strides { Measures, Stride }
@@ -38,6 +38,14 @@ pub fn interleaved(channels: [List<F32>]) -> List<F32> {
 // At this rate, a frame is a millisecond.
 pub fn amplifier_with(channels: Size) -> Amplifier {
   Amplifier { sample_rate: 1000.0, channels, clip_low: -1000.0, clip_high: 1000.0 }
+}
+
+// With the shortest settling time, only a clipped frame itself is near enough to count.
+pub const no_settling = 1
+
+// This is for tests of envelopes and bursts, which the settling time has no part in.
+pub fn plan_with(channels: Count, cutoff: F64, window: Count, min_frames: Count) -> Plan {
+  Plan { channels, cutoff, window, min_frames, settling: no_settling }
 }
 
 // Returns noise in which each channel keeps changing strength, so that it has bursts of many

@@ -15,6 +15,7 @@ pub spec fn spread<w, n>(narrow: Group, starts: [Int]) -> Group {
     has_parts(result, narrow, n, starts)
   }
 
+  // This only fills a lane that isn't used, so any numbers would do.
   blank = Track {
     plan: Plan { channels: 1, cutoff: 0.0, window: 1, min_frames: 1, settling: 1 },
     limit: 0.0,
