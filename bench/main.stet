@@ -1,5 +1,5 @@
 // Times the package on an hour of walking, and checks that it matches the plain version there.
-import ../bursts { Detector, Mode }
+import ../bursts { Detector, Mode, StepRule }
 import ../tests/plain
 import ../walks { Muscle, Walk }
 
@@ -25,6 +25,7 @@ fn main() {
   }
 
   _ = timed("live, a frame at a time", 3, () => count_events(detector, walk))
+  _ = timed("steps, a frame at a time", 3, () => count_announcements(detector, walk))
   _ = timed("analyze", 9, () => detector.analyze(walk.samples, walk.heel_strikes))
 
   stuck = List.filled(walk.samples.size, walk.amplifier.clip_high)
@@ -34,6 +35,16 @@ fn main() {
 fn count_events(detector: Detector, walk: Walk) -> Int {
   var live = detector.start_live(), count = 0
   for frame in walk.samples.chunks(walk.amplifier.channels) { count += live.push(frame).size }
+  count
+}
+
+fn count_announcements(detector: Detector, walk: Walk) -> Int {
+  rule = StepRule { voters: [1, 2], needed: 2, vetoes: [0] }
+  var announcer = detector.start_announcer(rule), count = 0
+  for frame in walk.samples.chunks(walk.amplifier.channels) {
+    count += announcer.push(frame).announcements.size
+  }
+
   count
 }
 

@@ -23,10 +23,10 @@ pub type Vote {
   rule: RulePlan,
   clip_low: F32,
   clip_high: F32,
-  named: List<Size>,      // The voters and the vetoes.
-  is_on: List<Bool>,      // For each channel, at the last frame that was seen.
-  holds: Bool = false,    // Whether the rule held at that frame.
-  paused_until: Int = 0,  // The first frame after the latest pause.
+  named: List<Size>,    // The voters and the vetoes.
+  is_on: List<Bool>,    // For each channel, at the last frame that was seen.
+  holds: Bool = false,  // Whether the rule held at that frame.
+  paused_until: Int,    // The first frame after the warm-up and every pause so far.
   pub readonly seen: Size = 0,
 
   // A wait is no longer than the pause, so only one step can be waiting.
@@ -45,6 +45,7 @@ pub fn Vote.new(rule: RulePlan, amplifier: Amplifier) -> Vote {
     clip_high: amplifier.clip_high,
     named: rule.voters + rule.vetoes,
     is_on: List.filled(amplifier.channels, false),
+    paused_until: rule.warm_up,
   }
 }
 
@@ -64,9 +65,11 @@ internal fn Vote.take_packet(
   claim are_announced(result, scene, start, end)
 
   channels = @is_on.size
-  var announcements = List<Announcement>(), next: Size = 0
-  for index in 0..samples.size / channels {
-    invariant @follows(scene) and @seen == start + index
+  var announcements = List<Announcement>(), at: Size = 0, next: Size = 0
+
+  // Dividing to count the frames would slow a packet that has just one.
+  while at + channels <= samples.size {
+    invariant @follows(scene) and start <= @seen <= end and at == (@seen - start) * channels
     invariant are_announced(announcements, scene, start, @seen)
     invariant next <= events.size
       and every i, event in events { (i < next) == (event.decided_at < @seen) }
@@ -74,8 +77,8 @@ internal fn Vote.take_packet(
     first = next
     while next < events.size and events[next].decided_at == @seen { next += 1 }
 
-    frame = samples[index * channels..(index + 1) * channels]
-    @take_frame(frame, events[first..next], edit announcements, scene)
+    @take_frame(samples[at..at + channels], events[first..next], edit announcements, scene)
+    at += channels
   }
 
   announcements
@@ -111,18 +114,18 @@ inline fn Vote.take_frame(
   is_clipped =
     @named.any(channel => samples[channel] <= @clip_low or samples[channel] >= @clip_high)
 
-  // Only the latest start of a pause matters, though the model looks at them all.
+  // Only the latest end of a pause matters, though the model looks at them all.
   prove scene.is_decided(frame)
-    == (not is_clipped and @holds and not held and frame >= max(@paused_until, @rule.warm_up))
+    == (not is_clipped and @holds and not held and frame >= @paused_until)
   if is_clipped {
-    @paused_until = frame + @rule.clip_pause
+    @paused_until = max(@paused_until, frame + @rule.clip_pause)
     @waiting = none  // Its announcement would fall in this pause.
     return
   }
 
   // A step that waits a whole pause is due at the first frame that can decide another.
   @announce_if_due(frame, edit announcements)
-  if held or not @holds or frame < @paused_until or frame < @rule.warm_up { return }
+  if held or not @holds or frame < @paused_until { return }
 
   @paused_until = frame + @rule.pause
   voters = @rule.voters.filter(channel => @is_on[channel])

@@ -1,7 +1,7 @@
 // A muscle that's already on when the samples begin.
-import bursts { Event, StepRule }
+import bursts { Event, Settings, StepRule }
 import ./helpers { lone_voter, measures_of }
-import ./trials { Change, Rig, strong, two_strides, verdicts }
+import ./trials { Change, Rig, clipped, strong, two_strides, verdicts }
 
 const usual = Rig {}
 
@@ -33,4 +33,12 @@ test "if a veto is tense from the start too, a step is announced where it switch
   expect found.map(spans => spans[0].start) == [2, 2] and found[1][0].end == 253
   expect verdicts(rig.score(changes, StepRule { ..lone_voter, vetoes: [1] }, two_strides))
     == [(253, :early(747))]
+}
+
+test "the pause after clipping doesn't cut the start short, if it's over first" {
+  // The start lasts 321 frames here, and the pause after the clipped sample only 188.
+  rig = Rig { channels: 2, settings: Settings { min_duration: 300ms } }
+  rule = StepRule { ..lone_voter, vetoes: [1], pause: 0s }
+  expect rig.frames_announced([strong(0, 20, 400), clipped(1, 0, 1)], rule) == []
+  expect rig.frames_announced([strong(0, 21, 400), clipped(1, 0, 1)], rule) == [321]
 }

@@ -6,15 +6,16 @@ spec fn Vote.has_counted(self, scene: Scene, frame: Int) -> Bool {
     and every channel, is_on in @is_on { is_on == scene.is_on(channel, frame) }
 }
 
-// This is 0 if the frame starts no pause.
+// This is the end of the warm-up if the frame starts no pause.
 spec fn pause_end(scene: Scene, frame: Int) -> Int {
   if scene.is_clipped(frame) { return frame + scene.rule.clip_pause }
-  if scene.is_decided(frame) { frame + scene.rule.pause } else { 0 }
+  if scene.is_decided(frame) { frame + scene.rule.pause } else { scene.rule.warm_up }
 }
 
-// Whether `end` is the latest end of a pause that started before `now`, or is 0 if none did.
+// Whether `end` is the latest end of the warm-up, or of a pause that started before `now`.
 spec fn is_pause_end(end: Int, scene: Scene, now: Int) -> Bool {
-  (end == 0 or any frame in 0..now { pause_end(scene, frame) == end })
+  end >= scene.rule.warm_up
+    and (end == scene.rule.warm_up or any frame in 0..now { pause_end(scene, frame) == end })
     and every frame in 0..now { pause_end(scene, frame) <= end }
 }
 
