@@ -17,11 +17,10 @@
 SPEC.md and README.md give the rest.
 
 Settings and input:
-- A sample at a clip level, or past it, is clipped.
 - The cutoff has to be from 0.0005 to 0.4 times the sample rate.
 - The minimum duration is rounded up to whole frames, and the smoothing window to the nearest odd number of them.
 - Heel strikes go to the nearest frame, before they're checked.
-- A resting sample is refused if it's shorter than ten smoothing windows, or is clipped. Bad samples and the length are checked first, and then each channel in turn, for clipping and then for flatness. Steadiness comes last.
+- In a resting sample, bad samples and the length are checked first, and then each channel in turn, for clipping and then for flatness.
 
 Bursts:
 - Each mode has its own thresholds, from its own envelope of the resting sample.

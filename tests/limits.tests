@@ -1,5 +1,6 @@
 // What the package is known to get wrong. README.md warns of each, so change it with these.
-import bursts { Announcement, Settings, StepRule }
+import bursts { Announcer, Detector, Settings, StepRule }
+import ../walks
 import ./helpers { lone_voter, measures_of, span }
 import ./trials { Rig, clipped, scaled, steps, strong, stuck, two_strides, verdicts }
 
@@ -14,24 +15,39 @@ test "a veto that goes dead stops vetoing" {
   expect verdicts(dead) == [(790, :in_time(210))] and steps(dead) == [:announced(210), :missed]
 }
 
-test "a stream joins the two sides of refused packets, and can take the jump for a step" {
-  var drifting = List.filled_by(2000, t => F32(F64(t * t).sin() + 0.4 * F64(t)))
-  var announcer = usual.detector().start_announcer(lone_voter)
-  for packet in drifting.chunks(10) { expect announcer.push(packet).announcements == [] }
-
-  announcer = usual.detector().start_announcer(lone_voter)
-  drifting[700..900].fill(F32.nan())
-  var announcements = List<Announcement>(), refused = 0
-  for packet in drifting.chunks(10) {
+// Carries on past each packet of ten frames that's refused, and also returns how many were.
+fn carry_on(take announcer: Announcer, samples: [F32], channels: Size) -> (List<Size>, Int) {
+  var frames = List<Size>(), refused = 0
+  for packet in samples.chunks(10 * channels) {
     update = announcer.push(packet) catch _ {
       refused += 1
       continue
     }
 
-    announcements.extend(update.announcements)
+    for announcement in update.announcements { frames.push(announcement.frame) }
   }
 
-  expect refused == 20 and announcements == [Announcement { frame: 740, voters: [0] }]
+  (frames, refused)
+}
+
+test "a stream joins the two sides of refused packets, and can take the jump for a step" {
+  var drifting = List.filled_by(2000, t => F32(F64(t * t).sin() + 0.4 * F64(t)))
+  fresh = usual.detector().start_announcer(lone_voter)
+  expect carry_on(fresh, drifting, 1) == ([], 0)
+
+  drifting[700..900].fill(F32.nan())
+  expect carry_on(fresh, drifting, 1) == ([740], 20)
+}
+
+test "that false step's pause can lose the true one" {
+  var walk = walks.make(walks.Options { strides: 3 })
+  rule = StepRule { voters: [1, 2], needed: 2, vetoes: [0] }
+  fresh = Detector(walk.amplifier, walk.rest).start_announcer(rule)
+  expect carry_on(fresh, walk.samples, 4) == ([2933, 5076, 7347], 0)
+
+  // After the gap, the stream's frames are 100 behind the walk's.
+  walk.samples[4 * 2000..4 * 2100].fill(F32.nan())
+  expect carry_on(fresh, walk.samples, 4) == ([2080, 4976, 7247], 10)
 }
 
 test "a heel strike that's doubled or lost is scored against the rule" {
